@@ -1,0 +1,3 @@
+// A simulated file system whose files know their sources.
+
+pub module
