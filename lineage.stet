@@ -1,10 +1,13 @@
 // A simulated file system whose files know their sources.
 //
-// Files are read and written by jobs. A call that fails changes nothing.
+// Files are read and written by jobs. Whatever a job has read becomes a source of each file that it
+// writes afterwards. A call that fails changes nothing.
 
 pub module
 
-import ./ancestry/layout { File, FileId }
+import ./ancestry/entries
+import ./ancestry/jobs { RunningJob }
+import ./ancestry/layout { EntryId, File, FileId }
 import ./storage/contents { Contents, blocks_for }
 import ./storage/disk
 import ./storage/names
@@ -37,9 +40,12 @@ pub data Usage { used_blocks: Size, free_blocks: Size, records: Size }
 
 pub type FileSystem {
   store: Store,
+
+  // A deleted file stays here while its records are kept, until its name is used again.
   directory: Map<Text, FileId> = Map(),
-  running: Set<Int> = Set(),
+  running: Map<Int, RunningJob> = Map(),
   jobs_started: Int = 0,
+  chains_started: u64 = 0,
 }
 
 // Where a write puts its bytes.
@@ -50,14 +56,19 @@ pub fn FileSystem.new(capacity: Capacity = disk.max_blocks) -> FileSystem {
   FileSystem { store: Store.new(capacity) }
 }
 
-pub fn FileSystem.start(edit self, _name: Str) -> Job {
+// Starts a job. Any number may be running at once, and they may have the same name.
+pub fn FileSystem.start(edit self, name: Str) -> Job {
   @jobs_started += 1
-  @running.add(@jobs_started)
+  @running[@jobs_started] = RunningJob.new(name)
   Job { number: @jobs_started }
 }
 
+// Ends a job. Until then, the records of all that it has read are kept, in case it writes again.
 pub fn FileSystem.finish(edit self, job: Job) fails Problem {
-  if not @running.swap_remove(job.number) { fail :job_finished }
+  running = @running.swap_remove(job.number) else fail :job_finished
+  var forgotten = List<FileId>()
+  running.finish(edit @store, edit forgotten)
+  @forget(forgotten)
 }
 
 // Reads a whole file.
@@ -69,35 +80,41 @@ pub fn FileSystem.read(edit self, job: Job, name: Str) -> List<u8> fails Problem
 pub fn FileSystem.read_at(edit self, job: Job, name: Str, offset: Size, size: Size) -> List<u8>
     fails Problem {
   if not @running.has(job.number) { fail :job_finished }
-  contents = @store.get(@find(name)).contents
+  id = @find(name)
+  @running[job.number].note_read(edit @store, id)
+  contents = @store.get(id).contents
   start = min(offset, contents.size)
   contents.read(@store.disk, start, min(size, contents.size - start))
 }
 
-// Creates a file, or replaces all that it holds.
+// Creates a file, or replaces all that it holds. Its sources are then just what this job has read.
 pub fn FileSystem.save(edit self, job: Job, name: Str, bytes: [u8]) fails Problem {
   @write(job, name, :whole, bytes)
 }
 
-// Adds to the end of a file, which is created if it's missing.
+// Adds to the end of a file, which is created if it's missing. It keeps the sources that it had.
 pub fn FileSystem.append(edit self, job: Job, name: Str, bytes: [u8]) fails Problem {
   @write(job, name, :end, bytes)
 }
 
 // Overwrites part of a file, which is created if it's missing, and padded with zeros if it ends
-// before the offset.
+// before the offset. It keeps the sources that it had.
 pub fn FileSystem.write_at(edit self, job: Job, name: Str, offset: Size, bytes: [u8])
     fails Problem {
   @write(job, name, :at(offset), bytes)
 }
 
 fn FileSystem.write(edit self, job: Job, name: Str, placement: Placement, bytes: [u8]) {
-  if not @running.has(job.number) { fail Problem.job_finished }
+  writer = @running.get(job.number) else fail Problem.job_finished
   known = @directory.get(name).map(id => id)
-  var contents = if known is some(id) { @store.get(id).contents } else { Contents {} }
+  before = known.map(id => @store.get(id))
+  var contents = before?.contents else Contents {}
   (offset, size) = placement.offset_and_size(contents.size, bytes.size)
+  starts_over = placement is :whole or before?.latest is none
+  needs_entry = starts_over or (before is some(file) and writer.has_news_for(file))
 
-  records = if known is none { 1 + names.records_for(name) } else { 0 }
+  var records = if needs_entry { writer.records_for_write() } else { 0 }
+  if known is none { records += 1 + names.records_for(name) }
   blocks = blocks_for(size) - blocks_for(contents.size)
   if not @store.has_room(records, blocks) { fail Problem.disk_full }
 
@@ -106,6 +123,27 @@ fn FileSystem.write(edit self, job: Job, name: Str, placement: Placement, bytes:
   contents.write(edit @store.disk, offset, bytes)
   id = known else @create(name)
   @store.update(id, (edit file) => { file.contents = contents })
+
+  if starts_over {
+    @start_chain(job, id)
+  } else if needs_entry {
+    @running[job.number].record_write(edit @store, id)
+  }
+}
+
+// Records a write that owes nothing to what the file held before.
+fn FileSystem.start_chain(edit self, job: Job, id: FileId) {
+  replaced = @store.get(id).latest
+  @chains_started += 1
+  chain_number = @chains_started
+  @store.update(id, (edit file) => {
+    file.latest = none
+    file.chain_number = chain_number
+  })
+
+  // The old chain is let go last, or the file would be forgotten along with it.
+  @running[job.number].record_write(edit @store, id)
+  if replaced is some(write) { @let_go(write) }
 }
 
 // Returns where a write of `count` bytes begins, and the size of the file after it.
@@ -133,7 +171,7 @@ pub fn FileSystem.rename(edit self, from: Str, to: Str) fails Problem {
   more_records = names.records_for(to) - names.records_for(from)
   if not @store.has_room(max(more_records, 0), 0) { fail :disk_full }
 
-  if @directory.has(to) { @remove(to) }
+  if @directory.swap_remove(to) is some(displaced) { @delete(displaced) }
   names.remove(edit @store, @store.get(id).name)
   stored_name = names.add(edit @store, to)
   @store.update(id, (edit file) => { file.name = stored_name })
@@ -141,17 +179,38 @@ pub fn FileSystem.rename(edit self, from: Str, to: Str) fails Problem {
   @directory[to] = id
 }
 
-pub fn FileSystem.remove(edit self, name: Str) fails Problem {
-  id = @find(name)
+// Deletes a file and frees its contents. Its records stay while anything made from it survives.
+pub fn FileSystem.remove(edit self, name: Str) fails Problem { @delete(@find(name)) }
+
+fn FileSystem.delete(edit self, id: FileId) {
   var file = @store.get(id)
+  write = file.latest.take() else return
   file.contents.resize(edit @store.disk, 0)
-  names.remove(edit @store, file.name)
-  @store.remove(id)
-  @directory.swap_remove(name)
+  @store.put(id, file)
+  @let_go(write)
+}
+
+fn FileSystem.let_go(edit self, write: EntryId) {
+  var forgotten = List<FileId>()
+  entries.unpin(edit @store, write, edit forgotten)
+  @forget(forgotten)
+}
+
+// Frees the records of deleted files that nothing descends from any more.
+fn FileSystem.forget(edit self, ids: [FileId]) {
+  for id in ids {
+    stored_name = @store.get(id).name
+    name = names.text(@store, stored_name)
+    if @directory.get(name) == id { @directory.swap_remove(name) }
+    names.remove(edit @store, stored_name)
+    @store.remove(id)
+  }
 }
 
 // The names of all files, sorted.
-pub fn FileSystem.names(self) -> List<Text> { @directory.keys().sorted() }
+pub fn FileSystem.names(self) -> List<Text> {
+  @directory.filter((_, id) => not @store.get(id).is_deleted()).keys().sorted()
+}
 
 pub fn FileSystem.details(self, name: Str) -> Details fails Problem {
   Details { size: @store.get(@find(name)).contents.size }
@@ -166,5 +225,7 @@ pub fn FileSystem.usage(self) -> Usage {
 }
 
 fn FileSystem.find(self, name: Str) -> FileId fails Problem {
-  @directory.get(name) else fail :missing(name)
+  id = @directory.get(name) else fail :missing(name)
+  if @store.get(id).is_deleted() { fail :missing(name) }
+  id
 }

@@ -1,19 +1,78 @@
-// The records that describe files, and how each is laid out in its 64 bytes.
+// The records that describe files and their ancestry, and how each is laid out in its 64 bytes.
+//
+// Ancestry is made of entries, each for one read or one write. A job's reads form a chain, and so
+// do the writes that make up a file's contents. An entry stands for its whole chain up to that
+// point, so a write needs just one link to say "everything that this job has read so far". A job
+// that reads n files and writes n more takes 2n entries, and not n².
+//
+//   calibration   write
+//                   ^ origin
+//   job "fit"     read  <- earlier -  read  (of another file)
+//                                       ^ origin
+//   ages                              write  <- earlier -  write  (by another job)
+//
+// `earlier` and `origin` are set when an entry is added, so they only lead to older entries. They
+// never involve a name.
 
 import ../storage/contents { Contents }
 import ../storage/disk { Block }
 import ../storage/names { NameId }
-import ../storage/records { Id, Record }
+import ../storage/records { Id, Record, load_id, store_id }
 
 pub type FileId = Id<File>
+pub type EntryId = Id<Entry>
 
-pub data File { name: NameId, contents: Contents = Contents {} }
+pub data File {
+  name: NameId,
+  contents: Contents = Contents {},
+
+  // The last write in the chain for the present contents. A deleted file has none.
+  latest: EntryId? = none,
+
+  // A deleted file's record is kept until none of its writes are left.
+  write_count: u32 = 0,
+
+  // Tells this chain of writes from every other, even those of a file that had the same address.
+  chain_number: u64 = 0,
+}
+
+pub fn File.is_deleted(self) -> Bool { @latest is none }
+
+pub type Kind = read | write
+
+// An entry's place in a doubly linked list.
+pub data Neighbors { previous: EntryId? = none, next: EntryId? = none }
+
+pub data Entry {
+  kind: Kind,
+  file: FileId,
+
+  // The name of the job, for a read. A job's reads share it, and the first of them owns it.
+  job: NameId? = none,
+
+  // The entry before this one in its chain, and the one after.
+  earlier: EntryId? = none,
+  later: EntryId? = none,
+
+  // For a read, the file's latest write at the time. For a write, the job's latest read, if any.
+  origin: EntryId? = none,
+
+  // The list of entries whose origin is this one, and this one's place in its origin's list.
+  first_dependent: EntryId? = none,
+  siblings: Neighbors = Neighbors {},
+
+  // How many files and running jobs refer to this entry.
+  pins: u32 = 0,
+}
 
 pub File is Record {
   fn decode(bytes: [u8]) -> File {
     File {
       name: NameId(bytes.load_le32(0)),
       contents: Contents { root: Block(bytes.load_le32(4)), size: Size(bytes.load_le64(8)) },
+      latest: load_id(bytes, 16),
+      write_count: bytes.load_le32(20),
+      chain_number: bytes.load_le64(24),
     }
   }
 
@@ -21,5 +80,37 @@ pub File is Record {
     bytes.store_le32(0, u32(@name))
     bytes.store_le32(4, u32(@contents.root))
     bytes.store_le64(8, u64(@contents.size))
+    store_id(edit bytes, 16, @latest)
+    bytes.store_le32(20, @write_count)
+    bytes.store_le64(24, @chain_number)
+  }
+}
+
+pub Entry is Record {
+  fn decode(bytes: [u8]) -> Entry {
+    Entry {
+      kind: if bytes[0] == 0 { :read } else { :write },
+      file: FileId(bytes.load_le32(4)),
+      job: load_id(bytes, 8),
+      earlier: load_id(bytes, 12),
+      later: load_id(bytes, 16),
+      origin: load_id(bytes, 20),
+      first_dependent: load_id(bytes, 24),
+      siblings: Neighbors { previous: load_id(bytes, 28), next: load_id(bytes, 32) },
+      pins: bytes.load_le32(36),
+    }
+  }
+
+  fn encode(self, edit bytes: [u8]) {
+    bytes[0] = u8(Int(@kind))
+    bytes.store_le32(4, u32(@file))
+    store_id(edit bytes, 8, @job)
+    store_id(edit bytes, 12, @earlier)
+    store_id(edit bytes, 16, @later)
+    store_id(edit bytes, 20, @origin)
+    store_id(edit bytes, 24, @first_dependent)
+    store_id(edit bytes, 28, @siblings.previous)
+    store_id(edit bytes, 32, @siblings.next)
+    bytes.store_le32(36, @pins)
   }
 }

@@ -1,7 +1,8 @@
 import ../storage/records { Store }
 
-test "a file record reads back as it was stored" (file: File) {
+test "records read back as they were stored" (file: File, entry: Entry) {
   var store = Store.new(1)
-  id = store.add(file)
-  expect store.get(id) == file
+  file_id = store.add(file)
+  entry_id = store.add(entry)
+  expect store.get(file_id) == file and store.get(entry_id) == entry
 }

@@ -30,6 +30,7 @@ test "a rename replaces the file that had the name" {
   files.rename("old", "old")
   expect files.names() == ["old"] and files.read(job, "old") == "2"
 
+  files.finish(job)
   files.remove("old")
   expect files.usage().used_blocks == 0
 }

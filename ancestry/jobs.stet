@@ -1,0 +1,87 @@
+// Watches a running job. Its reads are only remembered in memory until it next writes, so a read
+// never takes room on the disk, and a job that writes nothing leaves no records.
+
+import ../storage/names { NameId }
+import ../storage/records { Store }
+import ./entries
+import ./layout { Entry, EntryId, File, FileId }
+
+// A file as a job found it.
+data Reading { file: FileId, write: EntryId }
+
+pub type RunningJob {
+  name: Text,
+
+  // The reads that have no entries yet. Each pins the write that it saw.
+  pending: List<Reading> = [],
+
+  // The end of the job's chain of reads, which it pins.
+  last_read: EntryId? = none,
+
+  // The latest reading of each file.
+  inputs: Map<FileId, Reading> = Map(),
+
+  // For each chain of writes that the job has added to, the read that it last linked there.
+  outputs: Map<u64, EntryId> = Map(),
+}
+
+pub fn RunningJob.new(name: Str) -> RunningJob { RunningJob { name } }
+
+pub fn RunningJob.note_read(edit self, edit store: Store, id: FileId) {
+  write = store.get(id).latest else panic("a deleted file can't be read")
+  reading = Reading { file: id, write }
+  if @inputs.put(id, reading) == reading { return }
+  entries.pin(edit store, write)
+  @pending.push(reading)
+}
+
+// Whether the job has read anything that it hasn't yet linked to a file's present contents.
+pub fn RunningJob.has_news_for(self, file: File) -> Bool {
+  not @pending.is_empty() or @outputs.get(file.chain_number) != @last_read
+}
+
+// How many records `record_write` would add.
+pub fn RunningJob.records_for_write(self) -> Int {
+  needs_name = @last_read is none and not @pending.is_empty()
+  1 + @pending.size + if needs_name { names.records_for(@name) } else { 0 }
+}
+
+// Adds a write to the end of a file's chain, with all of the job's reads as its sources.
+pub fn RunningJob.record_write(edit self, edit store: Store, id: FileId) {
+  @record_reads(edit store)
+  file = store.get(id)
+  entry = Entry { kind: :write, file: id, earlier: file.latest, origin: @last_read }
+  write = entries.add(edit store, entry)
+  store.update(id, (edit it) => { it.latest = write })
+  if @last_read is some(linked) { @outputs[file.chain_number] = linked }
+}
+
+fn RunningJob.record_reads(edit self, edit store: Store) {
+  if @pending.is_empty() { return }
+  job: NameId? = match @last_read {
+    some(id) => store.get(id).job
+    none => names.add(edit store, @name)
+  }
+
+  for reading in @pending {
+    entry = Entry {
+      kind: :read,
+      file: reading.file,
+      job,
+      earlier: @last_read,
+      origin: reading.write,
+    }
+
+    @last_read = entries.add(edit store, entry)
+
+    // From here on it's the entry that keeps the write.
+    store.update(reading.write, (edit it) => { it.pins -= 1 })
+  }
+
+  @pending.clear()
+}
+
+pub fn RunningJob.finish(take self, edit store: Store, edit forgotten: List<FileId>) {
+  for reading in @pending { entries.unpin(edit store, reading.write, edit forgotten) }
+  if @last_read is some(id) { entries.unpin(edit store, id, edit forgotten) }
+}

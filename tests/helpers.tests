@@ -1,0 +1,15 @@
+import lineage { FileSystem }
+
+// Runs a job that reads its inputs and saves them, joined, as its output.
+pub fn derive(edit files: FileSystem, output: Str, inputs: [Str]) {
+  job = files.start("make {output}")
+  files.save(job, output, inputs.flat_map(input => files.read(job, input)))
+  files.finish(job)
+}
+
+// Runs a job that saves a file without reading anything.
+pub fn measure(edit files: FileSystem, name: Str, bytes: Str) {
+  job = files.start("measure")
+  files.save(job, name, bytes)
+  files.finish(job)
+}
