@@ -8,6 +8,7 @@ pub module
 import ./ancestry/entries
 import ./ancestry/jobs { RunningJob }
 import ./ancestry/layout { EntryId, File, FileId }
+import ./ancestry/sources
 import ./storage/contents { Contents, blocks_for }
 import ./storage/disk
 import ./storage/names
@@ -15,6 +16,8 @@ import ./storage/records { Store }
 
 // The size of a disk, in blocks of 512 bytes.
 pub type Capacity = disk.Capacity
+
+pub type Source = sources.Source
 
 pub type Problem = missing(Text) | job_finished | disk_full
 
@@ -216,6 +219,12 @@ pub fn FileSystem.details(self, name: Str) -> Details fails Problem {
   Details { size: @store.get(@find(name)).contents.size }
 }
 
+// Where a file came from: its sources, direct and indirect, nearest first. A source is listed once
+// for each job that read it, and again if a job read it both before and after it was written.
+pub fn FileSystem.sources(self, name: Str) -> List<Source> fails Problem {
+  sources.behind(@store, @latest_write(name))
+}
+
 pub fn FileSystem.usage(self) -> Usage {
   Usage {
     used_blocks: @store.disk.used_blocks,
@@ -228,4 +237,9 @@ fn FileSystem.find(self, name: Str) -> FileId fails Problem {
   id = @directory.get(name) else fail :missing(name)
   if @store.get(id).is_deleted() { fail :missing(name) }
   id
+}
+
+fn FileSystem.latest_write(self, name: Str) -> EntryId fails Problem {
+  id = @directory.get(name) else fail :missing(name)
+  @store.get(id).latest else fail :missing(name)
 }

@@ -13,3 +13,7 @@ pub fn measure(edit files: FileSystem, name: Str, bytes: Str) {
   files.save(job, name, bytes)
   files.finish(job)
 }
+
+pub fn source_names(files: FileSystem, name: Str) -> List<Text> {
+  files.sources(name).map(source => source.name)
+}

@@ -1,0 +1,76 @@
+// Answers "where did this come from?"
+
+import ../storage/names
+import ../storage/records { Store }
+import ./layout { Entry, EntryId }
+
+// One job's reading of one file, on the way to a result.
+pub data Source {
+  // What the file is called now, or was called when it was deleted.
+  name: Text,
+  is_deleted: Bool,
+
+  // The job that read it, and the file that the job then wrote. If the job wrote several that lead
+  // to the result, it's the nearest of them.
+  job: Text,
+  used_for: Text,
+
+  // 1 for a direct source, 2 for a source of one of those, and so on.
+  distance: Size,
+}
+
+// A read, and the write that it was found behind.
+data Found { read: EntryId, write: EntryId, distance: Size }
+
+// Lists each read that a write descends from, nearest first.
+pub fn behind(store: Store, write: EntryId) -> List<Source> {
+  var found = List<Found>(), visited = Set<EntryId>()
+  add_direct_reads(store, write, 1, edit visited, edit found)
+
+  var done = 0
+  while done < found.size {
+    next = found[done]
+    seen = store.get(next.read).origin else panic("a read has an origin")
+    add_direct_reads(store, seen, next.distance + 1, edit visited, edit found)
+    done += 1
+  }
+
+  found.map(each => describe(store, each))
+}
+
+// Adds the reads behind a chain of writes, oldest first. Once a walk down a chain meets an entry
+// that has been visited, so has the rest of that chain.
+fn add_direct_reads(
+  store: Store,
+  last_write: EntryId,
+  distance: Size,
+  edit visited: Set<EntryId>,
+  edit found: List<Found>,
+) {
+  start = found.size
+  var next_write: EntryId? = last_write
+  while next_write is some(write) and visited.add(write) {
+    var next_read = store.get(write).origin
+    while next_read is some(read) and visited.add(read) {
+      found.push(Found { read, write, distance })
+      next_read = store.get(read).earlier
+    }
+
+    next_write = store.get(write).earlier
+  }
+
+  found[start..].reverse()
+}
+
+fn describe(store: Store, found: Found) -> Source {
+  read = store.get(found.read)
+  Source {
+    name: file_name(store, read),
+    is_deleted: store.get(read.file).is_deleted(),
+    job: names.text(store, read.job else panic("a read has a job")),
+    used_for: file_name(store, store.get(found.write)),
+    distance: found.distance,
+  }
+}
+
+fn file_name(store: Store, entry: Entry) -> Text { names.text(store, store.get(entry.file).name) }

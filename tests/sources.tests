@@ -1,0 +1,66 @@
+// Where a result came from.
+import lineage { FileSystem, Source }
+import ./helpers { derive, measure, source_names }
+
+// counts and calibration -> ratios -> ages
+fn dated_cave() -> FileSystem {
+  var files = FileSystem.new()
+  measure(edit files, "counts", "17")
+  measure(edit files, "calibration", "1.02")
+  derive(edit files, "ratios", ["counts", "calibration"])
+  derive(edit files, "ages", ["ratios"])
+  files
+}
+
+test "sources are listed nearest first, with the job that read each" {
+  sources = dated_cave().sources("ages")
+  expect sources.map(it => "{it.distance}: {it.job} read {it.name} for {it.used_for}") == [
+    "1: make ages read ratios for ages",
+    "2: make ratios read counts for ratios",
+    "2: make ratios read calibration for ratios",
+  ]
+}
+
+test "only what a job read before a write is a source of it" {
+  var files = dated_cave()
+  job = files.start("report")
+  other = files.start("look")
+  _ = files.read(job, "counts")
+  _ = files.read(other, "ages")
+  files.save(job, "first", "a")
+  _ = files.read(job, "calibration")
+  files.save(job, "second", "b")
+  expect source_names(files, "first") == ["counts"]
+  expect source_names(files, "second") == ["counts", "calibration"]
+}
+
+test "appending keeps a file's sources, and saving replaces them" {
+  var files = dated_cave()
+  measure(edit files, "depths", "10")
+  job = files.start("add depths")
+  files.append(job, "ratios", files.read(job, "depths"))
+  expect source_names(files, "ratios") == ["counts", "calibration", "depths"]
+
+  files.save(job, "ratios", "0.9")
+  expect source_names(files, "ratios") == ["depths"]
+
+  // The ages were made before either write.
+  expect source_names(files, "ages") == ["ratios", "counts", "calibration"]
+}
+
+test "ancestry follows a file through a rename, and not its old name" {
+  var files = dated_cave()
+  files.rename("ratios", "ratios 2026")
+  files.rename("ages", "published")
+  measure(edit files, "ratios", "unrelated")
+  expect source_names(files, "published") == ["ratios 2026", "counts", "calibration"]
+}
+
+test "ancestry leads through deleted files" {
+  var files = dated_cave()
+  files.remove("ratios")
+  files.rename("calibration", "counts")
+  expect files.sources("ages").map(it => (it.name, it.is_deleted))
+    == [("ratios", true), ("counts", true), ("counts", false)]
+  expect files.sources("ratios") fails :missing("ratios")
+}
