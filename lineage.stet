@@ -36,7 +36,9 @@ pub type Job { number: Int }
 
 Job is Equal
 
-pub data Details { size: Size }
+// A file's first generation is 1. A new one starts with each `save`, and whenever writing more to
+// the present one would make it its own ancestor.
+pub data Details { size: Size, generation: Size }
 
 // `records` counts every kind: those for files, for names and for ancestry.
 pub data Usage { used_blocks: Size, free_blocks: Size, records: Size }
@@ -142,6 +144,7 @@ fn FileSystem.start_chain(edit self, job: Job, id: FileId) {
   @store.update(id, (edit file) => {
     file.latest = none
     file.chain_number = chain_number
+    file.start_generation()
   })
 
   // The old chain is let go last, or the file would be forgotten along with it.
@@ -216,7 +219,8 @@ pub fn FileSystem.names(self) -> List<Text> {
 }
 
 pub fn FileSystem.details(self, name: Str) -> Details fails Problem {
-  Details { size: @store.get(@find(name)).contents.size }
+  file = @store.get(@find(name))
+  Details { size: file.contents.size, generation: file.generation }
 }
 
 // Where a file came from: its sources, direct and indirect, nearest first. A source is listed once

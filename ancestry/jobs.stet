@@ -5,6 +5,7 @@ import ../storage/names { NameId }
 import ../storage/records { Store }
 import ./entries
 import ./layout { Entry, EntryId, File, FileId }
+import ./loops
 
 // A file as a job found it.
 data Reading { file: FileId, write: EntryId }
@@ -32,6 +33,7 @@ pub fn RunningJob.note_read(edit self, edit store: Store, id: FileId) {
   reading = Reading { file: id, write }
   if @inputs.put(id, reading) == reading { return }
   entries.pin(edit store, write)
+  store.update(id, (edit file) => { file.is_generation_read = true })
   @pending.push(reading)
 }
 
@@ -46,14 +48,32 @@ pub fn RunningJob.records_for_write(self) -> Int {
   1 + @pending.size + if needs_name { names.records_for(@name) } else { 0 }
 }
 
-// Adds a write to the end of a file's chain, with all of the job's reads as its sources.
+// Adds a write to the end of a file's chain, with all of the job's reads as its sources. It starts
+// a new generation if the present one would otherwise become its own ancestor.
 pub fn RunningJob.record_write(edit self, edit store: Store, id: FileId) {
   @record_reads(edit store)
+  if @would_loop(store, store.get(id)) { store.update(id, (edit it) => it.start_generation()) }
+
   file = store.get(id)
-  entry = Entry { kind: :write, file: id, earlier: file.latest, origin: @last_read }
+  entry = Entry {
+    kind: :write,
+    file: id,
+    generation: file.generation,
+    earlier: file.latest,
+    origin: @last_read,
+  }
+
   write = entries.add(edit store, entry)
   store.update(id, (edit it) => { it.latest = write })
   if @last_read is some(linked) { @outputs[file.chain_number] = linked }
+}
+
+fn RunningJob.would_loop(self, store: Store, file: File) -> Bool {
+  if not file.is_generation_read { return false }
+  read = @last_read else return false
+  write = file.latest else return false
+  linked = [@outputs.get(file.chain_number).map(id => id), store.get(write).origin]
+  loops.descends_from(store, read, write, linked)
 }
 
 fn RunningJob.record_reads(edit self, edit store: Store) {
@@ -67,6 +87,7 @@ fn RunningJob.record_reads(edit self, edit store: Store) {
     entry = Entry {
       kind: :read,
       file: reading.file,
+      generation: store.get(reading.write).generation,
       job,
       earlier: @last_read,
       origin: reading.write,

@@ -34,6 +34,15 @@ pub data File {
 
   // Tells this chain of writes from every other, even those of a file that had the same address.
   chain_number: u64 = 0,
+
+  // The generation that's being written, counting from 1, and whether any job has read it.
+  generation: Size = 0,
+  is_generation_read: Bool = false,
+}
+
+pub fn File.start_generation(edit self) {
+  @generation += 1
+  @is_generation_read = false
 }
 
 pub fn File.is_deleted(self) -> Bool { @latest is none }
@@ -46,6 +55,7 @@ pub data Neighbors { previous: EntryId? = none, next: EntryId? = none }
 pub data Entry {
   kind: Kind,
   file: FileId,
+  generation: Size,
 
   // The name of the job, for a read. A job's reads share it, and the first of them owns it.
   job: NameId? = none,
@@ -73,6 +83,8 @@ pub File is Record {
       latest: load_id(bytes, 16),
       write_count: bytes.load_le32(20),
       chain_number: bytes.load_le64(24),
+      generation: Size(bytes.load_le64(32)),
+      is_generation_read: bytes[40] != 0,
     }
   }
 
@@ -83,6 +95,8 @@ pub File is Record {
     store_id(edit bytes, 16, @latest)
     bytes.store_le32(20, @write_count)
     bytes.store_le64(24, @chain_number)
+    bytes.store_le64(32, u64(@generation))
+    bytes[40] = u8(Int(@is_generation_read))
   }
 }
 
@@ -98,6 +112,7 @@ pub Entry is Record {
       first_dependent: load_id(bytes, 24),
       siblings: Neighbors { previous: load_id(bytes, 28), next: load_id(bytes, 32) },
       pins: bytes.load_le32(36),
+      generation: Size(bytes.load_le64(40)),
     }
   }
 
@@ -112,5 +127,6 @@ pub Entry is Record {
     store_id(edit bytes, 28, @siblings.previous)
     store_id(edit bytes, 32, @siblings.next)
     bytes.store_le32(36, @pins)
+    bytes.store_le64(40, u64(@generation))
   }
 }

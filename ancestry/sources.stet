@@ -8,6 +8,7 @@ import ./layout { Entry, EntryId }
 pub data Source {
   // What the file is called now, or was called when it was deleted.
   name: Text,
+  generation: Size,
   is_deleted: Bool,
 
   // The job that read it, and the file that the job then wrote. If the job wrote several that lead
@@ -66,6 +67,7 @@ fn describe(store: Store, found: Found) -> Source {
   read = store.get(found.read)
   Source {
     name: file_name(store, read),
+    generation: read.generation,
     is_deleted: store.get(read.file).is_deleted(),
     job: names.text(store, read.job else panic("a read has a job")),
     used_for: file_name(store, store.get(found.write)),

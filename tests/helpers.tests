@@ -17,3 +17,11 @@ pub fn measure(edit files: FileSystem, name: Str, bytes: Str) {
 pub fn source_names(files: FileSystem, name: Str) -> List<Text> {
   files.sources(name).map(source => source.name)
 }
+
+// Runs a job that reads its inputs and appends a byte to its output.
+pub fn extend(edit files: FileSystem, output: Str, inputs: [Str]) {
+  job = files.start("extend {output}")
+  for input in inputs { _ = files.read(job, input) }
+  files.append(job, output, "+")
+  files.finish(job)
+}
