@@ -9,6 +9,7 @@ import ./ancestry/entries
 import ./ancestry/jobs { RunningJob }
 import ./ancestry/layout { EntryId, File, FileId }
 import ./ancestry/sources
+import ./ancestry/staleness
 import ./storage/contents { Contents, blocks_for }
 import ./storage/disk
 import ./storage/names
@@ -115,8 +116,10 @@ fn FileSystem.write(edit self, job: Job, name: Str, placement: Placement, bytes:
   before = known.map(id => @store.get(id))
   var contents = before?.contents else Contents {}
   (offset, size) = placement.offset_and_size(contents.size, bytes.size)
-  starts_over = placement is :whole or before?.latest is none
-  needs_entry = starts_over or (before is some(file) and writer.has_news_for(file))
+  is_new = before?.latest is none
+  is_change = is_new or size != contents.size or not contents.holds(@store.disk, offset, bytes)
+  starts_over = is_new or placement is :whole
+  needs_entry = starts_over or (known is some(id) and writer.has_news_for(@store, id))
 
   var records = if needs_entry { writer.records_for_write() } else { 0 }
   if known is none { records += 1 + names.records_for(name) }
@@ -129,6 +132,7 @@ fn FileSystem.write(edit self, job: Job, name: Str, placement: Placement, bytes:
   id = known else @create(name)
   @store.update(id, (edit file) => { file.contents = contents })
 
+  if is_change { @running[job.number].note_change(edit @store, id) }
   if starts_over {
     @start_chain(job, id)
   } else if needs_entry {
@@ -170,14 +174,18 @@ fn FileSystem.create(edit self, name: Str) -> FileId {
   id
 }
 
-// Gives a file another name. Any file that had that name is deleted.
+// Gives a file another name. Any file that had that name is deleted, and counts as changed.
 pub fn FileSystem.rename(edit self, from: Str, to: Str) fails Problem {
   id = @find(from)
   if from == to { return }
   more_records = names.records_for(to) - names.records_for(from)
   if not @store.has_room(max(more_records, 0), 0) { fail :disk_full }
 
-  if @directory.swap_remove(to) is some(displaced) { @delete(displaced) }
+  if @directory.swap_remove(to) is some(displaced) {
+    staleness.note_change(edit @store, displaced)
+    @delete(displaced)
+  }
+
   names.remove(edit @store, @store.get(id).name)
   stored_name = names.add(edit @store, to)
   @store.update(id, (edit file) => { file.name = stored_name })
@@ -186,6 +194,7 @@ pub fn FileSystem.rename(edit self, from: Str, to: Str) fails Problem {
 }
 
 // Deletes a file and frees its contents. Its records stay while anything made from it survives.
+// This makes nothing stale, until another file takes the name.
 pub fn FileSystem.remove(edit self, name: Str) fails Problem { @delete(@find(name)) }
 
 fn FileSystem.delete(edit self, id: FileId) {
@@ -227,6 +236,12 @@ pub fn FileSystem.details(self, name: Str) -> Details fails Problem {
 // for each job that read it, and again if a job read it both before and after it was written.
 pub fn FileSystem.sources(self, name: Str) -> List<Source> fails Problem {
   sources.behind(@store, @latest_write(name))
+}
+
+// Whether any of a file's sources, direct or indirect, has changed since it was read. The one
+// exception is a job's own change to a file that it's updating in place.
+pub fn FileSystem.is_stale(self, name: Str) -> Bool fails Problem {
+  staleness.is_stale(@store, @latest_write(name))
 }
 
 pub fn FileSystem.usage(self) -> Usage {

@@ -3,20 +3,19 @@
 import ../storage/names
 import ../storage/records { Store }
 import ./layout { Entry, EntryId, FileId, Neighbors }
+import ./staleness
 
 // Stores an entry, and links it from its `earlier` and its `origin`. It starts with one pin, and
 // takes over the pin that was on the end of its chain.
-pub fn add(edit store: Store, entry: Entry) -> EntryId {
-  next = if entry.origin is some(origin) { store.get(origin).first_dependent } else { none }
-  id = store.add(Entry { ..entry, siblings: Neighbors { next }, pins: 1 })
-  if next is some(sibling) {
-    store.update(sibling, (edit it) => { it.siblings.previous = id })
-  }
+pub fn add(edit store: Store, take entry: Entry) -> EntryId {
+  entry.pins = 1
+  staleness.inherit(store, edit entry)
+  if entry.origin is some(origin) { entry.siblings.next = store.get(origin).first_dependent }
+  if entry.is_watching() { entry.watchers.next = store.get(entry.file).first_watcher }
+  id = store.add(entry)
 
-  if entry.origin is some(origin) {
-    store.update(origin, (edit it) => { it.first_dependent = id })
-  }
-
+  if entry.origin is some(origin) { join_siblings(edit store, origin, id, entry.siblings) }
+  if entry.is_watching() { join_watchers(edit store, entry.file, id, entry.watchers) }
   if entry.earlier is some(earlier) {
     store.update(earlier, (edit it) => {
       it.later = id
@@ -68,11 +67,20 @@ fn remove(edit store: Store, id: EntryId, entry: Entry) {
   }
 
   if entry.origin is some(origin) { leave_siblings(edit store, origin, entry.siblings) }
+  if entry.is_watching() { leave_watchers(edit store, entry.file, entry.watchers) }
   if entry.kind is :write {
     store.update(entry.file, (edit file) => { file.write_count -= 1 })
   }
 
   store.remove(id)
+}
+
+fn join_siblings(edit store: Store, origin: EntryId, id: EntryId, place: Neighbors) {
+  if place.next is some(next) {
+    store.update(next, (edit it) => { it.siblings.previous = id })
+  }
+
+  store.update(origin, (edit it) => { it.first_dependent = id })
 }
 
 fn leave_siblings(edit store: Store, origin: EntryId, place: Neighbors) {
@@ -84,5 +92,25 @@ fn leave_siblings(edit store: Store, origin: EntryId, place: Neighbors) {
     store.update(previous, (edit it) => { it.siblings.next = place.next })
   } else {
     store.update(origin, (edit it) => { it.first_dependent = place.next })
+  }
+}
+
+fn join_watchers(edit store: Store, file: FileId, id: EntryId, place: Neighbors) {
+  if place.next is some(next) {
+    store.update(next, (edit it) => { it.watchers.previous = id })
+  }
+
+  store.update(file, (edit it) => { it.first_watcher = id })
+}
+
+fn leave_watchers(edit store: Store, file: FileId, place: Neighbors) {
+  if place.next is some(next) {
+    store.update(next, (edit it) => { it.watchers.previous = place.previous })
+  }
+
+  if place.previous is some(previous) {
+    store.update(previous, (edit it) => { it.watchers.next = place.next })
+  } else {
+    store.update(file, (edit it) => { it.first_watcher = place.next })
   }
 }

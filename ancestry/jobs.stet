@@ -6,9 +6,14 @@ import ../storage/records { Store }
 import ./entries
 import ./layout { Entry, EntryId, File, FileId }
 import ./loops
+import ./staleness
 
 // A file as a job found it.
-data Reading { file: FileId, write: EntryId }
+data Reading { file: FileId, write: EntryId, changes: u64 }
+
+// `expected_changes` is what the file's count of changes would be if no other job had changed it
+// since this one first read it.
+data Input { latest: Reading, expected_changes: u64 }
 
 pub type RunningJob {
   name: Text,
@@ -19,8 +24,8 @@ pub type RunningJob {
   // The end of the job's chain of reads, which it pins.
   last_read: EntryId? = none,
 
-  // The latest reading of each file.
-  inputs: Map<FileId, Reading> = Map(),
+  // Each file that the job has read.
+  inputs: Map<FileId, Input> = Map(),
 
   // For each chain of writes that the job has added to, the read that it last linked there.
   outputs: Map<u64, EntryId> = Map(),
@@ -29,17 +34,39 @@ pub type RunningJob {
 pub fn RunningJob.new(name: Str) -> RunningJob { RunningJob { name } }
 
 pub fn RunningJob.note_read(edit self, edit store: Store, id: FileId) {
-  write = store.get(id).latest else panic("a deleted file can't be read")
-  reading = Reading { file: id, write }
-  if @inputs.put(id, reading) == reading { return }
+  file = store.get(id)
+  write = file.latest else panic("a deleted file can't be read")
+  reading = Reading { file: id, write, changes: file.changes }
+  if edit @inputs.get(id) is some(input) {
+    if input.latest == reading { return }
+    input.latest = reading
+  } else {
+    @inputs[id] = Input { latest: reading, expected_changes: file.changes }
+  }
+
   entries.pin(edit store, write)
-  store.update(id, (edit file) => { file.is_generation_read = true })
+  store.update(id, (edit it) => { it.is_generation_read = true })
   @pending.push(reading)
 }
 
-// Whether the job has read anything that it hasn't yet linked to a file's present contents.
-pub fn RunningJob.has_news_for(self, file: File) -> Bool {
-  not @pending.is_empty() or @outputs.get(file.chain_number) != @last_read
+pub fn RunningJob.note_change(edit self, edit store: Store, id: FileId) {
+  staleness.note_change(edit store, id)
+  if edit @inputs.get(id) is some(input) { input.expected_changes += 1 }
+}
+
+// Whether another job has changed a file since this one read it. If this one then writes to it,
+// it's working from contents that are out of date.
+fn RunningJob.is_overtaken(self, store: Store, id: FileId) -> Bool {
+  @inputs.get(id) is some(input) and input.expected_changes != store.get(id).changes
+}
+
+// Whether adding to a file would tell its ancestry something that it doesn't say already.
+pub fn RunningJob.has_news_for(self, store: Store, id: FileId) -> Bool {
+  file = store.get(id)
+  write = file.latest else return true
+  not @pending.is_empty()
+    or @outputs.get(file.chain_number) != @last_read
+    or (@is_overtaken(store, id) and not staleness.is_stale(store, write))
 }
 
 // How many records `record_write` would add.
@@ -61,6 +88,7 @@ pub fn RunningJob.record_write(edit self, edit store: Store, id: FileId) {
     generation: file.generation,
     earlier: file.latest,
     origin: @last_read,
+    freshness: if @is_overtaken(store, id) { :stale } else { :fresh },
   }
 
   write = entries.add(edit store, entry)
@@ -91,6 +119,7 @@ fn RunningJob.record_reads(edit self, edit store: Store) {
       job,
       earlier: @last_read,
       origin: reading.write,
+      has_changed: store.get(reading.file).changes != reading.changes,
     }
 
     @last_read = entries.add(edit store, entry)

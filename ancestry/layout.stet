@@ -18,6 +18,7 @@ import ../storage/contents { Contents }
 import ../storage/disk { Block }
 import ../storage/names { NameId }
 import ../storage/records { Id, Record, load_id, store_id }
+import ./freshness { Freshness }
 
 pub type FileId = Id<File>
 pub type EntryId = Id<Entry>
@@ -38,6 +39,10 @@ pub data File {
   // The generation that's being written, counting from 1, and whether any job has read it.
   generation: Size = 0,
   is_generation_read: Bool = false,
+
+  // How many times the bytes have changed, and the list of reads that came after the last change.
+  changes: u64 = 0,
+  first_watcher: EntryId? = none,
 }
 
 pub fn File.start_generation(edit self) {
@@ -73,7 +78,15 @@ pub data Entry {
 
   // How many files and running jobs refer to this entry.
   pins: u32 = 0,
+  freshness: Freshness = :fresh,
+
+  // For a read, whether the file has changed since. Until it does, the read has a place among the
+  // file's watchers.
+  has_changed: Bool = false,
+  watchers: Neighbors = Neighbors {},
 }
+
+pub fn Entry.is_watching(self) -> Bool { @kind is :read and not @has_changed }
 
 pub File is Record {
   fn decode(bytes: [u8]) -> File {
@@ -85,6 +98,8 @@ pub File is Record {
       chain_number: bytes.load_le64(24),
       generation: Size(bytes.load_le64(32)),
       is_generation_read: bytes[40] != 0,
+      first_watcher: load_id(bytes, 44),
+      changes: bytes.load_le64(48),
     }
   }
 
@@ -97,6 +112,8 @@ pub File is Record {
     bytes.store_le64(24, @chain_number)
     bytes.store_le64(32, u64(@generation))
     bytes[40] = u8(Int(@is_generation_read))
+    store_id(edit bytes, 44, @first_watcher)
+    bytes.store_le64(48, @changes)
   }
 }
 
@@ -104,6 +121,7 @@ pub Entry is Record {
   fn decode(bytes: [u8]) -> Entry {
     Entry {
       kind: if bytes[0] == 0 { :read } else { :write },
+      has_changed: bytes[1] != 0,
       file: FileId(bytes.load_le32(4)),
       job: load_id(bytes, 8),
       earlier: load_id(bytes, 12),
@@ -113,11 +131,14 @@ pub Entry is Record {
       siblings: Neighbors { previous: load_id(bytes, 28), next: load_id(bytes, 32) },
       pins: bytes.load_le32(36),
       generation: Size(bytes.load_le64(40)),
+      watchers: Neighbors { previous: load_id(bytes, 48), next: load_id(bytes, 52) },
+      freshness: decode_freshness(bytes.load_le32(56)),
     }
   }
 
   fn encode(self, edit bytes: [u8]) {
     bytes[0] = u8(Int(@kind))
+    bytes[1] = u8(Int(@has_changed))
     bytes.store_le32(4, u32(@file))
     store_id(edit bytes, 8, @job)
     store_id(edit bytes, 12, @earlier)
@@ -128,5 +149,27 @@ pub Entry is Record {
     store_id(edit bytes, 32, @siblings.next)
     bytes.store_le32(36, @pins)
     bytes.store_le64(40, u64(@generation))
+    store_id(edit bytes, 48, @watchers.previous)
+    store_id(edit bytes, 52, @watchers.next)
+    bytes.store_le32(56, encode_freshness(@freshness))
+  }
+}
+
+// Freshness is stored as a file's address, or as a number that's too low to be one.
+fn encode_freshness(freshness: Freshness) -> u32 {
+  claim decode_freshness(result) == freshness
+
+  match freshness {
+    :fresh => 0
+    :stale => 1
+    :only_changed(file) => u32(file)
+  }
+}
+
+fn decode_freshness(stored: u32) -> Freshness {
+  match stored {
+    0 => :fresh
+    1 => :stale
+    else => :only_changed(FileId(stored))
   }
 }

@@ -11,6 +11,9 @@ pub data Source {
   generation: Size,
   is_deleted: Bool,
 
+  // Whether the file has changed since this reading of it.
+  has_changed: Bool,
+
   // The job that read it, and the file that the job then wrote. If the job wrote several that lead
   // to the result, it's the nearest of them.
   job: Text,
@@ -69,6 +72,7 @@ fn describe(store: Store, found: Found) -> Source {
     name: file_name(store, read),
     generation: read.generation,
     is_deleted: store.get(read.file).is_deleted(),
+    has_changed: read.has_changed,
     job: names.text(store, read.job else panic("a read has a job")),
     used_for: file_name(store, store.get(found.write)),
     distance: found.distance,

@@ -13,7 +13,7 @@ pub trait Record: Plain {
 }
 
 // A record's address, which is its block times eight, plus its slot. "None" is stored as 0.
-pub type Id<R> = distinct u32 where it > 0
+pub type Id<R> = distinct u32 where it >= 8
 
 pub fn load_id<R>(bytes: [u8], at: Size) -> Id<R>? {
   require at + 4 <= bytes.size

@@ -25,3 +25,13 @@ pub fn extend(edit files: FileSystem, output: Str, inputs: [Str]) {
   files.append(job, output, "+")
   files.finish(job)
 }
+
+// counts and calibration -> ratios -> ages
+pub fn dated_cave() -> FileSystem {
+  var files = FileSystem.new()
+  measure(edit files, "counts", "17")
+  measure(edit files, "calibration", "1.02")
+  derive(edit files, "ratios", ["counts", "calibration"])
+  derive(edit files, "ages", ["ratios"])
+  files
+}

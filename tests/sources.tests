@@ -1,16 +1,5 @@
 // Where a result came from.
-import lineage { FileSystem, Source }
-import ./helpers { derive, measure, source_names }
-
-// counts and calibration -> ratios -> ages
-fn dated_cave() -> FileSystem {
-  var files = FileSystem.new()
-  measure(edit files, "counts", "17")
-  measure(edit files, "calibration", "1.02")
-  derive(edit files, "ratios", ["counts", "calibration"])
-  derive(edit files, "ages", ["ratios"])
-  files
-}
+import ./helpers { dated_cave, measure, source_names }
 
 test "sources are listed nearest first, with the job that read each" {
   sources = dated_cave().sources("ages")

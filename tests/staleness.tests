@@ -1,0 +1,102 @@
+// What a change makes stale.
+import lineage { FileSystem }
+import ./helpers { dated_cave, derive, extend, measure }
+
+fn stale(files: FileSystem) -> List<Text> { files.names().filter(name => files.is_stale(name)) }
+
+test "a corrected calibration makes results stale until each is redone" {
+  var files = dated_cave()
+  derive(edit files, "count plot", ["counts"])
+  expect stale(files).is_empty()
+
+  measure(edit files, "calibration", "1.03")
+  expect stale(files) == ["ages", "ratios"]
+  expect files.sources("ages").filter(it => it.has_changed).map(it => it.name) == ["calibration"]
+
+  // Redoing the ages from stale ratios doesn't help.
+  derive(edit files, "ages", ["ratios"])
+  derive(edit files, "ratios", ["counts", "calibration"])
+  expect stale(files) == ["ages"]
+  derive(edit files, "ages", ["ratios"])
+  expect stale(files).is_empty()
+}
+
+test "a change between a job's read and its write is noticed" {
+  var files = dated_cave()
+  job = files.start("plot")
+  counts = files.read(job, "counts")
+  extend(edit files, "counts", [])
+  files.save(job, "count plot", counts)
+  expect files.is_stale("count plot")
+}
+
+test "writing the same bytes is no change, and doesn't hide a later one" {
+  var files = dated_cave()
+  measure(edit files, "calibration", "1.02")
+  job = files.start("touch")
+  files.write_at(job, "calibration", 2, "0")
+  files.append(job, "calibration", "")
+  expect stale(files).is_empty()
+
+  files.write_at(job, "calibration", 2, "1")
+  expect stale(files) == ["ages", "ratios"]
+}
+
+test "renaming and deleting make nothing stale, and don't hide a later change" {
+  var files = dated_cave()
+  files.rename("calibration", "curve")
+  files.remove("ratios")
+  expect stale(files).is_empty()
+
+  measure(edit files, "curve", "1.03")
+  expect stale(files) == ["ages"]
+}
+
+test "a source has changed once another file takes its place" {
+  var files = dated_cave()
+  if each(true, false) { files.remove("calibration") }
+  if each(true, false) {
+    measure(edit files, "calibration", "1.03")
+  } else {
+    measure(edit files, "draft", "1.03")
+    files.rename("draft", "calibration")
+  }
+
+  expect stale(files) == ["ages", "ratios"]
+}
+
+test "a file that's updated in place is fresh until one of its other sources changes" {
+  var files = dated_cave()
+  for _ in 0..3 { derive(edit files, "ratios", ["ratios", "ratios"]) }
+  expect stale(files) == ["ages"]
+  derive(edit files, "ages", ["ratios"])
+  expect stale(files).is_empty()
+
+  measure(edit files, "counts", "18")
+  expect stale(files) == ["ages", "ratios"]
+}
+
+test "an update in place spoils what the job made from the old contents" {
+  var files = dated_cave()
+  job = files.start("correct")
+  files.save(job, "backup", files.read(job, "calibration"))
+  files.save(job, "calibration", "1.03")
+  expect files.is_stale("backup") and not files.is_stale("calibration")
+}
+
+test "an update in place is stale if another job got there first" {
+  var files = dated_cave()
+  job = files.start("correct")
+  _ = files.read(job, "calibration")
+  if each(true, false) { files.append(job, "calibration", "5") }
+  extend(edit files, "calibration", [])
+  expect not files.is_stale("calibration")
+  files.append(job, "calibration", "5")
+  expect files.is_stale("calibration")
+}
+
+test "a result that's fed back into its source is stale, and so is the source" {
+  var files = dated_cave()
+  extend(edit files, "calibration", ["ages"])
+  expect stale(files) == ["ages", "calibration", "ratios"]
+}
