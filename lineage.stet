@@ -41,8 +41,16 @@ Job is Equal
 // the present one would make it its own ancestor.
 pub data Details { size: Size, generation: Size }
 
-// `records` counts every kind: those for files, for names and for ancestry.
-pub data Usage { used_blocks: Size, free_blocks: Size, records: Size }
+pub data Usage {
+  used_blocks: Size,
+  free_blocks: Size,
+
+  // Records of every kind: for files, for names and for ancestry.
+  records: Size,
+
+  // The files that have records, including the deleted ones that something still descends from.
+  recorded_files: Size,
+}
 
 pub type FileSystem {
   store: Store,
@@ -50,6 +58,7 @@ pub type FileSystem {
   // A deleted file stays here while its records are kept, until its name is used again.
   directory: Map<Text, FileId> = Map(),
   running: Map<Int, RunningJob> = Map(),
+  recorded_files: Size = 0,
   jobs_started: Int = 0,
   chains_started: u64 = 0,
 }
@@ -171,6 +180,7 @@ fn FileSystem.create(edit self, name: Str) -> FileId {
   stored_name = names.add(edit @store, name)
   id = @store.add(File { name: stored_name })
   @directory[name] = id
+  @recorded_files += 1
   id
 }
 
@@ -219,6 +229,7 @@ fn FileSystem.forget(edit self, ids: [FileId]) {
     if @directory.get(name) == id { @directory.swap_remove(name) }
     names.remove(edit @store, stored_name)
     @store.remove(id)
+    @recorded_files -= 1
   }
 }
 
@@ -249,6 +260,7 @@ pub fn FileSystem.usage(self) -> Usage {
     used_blocks: @store.disk.used_blocks,
     free_blocks: @store.disk.free_blocks(),
     records: @store.record_count,
+    recorded_files: @recorded_files,
   }
 }
 

@@ -1,0 +1,194 @@
+// Takes the same steps in the file system and in a plain version, with three jobs running at once.
+import lineage { FileSystem, Job }
+import random
+import ./model { Model }
+
+// There are few names and few bytes, so that steps often collide.
+type Name = a | b | c | d | e
+type Lane = Int where 0 <= it < 3
+type Payload = nothing | x | y | long
+
+type Step =
+  | read(Lane, Name)
+  | save(Lane, Name, Payload)
+  | append(Lane, Name, Payload)
+  | overwrite(Lane, Name, Payload)
+  | restart(Lane)
+  | rename(Name, Name)
+  | remove(Name)
+
+fn Payload.bytes(self) -> List<u8> {
+  match self {
+    :nothing => []
+    :x => ['x']
+    :y => ['y']
+    :long => List.filled(600, u8('x'))
+  }
+}
+
+// One name is too long for a single record.
+fn Name.text(self) -> Text {
+  @name.repeat(if self is :e { 70 } else { 1 })
+}
+
+// Each lane has a running job, and the number of the same job in the model.
+type Pair { real: FileSystem, model: Model = Model {}, lanes: List<(Job, Int)> = [] }
+
+fn Pair.new(take real: FileSystem) -> Pair {
+  var pair = Pair { real }
+  for _ in 0..3 { pair.lanes.push(pair.start_job()) }
+  pair
+}
+
+fn Pair.start_job(edit self) -> (Job, Int) {
+  name = "job {@model.jobs.size}"
+  @model.jobs.push(model.Job { name })
+  (@real.start(name), @model.jobs.size - 1)
+}
+
+fn Pair.bytes(self, name: Name) -> List<u8> {
+  @model.files[@model.find(name.text()) else return []].bytes
+}
+
+// The real call comes first, so the model doesn't take a step that the disk had no room for.
+fn Pair.take_step(edit self, step: Step) {
+  match step {
+    :read(lane, name) => if @model.find(name.text()) is some(at) {
+      expect @real.read(@lanes[lane].0, name.text()) == @model.files[at].bytes
+      @model.read(@lanes[lane].1, at)
+    } else {
+      expect @real.read(@lanes[lane].0, name.text()) fails :missing(_)
+    }
+    :save(lane, name, payload) => {
+      @real.save(@lanes[lane].0, name.text(), payload.bytes())
+      @model.write(@lanes[lane].1, name.text(), payload.bytes(), is_save: true)
+    }
+    :append(lane, name, payload) => {
+      @real.append(@lanes[lane].0, name.text(), payload.bytes())
+      @model.write(@lanes[lane].1, name.text(), @bytes(name) + payload.bytes(), is_save: false)
+    }
+    :overwrite(lane, name, payload) => {
+      before = @bytes(name)
+      after = payload.bytes() + before[min(payload.bytes().size, before.size)..]
+      @real.write_at(@lanes[lane].0, name.text(), 0, payload.bytes())
+      @model.write(@lanes[lane].1, name.text(), after, is_save: false)
+    }
+    :restart(lane) => {
+      @real.finish(@lanes[lane].0)
+      @model.jobs[@lanes[lane].1].is_running = false
+      @lanes[lane] = @start_job()
+    }
+    :rename(from, to) => if @model.find(from.text()) is some(at) {
+      @real.rename(from.text(), to.text())
+      @model.rename(at, to.text())
+    } else {
+      expect @real.rename(from.text(), to.text()) fails :missing(_)
+    }
+    :remove(name) => if @model.find(name.text()) is some(at) {
+      @real.remove(name.text())
+      @model.remove(at)
+    } else {
+      expect @real.remove(name.text()) fails :missing(_)
+    }
+  }
+}
+
+// A source's name, generation, job, and whether it's deleted and has changed.
+type Reading = (Text, Int, Text, Bool, Bool)
+
+fn Pair.expect_same_sources(self, at: Int) {
+  var nearest = Map<Reading, Int>(), uses = Set<(Reading, Text, Int)>()
+  for number, distance in @model.ancestors(@model.files[at].writes) {
+    write = @model.writes[number]
+    for read in write.reads.map(each => @model.reads[each]) {
+      file = @model.files[read.file]
+      job = @model.jobs[read.job].name
+      reading = (file.name, read.generation, job, file.is_deleted, @model.has_changed(read))
+      _ = nearest.get_or_insert(reading, distance + 1)
+      uses.add((reading, @model.files[write.file].name, distance + 1))
+    }
+  }
+
+  var listed = Map<Reading, Int>()
+  for it in @real.sources(@model.files[at].name) {
+    reading: Reading = (it.name, it.generation, it.job, it.is_deleted, it.has_changed)
+    _ = listed.get_or_insert(reading, it.distance)
+    expect uses.has((reading, it.used_for, it.distance))
+  }
+
+  expect listed == nearest
+}
+
+fn Pair.expect_agreement(self) {
+  expect @real.names() == @model.files.filter(it => not it.is_deleted).map(it => it.name).sorted()
+  expect @real.usage().recorded_files == @model.kept_files().size
+  expect not @model.has_loop()
+
+  // Reading leaves a trace, so the bytes are read from a copy.
+  var scratch = copy @real
+  reader = scratch.start("check")
+  for at, file in @model.files {
+    if file.is_deleted { continue }
+    expect scratch.read(reader, file.name) == file.bytes
+    details = @real.details(file.name)
+    expect details.size == file.bytes.size and details.generation == file.generation
+    expect @real.is_stale(file.name) == @model.is_stale(at)
+    @expect_same_sources(at)
+  }
+}
+
+fn expect_same_history(steps: [Step], capacity: lineage.Capacity) {
+  var pair = Pair.new(FileSystem.new(capacity))
+  for step in steps {
+    before = pair.real.usage()
+    pair.take_step(step) catch :disk_full { expect pair.real.usage() == before }
+    pair.expect_agreement()
+  }
+
+  for (job, _) in pair.lanes { pair.real.finish(job) }
+  for name in pair.real.names() { pair.real.remove(name) }
+  expect pair.real.usage().used_blocks == 0
+}
+
+// Generated lists are short, so this makes longer ones in which most steps succeed.
+fn busy_day(seed: Int) -> List<Step> {
+  var rng = random.new(seed)
+  List.filled_by(60, _ => {
+    lane = rng.below(3)
+    name = Name.all[rng.below(5)]
+    payload = Payload.all[rng.below(4)]
+    match rng.below(20) {
+      0..=5 => Step.read(lane, name)
+      6..=7 => :save(lane, name, payload)
+      8..=11 => :append(lane, name, payload)
+      12..=13 => :overwrite(lane, name, payload)
+      14..=17 => :restart(lane)
+      18 => :rename(name, Name.all[rng.below(5)])
+      else => :remove(name)
+    }
+  })
+}
+
+type Steps = List<Step> where it.size <= 60
+
+test "it agrees with the plain version" (steps: Steps) { expect_same_history(steps, 1000) }
+
+test "it agrees with the plain version through a busy day" (seed: Int) {
+  set_time_limit(120s)
+  expect_same_history(busy_day(seed), 1000)
+}
+
+test "it agrees with the plain version on a disk that keeps filling" (seed: Int, blocks: u8) {
+  set_time_limit(120s)
+  expect_same_history(busy_day(seed), blocks % 12)
+}
+
+test "making every read twice takes no more records" (seed: Int) {
+  var once = Pair.new(FileSystem.new()), twice = Pair.new(FileSystem.new())
+  for step in busy_day(seed) {
+    once.take_step(step)
+    twice.take_step(step)
+    if step is :read(_, _) { twice.take_step(step) }
+    expect twice.real.usage() == once.real.usage()
+  }
+}

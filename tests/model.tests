@@ -1,0 +1,186 @@
+// A plain version of the file system, written from SPEC.md and NOTES.md. It keeps every read and
+// write for ever, and works out each answer from scratch. It shares no code with the real one.
+//
+// Files, jobs, reads and writes are known by their positions in the lists.
+
+// `changers` has the job behind each change, and `writes` those that made the present contents.
+pub data File {
+  name: Text,
+  bytes: List<u8> = [],
+  is_deleted: Bool = true,
+  is_displaced: Bool = false,
+  generation: Int = 0,
+  changers: List<Int> = [],
+  writes: List<Int> = [],
+}
+
+pub data Job { name: Text, reads: List<Int> = [], is_running: Bool = true }
+pub data Read { job: Int, file: Int, generation: Int, changes_seen: Int, writes: List<Int> }
+
+// `carries_over` is for a write that starts a generation with the bytes of the one before.
+pub data Write {
+  job: Int,
+  file: Int,
+  generation: Int,
+  changes_seen: Int,
+  reads: List<Int>,
+  carries_over: Bool,
+}
+
+pub data Model {
+  files: List<File> = [],
+  jobs: List<Job> = [],
+  reads: List<Read> = [],
+  writes: List<Write> = [],
+}
+
+const no_job = -1
+
+pub fn Model.find(self, name: Str) -> Int? {
+  @files.find_where(file => file.name == name and not file.is_deleted)
+}
+
+// The file that has a name, or that last had it and is still remembered.
+fn Model.holder(self, name: Str) -> Int? {
+  kept = @kept_files()
+  kept.keys()
+    .first_where(at => @files[at].name == name and not @files[at].is_displaced)
+    .map(at => at)
+}
+
+pub fn Model.read(edit self, job: Int, at: Int) {
+  file = @files[at]
+  @jobs[job].reads.push(@reads.size)
+  @reads.push(Read {
+    job,
+    file: at,
+    generation: file.generation,
+    changes_seen: file.changers.size,
+    writes: file.writes,
+  })
+}
+
+// Gives a file the bytes that it has after a write.
+pub fn Model.write(edit self, job: Int, name: Str, bytes: [u8], is_save: Bool) {
+  at = @holder(name) else @files.size
+  if at == @files.size { @files.push(File { name }) }
+  starts_over = is_save or @files[at].is_deleted
+  sources = @jobs[job].reads.map(read => (@reads[read].file, @reads[read].generation))
+  would_loop = @generations_from(sources).has((at, @files[at].generation))
+
+  edit file = @files[at]
+  if file.is_deleted or file.bytes != bytes { file.changers.push(job) }
+  if starts_over or would_loop { file.generation += 1 }
+  if starts_over { file.writes.clear() }
+  file.bytes = copy bytes
+  file.is_deleted = false
+  file.writes.push(@writes.size)
+  @writes.push(Write {
+    job,
+    file: at,
+    generation: file.generation,
+    changes_seen: file.changers.size,
+    reads: @jobs[job].reads,
+    carries_over: would_loop and not starts_over,
+  })
+}
+
+pub fn Model.remove(edit self, at: Int) {
+  @files[at].is_deleted = true
+  @files[at].bytes.clear()
+  @files[at].writes.clear()
+}
+
+pub fn Model.rename(edit self, at: Int, to: Str) {
+  if @holder(to) is some(other) and other != at {
+    @remove(other)
+    @files[other].is_displaced = true
+    @files[other].changers.push(no_job)
+  }
+
+  @files[at].name = to
+}
+
+// These writes, and all that they descend from, each with how many reads away it is.
+pub fn Model.ancestors(self, writes: [Int]) -> Map<Int, Int> {
+  var found = Map.of(writes, write => (write, 0)), done = 0
+  while done < found.size {
+    distance = found.value_at(done) + 1
+    for read in @writes[found.key_at(done)].reads {
+      for write in @reads[read].writes { _ = found.get_or_insert(write, distance) }
+    }
+
+    done += 1
+  }
+
+  found
+}
+
+pub fn Model.has_changed(self, read: Read) -> Bool {
+  @files[read.file].changers.size > read.changes_seen
+}
+
+pub fn Model.is_stale(self, at: Int) -> Bool {
+  @ancestors(@files[at].writes).any((number, _) => {
+    write = @writes[number]
+    write.reads.any(read => @spoils(@reads[read], write))
+  })
+}
+
+fn Model.spoils(self, read: Read, write: Write) -> Bool {
+  if read.file != write.file { return @has_changed(read) }
+  @files[read.file].changers[read.changes_seen..write.changes_seen].any(job => job != write.job)
+}
+
+// The writes that a surviving file, or something that a running job has read, descends from.
+fn Model.kept_writes(self) -> List<Int> {
+  open_reads = @jobs.filter(job => job.is_running).flat_map(job => job.reads)
+  roots = @files.flat_map(file => file.writes) + open_reads.flat_map(read => @reads[read].writes)
+  @ancestors(roots).keys()
+}
+
+pub fn Model.kept_files(self) -> Set<Int> {
+  Set.of(@kept_writes().map(write => @writes[write].file))
+}
+
+// The ancestry as people see it: each generation of a file, with those that it was made from.
+pub fn Model.generation_links(self) -> Set<((Int, Int), (Int, Int))> {
+  var links = Set<((Int, Int), (Int, Int))>()
+  for number in @kept_writes() {
+    write = @writes[number]
+    made = (write.file, write.generation)
+    for read in write.reads {
+      links.add((made, (@reads[read].file, @reads[read].generation)))
+    }
+
+    if write.carries_over { links.add((made, (write.file, write.generation - 1))) }
+  }
+
+  links
+}
+
+// These generations, and all that they were made from.
+pub fn Model.generations_from(self, starts: [(Int, Int)]) -> Set<(Int, Int)> {
+  links = @generation_links()
+  var found = Set.of(starts), done = 0
+  while done < found.size {
+    for (made, source) in links {
+      if made == found.key_at(done) { found.add(source) }
+    }
+
+    done += 1
+  }
+
+  found
+}
+
+// Whether any generations are left after repeatedly setting aside those that have no sources.
+pub fn Model.has_loop(self) -> Bool {
+  var links = @generation_links()
+  loop {
+    made = Set.of(links.map(link => link.0))
+    rest = links.filter(link => made.has(link.1))
+    if rest.size == links.size { return not rest.is_empty() }
+    links = rest
+  }
+}
