@@ -25,6 +25,8 @@ pub NamePart is Record {
 pub fn records_for(name: Str) -> Size { max(name.size.ceil_div(part_size), 1) }
 
 pub fn add(edit store: Store, name: Str) -> NameId {
+  require store.has_room(records_for(name), 0)
+
   var start = (records_for(name) - 1) * part_size
   var id = add_part(edit store, name.bytes[start..], none)
   while start > 0 {
