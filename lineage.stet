@@ -8,6 +8,7 @@ pub module
 import ./ancestry/entries
 import ./ancestry/jobs { RunningJob }
 import ./ancestry/layout { EntryId, File, FileId }
+import ./ancestry/redo
 import ./ancestry/sources
 import ./ancestry/staleness
 import ./storage/contents { Contents, blocks_for }
@@ -253,6 +254,18 @@ pub fn FileSystem.sources(self, name: Str) -> List<Source> fails Problem {
 // exception is a job's own change to a file that it's updating in place.
 pub fn FileSystem.is_stale(self, name: Str) -> Bool fails Problem {
   staleness.is_stale(@store, @latest_write(name))
+}
+
+// What needs redoing: every stale file, each after the stale files that it was made from. Only
+// files that were made from each other can be out of that order.
+pub fn FileSystem.needs_redoing(self) -> List<Text> {
+  var stale = List<(Str, EntryId)>()
+  for name, id in @directory {
+    write = @store.get(id).latest else continue
+    if staleness.is_stale(@store, write) { stale.push((name, write)) }
+  }
+
+  redo.order(@store, stale.map(file => file.1)).map(at => Text(stale[at].0))
 }
 
 pub fn FileSystem.usage(self) -> Usage {

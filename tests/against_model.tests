@@ -119,10 +119,23 @@ fn Pair.expect_same_sources(self, at: Int) {
   expect listed == nearest
 }
 
+fn Pair.expect_redo_order(self) {
+  order = @real.needs_redoing()
+  expect order.sorted() == @real.names().filter(name => @real.is_stale(name))
+
+  files = order.filter_map(name => @model.find(name))
+  for position, file in files {
+    for later in files[position + 1..] {
+      if @model.inputs_of(file).has(later) { expect @model.inputs_of(later).has(file) }
+    }
+  }
+}
+
 fn Pair.expect_agreement(self) {
   expect @real.names() == @model.files.filter(it => not it.is_deleted).map(it => it.name).sorted()
   expect @real.usage().recorded_files == @model.kept_files().size
   expect not @model.has_loop()
+  @expect_redo_order()
 
   // Reading leaves a trace, so the bytes are read from a copy.
   var scratch = copy @real

@@ -116,6 +116,18 @@ pub fn Model.ancestors(self, writes: [Int]) -> Map<Int, Int> {
   found
 }
 
+// A file, the files that it was made from, those that their present contents were made from, and so
+// on.
+pub fn Model.inputs_of(self, at: Int) -> Set<Int> {
+  var found = Set.of([at]), done = 0
+  while done < found.size {
+    for write, _ in @ancestors(@files[found.key_at(done)].writes) { found.add(@writes[write].file) }
+    done += 1
+  }
+
+  found
+}
+
 pub fn Model.has_changed(self, read: Read) -> Bool {
   @files[read.file].changers.size > read.changes_seen
 }
