@@ -7,8 +7,8 @@ import ./staleness
 
 // Stores an entry, and links it from its `earlier` and its `origin`. It starts with one pin, and
 // takes over the pin that was on the end of its chain.
-pub fn add(edit store: Store, take entry: Entry) -> EntryId {
-  entry.pins = 1
+pub fn add(edit store: Store, draft: Entry) -> EntryId {
+  var entry = Entry { ..draft, pins: 1 }
   staleness.inherit(store, edit entry)
   if entry.origin is some(origin) { entry.siblings.next = store.get(origin).first_dependent }
   if entry.is_watching() { entry.watchers.next = store.get(entry.file).first_watcher }

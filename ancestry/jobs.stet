@@ -97,11 +97,10 @@ pub fn RunningJob.record_write(edit self, edit store: Store, id: FileId) {
 }
 
 fn RunningJob.would_loop(self, store: Store, file: File) -> Bool {
-  if not file.is_generation_read { return false }
-  read = @last_read else return false
-  write = file.latest else return false
-  linked = [@outputs.get(file.chain_number).map(id => id), store.get(write).origin]
-  loops.descends_from(store, read, write, linked)
+  file.is_generation_read
+    and @last_read is some(read)
+    and file.latest is some(write)
+    and loops.descends_from(store, read, write)
 }
 
 fn RunningJob.record_reads(edit self, edit store: Store) {

@@ -57,3 +57,23 @@ test "two running jobs that feed each other never close a loop" {
   expect files.details("b").generation == 1 and ancestors(files, "b") == ["a@1"]
   expect files.details("a").generation == 2 and ancestors(files, "a") == ["b@1"]
 }
+
+test "a loop is found, and none is imagined, however long each side of the search is" {
+  var files = FileSystem.new()
+  descendants = each(1, 5, 40, 200)
+  other_sources = each(0, 5, 40, 200)
+  measure(edit files, "down 0", "1")
+  measure(edit files, "up 0", "1")
+  for n in 0..descendants { derive(edit files, "down {n + 1}", ["down {n}"]) }
+  for n in 0..other_sources { derive(edit files, "up {n + 1}", ["up {n}"]) }
+
+  extend(edit files, "down 0", ["up {other_sources}"])
+  expect files.details("down 0").generation == 1
+
+  // The loop is behind many reads that don't lead to it.
+  job = files.start("feed back")
+  _ = files.read(job, "down {descendants}")
+  for n in 0..other_sources { _ = files.read(job, "up {n}") }
+  files.append(job, "down 0", "+")
+  expect files.details("down 0").generation == 2
+}
