@@ -1,0 +1,155 @@
+// Times the shapes of ancestry that are most likely to be slow, and checks the answers.
+// Usage: bench [FILES]
+import lineage { FileSystem }
+
+data WrongAnswer { about: Text }
+
+fn check(is_right: Bool, about: Str) {
+  if not is_right { fail WrongAnswer { about } }
+}
+
+fn timed<E>(label: Str, work: fn() fails E) fails E {
+  start = Clock.monotonic()
+  work()
+  Console.print("{label.pad_end(56)} {(Clock.monotonic() - start).ms()} ms")
+}
+
+fn run_job(edit files: FileSystem, inputs: [Str], output: Str, bytes: Str) {
+  job = files.start("job")
+  for input in inputs { _ = files.read(job, input) }
+  files.save(job, output, bytes)
+  files.finish(job)
+}
+
+fn remove_all(edit files: FileSystem) {
+  for name in files.names() { files.remove(name) }
+  check(files.usage().used_blocks == 0, "freeing")
+}
+
+fn deep_chain(count: Size) {
+  var files = FileSystem.new()
+  last = "step {count}"
+  timed("chain: make each file from the one before", () => {
+    run_job(edit files, [], "step 0", "1")
+    for n in 0..count { run_job(edit files, ["step {n}"], "step {n + 1}", "1") }
+  })
+
+  timed("chain: list the last one's sources", () => {
+    check(files.sources(last).size == count, "sources")
+  })
+
+  timed("chain: feed the last back into the first", () => {
+    job = files.start("feed back")
+    files.append(job, "step 0", files.read(job, last))
+    files.finish(job)
+    check(files.details("step 0").generation == 2 and files.is_stale(last), "a loop")
+  })
+
+  timed("chain: list what needs redoing", () => {
+    check(files.needs_redoing().size == count + 1, "redoing")
+  })
+
+  timed("chain: remove every file", () => remove_all(edit files))
+}
+
+fn wide_fan(count: Size) {
+  var files = FileSystem.new()
+  timed("fan: make each file from one calibration", () => {
+    run_job(edit files, [], "calibration", "1")
+    for n in 0..count { run_job(edit files, ["calibration"], "age {n}", "1") }
+  })
+
+  timed("fan: append to the calibration, from as many jobs", () => {
+    run_job(edit files, [], "standard", "1")
+    for _ in 0..count {
+      job = files.start("extend")
+      files.append(job, "calibration", files.read(job, "standard"))
+      files.finish(job)
+    }
+
+    check(files.details("calibration").generation == 1 and files.is_stale("age 0"), "no loop")
+  })
+}
+
+// One job reads and writes every file, and appends to a log that another job is watching.
+fn one_batch(count: Size) {
+  var files = FileSystem.new()
+  job = files.start("batch")
+  watcher = files.start("watch")
+  timed("batch: make each file from all before it, with a log", () => {
+    files.save(job, "step 0", "1")
+    for n in 0..count {
+      files.save(job, "step {n + 1}", files.read(job, "step {n}"))
+      files.append(job, "log", ".")
+      _ = files.read_at(watcher, "log", n, 1)
+    }
+
+    check(files.usage().records < 6 * count + 10, "the number of records")
+  })
+
+  timed("batch: read them all again", () => {
+    for n in 0..count { _ = files.read(job, "step {n}") }
+  })
+}
+
+// Two pipelines share a log, which is read as it grows.
+fn shared_log(count: Size) {
+  var files = FileSystem.new()
+  timed("log: two deep chains append to one log that's read", () => {
+    run_job(edit files, [], "step 0", "1")
+    run_job(edit files, [], "step 1", "1")
+    for n in 0..count {
+      job = files.start("step")
+      files.save(job, "step {n + 2}", files.read(job, "step {n}"))
+      files.append(job, "log", ".")
+      files.finish(job)
+      if n % 100 == 0 { run_job(edit files, ["log"], "report", "1") }
+    }
+
+    check(files.details("log").generation == 1, "no loop")
+  })
+
+  timed("log: as many jobs append from one deep result", () => {
+    for n in 0..count {
+      job = files.start("sample")
+      files.append(job, "ages", files.read(job, "step {count}"))
+      files.finish(job)
+      if n % 100 == 0 { run_job(edit files, ["ages"], "report", "1") }
+    }
+
+    check(files.details("ages").generation == 1, "no loop")
+  })
+}
+
+fn large_file(count: Size) {
+  var files = FileSystem.new()
+  job = files.start("spectrum")
+  chunk = List.filled(1024, u8(7))
+  timed("bytes: append 1 KiB as many times", () => {
+    for _ in 0..count { files.append(job, "spectrum", chunk) }
+  })
+
+  timed("bytes: read them back", () => {
+    for n in 0..count {
+      check(files.read_at(job, "spectrum", n * 1024, 1024) == chunk, "bytes")
+    }
+  })
+}
+
+fn main() -> u8 {
+  count = match Env.args() {
+    [] => 1_000_000
+    [number] if number.to_int() is some(given) and Size.of(given) is some(size) and size > 0 => size
+    else => {
+      Log.line("usage: bench [FILES]")
+      return 2
+    }
+  }
+
+  deep_chain(count)
+  wide_fan(count)
+  one_batch(count)
+  large_file(count)
+  shared_log(count)
+  0
+}
