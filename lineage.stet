@@ -236,7 +236,12 @@ fn FileSystem.forget(edit self, ids: [FileId]) {
 
 // The names of all files, sorted.
 pub fn FileSystem.names(self) -> List<Text> {
-  @directory.filter((_, id) => not @store.get(id).is_deleted()).keys().sorted()
+  var live = List<Text>()
+  for name, id in @directory {
+    if not @store.get(id).is_deleted() { live.push(name) }
+  }
+
+  live.sorted()
 }
 
 pub fn FileSystem.details(self, name: Str) -> Details fails Problem {

@@ -89,7 +89,7 @@ pub data Entry {
 pub fn Entry.is_watching(self) -> Bool { @kind is :read and not @has_changed }
 
 pub File is Record {
-  fn decode(bytes: [u8]) -> File {
+  inline fn decode(bytes: [u8]) -> File {
     File {
       name: NameId(bytes.load_le32(0)),
       contents: Contents { root: Block(bytes.load_le32(4)), size: Size(bytes.load_le64(8)) },
@@ -103,7 +103,7 @@ pub File is Record {
     }
   }
 
-  fn encode(self, edit bytes: [u8]) {
+  inline fn encode(self, edit bytes: [u8]) {
     bytes.store_le32(0, u32(@name))
     bytes.store_le32(4, u32(@contents.root))
     bytes.store_le64(8, u64(@contents.size))
@@ -118,7 +118,7 @@ pub File is Record {
 }
 
 pub Entry is Record {
-  fn decode(bytes: [u8]) -> Entry {
+  inline fn decode(bytes: [u8]) -> Entry {
     Entry {
       kind: if bytes[0] == 0 { :read } else { :write },
       has_changed: bytes[1] != 0,
@@ -136,7 +136,7 @@ pub Entry is Record {
     }
   }
 
-  fn encode(self, edit bytes: [u8]) {
+  inline fn encode(self, edit bytes: [u8]) {
     bytes[0] = u8(Int(@kind))
     bytes[1] = u8(Int(@has_changed))
     bytes.store_le32(4, u32(@file))
