@@ -41,6 +41,8 @@ test "missing files and finished jobs are refused" {
   expect files.read(job, "nothing") fails :missing("nothing")
   expect files.rename("nothing", "something") fails :missing("nothing")
   expect files.remove("nothing") fails :missing("nothing")
+  expect files.is_stale("nothing") fails :missing("nothing")
+  expect "{lineage.Problem.missing("nothing")}" == "there's no file named nothing"
 
   files.save(job, "depths", "10")
   files.finish(job)
