@@ -20,9 +20,10 @@
 - Ancestry follows the file and not the name. If a source is renamed and a new file takes its old name, nothing becomes stale.
 - A rename onto a name deletes the file that had it, and counts as a change to that file even if the bytes are the same. So does creating a file under a deleted source's name, which continues that source's generations.
 - Reading any part of a file, even no bytes, makes all of it a source. A read that fails, `names` and `details` make nothing a source.
-- A job that reads a file both before and after it changes has both versions as sources, so what it then writes is stale.
+- A job that reads a file both before and after it changes has both versions as sources, so what it then writes is stale, apart from an update in place.
+- Repeated reads are counted for each job. A second job that reads the same file gets a record of its own.
 - A write that leaves the same bytes still gives the file the job's sources.
-- A stale file stays stale until a `save` from fresh sources replaces it. Appending to it or overwriting part of it isn't enough.
+- A stale file stays stale until it's made afresh, as by a `save` from fresh sources. Appending to it or overwriting part of it isn't enough.
 - When a job updates a file in place, `sources` lists the earlier generation as changed, though the file isn't stale.
 - A running job keeps the records of what it has read, as a descendant would.
 - `needs_redoing` doesn't list a deleted intermediate file, though it may have to be made again first. `sources` shows it.

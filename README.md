@@ -34,7 +34,7 @@ demo/main.stet is a longer story. Build it with `stet build demo/main.stet -o tm
 |-|-|
 | `FileSystem.new(capacity)` | Makes an empty disk of that many 512-byte blocks. Leave it out for the largest, 256 GiB. Memory is taken only as the disk fills. |
 | `start(name)`, `finish(job)` | Start and end a job. Any number can be running. All that a job has read is a source of what it writes next, so use one job for each independent result. |
-| `read(job, name)`, `read_at(job, name, offset, size)` | Read a file, or part of one. Reading the same contents again adds no records. |
+| `read(job, name)`, `read_at(job, name, offset, size)` | Read a file, or part of one. When a job reads a file again, that adds no records unless the file was written in between. |
 | `save(job, name, bytes)` | Creates or replaces a file, and its sources too. This is how to redo a result. |
 | `append(job, name, bytes)`, `write_at(job, name, offset, bytes)` | Add to a file or overwrite part of it, creating it if need be. It keeps its sources, and gains the job's. |
 | `rename(from, to)`, `remove(name)` | Ancestry follows a renamed file, and leads through a deleted one. |
