@@ -100,3 +100,16 @@ test "a result that's fed back into its source is stale, and so is the source" {
   extend(edit files, "calibration", ["ages"])
   expect stale(files) == ["ages", "calibration", "ratios"]
 }
+
+test "a change reaches every surviving result, whichever of the others were removed" {
+  var files = dated_cave()
+  var results = List.filled_by(5, n => "result {n}")
+  for result in results { derive(edit files, result, ["ratios"]) }
+  for _ in 0..3 { files.remove(results.remove(each(0..results.size))) }
+
+  // These take over the freed records, and have nothing to do with the change.
+  for n in 0..3 { derive(edit files, "unrelated {n}", ["counts"]) }
+  changed = each("ratios", "calibration")
+  extend(edit files, changed, [])
+  expect stale(files).filter(name => name != "ratios") == ["ages"] + results
+}
