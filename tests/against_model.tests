@@ -8,12 +8,24 @@ type Name = a | b | c | d | e
 type Lane = Int where 0 <= it < 3
 type Payload = nothing | x | y | long
 
+// An offset or a size. These fall inside a file, at its end, across two blocks and past any file.
+table Extent | bytes: Size {
+  zero       | 0
+  one        | 1
+  block_edge | 511
+  far        | 1300
+}
+
+type Call = read | read_at | save | append | write_at | finish
+
 type Step =
   | read(Lane, Name)
+  | read_at(Lane, Name, Extent, Extent)
   | save(Lane, Name, Payload)
   | append(Lane, Name, Payload)
-  | overwrite(Lane, Name, Payload)
+  | write_at(Lane, Name, Extent, Payload)
   | restart(Lane)
+  | after_finishing(Call, Name)
   | rename(Name, Name)
   | remove(Name)
 
@@ -32,16 +44,20 @@ fn Name.text(self) -> Text {
 }
 
 // Each lane has a running job, and the number of the same job in the model.
-type Pair { real: FileSystem, model: Model = Model {}, lanes: List<(Job, Int)> = [] }
+type Pair { real: FileSystem, finished: Job, model: Model = Model {}, lanes: List<(Job, Int)> = [] }
 
 fn Pair.new(take real: FileSystem) -> Pair {
-  var pair = Pair { real }
+  finished = real.start("over before the others began")
+  real.finish(finished)
+  var pair = Pair { real, finished }
   for _ in 0..3 { pair.lanes.push(pair.start_job()) }
   pair
 }
 
+// Jobs' names take one record, two, or more than a block of them.
 fn Pair.start_job(edit self) -> (Job, Int) {
-  name = "job {@model.jobs.size}"
+  number = @model.jobs.size
+  name = "job {number}".pad_end([0, 60, 500, 59][number % 4], '.')
   @model.jobs.push(model.Job { name })
   (@real.start(name), @model.jobs.size - 1)
 }
@@ -59,6 +75,14 @@ fn Pair.take_step(edit self, step: Step) {
     } else {
       expect @real.read(@lanes[lane].0, name.text()) fails :missing(_)
     }
+    :read_at(lane, name, offset, size) => if @model.find(name.text()) is some(at) {
+      rest = @bytes(name)[min(offset.bytes, @bytes(name).size)..]
+      part = @real.read_at(@lanes[lane].0, name.text(), offset.bytes, size.bytes)
+      expect part == rest.first_items(size.bytes)
+      @model.read(@lanes[lane].1, at)
+    } else {
+      expect @real.read_at(@lanes[lane].0, name.text(), offset.bytes, size.bytes) fails :missing(_)
+    }
     :save(lane, name, payload) => {
       @real.save(@lanes[lane].0, name.text(), payload.bytes())
       @model.write(@lanes[lane].1, name.text(), payload.bytes(), is_save: true)
@@ -67,17 +91,20 @@ fn Pair.take_step(edit self, step: Step) {
       @real.append(@lanes[lane].0, name.text(), payload.bytes())
       @model.write(@lanes[lane].1, name.text(), @bytes(name) + payload.bytes(), is_save: false)
     }
-    :overwrite(lane, name, payload) => {
-      before = @bytes(name)
-      after = payload.bytes() + before[min(payload.bytes().size, before.size)..]
-      @real.write_at(@lanes[lane].0, name.text(), 0, payload.bytes())
+    :write_at(lane, name, offset, payload) => {
+      var after = @bytes(name)
+      after.grow_to(offset.bytes + payload.bytes().size, 0)
+      for at, byte in payload.bytes() { after[offset.bytes + at] = byte }
+      @real.write_at(@lanes[lane].0, name.text(), offset.bytes, payload.bytes())
       @model.write(@lanes[lane].1, name.text(), after, is_save: false)
     }
     :restart(lane) => {
       @real.finish(@lanes[lane].0)
       @model.jobs[@lanes[lane].1].is_running = false
+      @finished = @lanes[lane].0
       @lanes[lane] = @start_job()
     }
+    :after_finishing(call, name) => expect @call_finished(call, name.text()) fails :job_finished
     :rename(from, to) => if @model.find(from.text()) is some(at) {
       @real.rename(from.text(), to.text())
       @model.rename(at, to.text())
@@ -90,6 +117,17 @@ fn Pair.take_step(edit self, step: Step) {
     } else {
       expect @real.remove(name.text()) fails :missing(_)
     }
+  }
+}
+
+fn Pair.call_finished(edit self, call: Call, name: Str) {
+  match call {
+    :read => _ = @real.read(@finished, name)
+    :read_at => _ = @real.read_at(@finished, name, 1, 1)
+    :save => @real.save(@finished, name, "z")
+    :append => @real.append(@finished, name, "z")
+    :write_at => @real.write_at(@finished, name, 1, "z")
+    :finish => @real.finish(@finished)
   }
 }
 
@@ -154,7 +192,13 @@ fn expect_same_history(steps: [Step], capacity: lineage.Capacity) {
   var pair = Pair.new(FileSystem.new(capacity))
   for step in steps {
     before = pair.real.usage()
-    pair.take_step(step) catch :disk_full { expect pair.real.usage() == before }
+    pair.take_step(step) catch :disk_full {
+      expect pair.real.usage() == before
+
+      // No step takes this many blocks, so one that's refused with more to spare is a bug.
+      expect before.free_blocks < 12
+    }
+
     pair.expect_agreement()
   }
 
@@ -170,14 +214,17 @@ fn busy_day(seed: Int) -> List<Step> {
     lane = rng.below(3)
     name = Name.all[rng.below(5)]
     payload = Payload.all[rng.below(4)]
-    match rng.below(20) {
-      0..=5 => Step.read(lane, name)
+    offset = Extent.all[rng.below(4)]
+    match rng.below(21) {
+      0..=2 => Step.read(lane, name)
+      3..=5 => :read_at(lane, name, offset, Extent.all[rng.below(4)])
       6..=7 => :save(lane, name, payload)
       8..=11 => :append(lane, name, payload)
-      12..=13 => :overwrite(lane, name, payload)
+      12..=13 => :write_at(lane, name, offset, payload)
       14..=17 => :restart(lane)
       18 => :rename(name, Name.all[rng.below(5)])
-      else => :remove(name)
+      19 => :remove(name)
+      else => :after_finishing(Call.all[rng.below(6)], name)
     }
   })
 }
@@ -193,7 +240,7 @@ test "it agrees with the plain version through a busy day" (seed: Int) {
 
 test "it agrees with the plain version on a disk that keeps filling" (seed: Int, blocks: u8) {
   set_time_limit(120s)
-  expect_same_history(busy_day(seed), blocks % 12)
+  expect_same_history(busy_day(seed), blocks % 24)
 }
 
 test "making every read twice takes no more records" (seed: Int) {
@@ -201,7 +248,7 @@ test "making every read twice takes no more records" (seed: Int) {
   for step in busy_day(seed) {
     once.take_step(step)
     twice.take_step(step)
-    if step is :read(_, _) { twice.take_step(step) }
+    if step is :read(_, _) | :read_at(_, _, _, _) { twice.take_step(step) }
     expect twice.real.usage() == once.real.usage()
   }
 }

@@ -23,6 +23,27 @@ test "only what a job read before a write is a source of it" {
   expect source_names(files, "second") == ["counts", "calibration"]
 }
 
+test "reading any part of a file, even no bytes, makes it a source" {
+  var files = dated_cave()
+  job = files.start("peek")
+  _ = files.read_at(job, "calibration", each(0, 1, 4, 99), each(0, 1, 99))
+  files.save(job, "note", "a")
+  expect source_names(files, "note") == ["calibration"]
+
+  measure(edit files, "calibration", "1.03")
+  expect files.is_stale("note")
+}
+
+test "a read that fails, and looking at names and details, make nothing a source" {
+  var files = dated_cave()
+  files.remove("counts")
+  job = files.start("browse")
+  expect files.read(job, "counts") fails :missing("counts")
+  for name in files.names() { _ = files.details(name) }
+  files.save(job, "note", "a")
+  expect source_names(files, "note").is_empty()
+}
+
 test "appending keeps a file's sources, and saving replaces them" {
   var files = dated_cave()
   measure(edit files, "depths", "10")
