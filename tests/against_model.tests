@@ -134,27 +134,30 @@ fn Pair.call_finished(edit self, call: Call, name: Str) {
 // A source's name, generation, job, and whether it's deleted and has changed.
 type Reading = (Text, Int, Text, Bool, Bool)
 
+// Each read that isn't a repeat has to be listed just once, at its nearest distance.
 fn Pair.expect_same_sources(self, at: Int) {
-  var nearest = Map<Reading, Int>(), uses = Set<(Reading, Text, Int)>()
-  for number, distance in @model.ancestors(@model.files[at].writes) {
-    write = @model.writes[number]
-    for read in write.reads.map(each => @model.reads[each]) {
+  var nearest = Map<Int, (Int, Reading)>(), uses = Set<(Reading, Text, Int)>()
+  for ancestor, distance in @model.ancestors(@model.files[at].writes) {
+    write = @model.writes[ancestor]
+    for number in write.reads {
+      read = @model.reads[number]
       file = @model.files[read.file]
       job = @model.jobs[read.job].name
       reading = (file.name, read.generation, job, file.is_deleted, @model.has_changed(read))
-      _ = nearest.get_or_insert(reading, distance + 1)
+      if not read.is_repeat { _ = nearest.get_or_insert(number, (distance + 1, reading)) }
       uses.add((reading, @model.files[write.file].name, distance + 1))
     }
   }
 
-  var listed = Map<Reading, Int>()
+  var listed = List<(Int, Reading)>()
   for it in @real.sources(@model.files[at].name) {
     reading: Reading = (it.name, it.generation, it.job, it.is_deleted, it.has_changed)
-    _ = listed.get_or_insert(reading, it.distance)
+    listed.push((it.distance, reading))
     expect uses.has((reading, it.used_for, it.distance))
   }
 
-  expect listed == nearest
+  expect listed.map(it => it.0).is_sorted()
+  expect listed.sorted() == nearest.values().sorted()
 }
 
 fn Pair.expect_redo_order(self) {
@@ -172,6 +175,7 @@ fn Pair.expect_redo_order(self) {
 fn Pair.expect_agreement(self) {
   expect @real.names() == @model.files.filter(it => not it.is_deleted).map(it => it.name).sorted()
   expect @real.usage().recorded_files == @model.kept_files().size
+  expect @real.usage().records == @model.record_count()
   expect not @model.has_loop()
   @expect_redo_order()
 

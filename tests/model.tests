@@ -4,20 +4,39 @@
 // Files, jobs, reads and writes are known by their positions in the lists.
 
 // `changers` has the job behind each change, and `writes` those that made the present contents.
+// `version` counts the writes that changed either the bytes or the ancestry.
 pub data File {
   name: Text,
   bytes: List<u8> = [],
   is_deleted: Bool = true,
   is_displaced: Bool = false,
   generation: Int = 0,
+  version: Int = 0,
   changers: List<Int> = [],
   writes: List<Int> = [],
 }
 
-pub data Job { name: Text, reads: List<Int> = [], is_running: Bool = true }
-pub data Read { job: Int, file: Int, generation: Int, changes_seen: Int, writes: List<Int> }
+// `used_reads` are those that came before the job's last write.
+pub data Job {
+  name: Text,
+  reads: List<Int> = [],
+  used_reads: List<Int> = [],
+  is_running: Bool = true,
+}
 
-// `carries_over` is for a write that starts a generation with the bytes of the one before.
+// A read is a repeat if its job has already read that version of the file.
+pub data Read {
+  job: Int,
+  file: Int,
+  generation: Int,
+  version: Int,
+  changes_seen: Int,
+  writes: List<Int>,
+  is_repeat: Bool,
+}
+
+// `carries_over` is for a write that starts a generation with the bytes of the one before. A write
+// is a repeat if it tells the file's ancestry nothing new.
 pub data Write {
   job: Int,
   file: Int,
@@ -25,6 +44,7 @@ pub data Write {
   changes_seen: Int,
   reads: List<Int>,
   carries_over: Bool,
+  is_repeat: Bool,
 }
 
 pub data Model {
@@ -50,13 +70,16 @@ fn Model.holder(self, name: Str) -> Int? {
 
 pub fn Model.read(edit self, job: Int, at: Int) {
   file = @files[at]
+  earlier = @jobs[job].reads.map(read => (@reads[read].file, @reads[read].version))
   @jobs[job].reads.push(@reads.size)
   @reads.push(Read {
     job,
     file: at,
     generation: file.generation,
+    version: file.version,
     changes_seen: file.changers.size,
     writes: file.writes,
+    is_repeat: earlier.has((at, file.version)),
   })
 }
 
@@ -67,8 +90,11 @@ pub fn Model.write(edit self, job: Int, name: Str, bytes: [u8], is_save: Bool) {
   starts_over = is_save or @files[at].is_deleted
   sources = @jobs[job].reads.map(read => (@reads[read].file, @reads[read].generation))
   would_loop = @generations_from(sources).has((at, @files[at].generation))
+  is_repeat = not starts_over and not @has_news(job, at)
 
+  @jobs[job].used_reads = @jobs[job].reads
   edit file = @files[at]
+  if file.bytes != bytes or not is_repeat { file.version += 1 }
   if file.is_deleted or file.bytes != bytes { file.changers.push(job) }
   if starts_over or would_loop { file.generation += 1 }
   if starts_over { file.writes.clear() }
@@ -82,6 +108,18 @@ pub fn Model.write(edit self, job: Int, name: Str, bytes: [u8], is_save: Bool) {
     changes_seen: file.changers.size,
     reads: @jobs[job].reads,
     carries_over: would_loop and not starts_over,
+    is_repeat,
+  })
+}
+
+// Whether a job has a source that a file lacks, or makes it stale by working from its old contents.
+fn Model.has_news(self, job: Int, at: Int) -> Bool {
+  file = @files[at]
+  known = file.writes.flat_map(write => @writes[write].reads)
+  @jobs[job].reads.any(number => {
+    read = @reads[number]
+    is_overtaken = read.file == at and file.changers[read.changes_seen..].any(other => other != job)
+    (not read.is_repeat and not known.has(number)) or (is_overtaken and not @is_stale(at))
   })
 }
 
@@ -153,6 +191,20 @@ fn Model.kept_writes(self) -> List<Int> {
 
 pub fn Model.kept_files(self) -> Set<Int> {
   Set.of(@kept_writes().map(write => @writes[write].file))
+}
+
+// There's a record for each file, read and write that's kept, apart from repeats. The names of
+// those files, and of the jobs behind those reads, take one for every 59 bytes.
+pub fn Model.record_count(self) -> Int {
+  writes = @kept_writes().map(write => @writes[write])
+  of_running = @jobs.filter(job => job.is_running).flat_map(job => job.used_reads)
+  reads = Set.of(writes.flat_map(write => write.reads) + of_running).map(read => @reads[read])
+  files = @kept_files().map(at => @files[at].name)
+  jobs = Set.of(reads.map(read => read.job)).map(job => @jobs[job].name)
+  files.size
+    + writes.count(write => not write.is_repeat)
+    + reads.count(read => not read.is_repeat)
+    + (files + jobs).sum(name => name.size.ceil_div(59))
 }
 
 // The ancestry as people see it: each generation of a file, with those that it was made from.

@@ -1,6 +1,6 @@
 // When records are added, and when they're freed.
 import lineage { FileSystem }
-import ./helpers { derive, measure }
+import ./helpers { derive, measure, source_names }
 
 test "repeated reads add no records, even between writes" {
   var files = FileSystem.new()
@@ -17,6 +17,24 @@ test "repeated reads add no records, even between writes" {
   }
 
   expect files.usage().records == records
+}
+
+test "a read is still a repeat after other files have been read" {
+  var files = FileSystem.new()
+  for name in ["a", "b"] { measure(edit files, name, "1") }
+  before = files.usage()
+  job = files.start("fit")
+  writes_between = each(false, true)
+  for name in ["a", "b", "a", "b", "b", "a"] {
+    _ = files.read(job, name)
+    if writes_between { files.append(job, "ages", "1") }
+  }
+
+  files.append(job, "ages", "1")
+  expect source_names(files, "ages") == ["a", "b"]
+
+  // The ages and their name, the job's name, two reads, and each write that followed a new read.
+  expect files.usage().records == before.records + 5 + if writes_between { 2 } else { 1 }
 }
 
 test "a job that only reads leaves no records" {
