@@ -81,9 +81,12 @@ pub fn Contents.holds(self, disk: Disk, offset: Size, bytes: [u8]) -> Bool {
 
 pub fn Contents.write(self, edit disk: Disk, offset: Size, bytes: [u8]) {
   require offset + bytes.size <= @size
+  claim disk.has_records_of(old disk) and disk.used_blocks == old disk.used_blocks
 
   var done = 0
   while done < bytes.size {
+    invariant disk.has_records_of(old disk)
+
     (block, start, count) = @piece(disk, offset + done, offset + bytes.size)
     disk.block(block)[start..start + count].copy_from(bytes[done..done + count])
     done += count
@@ -93,6 +96,8 @@ pub fn Contents.write(self, edit disk: Disk, offset: Size, bytes: [u8]) {
 // Cuts the contents short, or pads them with zeros. The disk must have room for the difference in
 // `blocks_for`.
 pub fn Contents.resize(edit self, edit disk: Disk, size: Size) {
+  claim disk.has_records_of(old disk)
+
   if size < @size and size % block_size > 0 {
     (block, start, count) = @piece(disk, size, @size)
     disk.block(block)[start..start + count].fill(0)
@@ -105,9 +110,11 @@ pub fn Contents.resize(edit self, edit disk: Disk, size: Size) {
 
 // Adds the leaf that follows the last one, and any blocks that are missing above it.
 fn Contents.add_leaf(edit self, edit disk: Disk, leaf: Size) {
+  claim disk.has_records_of(old disk)
+
   height = height_for(leaf + 1)
   if leaf == 0 or height > height_for(leaf) {
-    root = disk.allocate()
+    root = disk.allocate(:contents)
     if leaf > 0 { disk.block(root).store_le32(0, u32(@root)) }
     @root = root
   }
@@ -115,7 +122,7 @@ fn Contents.add_leaf(edit self, edit disk: Disk, leaf: Size) {
   var parent = @root
   for level in reverse 1..height + 1 {
     if is_first_under(leaf, level - 1) {
-      block = disk.allocate()
+      block = disk.allocate(:contents)
       disk.block(parent).store_le32(child_offset(leaf, level), u32(block))
     }
 
@@ -125,15 +132,17 @@ fn Contents.add_leaf(edit self, edit disk: Disk, leaf: Size) {
 
 // Frees the last leaf, and any blocks above it that no other leaf needs.
 fn Contents.remove_leaf(edit self, edit disk: Disk, leaf: Size) {
+  claim disk.has_records_of(old disk)
+
   height = height_for(leaf + 1)
   var block = @root, is_unneeded = height > height_for(leaf)
   if is_unneeded { @root = child(disk, block, 0, height) }
   for level in reverse 1..height + 1 {
     below = child(disk, block, leaf, level)
-    if is_unneeded { disk.free(block) }
+    if is_unneeded { disk.free(block, :contents) }
     block = below
     is_unneeded = is_first_under(leaf, level - 1)
   }
 
-  disk.free(block)
+  disk.free(block, :contents)
 }

@@ -50,8 +50,7 @@ pub fn Store.has_room(self, records: Size, blocks: Int) -> Bool {
 }
 
 inline fn Store.bytes<R>(self, id: Id<R>) -> edit [u8] {
-  start = Int(id) % slots_per_block * record_size
-  @disk.block(Block(u32(id) / slots_per_block))[start..start + record_size]
+  @disk.span((Int(id) - slots_per_block) * record_size, record_size)
 }
 
 pub inline fn Store.get<R: Record>(self, id: Id<R>) -> R { R.decode(@bytes(id)) }
@@ -75,7 +74,7 @@ pub fn Store.add<R: Record>(edit self, record: R) -> Id<R> {
 
 fn Store.take_slot(edit self) -> u32 {
   if @roomy.is_empty() {
-    fresh = @disk.allocate()
+    fresh = @disk.allocate(:records)
     @taken.grow_to(Int(fresh) + 1, 0)
     @roomy.add(fresh)
     @record_blocks += 1
@@ -101,7 +100,7 @@ pub fn Store.remove<R>(edit self, id: Id<R>) {
   @record_count -= 1
   if taken == 0 {
     @roomy.swap_remove(block)
-    @disk.free(block)
+    @disk.free(block, :records)
     @record_blocks -= 1
   }
 }
