@@ -9,8 +9,15 @@ const all_slots: u8 = 0xff
 
 pub trait Record: Plain {
   decode(bytes: [u8]) -> Self
+
+  // Every record reads back as it was stored, whatever was in those bytes before.
   encode(self, edit bytes: [u8])
+    require bytes.size == record_size
+    claim decoded<Self>(bytes) is some(record) and identical(record, self)
 }
+
+// To a proof, this is none if the bytes can't be decoded.
+pub fn decoded<R: Record>(bytes: [u8]) -> R? { R.decode(bytes) }
 
 // A record's address, which is its block times eight, plus its slot. "None" is stored as 0.
 pub type Id<R> = distinct u32 where it >= 8
