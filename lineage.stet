@@ -137,8 +137,8 @@ fn FileSystem.write(edit self, job: Job, name: Str, placement: Placement, bytes:
   if not @store.has_room(records, blocks) { fail Problem.disk_full }
 
   // The contents go first, since the records may need the blocks that they give up.
-  contents.resize(edit @store.disk, size)
-  contents.write(edit @store.disk, offset, bytes)
+  @store.resize(edit contents, size)
+  @store.write(contents, offset, bytes)
   id = known else @create(name)
   @store.update(id, (edit file) => { file.contents = contents })
 
@@ -211,7 +211,7 @@ pub fn FileSystem.remove(edit self, name: Str) fails Problem { @delete(@find(nam
 fn FileSystem.delete(edit self, id: FileId) {
   var file = @store.get(id)
   write = file.latest.take() else return
-  file.contents.resize(edit @store.disk, 0)
+  @store.resize(edit file.contents, 0)
   @store.put(id, file)
   @let_go(write)
 }

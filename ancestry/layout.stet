@@ -89,6 +89,8 @@ pub data Entry {
 pub fn Entry.is_watching(self) -> Bool { @kind is :read and not @has_changed }
 
 pub File is Record {
+  tag = :file
+
   inline fn decode(bytes: [u8]) -> File {
     File {
       name: NameId(bytes.load_le32(0)),
@@ -118,6 +120,8 @@ pub File is Record {
 }
 
 pub Entry is Record {
+  tag = :entry
+
   inline fn decode(bytes: [u8]) -> Entry {
     Entry {
       kind: if bytes[0] == 0 { :read } else { :write },

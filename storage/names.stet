@@ -9,6 +9,8 @@ pub type NamePart { next: Id<NamePart>?, size: u8, bytes: [u8; part_size] }
 pub type NameId = Id<NamePart>
 
 pub NamePart is Record {
+  tag = :name
+
   fn decode(bytes: [u8]) -> NamePart {
     var part = NamePart { next: load_id(bytes, 0), size: bytes[4], bytes: [u8(0); part_size] }
     part.bytes.copy_from(bytes[header_size..])

@@ -1,13 +1,17 @@
 // Records of 64 bytes, packed eight to a block. Records of every kind share the same blocks, so a
 // file's ancestry lies beside its file record.
 
+import ./contents { Contents }
 import ./disk { Block, Capacity, Disk, block_size }
 
 pub const record_size = 64
 const slots_per_block = block_size / record_size
-const all_slots: u8 = 0xff
+
+// The kind of record that's in a slot.
+pub type Tag = vacant | name | file | entry
 
 pub trait Record: Plain {
+  const tag: Tag
   decode(bytes: [u8]) -> Self
 
   // Every record reads back as it was stored, whatever was in those bytes before.
@@ -35,19 +39,73 @@ pub fn store_id<R>(edit bytes: [u8], at: Size, id: Id<R>?) {
   bytes.store_le32(at, if id is some(address) { u32(address) } else { 0 })
 }
 
-pub type Store {
-  pub disk: Disk,
+// What proofs know of a slot. `serial` counts the records that were added before its own.
+pub spec data Slot { tag: Tag = :vacant, bytes: List<u8> = [], serial: Int = 0 }
 
-  // For each block, a bit for each slot that holds a record.
-  taken: List<u8> = [],
+pub spec fn Slot.record<R: Record>(self) -> R? {
+  opaque
+
+  claim if result is not none { @tag == R.tag and @tag is not :vacant }
+
+  if @tag == R.tag and @tag is not :vacant and @bytes.size == record_size {
+    decoded<R>(@bytes)
+  } else {
+    none
+  }
+}
+
+pub spec data Count { value: Int }
+
+pub type Store {
+  pub readonly disk: Disk,
+
+  // For each block, what's in each of its slots. Each use of a record is checked against this.
+  tags: List<[Tag; slots_per_block]> = [],
 
   // The blocks of records that have a slot to spare.
   roomy: Set<Block> = Set(),
   pub readonly record_blocks: Size = 0,
   pub readonly record_count: Size = 0,
+
+  // There's a slot for every address.
+  pub readonly slots: ProofOnly<List<Slot>> = proof_only(range_list(0, 1 << 32).map(_ => Slot {})),
+  pub readonly added: ProofOnly<Count> = proof_only(Count { value: 0 }),
+}
+  claim @slots.size == 1 << 32
+
+  // The slots are just what the tags and the disk's bytes say.
+  claim has_tags(@slots, @tags)
+  claim has_bytes(@slots, @disk)
+  claim every block in @roomy { @disk.use_of(Int(block)) is :records }
+
+spec fn tag_at(tags: [[Tag; slots_per_block]], address: Int) -> Tag {
+  block = address / slots_per_block
+  if address >= 0 and block < tags.size { tags[block][address % slots_per_block] } else { :vacant }
 }
 
-pub fn Store.new(capacity: Capacity) -> Store { Store { disk: Disk.new(capacity) } }
+spec fn has_tags(slots: [Slot], tags: [[Tag; slots_per_block]]) -> Bool {
+  opaque
+  every address, slot in slots { slot.tag == tag_at(tags, address) }
+}
+
+spec fn has_bytes(slots: [Slot], disk: Disk) -> Bool {
+  opaque
+  every address, slot in slots {
+    start = (address - slots_per_block) * record_size
+    slot.tag is :vacant
+      or (disk.use_of(address / slots_per_block) is :records
+        and slot.bytes == disk.bytes[start..start + record_size])
+  }
+}
+
+// The record at an address, if there's one of that kind.
+pub spec fn Store.find<R: Record>(self, id: Id<R>) -> R? { @slots[Int(id)].record<R>() }
+
+pub fn Store.new(capacity: Capacity) -> Store {
+  claim every slot in result.slots { slot.tag is :vacant }
+
+  Store { disk: Disk.new(capacity) }
+}
 
 // Whether this many more records would fit, along with this many more blocks of contents. The
 // blocks are negative if some will be freed first.
@@ -56,14 +114,36 @@ pub fn Store.has_room(self, records: Size, blocks: Int) -> Bool {
   blocks + max(records - spare_slots, 0).ceil_div(slots_per_block) <= @disk.free_blocks()
 }
 
-inline fn Store.bytes<R>(self, id: Id<R>) -> edit [u8] {
-  @disk.span((Int(id) - slots_per_block) * record_size, record_size)
+// Returns where a record begins on the disk.
+inline fn Store.locate<R: Record>(self, id: Id<R>) -> Size {
+  claim @slots[Int(id)].tag == R.tag and R.tag is not :vacant
+  claim result == (Int(id) - slots_per_block) * record_size
+
+  tag = @tags[Int(id) / slots_per_block][Int(id) % slots_per_block]
+  if tag != R.tag or tag is :vacant { panic("a record was used after it was freed") }
+  (Int(id) - slots_per_block) * record_size
 }
 
-pub inline fn Store.get<R: Record>(self, id: Id<R>) -> R { R.decode(@bytes(id)) }
+pub inline fn Store.get<R: Record>(self, id: Id<R>) -> R {
+  claim @find(id) is some(record) and identical(record, result)
+
+  R.decode(@disk.span(@locate(id), record_size))
+}
 
 pub inline fn Store.put<R: Record>(edit self, id: Id<R>, record: R) {
-  record.encode(edit @bytes(id))
+  claim @find(id) is some(found) and identical(found, record)
+  claim @slots == (old @slots).with_item_at(Int(id), @slots[Int(id)])
+  claim (old @slots)[Int(id)].tag == R.tag
+  claim @slots[Int(id)].serial == (old @slots)[Int(id)].serial
+
+  start = @locate(id)
+  record.encode(edit @disk.span(start, record_size))
+  @slots = proof_only(
+    @slots.with_item_at(Int(id), Slot {
+      ..@slots[Int(id)],
+      bytes: @disk.bytes[start..start + record_size],
+    }),
+  )
 }
 
 pub inline fn Store.update<R: Record>(edit self, id: Id<R>, change: fn(edit R)) {
@@ -74,40 +154,69 @@ pub inline fn Store.update<R: Record>(edit self, id: Id<R>, change: fn(edit R)) 
 
 // Stores a new record. Callers ask `has_room` before they change anything.
 pub fn Store.add<R: Record>(edit self, record: R) -> Id<R> {
-  id = Id<R>(@take_slot())
+  claim @find(result) is some(found) and identical(found, record)
+  claim @slots == (old @slots).with_item_at(Int(result), @slots[Int(result)])
+  claim (old @slots)[Int(result)].tag is :vacant
+  claim @slots[Int(result)].serial == old @added.value and @added.value == old @added.value + 1
+
+  id = Id<R>(@take_slot(R.tag))
   @put(id, record)
   id
 }
 
-fn Store.take_slot(edit self) -> u32 {
+fn Store.take_slot(edit self, tag: Tag) -> u32 {
+  require tag is not :vacant
+  claim @slots == (old @slots).with_item_at(result, @slots[result])
+  claim (old @slots)[result].tag is :vacant
+  claim @slots[result].serial == old @added.value and @added.value == old @added.value + 1
+
   if @roomy.is_empty() {
     fresh = @disk.allocate(:records)
-    @taken.grow_to(Int(fresh) + 1, 0)
+    @tags.grow_to(Int(fresh) + 1, [Tag.vacant; slots_per_block])
     @roomy.add(fresh)
     @record_blocks += 1
   }
 
   block = @roomy.key_at(@roomy.size - 1)
-  edit taken = @taken[Int(block)]
-  slot = u64(~taken).trailing_zeros()
-  taken |= u8(1) << slot
-  if taken == all_slots { @roomy.swap_remove(block) }
+  edit tags = @tags[Int(block)]
+  slot = tags.find(:vacant) else panic("a roomy block has a vacant slot")
+  tags[slot] = tag
+  if not tags.has(:vacant) { @roomy.swap_remove(block) }
   @record_count += 1
-  u32(Int(block) * slots_per_block + slot)
+
+  address = Int(block) * slots_per_block + slot
+  spec start = (address - slots_per_block) * record_size
+  spec taken = Slot { tag, bytes: @disk.bytes[start..start + record_size], serial: @added.value }
+  @slots = proof_only(@slots.with_item_at(address, taken))
+  @added = proof_only(Count { value: @added.value + 1 })
+  u32(address)
 }
 
 // Frees a record, and its block too if that was the last record in it.
-pub fn Store.remove<R>(edit self, id: Id<R>) {
+pub fn Store.remove<R: Record>(edit self, id: Id<R>) {
+  claim @slots == (old @slots).with_item_at(Int(id), Slot {})
+  claim (old @slots)[Int(id)].tag == R.tag
+
+  _ = @locate(id)
   block = Block(u32(id) / slots_per_block)
-  bit = u8(1) << (Int(id) % slots_per_block)
-  edit taken = @taken[Int(block)]
-  if taken & bit == 0 { panic("a record was freed twice") }
-  if taken == all_slots { @roomy.add(block) }
-  taken ^= bit
+  edit tags = @tags[Int(block)]
+  if not tags.has(:vacant) { @roomy.add(block) }
+  tags[Int(id) % slots_per_block] = :vacant
   @record_count -= 1
-  if taken == 0 {
+  if tags.all(tag => tag is :vacant) {
     @roomy.swap_remove(block)
     @disk.free(block, :records)
     @record_blocks -= 1
   }
+
+  @slots = proof_only(@slots.with_item_at(Int(id), Slot {}))
+}
+
+// A file's contents share the disk with the records, and never disturb them.
+pub fn Store.resize(edit self, edit contents: Contents, size: Size) {
+  contents.resize(edit @disk, size)
+}
+
+pub fn Store.write(edit self, contents: Contents, offset: Size, bytes: [u8]) {
+  contents.write(edit @disk, offset, bytes)
 }

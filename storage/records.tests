@@ -1,6 +1,8 @@
 data Sample { number: u64 }
 
 Sample is Record {
+  tag = :entry
+
   fn decode(bytes: [u8]) -> Sample { Sample { number: bytes.load_le64(record_size - 8) } }
   fn encode(self, edit bytes: [u8]) { bytes.store_le64(record_size - 8, @number) }
 }
