@@ -4,6 +4,8 @@
 // tree is as low as its size allows, so a small file is a single block. Bytes past the end of the
 // last leaf are zero.
 
+part proofs/contents
+
 import ./disk { Block, Disk, block_size }
 
 const fanout_bits = 7
@@ -14,8 +16,12 @@ pub data Contents { root: Block = 0, size: Size = 0 }
 
 // How many blocks it takes to hold this many bytes, counting those above the leaves.
 pub fn blocks_for(size: Size) -> Int {
+  claim result == tree_size(leaves_for(size))
+
   var level = leaves_for(size), total = level
   while level > 1 {
+    invariant total - level + tree_size(level) == tree_size(leaves_for(size))
+
     level = level.ceil_div(fanout)
     total += level
   }
@@ -23,10 +29,20 @@ pub fn blocks_for(size: Size) -> Int {
   total
 }
 
+// The blocks in a tree with this many leaves.
+pub spec fn tree_size(leaves: Int) -> Int {
+  decreases leaves
+  claim result >= 0
+
+  if leaves <= 1 { max(leaves, 0) } else { leaves + tree_size((leaves + fanout - 1) / fanout) }
+}
+
 fn leaves_for(size: Size) -> Size { size.ceil_div(block_size) }
 
 // The number of levels above the leaves.
 fn height_for(leaves: Size) -> Int {
+  claim result == tree_height(leaves)
+
   if leaves <= 1 { 0 } else { u64(leaves - 1).bit_width().ceil_div(fanout_bits) }
 }
 
@@ -36,7 +52,11 @@ fn child_offset(leaf: Size, level: Int) -> Int {
 }
 
 // Whether a leaf is the first of those under its ancestor at this level.
-fn is_first_under(leaf: Size, level: Int) -> Bool { leaf % (1 << (fanout_bits * level)) == 0 }
+fn is_first_under(leaf: Size, level: Int) -> Bool {
+  claim result == is_first(leaf, level)
+
+  leaf % (1 << (fanout_bits * level)) == 0
+}
 
 fn child(disk: Disk, parent: Block, leaf: Size, level: Int) -> Block {
   Block(disk.block(parent).load_le32(child_offset(leaf, level)))
@@ -96,22 +116,38 @@ pub fn Contents.write(self, edit disk: Disk, offset: Size, bytes: [u8]) {
 // Cuts the contents short, or pads them with zeros. The disk must have room for the difference in
 // `blocks_for`.
 pub fn Contents.resize(edit self, edit disk: Disk, size: Size) {
+  spec growth = blocks_for(size) - blocks_for(old @size)
+
   claim disk.has_records_of(old disk)
+  claim @size == size and disk.used_blocks == old disk.used_blocks + growth
 
   if size < @size and size % block_size > 0 {
     (block, start, count) = @piece(disk, size, @size)
     disk.block(block)[start..start + count].fill(0)
   }
 
-  for leaf in leaves_for(@size)..leaves_for(size) { @add_leaf(edit disk, leaf) }
-  for leaf in reverse leaves_for(size)..leaves_for(@size) { @remove_leaf(edit disk, leaf) }
+  spec others = disk.used_blocks - tree_size(leaves_for(@size))
+  for leaf in leaves_for(@size)..leaves_for(size) {
+    invariant disk.used_blocks == others + tree_size(leaf)
+
+    @add_leaf(edit disk, leaf)
+  }
+
+  for leaf in reverse leaves_for(size)..leaves_for(@size) {
+    invariant size >= @size or disk.used_blocks == others + tree_size(leaf)
+
+    @remove_leaf(edit disk, leaf)
+  }
+
   @size = size
 }
 
 // Adds the leaf that follows the last one, and any blocks that are missing above it.
 fn Contents.add_leaf(edit self, edit disk: Disk, leaf: Size) {
   claim disk.has_records_of(old disk)
+  claim disk.used_blocks == old disk.used_blocks + tree_size(leaf + 1) - tree_size(leaf)
 
+  proof one_more_leaf(leaf)
   height = height_for(leaf + 1)
   if leaf == 0 or height > height_for(leaf) {
     root = disk.allocate(:contents)
@@ -119,8 +155,11 @@ fn Contents.add_leaf(edit self, edit disk: Disk, leaf: Size) {
     @root = root
   }
 
+  spec at_end = disk.used_blocks + firsts_below(leaf, height)
   var parent = @root
   for level in reverse 1..height + 1 {
+    invariant disk.used_blocks + firsts_below(leaf, level - 1) == at_end
+
     if is_first_under(leaf, level - 1) {
       block = disk.allocate(:contents)
       disk.block(parent).store_le32(child_offset(leaf, level), u32(block))
@@ -133,11 +172,17 @@ fn Contents.add_leaf(edit self, edit disk: Disk, leaf: Size) {
 // Frees the last leaf, and any blocks above it that no other leaf needs.
 fn Contents.remove_leaf(edit self, edit disk: Disk, leaf: Size) {
   claim disk.has_records_of(old disk)
+  claim disk.used_blocks == old disk.used_blocks - tree_size(leaf + 1) + tree_size(leaf)
 
+  proof one_more_leaf(leaf)
   height = height_for(leaf + 1)
   var block = @root, is_unneeded = height > height_for(leaf)
   if is_unneeded { @root = child(disk, block, 0, height) }
   for level in reverse 1..height + 1 {
+    invariant disk.used_blocks - Int(is_unneeded) - firsts_below(leaf, level - 1)
+      == old disk.used_blocks - tree_size(leaf + 1) + tree_size(leaf) + Int(leaf == 0)
+    invariant leaf == 0 or level > 1 or is_unneeded
+
     below = child(disk, block, leaf, level)
     if is_unneeded { disk.free(block, :contents) }
     block = below
