@@ -152,6 +152,9 @@ fn FileSystem.write(edit self, job: Job, name: Str, placement: Placement, bytes:
 
 // Records a write that owes nothing to what the file held before.
 fn FileSystem.start_chain(edit self, job: Job, id: FileId) {
+  proved require @running.get(job.number) is some(writer)
+    and @store.room() >= writer.records_for_write()
+
   replaced = @store.get(id).latest
   @chains_started += 1
   chain_number = @chains_started
@@ -178,6 +181,9 @@ fn Placement.offset_and_size(self, old_size: Size, count: Size) -> (Size, Size) 
 }
 
 fn FileSystem.create(edit self, name: Str) -> FileId {
+  proved require @store.room() >= 1 + names.records_for(name)
+  claim @store.room() == (old @store).room() - 1 - names.records_for(name)
+
   stored_name = names.add(edit @store, name)
   id = @store.add(File { name: stored_name })
   @directory[name] = id
@@ -189,17 +195,19 @@ fn FileSystem.create(edit self, name: Str) -> FileId {
 pub fn FileSystem.rename(edit self, from: Str, to: Str) fails Problem {
   id = @find(from)
   if from == to { return }
-  more_records = names.records_for(to) - names.records_for(from)
+  old_name = @store.get(id).name
+  more_records = names.records_for(to) - names.records_in(@store, old_name)
   if not @store.has_room(max(more_records, 0), 0) { fail :disk_full }
+
+  names.remove(edit @store, old_name)
+  stored_name = names.add(edit @store, to)
+  @store.update(id, (edit file) => { file.name = stored_name })
 
   if @directory.swap_remove(to) is some(displaced) {
     staleness.note_change(edit @store, displaced)
     @delete(displaced)
   }
 
-  names.remove(edit @store, @store.get(id).name)
-  stored_name = names.add(edit @store, to)
-  @store.update(id, (edit file) => { file.name = stored_name })
   @directory.swap_remove(from)
   @directory[to] = id
 }

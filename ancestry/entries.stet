@@ -8,6 +8,9 @@ import ./staleness
 // Stores an entry, and links it from its `earlier` and its `origin`. It starts with one pin, and
 // takes over the pin that was on the end of its chain.
 pub fn add(edit store: Store, draft: Entry) -> EntryId {
+  proved require store.room() >= 1
+  claim store.room() == (old store).room() - 1
+
   var entry = Entry { ..draft, pins: 1 }
   staleness.inherit(store, edit entry)
   if entry.origin is some(origin) { entry.siblings.next = store.get(origin).first_dependent }

@@ -78,6 +78,9 @@ pub fn RunningJob.records_for_write(self) -> Int {
 // Adds a write to the end of a file's chain, with all of the job's reads as its sources. It starts
 // a new generation if the present one would otherwise become its own ancestor.
 pub fn RunningJob.record_write(edit self, edit store: Store, id: FileId) {
+  proved require store.room() >= @records_for_write()
+  claim store.room() == (old store).room() - (old self).records_for_write()
+
   @record_reads(edit store)
   if @would_loop(store, store.get(id)) { store.update(id, (edit it) => it.start_generation()) }
 
@@ -104,13 +107,19 @@ fn RunningJob.would_loop(self, store: Store, file: File) -> Bool {
 }
 
 fn RunningJob.record_reads(edit self, edit store: Store) {
+  proved require store.room() >= @records_for_write()
+  claim store.room() == (old store).room() - (old self).records_for_write() + 1
+
   if @pending.is_empty() { return }
   job: NameId? = match @last_read {
     some(id) => store.get(id).job
     none => names.add(edit store, @name)
   }
 
-  for reading in @pending {
+  for done, reading in @pending {
+    invariant store.room() - (@pending.size - done)
+      == (old store).room() - (old self).records_for_write() + 1
+
     entry = Entry {
       kind: :read,
       file: reading.file,

@@ -24,6 +24,8 @@ pub fn inherit(store: Store, edit entry: Entry) {
 
 // Notes that a file's bytes have changed, and marks all that descends from a read of them.
 pub fn note_change(edit store: Store, id: FileId) {
+  claim store.room() == (old store).room()
+
   var next = store.get(id).first_watcher
   store.update(id, (edit file) => {
     file.changes += 1
@@ -40,6 +42,8 @@ pub fn note_change(edit store: Store, id: FileId) {
 }
 
 fn spread(edit store: Store, edit work: List<(EntryId, Freshness)>) {
+  claim store.room() == (old store).room()
+
   while work.pop() is some((id, cause)) {
     entry = store.get(id)
     freshness = after(entry, cause)

@@ -118,6 +118,7 @@ pub fn Contents.write(self, edit disk: Disk, offset: Size, bytes: [u8]) {
 pub fn Contents.resize(edit self, edit disk: Disk, size: Size) {
   spec growth = blocks_for(size) - blocks_for(old @size)
 
+  proved require growth <= disk.free_blocks()
   claim disk.has_records_of(old disk)
   claim @size == size and disk.used_blocks == old disk.used_blocks + growth
 
@@ -130,6 +131,7 @@ pub fn Contents.resize(edit self, edit disk: Disk, size: Size) {
   for leaf in leaves_for(@size)..leaves_for(size) {
     invariant disk.used_blocks == others + tree_size(leaf)
 
+    proof more_leaves(leaf + 1, leaves_for(size))
     @add_leaf(edit disk, leaf)
   }
 
@@ -144,6 +146,7 @@ pub fn Contents.resize(edit self, edit disk: Disk, size: Size) {
 
 // Adds the leaf that follows the last one, and any blocks that are missing above it.
 fn Contents.add_leaf(edit self, edit disk: Disk, leaf: Size) {
+  proved require tree_size(leaf + 1) - tree_size(leaf) <= disk.free_blocks()
   claim disk.has_records_of(old disk)
   claim disk.used_blocks == old disk.used_blocks + tree_size(leaf + 1) - tree_size(leaf)
 

@@ -59,9 +59,10 @@ pub fn Disk.new(capacity: Capacity) -> Disk {
 
 pub fn Disk.free_blocks(self) -> Size { @capacity - @used_blocks }
 
-// Returns a block of zeros. Callers check for room before they change anything.
+// Returns a block of zeros. Every caller is proved to have checked for room.
 pub fn Disk.allocate(edit self, use: Use) -> Block {
   require @used_blocks < @capacity, use is not :vacant
+  proved require @used_blocks < @capacity
   claim @used_blocks == old @used_blocks + 1
 
   // A block that's in use is never handed out, or disturbed.

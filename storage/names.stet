@@ -28,10 +28,15 @@ pub fn records_for(name: Str) -> Size { max(name.size.ceil_div(part_size), 1) }
 
 pub fn add(edit store: Store, name: Str) -> NameId {
   require store.has_room(records_for(name), 0)
+  proved require store.room() >= records_for(name)
+  claim store.room() == (old store).room() - records_for(name)
 
   var start = (records_for(name) - 1) * part_size
   var id = add_part(edit store, name.bytes[start..], none)
   while start > 0 {
+    invariant start % part_size == 0
+    invariant store.room() - start / part_size == (old store).room() - records_for(name)
+
     start -= part_size
     id = add_part(edit store, name.bytes[start..start + part_size], id)
   }
@@ -40,6 +45,8 @@ pub fn add(edit store: Store, name: Str) -> NameId {
 }
 
 fn add_part(edit store: Store, bytes: [u8], next: NameId?) -> NameId {
+  proved require store.room() >= 1
+
   var part = NamePart { next, size: u8(bytes.size), bytes: [u8(0); part_size] }
   part.bytes[..bytes.size].copy_from(bytes)
   store.add(part)
@@ -56,9 +63,46 @@ pub fn text(store: Store, name: NameId) -> Text {
   bytes.into_text() else panic("a name was stored from text")
 }
 
+// The part that's this many steps along a name's chain.
+spec fn part_after(store: Store, name: NameId, steps: Int) -> NameId? {
+  if steps <= 0 { return name }
+  id = part_after(store, name, steps - 1) else return none
+  store.find(id)?.next
+}
+
+pub spec fn has_records(store: Store, name: NameId, count: Int) -> Bool {
+  part_after(store, name, count) is none
+    and every steps in 0..count { part_after(store, name, steps) is not none }
+}
+
+// How many records a stored name takes.
+pub fn records_in(store: Store, name: NameId) -> Size {
+  claim has_records(store, name, result)
+
+  var count: Size = 0, next: NameId? = name
+  while next is some(id) {
+    invariant next == part_after(store, name, count)
+    invariant every steps in 0..count { part_after(store, name, steps) is not none }
+
+    next = store.get(id).next
+    count += 1
+  }
+
+  count
+}
+
 pub fn remove(edit store: Store, name: NameId) {
+  claim store.room() > (old store).room()
+  claim has_records(old store, name, store.room() - (old store).room())
+
   var next: NameId? = name
   while next is some(id) {
+    spec count = store.room() - (old store).room()
+
+    invariant count >= 0 and next == part_after(old store, name, count)
+    invariant every steps in 0..count { part_after(old store, name, steps) is not none }
+    invariant every at, slot in store.slots { slot.tag is :vacant or slot == (old store).slots[at] }
+
     next = store.get(id).next
     store.remove(id)
   }

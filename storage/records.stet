@@ -1,8 +1,8 @@
 // Records of 64 bytes, packed eight to a block. Records of every kind share the same blocks, so a
 // file's ancestry lies beside its file record.
 
-import ./contents { Contents }
-import ./disk { Block, Capacity, Disk, block_size }
+import ./contents { Contents, blocks_for }
+import ./disk { Block, Capacity, Disk, block_size, max_blocks }
 
 pub const record_size = 64
 const slots_per_block = block_size / record_size
@@ -76,6 +76,10 @@ pub type Store {
   // The slots are just what the tags and the disk's bytes say.
   claim has_tags(@slots, @tags)
   claim has_bytes(@slots, @disk)
+
+  // The counts are right, and no spare slot is lost.
+  claim @spare_slots() == @tags.sum(tags => spare_in(tags))
+  claim has_roomy(@roomy, @tags)
   claim every block in @roomy { @disk.use_of(Int(block)) is :records }
 
 spec fn tag_at(tags: [[Tag; slots_per_block]], address: Int) -> Tag {
@@ -98,6 +102,26 @@ spec fn has_bytes(slots: [Slot], disk: Disk) -> Bool {
   }
 }
 
+spec fn spare_in(tags: [Tag; slots_per_block]) -> Int {
+  claim 0 <= result < slots_per_block
+
+  tags.count(tag => tag is :vacant) % slots_per_block
+}
+
+spec fn has_roomy(roomy: Set<Block>, tags: [[Tag; slots_per_block]]) -> Bool {
+  opaque
+  (every block in roomy { Int(block) < tags.size }) and every block, its_tags in tags {
+    block <= max_blocks and roomy.has(Block(u32(block))) == (spare_in(its_tags) > 0)
+  }
+}
+
+spec fn Store.spare_slots(self) -> Int { @record_blocks * slots_per_block - @record_count }
+
+// How many more records would fit.
+pub spec fn Store.room(self) -> Int {
+  (@disk.capacity - @disk.used_blocks) * slots_per_block + @spare_slots()
+}
+
 // The record at an address, if there's one of that kind.
 pub spec fn Store.find<R: Record>(self, id: Id<R>) -> R? { @slots[Int(id)].record<R>() }
 
@@ -110,8 +134,10 @@ pub fn Store.new(capacity: Capacity) -> Store {
 // Whether this many more records would fit, along with this many more blocks of contents. The
 // blocks are negative if some will be freed first.
 pub fn Store.has_room(self, records: Size, blocks: Int) -> Bool {
-  spare_slots = @record_blocks * slots_per_block - @record_count
-  blocks + max(records - spare_slots, 0).ceil_div(slots_per_block) <= @disk.free_blocks()
+  claim result == (blocks <= @disk.free_blocks() and records + blocks * slots_per_block <= @room())
+
+  spare = @record_blocks * slots_per_block - @record_count
+  blocks + max(records - spare, 0).ceil_div(slots_per_block) <= @disk.free_blocks()
 }
 
 // Returns where a record begins on the disk.
@@ -131,6 +157,7 @@ pub inline fn Store.get<R: Record>(self, id: Id<R>) -> R {
 }
 
 pub inline fn Store.put<R: Record>(edit self, id: Id<R>, record: R) {
+  claim @room() == (old self).room()
   claim @find(id) is some(found) and identical(found, record)
   claim @slots == (old @slots).with_item_at(Int(id), @slots[Int(id)])
   claim (old @slots)[Int(id)].tag == R.tag
@@ -154,6 +181,8 @@ pub inline fn Store.update<R: Record>(edit self, id: Id<R>, change: fn(edit R)) 
 
 // Stores a new record. Callers ask `has_room` before they change anything.
 pub fn Store.add<R: Record>(edit self, record: R) -> Id<R> {
+  proved require @room() >= 1
+  claim @room() == (old self).room() - 1
   claim @find(result) is some(found) and identical(found, record)
   claim @slots == (old @slots).with_item_at(Int(result), @slots[Int(result)])
   claim (old @slots)[Int(result)].tag is :vacant
@@ -166,6 +195,8 @@ pub fn Store.add<R: Record>(edit self, record: R) -> Id<R> {
 
 fn Store.take_slot(edit self, tag: Tag) -> u32 {
   require tag is not :vacant
+  proved require @room() >= 1
+  claim @room() == (old self).room() - 1
   claim @slots == (old @slots).with_item_at(result, @slots[result])
   claim (old @slots)[result].tag is :vacant
   claim @slots[result].serial == old @added.value and @added.value == old @added.value + 1
@@ -173,11 +204,20 @@ fn Store.take_slot(edit self, tag: Tag) -> u32 {
   if @roomy.is_empty() {
     fresh = @disk.allocate(:records)
     @tags.grow_to(Int(fresh) + 1, [Tag.vacant; slots_per_block])
+    prove every slot in 0..slots_per_block {
+      @slots[Int(fresh) * slots_per_block + slot].tag is :vacant
+        and @tags[Int(fresh)][slot] is :vacant
+    }
+
     @roomy.add(fresh)
     @record_blocks += 1
   }
 
   block = @roomy.key_at(@roomy.size - 1)
+  prove @disk.use_of(Int(block)) is :records
+
+  // So the panic below can't happen, and room that was counted is always found.
+  prove @tags[Int(block)].has(:vacant)
   edit tags = @tags[Int(block)]
   slot = tags.find(:vacant) else panic("a roomy block has a vacant slot")
   tags[slot] = tag
@@ -194,6 +234,7 @@ fn Store.take_slot(edit self, tag: Tag) -> u32 {
 
 // Frees a record, and its block too if that was the last record in it.
 pub fn Store.remove<R: Record>(edit self, id: Id<R>) {
+  claim @room() == (old self).room() + 1
   claim @slots == (old @slots).with_item_at(Int(id), Slot {})
   claim (old @slots)[Int(id)].tag == R.tag
 
@@ -214,9 +255,16 @@ pub fn Store.remove<R: Record>(edit self, id: Id<R>) {
 
 // A file's contents share the disk with the records, and never disturb them.
 pub fn Store.resize(edit self, edit contents: Contents, size: Size) {
+  spec growth = blocks_for(size) - blocks_for(old contents.size)
+
+  proved require growth <= @disk.free_blocks()
+  claim @room() == (old self).room() - growth * slots_per_block and contents.size == size
+
   contents.resize(edit @disk, size)
 }
 
 pub fn Store.write(edit self, contents: Contents, offset: Size, bytes: [u8]) {
+  claim @room() == (old self).room()
+
   contents.write(edit @disk, offset, bytes)
 }

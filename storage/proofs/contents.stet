@@ -44,3 +44,13 @@ proof fn one_more_leaf(leaf: Int) {
     firsts_of_parent(leaf, height - 1)
   }
 }
+
+proof fn more_leaves(few: Int, many: Int) {
+  require 0 <= few <= many
+  decreases many
+  claim tree_size(few) <= tree_size(many)
+
+  if few > 1 {
+    more_leaves((few + fanout - 1) / fanout, (many + fanout - 1) / fanout)
+  }
+}
