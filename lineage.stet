@@ -5,9 +5,11 @@
 
 pub module
 
-import ./ancestry/entries
-import ./ancestry/jobs { RunningJob }
+import ./ancestry/entries { are_unused }
+import ./ancestry/jobs { RunningJob, are_running, loose_pins, still_running }
 import ./ancestry/layout { EntryId, File, FileId }
+import ./ancestry/proofs/soundness { is_sound }
+import ./ancestry/proofs/view { view }
 import ./ancestry/redo
 import ./ancestry/sources
 import ./ancestry/staleness
@@ -63,13 +65,17 @@ pub type FileSystem {
   jobs_started: Int = 0,
   chains_started: u64 = 0,
 }
+  // No record is freed while an entry, a file or a running job still leads to it.
+  claim is_sound(@store) and are_running(@running, @store)
 
 // Where a write puts its bytes.
 type Placement = whole | end | at(Size)
 
 // A disk takes memory only as it fills. The default is the largest that can be addressed, 256 GiB.
 pub fn FileSystem.new(capacity: Capacity = disk.max_blocks) -> FileSystem {
-  FileSystem { store: Store.new(capacity) }
+  store = Store.new(capacity)
+  proof soundness.starting(store)
+  FileSystem { store }
 }
 
 // Starts a job. Any number may be running at once, and they may have the same name.
@@ -84,6 +90,7 @@ pub fn FileSystem.finish(edit self, job: Job) fails Problem {
   running = @running.swap_remove(job.number) else fail :job_finished
   var forgotten = List<FileId>()
   running.finish(edit @store, edit forgotten)
+  proof still_running(@running, old @store, @store)
   @forget(forgotten)
 }
 
@@ -124,7 +131,7 @@ fn FileSystem.write(edit self, job: Job, name: Str, placement: Placement, bytes:
   writer = @running.get(job.number) else fail Problem.job_finished
   known = @directory.get(name).map(id => id)
   before = known.map(id => @store.get(id))
-  var contents = before?.contents else Contents {}
+  var contents = copy (before?.contents else Contents {})
   (offset, size) = placement.offset_and_size(contents.size, bytes.size)
   is_new = before?.latest is none
   is_change = is_new or size != contents.size or not contents.holds(@store.disk, offset, bytes)
@@ -140,20 +147,42 @@ fn FileSystem.write(edit self, job: Job, name: Str, placement: Placement, bytes:
   @store.resize(edit contents, size)
   @store.write(contents, offset, bytes)
   id = known else @create(name)
-  @store.update(id, (edit file) => { file.contents = contents })
+  @set_contents(id, contents)
 
-  if is_change { @running[job.number].note_change(edit @store, id) }
-  if starts_over {
-    @start_chain(job, id)
-  } else if needs_entry {
-    @running[job.number].record_write(edit @store, id)
+  if is_change { @note_change(job, id) }
+  if starts_over { @start_chain(job, id) } else if needs_entry { @record_write(job, id) }
+}
+
+fn FileSystem.set_contents(edit self, id: FileId, contents: Contents) {
+  claim view(@store) == view(old @store) and @store.room() == (old @store).room()
+
+  @store.update(id, (edit file) => { file.contents = contents })
+  prove view(@store) == view(old @store)
+}
+
+fn FileSystem.note_change(edit self, job: Job, id: FileId) {
+  claim if (old self).has_room_for(job) { @has_room_for(job) }
+
+  @running[job.number].note_change(edit @store, id)
+}
+
+// A running job has room for the records of its next write.
+spec fn FileSystem.has_room_for(self, job: Job) -> Bool {
+  @running.get(job.number) is some(writer) and @store.room() >= writer.records_for_write()
+}
+
+fn FileSystem.record_write(edit self, job: Job, id: FileId) {
+  proved require @has_room_for(job)
+  claim every other: u32 {
+    loose_pins(@running, @store, other) == loose_pins(old @running, old @store, other)
   }
+
+  @running[job.number].record_write(edit @store, id)
 }
 
 // Records a write that owes nothing to what the file held before.
 fn FileSystem.start_chain(edit self, job: Job, id: FileId) {
-  proved require @running.get(job.number) is some(writer)
-    and @store.room() >= writer.records_for_write()
+  proved require @has_room_for(job)
 
   replaced = @store.get(id).latest
   @chains_started += 1
@@ -164,8 +193,11 @@ fn FileSystem.start_chain(edit self, job: Job, id: FileId) {
     file.start_generation()
   })
 
+  proof soundness.changing_file(old @store, @store, id)
+  proof still_running(@running, old @store, @store)
+
   // The old chain is let go last, or the file would be forgotten along with it.
-  @running[job.number].record_write(edit @store, id)
+  @record_write(job, id)
   if replaced is some(write) { @let_go(write) }
 }
 
@@ -185,7 +217,11 @@ fn FileSystem.create(edit self, name: Str) -> FileId {
   claim @store.room() == (old @store).room() - 1 - names.records_for(name)
 
   stored_name = names.add(edit @store, name)
+  proof soundness.changing_names(old @store, @store)
+  spec named = @store
   id = @store.add(File { name: stored_name })
+  proof soundness.changing_file(named, @store, id)
+  proof still_running(@running, old @store, @store)
   @directory[name] = id
   @recorded_files += 1
   id
@@ -201,10 +237,14 @@ pub fn FileSystem.rename(edit self, from: Str, to: Str) fails Problem {
 
   names.remove(edit @store, old_name)
   stored_name = names.add(edit @store, to)
+  proof soundness.changing_names(old @store, @store)
+  spec named = @store
   @store.update(id, (edit file) => { file.name = stored_name })
+  prove view(@store) == view(named)
 
   if @directory.swap_remove(to) is some(displaced) {
     staleness.note_change(edit @store, displaced)
+    proof still_running(@running, old @store, @store)
     @delete(displaced)
   }
 
@@ -221,23 +261,37 @@ fn FileSystem.delete(edit self, id: FileId) {
   write = file.latest.take() else return
   @store.resize(edit file.contents, 0)
   @store.put(id, file)
+  proof soundness.changing_file(old @store, @store, id)
+  proof still_running(@running, old @store, @store)
   @let_go(write)
 }
 
 fn FileSystem.let_go(edit self, write: EntryId) {
+  proved require loose_pins(@running, @store, u32(write)) >= 1
+
   var forgotten = List<FileId>()
   entries.unpin(edit @store, write, edit forgotten)
+  proof still_running(@running, old @store, @store)
   @forget(forgotten)
 }
 
 // Frees the records of deleted files that nothing descends from any more.
 fn FileSystem.forget(edit self, ids: [FileId]) {
+  proved require are_unused(@store, ids)
+
   for id in ids {
+    invariant is_sound(@store) and are_running(@running, @store) and are_unused(@store, ids)
+
+    spec before = @store
     stored_name = @store.get(id).name
     name = names.text(@store, stored_name)
     if @directory.get(name) == id { @directory.swap_remove(name) }
     names.remove(edit @store, stored_name)
+    proof soundness.changing_names(before, @store)
+    spec unnamed = @store
     @store.remove(id)
+    proof soundness.changing_file(unnamed, @store, id)
+    proof still_running(@running, before, @store)
     @recorded_files -= 1
   }
 }

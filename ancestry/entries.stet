@@ -3,13 +3,26 @@
 import ../storage/names
 import ../storage/records { Store }
 import ./layout { Entry, EntryId, FileId, Neighbors }
+import ./proofs/links
+import ./proofs/lists { joined, left }
+import ./proofs/soundness { can_add, grew, has_same_pins, is_sound, shrank, spare_pins }
+import ./proofs/view { View, address, entry_node, sibling_of, view }
 import ./staleness
 
 // Stores an entry, and links it from its `earlier` and its `origin`. It starts with one pin, and
-// takes over the pin that was on the end of its chain.
+// takes over the pin that was on the end of its chain. A write becomes its file's latest.
 pub fn add(edit store: Store, draft: Entry) -> EntryId {
-  proved require store.room() >= 1
-  claim store.room() == (old store).room() - 1
+  proved require store.room() >= 1, is_sound(store), can_add(store, draft)
+  claim store.room() == (old store).room() - 1 and grew(old store, store)
+  claim view(store).nodes[Int(result)] == entry_node(draft, old store.added.value)
+  claim every id: u32 {
+    spare_pins(store, id) - spare_pins(old store, id)
+      == if draft.kind is :write {
+        0
+      } else {
+        Int(id == u32(result)) - Int(id != 0 and id == address(draft.earlier))
+      }
+  }
 
   var entry = Entry { ..draft, pins: 1 }
   staleness.inherit(store, edit entry)
@@ -27,24 +40,65 @@ pub fn add(edit store: Store, draft: Entry) -> EntryId {
   }
 
   if entry.kind is :write {
-    store.update(entry.file, (edit file) => { file.write_count += 1 })
+    store.update(entry.file, (edit file) => {
+      file.write_count += 1
+      file.latest = id
+    })
   }
 
+  proof soundness.adding(old store, store, id, entry)
   id
 }
 
 pub fn pin(edit store: Store, id: EntryId) {
+  proved require is_sound(store), view(store).nodes[Int(id)].role is :write
+  claim is_sound(store) and view(store) == View { ..view(old store), pins: view(store).pins }
+  claim every other: u32 {
+    spare_pins(store, other) == spare_pins(old store, other) + Int(other == u32(id))
+  }
+
   store.update(id, (edit it) => { it.pins += 1 })
+  proof soundness.repinning(old store, store, id, 1)
+}
+
+// Removes a pin, and frees nothing.
+pub fn drop_pin(edit store: Store, id: EntryId) {
+  proved require is_sound(store), spare_pins(store, u32(id)) >= 1
+  claim is_sound(store) and view(store) == View { ..view(old store), pins: view(store).pins }
+  claim every other: u32 {
+    spare_pins(store, other) == spare_pins(old store, other) - Int(other == u32(id))
+  }
+
+  store.update(id, (edit it) => { it.pins -= 1 })
+  proof soundness.repinning(old store, store, id, -1)
+}
+
+// None of these files has any entries left.
+pub spec fn are_unused(store: Store, files: [FileId]) -> Bool {
+  every file in files { view(store).nodes[Int(file)].write_count == 0 }
 }
 
 // Removes a pin, and frees the entries that only it was keeping. The deleted files that this leaves
 // with no entries are added to `forgotten`.
 pub fn unpin(edit store: Store, id: EntryId, edit forgotten: List<FileId>) {
-  store.update(id, (edit it) => { it.pins -= 1 })
+  proved require is_sound(store), spare_pins(store, u32(id)) >= 1, are_unused(store, forgotten)
+  claim shrank(old store, store) and are_unused(store, forgotten)
+  claim every other: u32 {
+    spare_pins(store, other) == spare_pins(old store, other) - Int(other == u32(id))
+  }
+
+  drop_pin(edit store, id)
   if is_needed(store.get(id)) { return }
 
   var unneeded: List<EntryId> = [id]
   while unneeded.pop() is some(next) {
+    invariant shrank(old store, store) and are_unused(store, forgotten)
+    invariant every other: u32 {
+      spare_pins(store, other) == spare_pins(old store, other) - Int(other == u32(id))
+    }
+
+    invariant every other in unneeded { is_unneeded(store, other) }
+
     entry = store.get(next)
     remove(edit store, next, entry)
     if entry.earlier is some(earlier) and not is_needed(store.get(earlier)) {
@@ -62,13 +116,34 @@ fn is_needed(entry: Entry) -> Bool {
   entry.pins > 0 or entry.later is not none or entry.first_dependent is not none
 }
 
+spec fn is_unneeded(store: Store, id: EntryId) -> Bool {
+  it = view(store)
+  it.pins[Int(id)] == 0 and it.nodes[Int(id)].later == 0 and it.siblings[Int(id)].first == 0
+}
+
 fn remove(edit store: Store, id: EntryId, entry: Entry) {
+  proved require is_sound(store), store.find(id) == entry, is_unneeded(store, id)
+  claim shrank(old store, store) and has_same_pins(old store, store)
+  claim every other: EntryId {
+    if is_unneeded(old store, other) { is_unneeded(store, other) }
+  }
+
+  claim every file: u32 {
+    if view(old store).nodes[file].write_count == 0 { view(store).nodes[file].write_count == 0 }
+  }
+
+  spec was = view(store)
+  prove was.nodes[Int(id)] == entry_node(entry, store.serial(id))
+  prove was.siblings[Int(id)] == sibling_of(entry, store.serial(id))
+  proof lists.neighbors(was.siblings, u32(id))
   if entry.earlier is some(earlier) {
     store.update(earlier, (edit it) => { it.later = none })
   } else if entry.job is some(name) {
     names.remove(edit store, name)
+    proof soundness.changing_names(old store, store)
   }
 
+  prove view(store) == View { ..was, nodes: links.without_later(was.nodes, address(entry.earlier)) }
   if entry.origin is some(origin) { leave_siblings(edit store, origin, entry.siblings) }
   if entry.is_watching() { leave_watchers(edit store, entry.file, entry.watchers) }
   if entry.kind is :write {
@@ -76,9 +151,18 @@ fn remove(edit store: Store, id: EntryId, entry: Entry) {
   }
 
   store.remove(id)
+  prove view(store).nodes == links.without_entry(was.nodes, u32(id))
+  prove view(store).pins == was.pins
+  prove view(store).siblings == lists.without_member(was.siblings, u32(id))
+  proof soundness.removing(old store, store, id)
 }
 
 fn join_siblings(edit store: Store, origin: EntryId, id: EntryId, place: Neighbors) {
+  spec was = view(old store)
+  spec siblings = joined(was.siblings, u32(origin), u32(id), address(place.next))
+
+  claim view(store) == View { ..was, siblings }
+
   if place.next is some(next) {
     store.update(next, (edit it) => { it.siblings.previous = id })
   }
@@ -87,6 +171,11 @@ fn join_siblings(edit store: Store, origin: EntryId, id: EntryId, place: Neighbo
 }
 
 fn leave_siblings(edit store: Store, origin: EntryId, place: Neighbors) {
+  spec was = view(old store)
+  spec siblings = left(was.siblings, u32(origin), address(place.previous), address(place.next))
+
+  claim view(store) == View { ..was, siblings }
+
   if place.next is some(next) {
     store.update(next, (edit it) => { it.siblings.previous = place.previous })
   }
@@ -99,6 +188,8 @@ fn leave_siblings(edit store: Store, origin: EntryId, place: Neighbors) {
 }
 
 fn join_watchers(edit store: Store, file: FileId, id: EntryId, place: Neighbors) {
+  claim view(store) == view(old store)
+
   if place.next is some(next) {
     store.update(next, (edit it) => { it.watchers.previous = id })
   }
@@ -107,6 +198,8 @@ fn join_watchers(edit store: Store, file: FileId, id: EntryId, place: Neighbors)
 }
 
 fn leave_watchers(edit store: Store, file: FileId, place: Neighbors) {
+  claim view(store) == view(old store)
+
   if place.next is some(next) {
     store.update(next, (edit it) => { it.watchers.previous = place.previous })
   }

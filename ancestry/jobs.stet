@@ -1,11 +1,15 @@
 // Watches a running job. Its reads are only remembered in memory until it next writes, so a read
 // never takes room on the disk, and a job that writes nothing leaves no records.
 
+part proofs/jobs
+
 import ../storage/names { NameId }
-import ../storage/records { Store }
-import ./entries
+import ../storage/records { Store, address_count }
+import ./entries { are_unused }
 import ./layout { Entry, EntryId, File, FileId }
 import ./loops
+import ./proofs/soundness { grew, has_same_pins, is_sound, shrank, spare_pins }
+import ./proofs/view { Node, address, view }
 import ./staleness
 
 // A file as a job found it.
@@ -31,9 +35,16 @@ pub type RunningJob {
   outputs: Map<u64, EntryId> = Map(),
 }
 
-pub fn RunningJob.new(name: Str) -> RunningJob { RunningJob { name } }
+pub fn RunningJob.new(name: Str) -> RunningJob {
+  claim every id: u32 { result.pins_on(id) == 0 }
+
+  RunningJob { name }
+}
 
 pub fn RunningJob.note_read(edit self, edit store: Store, id: FileId) {
+  proved require @can_use(store)
+  claim @carries_on(old self, old store, store)
+
   file = store.get(id)
   write = file.latest else panic("a deleted file can't be read")
   reading = Reading { file: id, write, changes: file.changes }
@@ -44,12 +55,20 @@ pub fn RunningJob.note_read(edit self, edit store: Store, id: FileId) {
     @inputs[id] = Input { latest: reading, expected_changes: file.changes }
   }
 
+  proof soundness.latest_write(store, id)
   entries.pin(edit store, write)
+  spec pinned = store
   store.update(id, (edit it) => { it.is_generation_read = true })
+  proof soundness.changing_file(pinned, store, id)
   @pending.push(reading)
 }
 
 pub fn RunningJob.note_change(edit self, edit store: Store, id: FileId) {
+  proved require @can_use(store)
+  claim @carries_on(old self, old store, store)
+  claim store.room() == (old store).room()
+    and @records_for_write() == (old self).records_for_write()
+
   staleness.note_change(edit store, id)
   if edit @inputs.get(id) is some(input) { input.expected_changes += 1 }
 }
@@ -78,12 +97,19 @@ pub fn RunningJob.records_for_write(self) -> Int {
 // Adds a write to the end of a file's chain, with all of the job's reads as its sources. It starts
 // a new generation if the present one would otherwise become its own ancestor.
 pub fn RunningJob.record_write(edit self, edit store: Store, id: FileId) {
+  proved require @can_use(store)
+  claim @carries_on(old self, old store, store)
   proved require store.room() >= @records_for_write()
   claim store.room() == (old store).room() - (old self).records_for_write()
 
   @record_reads(edit store)
-  if @would_loop(store, store.get(id)) { store.update(id, (edit it) => it.start_generation()) }
+  spec with_reads = store
+  if @would_loop(store, store.get(id)) {
+    store.update(id, (edit it) => it.start_generation())
+    proof soundness.changing_file(with_reads, store, id)
+  }
 
+  proof soundness.latest_write(store, id)
   file = store.get(id)
   entry = Entry {
     kind: :write,
@@ -94,8 +120,7 @@ pub fn RunningJob.record_write(edit self, edit store: Store, id: FileId) {
     freshness: if @is_overtaken(store, id) { :stale } else { :fresh },
   }
 
-  write = entries.add(edit store, entry)
-  store.update(id, (edit it) => { it.latest = write })
+  _ = entries.add(edit store, entry)
   if @last_read is some(linked) { @outputs[file.chain_number] = linked }
 }
 
@@ -107,6 +132,8 @@ fn RunningJob.would_loop(self, store: Store, file: File) -> Bool {
 }
 
 fn RunningJob.record_reads(edit self, edit store: Store) {
+  proved require @can_use(store)
+  claim @carries_on(old self, old store, store)
   proved require store.room() >= @records_for_write()
   claim store.room() == (old store).room() - (old self).records_for_write() + 1
 
@@ -116,7 +143,15 @@ fn RunningJob.record_reads(edit self, edit store: Store) {
     none => names.add(edit store, @name)
   }
 
+  proof soundness.changing_names(old store, store)
   for done, reading in @pending {
+    invariant grew(old store, store)
+    invariant @last_read is none or view(store).nodes[address(@last_read)].role is :read
+    invariant every id: u32 {
+      spare_pins(store, id) - pins_of(@last_read, @pending[done..], id)
+        == spare_pins(old store, id) - (old self).pins_on(id)
+    }
+
     invariant store.room() - (@pending.size - done)
       == (old store).room() - (old self).records_for_write() + 1
 
@@ -130,16 +165,32 @@ fn RunningJob.record_reads(edit self, edit store: Store) {
       has_changed: store.get(reading.file).changes != reading.changes,
     }
 
+    prove reading.fits(view(store).nodes)
     @last_read = entries.add(edit store, entry)
 
     // From here on it's the entry that keeps the write.
-    store.update(reading.write, (edit it) => { it.pins -= 1 })
+    entries.drop_pin(edit store, reading.write)
   }
 
   @pending.clear()
 }
 
 pub fn RunningJob.finish(take self, edit store: Store, edit forgotten: List<FileId>) {
-  for reading in @pending { entries.unpin(edit store, reading.write, edit forgotten) }
+  proved require @can_use(store), are_unused(store, forgotten)
+  claim shrank(old store, store) and are_unused(store, forgotten)
+  claim every id: u32 {
+    spare_pins(store, id) == spare_pins(old store, id) - @pins_on(id)
+  }
+
+  for done, reading in @pending {
+    invariant shrank(old store, store) and are_unused(store, forgotten)
+    invariant every id: u32 {
+      spare_pins(store, id) - pins_of(@last_read, @pending[done..], id)
+        == spare_pins(old store, id) - @pins_on(id)
+    }
+
+    entries.unpin(edit store, reading.write, edit forgotten)
+  }
+
   if @last_read is some(id) { entries.unpin(edit store, id, edit forgotten) }
 }

@@ -5,6 +5,8 @@
 import ../storage/records { Store }
 import ./freshness { Freshness }
 import ./layout { Entry, EntryId, FileId }
+import ./proofs/soundness { grew, has_same_pins, is_sound }
+import ./proofs/view { view }
 
 // The freshness that an entry has once it takes account of something that it depends on.
 fn after(entry: Entry, cause: Freshness) -> Freshness {
@@ -24,7 +26,10 @@ pub fn inherit(store: Store, edit entry: Entry) {
 
 // Notes that a file's bytes have changed, and marks all that descends from a read of them.
 pub fn note_change(edit store: Store, id: FileId) {
+  proved require is_sound(store)
   claim store.room() == (old store).room()
+  claim grew(old store, store) and has_same_pins(old store, store)
+  claim view(store).nodes[Int(id)].latest == view(old store).nodes[Int(id)].latest
 
   var next = store.get(id).first_watcher
   store.update(id, (edit file) => {
@@ -32,8 +37,12 @@ pub fn note_change(edit store: Store, id: FileId) {
     file.first_watcher = none
   })
 
+  proof soundness.changing_file(old store, store, id)
+  spec counted = store
   var work = List<(EntryId, Freshness)>()
   while next is some(read) {
+    invariant view(store) == view(counted)
+
     next = store.get(read).watchers.next
     store.update(read, (edit it) => { it.has_changed = true })
     work.push((read, :only_changed(id)))
@@ -42,9 +51,11 @@ pub fn note_change(edit store: Store, id: FileId) {
 }
 
 fn spread(edit store: Store, edit work: List<(EntryId, Freshness)>) {
-  claim store.room() == (old store).room()
+  claim store.room() == (old store).room() and view(store) == view(old store)
 
   while work.pop() is some((id, cause)) {
+    invariant view(store) == view(old store)
+
     entry = store.get(id)
     freshness = after(entry, cause)
     if freshness == entry.freshness { continue }

@@ -26,15 +26,24 @@ pub NamePart is Record {
 
 pub fn records_for(name: Str) -> Size { max(name.size.ceil_div(part_size), 1) }
 
+// Nothing but names has been added or freed.
+pub spec fn differs_in_names(before: Store, after: Store) -> Bool {
+  every at, slot in after.slots {
+    slot == before.slots[at]
+      or (slot.tag is :vacant | :name and before.slots[at].tag is :vacant | :name)
+  }
+}
+
 pub fn add(edit store: Store, name: Str) -> NameId {
   require store.has_room(records_for(name), 0)
   proved require store.room() >= records_for(name)
   claim store.room() == (old store).room() - records_for(name)
+  claim differs_in_names(old store, store)
 
   var start = (records_for(name) - 1) * part_size
   var id = add_part(edit store, name.bytes[start..], none)
   while start > 0 {
-    invariant start % part_size == 0
+    invariant start % part_size == 0 and differs_in_names(old store, store)
     invariant store.room() - start / part_size == (old store).room() - records_for(name)
 
     start -= part_size
@@ -92,13 +101,14 @@ pub fn records_in(store: Store, name: NameId) -> Size {
 }
 
 pub fn remove(edit store: Store, name: NameId) {
-  claim store.room() > (old store).room()
+  claim differs_in_names(old store, store)
   claim has_records(old store, name, store.room() - (old store).room())
 
   var next: NameId? = name
   while next is some(id) {
     spec count = store.room() - (old store).room()
 
+    invariant differs_in_names(old store, store)
     invariant count >= 0 and next == part_after(old store, name, count)
     invariant every steps in 0..count { part_after(old store, name, steps) is not none }
     invariant every at, slot in store.slots { slot.tag is :vacant or slot == (old store).slots[at] }

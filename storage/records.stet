@@ -5,6 +5,7 @@ import ./contents { Contents, blocks_for }
 import ./disk { Block, Capacity, Disk, block_size, max_blocks }
 
 pub const record_size = 64
+pub const address_count = 1 << 32
 const slots_per_block = block_size / record_size
 
 // The kind of record that's in a slot.
@@ -68,14 +69,16 @@ pub type Store {
   pub readonly record_count: Size = 0,
 
   // There's a slot for every address.
-  pub readonly slots: ProofOnly<List<Slot>> = proof_only(range_list(0, 1 << 32).map(_ => Slot {})),
+  pub readonly slots: ProofOnly<List<Slot>> =
+    proof_only(range_list(0, address_count).map(_ => Slot {})),
   pub readonly added: ProofOnly<Count> = proof_only(Count { value: 0 }),
 }
-  claim @slots.size == 1 << 32
+  claim @slots.size == address_count
 
   // The slots are just what the tags and the disk's bytes say.
   claim has_tags(@slots, @tags)
   claim has_bytes(@slots, @disk)
+  claim has_serials(@slots, @added.value)
 
   // The counts are right, and no spare slot is lost.
   claim @spare_slots() == @tags.sum(tags => spare_in(tags))
@@ -102,6 +105,17 @@ spec fn has_bytes(slots: [Slot], disk: Disk) -> Bool {
   }
 }
 
+spec fn has_serials(slots: [Slot], added: Int) -> Bool {
+  opaque
+  added >= 0
+    and (every slot in slots { slot.tag is :vacant or 0 <= slot.serial < added })
+    and every i, a in slots {
+      every j, b in slots {
+        i == j or a.tag is :vacant or b.tag is :vacant or a.serial != b.serial
+      }
+    }
+}
+
 spec fn spare_in(tags: [Tag; slots_per_block]) -> Int {
   claim 0 <= result < slots_per_block
 
@@ -124,6 +138,9 @@ pub spec fn Store.room(self) -> Int {
 
 // The record at an address, if there's one of that kind.
 pub spec fn Store.find<R: Record>(self, id: Id<R>) -> R? { @slots[Int(id)].record<R>() }
+
+// Says which of two records is the older.
+pub spec fn Store.serial<R>(self, id: Id<R>) -> Int { @slots[Int(id)].serial }
 
 pub fn Store.new(capacity: Capacity) -> Store {
   claim every slot in result.slots { slot.tag is :vacant }

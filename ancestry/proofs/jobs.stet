@@ -1,0 +1,83 @@
+// What running jobs rely on, and why nothing that another job does can take it away.
+
+part of jobs
+
+// How many pins a job has on an entry.
+pub spec fn RunningJob.pins_on(self, id: u32) -> Int {
+  claim result >= 0
+
+  pins_of(@last_read, @pending, id)
+}
+
+spec fn pins_of(last_read: EntryId?, pending: [Reading], id: u32) -> Int {
+  Int(id != 0 and address(last_read) == id) + pending.count(reading => u32(reading.write) == id)
+}
+
+spec fn Reading.fits(self, nodes: [Node]) -> Bool {
+  require nodes.size == address_count
+
+  (write, file) = (nodes[Int(@write)], nodes[Int(@file)])
+  write.role is :write
+    and write.file == u32(@file)
+    and file.role is :file
+    and file.knows_was_read(write.generation)
+    and @changes <= file.changes
+}
+
+// The entries that a job remembers are what it takes them for.
+pub spec fn RunningJob.fits(self, nodes: [Node]) -> Bool {
+  nodes.size == address_count
+    and (@last_read is none or nodes[address(@last_read)].role is :read)
+    and every reading in @pending { reading.fits(nodes) }
+}
+
+pub spec fn RunningJob.can_use(self, store: Store) -> Bool {
+  is_sound(store)
+    and @fits(view(store).nodes)
+    and every id: u32 { @pins_on(id) <= spare_pins(store, id) }
+}
+
+// A job has only added to the store, and has left the other jobs' pins alone.
+pub spec fn RunningJob.carries_on(self, was: RunningJob, before: Store, after: Store) -> Bool {
+  grew(before, after) and @fits(view(after).nodes) and every id: u32 {
+    spare_pins(after, id) - @pins_on(id) == spare_pins(before, id) - was.pins_on(id)
+  }
+}
+
+// The pins on an entry that no running job accounts for.
+pub spec fn loose_pins(running: Map<Int, RunningJob>, store: Store, id: u32) -> Int {
+  spare_pins(store, id) - running.values().sum(job => job.pins_on(id))
+}
+
+pub spec fn are_running(running: Map<Int, RunningJob>, store: Store) -> Bool {
+  (every _, job in running { job.fits(view(store).nodes) })
+    and every id: u32 { loose_pins(running, store, id) >= 0 }
+}
+
+// Records have been added or freed, but not one that a running job pins.
+pub proof fn still_running(running: Map<Int, RunningJob>, before: Store, after: Store) {
+  require every _, job in running { job.fits(view(before).nodes) }
+  require grew(before, after) or shrank(before, after)
+  require every id: u32 { loose_pins(running, after, id) >= 0 }
+  claim are_running(running, after)
+
+  prove every _, job in running { job.fits(view(after).nodes) } by {
+    prove every id: u32 { job.pins_on(id) <= spare_pins(after, id) } by {
+      prove loose_pins(running, after, id) >= 0
+    }
+
+    still_fits(job, before, after)
+  }
+}
+
+proof fn still_fits(job: RunningJob, before: Store, after: Store) {
+  require job.fits(view(before).nodes), grew(before, after) or shrank(before, after)
+  require every id: u32 { job.pins_on(id) <= spare_pins(after, id) }
+  claim job.fits(view(after).nodes)
+
+  soundness.pinned_entry(after, address(job.last_read))
+  prove every reading in job.pending { reading.fits(view(after).nodes) } by {
+    prove job.pins_on(u32(reading.write)) >= 1
+    soundness.pinned_entry(after, u32(reading.write))
+  }
+}

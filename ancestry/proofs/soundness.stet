@@ -1,0 +1,168 @@
+// Everything that's true of the records between calls, and why each kind of edit keeps it so.
+
+import ../../storage/names
+import ../../storage/records { Store }
+import ../layout { Entry, EntryId, FileId }
+import ./links { can_become, has_grown, has_shrunk, is_linked, is_pinned }
+import ./lists { is_listed }
+import ./view { View, address, entry_node, sibling_of, view }
+
+pub spec fn is_sound(store: Store) -> Bool {
+  it = view(store)
+  is_linked(it.nodes) and is_pinned(it.nodes, it.pins) and is_listed(it.siblings)
+}
+
+pub spec fn spare_pins(store: Store, id: u32) -> Int {
+  links.spare_pins(view(store).nodes, view(store).pins, id)
+}
+
+// The store is sound, and has every record that it had, each still saying what it did.
+pub spec fn grew(before: Store, after: Store) -> Bool {
+  is_sound(after) and has_grown(view(before).nodes, view(after).nodes)
+}
+
+// The store is sound, and the records that are left still say what they did.
+pub spec fn shrank(before: Store, after: Store) -> Bool {
+  is_sound(after) and has_shrunk(view(before).nodes, view(after).nodes)
+}
+
+pub spec fn has_same_pins(before: Store, after: Store) -> Bool {
+  every id: u32 { spare_pins(after, id) == spare_pins(before, id) }
+}
+
+pub spec fn can_add(store: Store, draft: Entry) -> Bool {
+  links.can_add(view(store).nodes, entry_node(draft, 0))
+    and draft.first_dependent is none
+    and draft.siblings.previous is none
+    and if draft.kind is :read and draft.earlier is some(earlier) {
+      spare_pins(store, u32(earlier)) >= 1
+    }
+}
+
+pub spec fn with_entry(was: View, id: u32, entry: Entry, serial: Int) -> View {
+  node = entry_node(entry, serial)
+  View {
+    nodes: links.with_entry(was.nodes, id, node),
+    pins: links.with_pin_moved(was.pins, node.earlier, id),
+    siblings: lists.with_member(was.siblings, id, sibling_of(entry, serial)),
+  }
+}
+
+pub spec fn without_entry(was: View, id: u32) -> View {
+  View {
+    nodes: links.without_entry(was.nodes, id),
+    pins: was.pins,
+    siblings: lists.without_member(was.siblings, id),
+  }
+}
+
+pub proof fn adding(before: Store, after: Store, id: EntryId, entry: Entry) {
+  require is_sound(before), can_add(before, entry), before.slots[Int(id)].tag is :vacant
+  require if entry.origin is some(origin) {
+    entry.siblings.next == before.find(origin)?.first_dependent
+  }
+
+  require view(after) == with_entry(view(before), u32(id), entry, before.added.value)
+  claim grew(before, after)
+  claim every other: u32 {
+    spare_pins(after, other) - spare_pins(before, other)
+      == if entry.kind is :write {
+        0
+      } else {
+        Int(other == u32(id)) - Int(other != 0 and other == address(entry.earlier))
+      }
+  }
+
+  was = view(before)
+  node = entry_node(entry, before.added.value)
+  links.adding(was.nodes, u32(id), node)
+  links.adding_pins(was.nodes, was.pins, u32(id), node)
+  lists.joining(was.siblings, u32(id), sibling_of(entry, before.added.value))
+}
+
+pub proof fn removing(before: Store, after: Store, id: EntryId) {
+  require is_sound(before), view(after) == without_entry(view(before), u32(id))
+  require before.find(id) is some(it)
+    and it.pins == 0
+    and it.later is none
+    and it.first_dependent is none
+  claim shrank(before, after)
+  claim has_same_pins(before, after)
+
+  was = view(before)
+  lists.is_empty(was.siblings, u32(id))
+  prove every other, node in was.nodes { not node.is_entry() or node.origin != u32(id) } by {
+    prove was.siblings[other].owner != u32(id)
+  }
+
+  links.removing_pins(was.nodes, was.pins, u32(id))
+  links.removing(was.nodes, u32(id))
+  lists.leaving(was.siblings, u32(id))
+}
+
+pub proof fn changing_names(before: Store, after: Store) {
+  require names.differs_in_names(before, after)
+  claim view(after) == view(before)
+}
+
+// One file record has been added, changed or freed.
+pub proof fn changing_file(before: Store, after: Store, id: FileId) {
+  spec was = view(before).nodes[Int(id)]
+  spec now = view(after).nodes[Int(id)]
+
+  require is_sound(before), can_become(was, now)
+  require after.slots == before.slots.with_item_at(Int(id), after.slots[Int(id)])
+
+  claim if now.role is :file { grew(before, after) } else { shrank(before, after) }
+  claim every other: u32 {
+    spare_pins(after, other)
+      == spare_pins(before, other)
+        + Int(other != 0 and other == was.latest and now.role is :file and now.latest == 0)
+  }
+
+  prove view(after) == View { ..view(before), nodes: view(before).nodes.with_item_at(Int(id), now) }
+  links.changing_file(view(before).nodes, u32(id), now)
+  links.changing_file_pins(view(before).nodes, view(before).pins, u32(id), now)
+}
+
+// A pin has been put on a write, or a spare one has been taken off any entry.
+pub proof fn repinning(before: Store, after: Store, id: EntryId, change: Int) {
+  require is_sound(before)
+  require after.slots == before.slots.with_item_at(Int(id), after.slots[Int(id)])
+  require after.serial(id) == before.serial(id)
+  require before.find(id) is some(was)
+    and after.find(id) is some(now)
+    and now.pins == was.pins + change
+    and now == Entry { ..was, pins: now.pins }
+    and if change > 0 { was.kind is :write } else { spare_pins(before, u32(id)) + change >= 0 }
+  claim is_sound(after) and view(after) == View { ..view(before), pins: view(after).pins }
+  claim every other: u32 {
+    spare_pins(after, other)
+      == spare_pins(before, other) + if other == u32(id) { change } else { 0 }
+  }
+
+  was = view(before)
+  prove view(after)
+    == View { ..was, pins: was.pins.with_item_at(Int(id), was.pins[Int(id)] + change) }
+}
+
+pub proof fn latest_write(store: Store, id: FileId) {
+  require is_sound(store)
+
+  spec nodes = view(store).nodes
+
+  claim links.has_its_writes(nodes, u32(id)) and links.has_its_links(nodes, nodes[Int(id)].latest)
+}
+
+pub proof fn starting(store: Store) {
+  require every slot in store.slots { slot.tag is :vacant }
+  claim is_sound(store)
+}
+
+pub proof fn pinned_entry(store: Store, id: u32) {
+  require is_sound(store)
+
+  spec nodes = view(store).nodes
+
+  claim if spare_pins(store, id) >= 1 { nodes[id].is_entry() and links.has_its_links(nodes, id) }
+}

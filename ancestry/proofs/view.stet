@@ -1,0 +1,103 @@
+// The records as proofs see them. Each part of a view has an item for every address, with just the
+// fields that one rule is about, so an edit of any other field plainly keeps that rule.
+
+import ../../storage/records { Id, Slot, Store, address_count }
+import ../layout { Entry, File }
+import ./lists { Member }
+
+pub type Role = other | file | read | write
+
+// A file record or an entry. A link is an address, or 0 for none.
+pub spec data Node {
+  role: Role = :other,
+  generation: Int = 0,
+
+  // These are for an entry.
+  file: u32 = 0,
+  earlier: u32 = 0,
+  later: u32 = 0,
+  origin: u32 = 0,
+  serial: Int = 0,
+
+  // These are for a file.
+  latest: u32 = 0,
+  write_count: Int = 0,
+  is_generation_read: Bool = false,
+  changes: Int = 0,
+}
+
+pub spec fn Node.is_entry(self) -> Bool { @role is :read | :write }
+
+// For a file: this generation is over, or else the file says that it has been read.
+pub spec fn Node.knows_was_read(self, generation: Int) -> Bool {
+  generation < @generation or (generation == @generation and @is_generation_read)
+}
+
+// This is the same record at a later time. What an entry descends from never changes.
+pub spec fn Node.continues(self, was: Node) -> Bool {
+  if @role is not :file { return self == Node { ..was, later: @later } }
+  was.role is :file
+    and @changes >= was.changes
+    and @generation >= was.generation
+    and (not was.is_generation_read or @knows_was_read(was.generation))
+}
+
+pub spec data View { nodes: List<Node>, pins: List<Int>, siblings: List<Member> }
+  where nodes.size == address_count, pins.size == address_count, siblings.size == address_count
+
+pub spec fn view(store: Store) -> View {
+  View {
+    nodes: store.slots.map(slot => node_in(slot)),
+    pins: store.slots.map(slot => pins_in(slot)),
+    siblings: store.slots.map(slot => sibling_in(slot)),
+  }
+}
+
+pub spec fn address<R>(id: Id<R>?) -> u32 {
+  if id is some(it) { u32(it) } else { 0 }
+}
+
+pub spec fn entry_node(entry: Entry, serial: Int) -> Node {
+  Node {
+    role: if entry.kind is :read { :read } else { :write },
+    generation: entry.generation,
+    file: u32(entry.file),
+    earlier: address(entry.earlier),
+    later: address(entry.later),
+    origin: address(entry.origin),
+    serial,
+  }
+}
+
+pub spec fn file_node(file: File) -> Node {
+  Node {
+    role: :file,
+    generation: file.generation,
+    latest: address(file.latest),
+    write_count: file.write_count,
+    is_generation_read: file.is_generation_read,
+    changes: file.changes,
+  }
+}
+
+spec fn node_in(slot: Slot) -> Node {
+  if slot.record<Entry>() is some(entry) { return entry_node(entry, slot.serial) }
+  if slot.record<File>() is some(file) { file_node(file) } else { Node {} }
+}
+
+spec fn pins_in(slot: Slot) -> Int { slot.record<Entry>()?.pins else 0 }
+
+spec fn sibling_in(slot: Slot) -> Member {
+  entry = slot.record<Entry>() else return Member {}
+  sibling_of(entry, slot.serial)
+}
+
+pub spec fn sibling_of(entry: Entry, serial: Int) -> Member {
+  Member {
+    owner: address(entry.origin),
+    previous: address(entry.siblings.previous),
+    next: address(entry.siblings.next),
+    serial,
+    first: address(entry.first_dependent),
+  }
+}
