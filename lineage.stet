@@ -162,6 +162,7 @@ fn FileSystem.set_contents(edit self, id: FileId, contents: Contents) {
 
 fn FileSystem.note_change(edit self, job: Job, id: FileId) {
   claim if (old self).has_room_for(job) { @has_room_for(job) }
+  claim view(@store).nodes[Int(id)].latest == view(old @store).nodes[Int(id)].latest
 
   @running[job.number].note_change(edit @store, id)
 }
@@ -172,7 +173,7 @@ spec fn FileSystem.has_room_for(self, job: Job) -> Bool {
 }
 
 fn FileSystem.record_write(edit self, job: Job, id: FileId) {
-  proved require @has_room_for(job)
+  proved require @has_room_for(job), jobs.can_write(@store, id)
   claim every other: u32 {
     loose_pins(@running, @store, other) == loose_pins(old @running, old @store, other)
   }

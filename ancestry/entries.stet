@@ -15,6 +15,10 @@ pub fn add(edit store: Store, draft: Entry) -> EntryId {
   proved require store.room() >= 1, is_sound(store), can_add(store, draft)
   claim store.room() == (old store).room() - 1 and grew(old store, store)
   claim view(store).nodes[Int(result)] == entry_node(draft, old store.added.value)
+  claim if draft.kind is :read {
+    links.has_same_writes(view(old store).nodes, view(store).nodes)
+  }
+
   claim every id: u32 {
     spare_pins(store, id) - spare_pins(old store, id)
       == if draft.kind is :write {

@@ -6,8 +6,10 @@ part proofs/jobs
 import ../storage/names { NameId }
 import ../storage/records { Store, address_count }
 import ./entries { are_unused }
-import ./layout { Entry, EntryId, File, FileId }
+import ./layout { Entry, EntryId, FileId }
 import ./loops
+import ./proofs/heights { can_follow, has_empty_generation }
+import ./proofs/links { has_same_writes }
 import ./proofs/soundness { grew, has_same_pins, is_sound, shrank, spare_pins }
 import ./proofs/view { Node, address, view }
 import ./staleness
@@ -66,6 +68,7 @@ pub fn RunningJob.note_read(edit self, edit store: Store, id: FileId) {
 pub fn RunningJob.note_change(edit self, edit store: Store, id: FileId) {
   proved require @can_use(store)
   claim @carries_on(old self, old store, store)
+  claim view(store).nodes[Int(id)].latest == view(old store).nodes[Int(id)].latest
   claim store.room() == (old store).room()
     and @records_for_write() == (old self).records_for_write()
 
@@ -99,18 +102,19 @@ pub fn RunningJob.records_for_write(self) -> Int {
 pub fn RunningJob.record_write(edit self, edit store: Store, id: FileId) {
   proved require @can_use(store)
   claim @carries_on(old self, old store, store)
-  proved require store.room() >= @records_for_write()
+  proved require store.room() >= @records_for_write(), can_write(store, id)
   claim store.room() == (old store).room() - (old self).records_for_write()
 
   @record_reads(edit store)
   spec with_reads = store
-  if @would_loop(store, store.get(id)) {
+  proof soundness.latest_write(store, id)
+  if @would_loop(store, id) {
     store.update(id, (edit it) => it.start_generation())
     proof soundness.changing_file(with_reads, store, id)
   }
 
-  proof soundness.latest_write(store, id)
   file = store.get(id)
+  proof soundness.latest_write(store, id)
   entry = Entry {
     kind: :write,
     file: id,
@@ -124,7 +128,27 @@ pub fn RunningJob.record_write(edit self, edit store: Store, id: FileId) {
   if @last_read is some(linked) { @outputs[file.chain_number] = linked }
 }
 
-fn RunningJob.would_loop(self, store: Store, file: File) -> Bool {
+fn RunningJob.would_loop(self, store: Store, id: FileId) -> Bool {
+  spec nodes = view(store).nodes
+  spec latest = nodes[Int(id)].latest
+
+  proved require @can_use(store)
+  claim if not result
+      and @last_read is some(read)
+      and latest != 0
+      and nodes[latest].generation == nodes[Int(id)].generation {
+    can_follow(nodes, u32(read), latest)
+  }
+
+  file = store.get(id)
+  proof soundness.latest_write(store, id)
+  proof if not file.is_generation_read
+      and @last_read is some(read)
+      and latest != 0
+      and nodes[latest].generation == file.generation {
+    heights.unread(nodes, u32(read), latest)
+  }
+
   file.is_generation_read
     and @last_read is some(read)
     and file.latest is some(write)
@@ -136,6 +160,7 @@ fn RunningJob.record_reads(edit self, edit store: Store) {
   claim @carries_on(old self, old store, store)
   proved require store.room() >= @records_for_write()
   claim store.room() == (old store).room() - (old self).records_for_write() + 1
+  claim has_same_writes(view(old store).nodes, view(store).nodes)
 
   if @pending.is_empty() { return }
   job: NameId? = match @last_read {
@@ -145,7 +170,7 @@ fn RunningJob.record_reads(edit self, edit store: Store) {
 
   proof soundness.changing_names(old store, store)
   for done, reading in @pending {
-    invariant grew(old store, store)
+    invariant grew(old store, store) and has_same_writes(view(old store).nodes, view(store).nodes)
     invariant @last_read is none or view(store).nodes[address(@last_read)].role is :read
     invariant every id: u32 {
       spare_pins(store, id) - pins_of(@last_read, @pending[done..], id)

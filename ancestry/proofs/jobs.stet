@@ -37,6 +37,12 @@ pub spec fn RunningJob.can_use(self, store: Store) -> Bool {
     and every id: u32 { @pins_on(id) <= spare_pins(store, id) }
 }
 
+// A file either has a chain of writes to add to, or has just started a generation.
+pub spec fn can_write(store: Store, id: FileId) -> Bool {
+  nodes = view(store).nodes
+  nodes[Int(id)].latest != 0 or has_empty_generation(nodes, u32(id))
+}
+
 // A job has only added to the store, and has left the other jobs' pins alone.
 pub spec fn RunningJob.carries_on(self, was: RunningJob, before: Store, after: Store) -> Bool {
   grew(before, after) and @fits(view(after).nodes) and every id: u32 {

@@ -17,6 +17,7 @@ pub spec fn has_its_links(nodes: [Node], id: u32) -> Bool {
   it = nodes[id]
   if it.is_entry() {
     can_link(nodes, it)
+      and it.serial >= 0
       and (it.earlier == 0
         or (nodes[it.earlier].serial < it.serial and nodes[it.earlier].later == id))
       and (it.origin == 0 or nodes[it.origin].serial < it.serial)
@@ -92,6 +93,13 @@ pub spec fn has_shrunk(before: [Node], after: [Node]) -> Bool {
     and every id: u32 { after[id].role is :other or after[id].continues(before[id]) }
 }
 
+// Only reads have been added or linked.
+pub spec fn has_same_writes(before: [Node], after: [Node]) -> Bool {
+  before.size == address_count and after.size == address_count and every id: u32 {
+    after[id] == before[id] or (after[id].role is :read and before[id].role is :read | :other)
+  }
+}
+
 // An entry may be added to the end of a job's chain of reads, or of a file's chain of writes.
 pub spec fn can_add(nodes: [Node], it: Node) -> Bool {
   require nodes.size == address_count
@@ -139,7 +147,7 @@ pub spec fn without_entry(nodes: [Node], id: u32) -> [Node] {
 
 pub proof fn adding(nodes: [Node], id: u32, it: Node) {
   require nodes.size == address_count, is_linked(nodes), can_add(nodes, it)
-  require id != 0, nodes[id].role is :other
+  require id != 0, nodes[id].role is :other, it.serial >= 0
   require every other in nodes { not other.is_entry() or other.serial < it.serial }
 
   spec after = with_entry(nodes, id, it)
@@ -147,7 +155,11 @@ pub proof fn adding(nodes: [Node], id: u32, it: Node) {
   claim is_linked(after) and has_grown(nodes, after)
 
   prove has_its_writes(nodes, it.file) and has_its_links(nodes, it.origin)
-  prove every x: u32 { has_its_links(after, x) } by { prove has_its_links(nodes, x) }
+  prove has_its_links(after, id)
+  prove every x: u32 { x == id or has_its_links(after, x) } by {
+    prove has_its_links(nodes, x) and has_its_writes(nodes, nodes[x].file)
+  }
+
   prove every x: u32 { has_its_writes(after, x) } by { prove has_its_writes(nodes, x) }
 }
 

@@ -144,3 +144,43 @@ pub proof fn neighbors(members: [Member], id: u32) {
   require members.size == address_count, is_listed(members)
   claim has_its_first(members, id) and has_its_neighbors(members, id)
 }
+
+// A walk along an owner's list has yet to reach this member, if `next` is where it has got to.
+pub spec fn is_ahead(members: [Member], next: u32, id: u32) -> Bool {
+  require members.size == address_count
+
+  next != 0 and members[id].serial <= members[next].serial
+}
+
+// A walk starts with every member ahead of it.
+pub proof fn starting_walk(members: [Member], owner: u32) {
+  require members.size == address_count, is_listed(members), owner != 0
+
+  spec first = members[owner].first
+
+  claim first == 0 or members[first].owner == owner by { prove has_its_first(members, owner) }
+  claim every id: u32 {
+    if members[id].owner == owner { is_ahead(members, first, id) }
+  } by {
+    prove has_its_neighbors(members, id)
+  }
+}
+
+// A step passes only the member that it leaves.
+pub proof fn walking(members: [Member], at: u32) {
+  require members.size == address_count, is_listed(members), members[at].owner != 0
+
+  spec it = members[at]
+
+  claim it.next == 0 or members[it.next].owner == it.owner by {
+    prove has_its_neighbors(members, at)
+  }
+
+  claim every id: u32 {
+    if members[id].owner == it.owner {
+      is_ahead(members, it.next, id) == (id != at and is_ahead(members, at, id))
+    }
+  } by {
+    prove has_its_neighbors(members, at) and does_not_skip(members, at, id)
+  }
+}

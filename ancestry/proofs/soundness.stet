@@ -3,13 +3,17 @@
 import ../../storage/names
 import ../../storage/records { Store }
 import ../layout { Entry, EntryId, FileId }
+import ./heights { is_layered, makes_no_loop }
 import ./links { can_become, has_grown, has_shrunk, is_linked, is_pinned }
 import ./lists { is_listed }
 import ./view { View, address, entry_node, sibling_of, view }
 
 pub spec fn is_sound(store: Store) -> Bool {
   it = view(store)
-  is_linked(it.nodes) and is_pinned(it.nodes, it.pins) and is_listed(it.siblings)
+  is_linked(it.nodes)
+    and is_pinned(it.nodes, it.pins)
+    and is_listed(it.siblings)
+    and is_layered(it.nodes)
 }
 
 pub spec fn spare_pins(store: Store, id: u32) -> Int {
@@ -32,6 +36,7 @@ pub spec fn has_same_pins(before: Store, after: Store) -> Bool {
 
 pub spec fn can_add(store: Store, draft: Entry) -> Bool {
   links.can_add(view(store).nodes, entry_node(draft, 0))
+    and makes_no_loop(view(store).nodes, entry_node(draft, 0))
     and draft.first_dependent is none
     and draft.siblings.previous is none
     and if draft.kind is :read and draft.earlier is some(earlier) {
@@ -77,6 +82,7 @@ pub proof fn adding(before: Store, after: Store, id: EntryId, entry: Entry) {
   node = entry_node(entry, before.added.value)
   links.adding(was.nodes, u32(id), node)
   links.adding_pins(was.nodes, was.pins, u32(id), node)
+  heights.adding(was.nodes, u32(id), node)
   lists.joining(was.siblings, u32(id), sibling_of(entry, before.added.value))
 }
 
@@ -97,6 +103,7 @@ pub proof fn removing(before: Store, after: Store, id: EntryId) {
 
   links.removing_pins(was.nodes, was.pins, u32(id))
   links.removing(was.nodes, u32(id))
+  heights.keeping(was.nodes, view(after).nodes)
   lists.leaving(was.siblings, u32(id))
 }
 
@@ -122,6 +129,7 @@ pub proof fn changing_file(before: Store, after: Store, id: FileId) {
 
   prove view(after) == View { ..view(before), nodes: view(before).nodes.with_item_at(Int(id), now) }
   links.changing_file(view(before).nodes, u32(id), now)
+  heights.keeping(view(before).nodes, view(after).nodes)
   links.changing_file_pins(view(before).nodes, view(before).pins, u32(id), now)
 }
 
@@ -157,6 +165,8 @@ pub proof fn latest_write(store: Store, id: FileId) {
 pub proof fn starting(store: Store) {
   require every slot in store.slots { slot.tag is :vacant }
   claim is_sound(store)
+
+  heights.starting(view(store).nodes)
 }
 
 pub proof fn pinned_entry(store: Store, id: u32) {

@@ -28,6 +28,13 @@ pub spec data Node {
 
 pub spec fn Node.is_entry(self) -> Bool { @role is :read | :write }
 
+pub spec fn Node.shares_generation(self, other: Node) -> Bool {
+  @role is :write
+    and other.role is :write
+    and @file == other.file
+    and @generation == other.generation
+}
+
 // For a file: this generation is over, or else the file says that it has been read.
 pub spec fn Node.knows_was_read(self, generation: Int) -> Bool {
   generation < @generation or (generation == @generation and @is_generation_read)

@@ -1,0 +1,62 @@
+// The rules that researchers rely on, stated of the records themselves. Each holds of a sound
+// store, and FileSystem claims that its store is always sound.
+
+part proofs/rules
+
+import ../storage/records { Store }
+import ./layout { EntryId }
+import ./proofs/heights { Heights, generation_is_level, is_above_its_links, leads_down }
+import ./proofs/links { has_its_links }
+import ./proofs/soundness { is_sound }
+import ./proofs/view { view }
+
+// A source's entry and its file's record are kept for as long as a descendant's entry is.
+pub proof fn sources_are_kept(store: Store, id: EntryId) {
+  require is_sound(store)
+  claim if store.find(id) is some(entry) {
+    store.find(entry.file) is not none
+      and (if entry.earlier is some(earlier) { store.find(earlier) is not none })
+      and if entry.origin is some(origin) { store.find(origin) is not none }
+  }
+
+  prove has_its_links(view(store).nodes, u32(id))
+}
+
+spec fn are_in_one_generation(store: Store, a: EntryId, b: EntryId) -> Bool {
+  store.find(a) is some(first)
+    and store.find(b) is some(second)
+    and first.kind is :write
+    and second.kind is :write
+    and first.file == second.file
+    and first.generation == second.generation
+}
+
+// Each step goes to what an entry was made from. People see a generation as one thing, so a step
+// may also go to any other write in it.
+spec fn is_trail(store: Store, trail: [EntryId]) -> Bool {
+  every i in 1..trail.size {
+    from = store.find(trail[i - 1])
+    from?.earlier == trail[i]
+      or from?.origin == trail[i]
+      or are_in_one_generation(store, trail[i - 1], trail[i])
+  }
+}
+
+// The ancestry has no loop: a trail that leaves a generation never comes back to it.
+pub proof fn has_no_loop(store: Store, trail: [EntryId]) {
+  require is_sound(store), is_trail(store, trail), trail.size >= 2
+  claim if trail[trail.size - 1] == trail[0] {
+    every id in trail { are_in_one_generation(store, trail[0], id) }
+  }
+
+  // So no generation is among its own sources, however indirect.
+  claim if store.find(trail[0]) is some(write) and write.kind is :write {
+    every id in trail {
+      if store.find(id) is some(read) and read.kind is :read {
+        read.file != write.file or read.generation != write.generation
+      }
+    }
+  }
+
+  trail_never_returns(store, trail)
+}
