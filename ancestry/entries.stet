@@ -1,18 +1,18 @@
 // Adds entries to the ancestry, and frees each as soon as nothing descends from it.
 
 import ../storage/names
-import ../storage/records { Store }
+import ../storage/records { Store, no_memo }
 import ./layout { Entry, EntryId, FileId, Neighbors }
 import ./proofs/links
 import ./proofs/lists { joined, left }
 import ./proofs/soundness { can_add, grew, has_same_pins, is_sound, shrank, spare_pins }
-import ./proofs/view { View, address, entry_node, sibling_of, view }
+import ./proofs/view { View, address, entry_node, sibling_of, view, watcher_of }
 import ./staleness
 
 // Stores an entry, and links it from its `earlier` and its `origin`. It starts with one pin, and
 // takes over the pin that was on the end of its chain. A write becomes its file's latest.
-pub fn add(edit store: Store, draft: Entry) -> EntryId {
-  proved require store.room() >= 1, is_sound(store), can_add(store, draft)
+pub fn add(edit store: Store, draft: Entry, seen: ProofOnly<u64> = no_memo()) -> EntryId {
+  proved require store.room() >= 1, is_sound(store), can_add(store, draft, seen)
   claim store.room() == (old store).room() - 1 and grew(old store, store)
   claim view(store).nodes[Int(result)] == entry_node(draft, old store.added.value)
   claim if draft.kind is :read {
@@ -32,26 +32,46 @@ pub fn add(edit store: Store, draft: Entry) -> EntryId {
   staleness.inherit(store, edit entry)
   if entry.origin is some(origin) { entry.siblings.next = store.get(origin).first_dependent }
   if entry.is_watching() { entry.watchers.next = store.get(entry.file).first_watcher }
-  id = store.add(entry)
+  id = store.add(entry, seen)
 
+  spec serial = old store.added.value
+  prove view(store) == soundness.with_unlinked(view(old store), u32(id), entry, serial, seen)
   if entry.origin is some(origin) { join_siblings(edit store, origin, id, entry.siblings) }
   if entry.is_watching() { join_watchers(edit store, entry.file, id, entry.watchers) }
-  if entry.earlier is some(earlier) {
-    store.update(earlier, (edit it) => {
-      it.later = id
-      it.pins -= 1
-    })
-  }
-
-  if entry.kind is :write {
-    store.update(entry.file, (edit file) => {
-      file.write_count += 1
-      file.latest = id
-    })
-  }
-
-  proof soundness.adding(old store, store, id, entry)
+  if entry.earlier is some(earlier) { follow(edit store, earlier, id) }
+  prove view(store).nodes == links.with_later(
+    view(old store).nodes.with_item_at(Int(id), entry_node(entry, serial)),
+    address(entry.earlier),
+    u32(id),
+  )
+  if entry.kind is :write { count_write(edit store, entry.file, id) }
+  proof soundness.adding(old store, store, id, entry, seen)
   id
+}
+
+// Makes an entry the end of a chain, in place of the one that was.
+fn follow(edit store: Store, earlier: EntryId, id: EntryId) {
+  spec was = view(old store)
+  spec at = Int(earlier)
+  spec nodes = links.with_later(was.nodes, u32(earlier), u32(id))
+
+  claim view(store) == View { ..was, nodes, pins: was.pins.with_item_at(at, was.pins[at] - 1) }
+
+  store.update(earlier, (edit it) => {
+    it.later = id
+    it.pins -= 1
+  })
+}
+
+fn count_write(edit store: Store, file: FileId, id: EntryId) {
+  spec was = view(old store)
+
+  claim view(store) == View { ..was, nodes: links.with_latest(was.nodes, u32(file), u32(id)) }
+
+  store.update(file, (edit it) => {
+    it.write_count += 1
+    it.latest = id
+  })
 }
 
 pub fn pin(edit store: Store, id: EntryId) {
@@ -139,6 +159,7 @@ fn remove(edit store: Store, id: EntryId, entry: Entry) {
   spec was = view(store)
   prove was.nodes[Int(id)] == entry_node(entry, store.serial(id))
   prove was.siblings[Int(id)] == sibling_of(entry, store.serial(id))
+  prove was.watchers[Int(id)] == watcher_of(entry, store.serial(id))
   proof lists.neighbors(was.siblings, u32(id))
   if entry.earlier is some(earlier) {
     store.update(earlier, (edit it) => { it.later = none })
@@ -147,7 +168,7 @@ fn remove(edit store: Store, id: EntryId, entry: Entry) {
     proof soundness.changing_names(old store, store)
   }
 
-  prove view(store) == View { ..was, nodes: links.without_later(was.nodes, address(entry.earlier)) }
+  prove view(store) == View { ..was, nodes: links.with_later(was.nodes, address(entry.earlier), 0) }
   if entry.origin is some(origin) { leave_siblings(edit store, origin, entry.siblings) }
   if entry.is_watching() { leave_watchers(edit store, entry.file, entry.watchers) }
   if entry.kind is :write {
@@ -158,6 +179,8 @@ fn remove(edit store: Store, id: EntryId, entry: Entry) {
   prove view(store).nodes == links.without_entry(was.nodes, u32(id))
   prove view(store).pins == was.pins
   prove view(store).siblings == lists.without_member(was.siblings, u32(id))
+  prove view(store).watchers == lists.without_member(was.watchers, u32(id))
+  prove view(store).seen == was.seen.with_item_at(Int(id), 0)
   proof soundness.removing(old store, store, id)
 }
 
@@ -192,7 +215,10 @@ fn leave_siblings(edit store: Store, origin: EntryId, place: Neighbors) {
 }
 
 fn join_watchers(edit store: Store, file: FileId, id: EntryId, place: Neighbors) {
-  claim view(store) == view(old store)
+  spec was = view(old store)
+  spec watchers = joined(was.watchers, u32(file), u32(id), address(place.next))
+
+  claim view(store) == View { ..was, watchers }
 
   if place.next is some(next) {
     store.update(next, (edit it) => { it.watchers.previous = id })
@@ -202,7 +228,10 @@ fn join_watchers(edit store: Store, file: FileId, id: EntryId, place: Neighbors)
 }
 
 fn leave_watchers(edit store: Store, file: FileId, place: Neighbors) {
-  claim view(store) == view(old store)
+  spec was = view(old store)
+  spec watchers = left(was.watchers, u32(file), address(place.previous), address(place.next))
+
+  claim view(store) == View { ..was, watchers }
 
   if place.next is some(next) {
     store.update(next, (edit it) => { it.watchers.previous = place.previous })

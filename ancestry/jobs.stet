@@ -191,7 +191,7 @@ fn RunningJob.record_reads(edit self, edit store: Store) {
     }
 
     prove reading.fits(view(store).nodes)
-    @last_read = entries.add(edit store, entry)
+    @last_read = entries.add(edit store, entry, proof_only(reading.changes))
 
     // From here on it's the entry that keeps the write.
     entries.drop_pin(edit store, reading.write)

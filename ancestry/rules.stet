@@ -5,6 +5,7 @@ part proofs/rules
 
 import ../storage/records { Store }
 import ./layout { EntryId }
+import ./proofs/changes { watches_rightly }
 import ./proofs/heights { Heights, generation_is_level, is_above_its_links, leads_down }
 import ./proofs/links { has_its_links }
 import ./proofs/soundness { is_sound }
@@ -59,4 +60,23 @@ pub proof fn has_no_loop(store: Store, trail: [EntryId]) {
   }
 
   trail_never_returns(store, trail)
+}
+
+// A read's memo is how many times its file had changed when the job read it.
+pub spec fn has_changed_since(store: Store, read: EntryId) -> Bool {
+  store.find(read) is some(entry)
+    and store.find(entry.file) is some(file)
+    and file.changes > store.memo(read)
+}
+
+// A source is marked as changed exactly when it has changed since it was read.
+pub proof fn changes_are_marked(store: Store, id: EntryId) {
+  require is_sound(store)
+  claim if store.find(id) is some(read) and read.kind is :read {
+    read.has_changed == has_changed_since(store, id)
+  }
+
+  it = view(store)
+  prove has_its_links(it.nodes, u32(id))
+  prove watches_rightly(it.nodes, it.nodes[Int(id)], it.watchers[Int(id)].owner, it.seen[Int(id)])
 }

@@ -5,8 +5,9 @@
 import ../storage/records { Store }
 import ./freshness { Freshness }
 import ./layout { Entry, EntryId, FileId }
+import ./proofs/lists { Member, is_ahead }
 import ./proofs/soundness { grew, has_same_pins, is_sound }
-import ./proofs/view { view }
+import ./proofs/view { View, address, view }
 
 // The freshness that an entry has once it takes account of something that it depends on.
 fn after(entry: Entry, cause: Freshness) -> Freshness {
@@ -37,17 +38,38 @@ pub fn note_change(edit store: Store, id: FileId) {
     file.first_watcher = none
   })
 
-  proof soundness.changing_file(old store, store, id)
-  spec counted = store
+  spec was = view(old store)
+  spec at_end = soundness.with_change(was, u32(id))
+  proof lists.starting_walk(was.watchers, u32(id))
   var work = List<(EntryId, Freshness)>()
   while next is some(read) {
-    invariant view(store) == view(counted)
+    invariant view(store) == View { ..at_end, watchers: view(store).watchers }
+    invariant next is none or was.watchers[address(next)].owner == u32(id)
+    invariant every other: u32 {
+      is_left =
+        was.watchers[other].owner == u32(id) and is_ahead(was.watchers, address(next), other)
+      view(store).watchers[other]
+        == if is_left { was.watchers[other] } else { at_end.watchers[other] }
+    }
 
+    proof lists.walking(was.watchers, u32(read))
     next = store.get(read).watchers.next
-    store.update(read, (edit it) => { it.has_changed = true })
+    mark_changed(edit store, read)
     work.push((read, :only_changed(id)))
     spread(edit store, edit work)
   }
+
+  proof soundness.counting_change(old store, store, id)
+}
+
+fn mark_changed(edit store: Store, read: EntryId) {
+  spec was = view(old store)
+  spec watchers =
+    was.watchers.with_item_at(Int(read), Member { ..was.watchers[Int(read)], owner: 0 })
+
+  claim view(store) == View { ..was, watchers }
+
+  store.update(read, (edit it) => { it.has_changed = true })
 }
 
 fn spread(edit store: Store, edit work: List<(EntryId, Freshness)>) {

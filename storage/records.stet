@@ -40,8 +40,9 @@ pub fn store_id<R>(edit bytes: [u8], at: Size, id: Id<R>?) {
   bytes.store_le32(at, if id is some(address) { u32(address) } else { 0 })
 }
 
-// What proofs know of a slot. `serial` counts the records that were added before its own.
-pub spec data Slot { tag: Tag = :vacant, bytes: List<u8> = [], serial: Int = 0 }
+// What proofs know of a slot. `serial` counts the records that were added before its own, and
+// `memo` is a number that was given with it, which proofs need and the disk doesn't.
+pub spec data Slot { tag: Tag = :vacant, bytes: List<u8> = [], serial: Int = 0, memo: u64 = 0 }
 
 pub spec fn Slot.record<R: Record>(self) -> R? {
   opaque
@@ -142,6 +143,8 @@ pub spec fn Store.find<R: Record>(self, id: Id<R>) -> R? { @slots[Int(id)].recor
 // Says which of two records is the older.
 pub spec fn Store.serial<R>(self, id: Id<R>) -> Int { @slots[Int(id)].serial }
 
+pub spec fn Store.memo<R>(self, id: Id<R>) -> u64 { @slots[Int(id)].memo }
+
 pub fn Store.new(capacity: Capacity) -> Store {
   claim every slot in result.slots { slot.tag is :vacant }
 
@@ -178,7 +181,7 @@ pub inline fn Store.put<R: Record>(edit self, id: Id<R>, record: R) {
   claim @find(id) is some(found) and identical(found, record)
   claim @slots == (old @slots).with_item_at(Int(id), @slots[Int(id)])
   claim (old @slots)[Int(id)].tag == R.tag
-  claim @slots[Int(id)].serial == (old @slots)[Int(id)].serial
+  claim @serial(id) == (old self).serial(id) and @memo(id) == (old self).memo(id)
 
   start = @locate(id)
   record.encode(edit @disk.span(start, record_size))
@@ -196,27 +199,31 @@ pub inline fn Store.update<R: Record>(edit self, id: Id<R>, change: fn(edit R)) 
   @put(id, record)
 }
 
+pub fn no_memo() -> ProofOnly<u64> { proof_only(0) }
+
 // Stores a new record. Callers ask `has_room` before they change anything.
-pub fn Store.add<R: Record>(edit self, record: R) -> Id<R> {
+pub fn Store.add<R: Record>(edit self, record: R, memo: ProofOnly<u64> = no_memo()) -> Id<R> {
   proved require @room() >= 1
   claim @room() == (old self).room() - 1
   claim @find(result) is some(found) and identical(found, record)
   claim @slots == (old @slots).with_item_at(Int(result), @slots[Int(result)])
   claim (old @slots)[Int(result)].tag is :vacant
   claim @slots[Int(result)].serial == old @added.value and @added.value == old @added.value + 1
+  claim @memo(result) == memo
 
-  id = Id<R>(@take_slot(R.tag))
+  id = Id<R>(@take_slot(R.tag, memo))
   @put(id, record)
   id
 }
 
-fn Store.take_slot(edit self, tag: Tag) -> u32 {
+fn Store.take_slot(edit self, tag: Tag, memo: ProofOnly<u64>) -> u32 {
   require tag is not :vacant
   proved require @room() >= 1
   claim @room() == (old self).room() - 1
   claim @slots == (old @slots).with_item_at(result, @slots[result])
   claim (old @slots)[result].tag is :vacant
   claim @slots[result].serial == old @added.value and @added.value == old @added.value + 1
+  claim @slots[result].memo == memo
 
   if @roomy.is_empty() {
     fresh = @disk.allocate(:records)
@@ -243,7 +250,13 @@ fn Store.take_slot(edit self, tag: Tag) -> u32 {
 
   address = Int(block) * slots_per_block + slot
   spec start = (address - slots_per_block) * record_size
-  spec taken = Slot { tag, bytes: @disk.bytes[start..start + record_size], serial: @added.value }
+  spec taken = Slot {
+    tag,
+    bytes: @disk.bytes[start..start + record_size],
+    serial: @added.value,
+    memo,
+  }
+
   @slots = proof_only(@slots.with_item_at(address, taken))
   @added = proof_only(Count { value: @added.value + 1 })
   u32(address)

@@ -117,30 +117,27 @@ pub spec fn can_add(nodes: [Node], it: Node) -> Bool {
 pub spec fn with_entry(nodes: [Node], id: u32, it: Node) -> [Node] {
   require nodes.size == address_count
 
-  var after = nodes.with_item_at(id, it)
-  if it.earlier != 0 { after[it.earlier].later = id }
-  if it.role is :write {
-    after[it.file] = Node {
-      ..after[it.file],
-      write_count: after[it.file].write_count + 1,
-      latest: id,
-    }
-  }
-
-  after
+  chained = with_later(nodes.with_item_at(id, it), it.earlier, id)
+  if it.role is :write { with_latest(chained, it.file, id) } else { chained }
 }
 
-pub spec fn without_later(nodes: [Node], id: u32) -> [Node] {
+pub spec fn with_later(nodes: [Node], id: u32, later: u32) -> [Node] {
   require nodes.size == address_count
 
-  if id == 0 { nodes } else { nodes.with_item_at(id, Node { ..nodes[id], later: 0 }) }
+  if id == 0 { nodes } else { nodes.with_item_at(id, Node { ..nodes[id], later }) }
+}
+
+pub spec fn with_latest(nodes: [Node], file: u32, latest: u32) -> [Node] {
+  require nodes.size == address_count
+
+  nodes.with_item_at(file, Node { ..nodes[file], write_count: nodes[file].write_count + 1, latest })
 }
 
 pub spec fn without_entry(nodes: [Node], id: u32) -> [Node] {
   require nodes.size == address_count
 
   it = nodes[id]
-  var after = without_later(nodes, it.earlier)
+  var after = with_later(nodes, it.earlier, 0)
   if it.role is :write { after[it.file].write_count -= 1 }
   after.with_item_at(id, Node {})
 }

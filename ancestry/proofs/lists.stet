@@ -184,3 +184,25 @@ pub proof fn walking(members: [Member], at: u32) {
     prove has_its_neighbors(members, at) and does_not_skip(members, at, id)
   }
 }
+
+// Lets go of all the members of one list at once, as a change to a file does.
+pub spec fn emptied(members: [Member], owner: u32) -> [Member] {
+  require members.size == address_count
+
+  after = members.map(it => if it.owner == owner { Member { ..it, owner: 0 } } else { it })
+  after.with_item_at(owner, Member { ..after[owner], first: 0 })
+}
+
+pub proof fn emptying(members: [Member], owner: u32) {
+  require members.size == address_count, is_listed(members)
+  claim is_listed(emptied(members, owner))
+
+  after = emptied(members, owner)
+  prove every x: u32 { has_its_first(after, x) } by { prove has_its_first(members, x) }
+  prove every x: u32 { has_its_neighbors(after, x) } by { prove has_its_neighbors(members, x) }
+  prove every x: u32 {
+    every y: u32 { does_not_skip(after, x, y) }
+  } by {
+    prove does_not_skip(members, x, y)
+  }
+}

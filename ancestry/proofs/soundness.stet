@@ -3,10 +3,11 @@
 import ../../storage/names
 import ../../storage/records { Store }
 import ../layout { Entry, EntryId, FileId }
+import ./changes { is_watched, watches_rightly }
 import ./heights { is_layered, makes_no_loop }
 import ./links { can_become, has_grown, has_shrunk, is_linked, is_pinned }
 import ./lists { is_listed }
-import ./view { View, address, entry_node, sibling_of, view }
+import ./view { Node, View, address, entry_node, sibling_of, view, watcher_of }
 
 pub spec fn is_sound(store: Store) -> Bool {
   it = view(store)
@@ -14,6 +15,8 @@ pub spec fn is_sound(store: Store) -> Bool {
     and is_pinned(it.nodes, it.pins)
     and is_listed(it.siblings)
     and is_layered(it.nodes)
+    and is_listed(it.watchers)
+    and is_watched(it.nodes, it.watchers, it.seen)
 }
 
 pub spec fn spare_pins(store: Store, id: u32) -> Int {
@@ -34,22 +37,37 @@ pub spec fn has_same_pins(before: Store, after: Store) -> Bool {
   every id: u32 { spare_pins(after, id) == spare_pins(before, id) }
 }
 
-pub spec fn can_add(store: Store, draft: Entry) -> Bool {
+pub spec fn can_add(store: Store, draft: Entry, seen: u64) -> Bool {
   links.can_add(view(store).nodes, entry_node(draft, 0))
     and makes_no_loop(view(store).nodes, entry_node(draft, 0))
     and draft.first_dependent is none
     and draft.siblings.previous is none
+    and draft.watchers.previous is none
+    and watches_rightly(view(store).nodes, entry_node(draft, 0), watcher_of(draft, 0).owner, seen)
     and if draft.kind is :read and draft.earlier is some(earlier) {
       spare_pins(store, u32(earlier)) >= 1
     }
 }
 
-pub spec fn with_entry(was: View, id: u32, entry: Entry, serial: Int) -> View {
+// An entry has been stored, and nothing leads to it yet.
+pub spec fn with_unlinked(was: View, id: u32, entry: Entry, serial: Int, seen: u64) -> View {
+  View {
+    nodes: was.nodes.with_item_at(id, entry_node(entry, serial)),
+    pins: was.pins.with_item_at(id, 1),
+    siblings: was.siblings.with_item_at(id, sibling_of(entry, serial)),
+    watchers: was.watchers.with_item_at(id, watcher_of(entry, serial)),
+    seen: was.seen.with_item_at(id, seen),
+  }
+}
+
+pub spec fn with_entry(was: View, id: u32, entry: Entry, serial: Int, seen: u64) -> View {
   node = entry_node(entry, serial)
   View {
     nodes: links.with_entry(was.nodes, id, node),
     pins: links.with_pin_moved(was.pins, node.earlier, id),
     siblings: lists.with_member(was.siblings, id, sibling_of(entry, serial)),
+    watchers: lists.with_member(was.watchers, id, watcher_of(entry, serial)),
+    seen: was.seen.with_item_at(id, seen),
   }
 }
 
@@ -58,16 +76,22 @@ pub spec fn without_entry(was: View, id: u32) -> View {
     nodes: links.without_entry(was.nodes, id),
     pins: was.pins,
     siblings: lists.without_member(was.siblings, id),
+    watchers: lists.without_member(was.watchers, id),
+    seen: was.seen.with_item_at(id, 0),
   }
 }
 
-pub proof fn adding(before: Store, after: Store, id: EntryId, entry: Entry) {
-  require is_sound(before), can_add(before, entry), before.slots[Int(id)].tag is :vacant
+pub proof fn adding(before: Store, after: Store, id: EntryId, entry: Entry, seen: u64) {
+  require is_sound(before), can_add(before, entry, seen), before.slots[Int(id)].tag is :vacant
   require if entry.origin is some(origin) {
     entry.siblings.next == before.find(origin)?.first_dependent
   }
 
-  require view(after) == with_entry(view(before), u32(id), entry, before.added.value)
+  require if entry.is_watching() {
+    entry.watchers.next == before.find(entry.file)?.first_watcher
+  }
+
+  require view(after) == with_entry(view(before), u32(id), entry, before.added.value, seen)
   claim grew(before, after)
   claim every other: u32 {
     spare_pins(after, other) - spare_pins(before, other)
@@ -84,6 +108,14 @@ pub proof fn adding(before: Store, after: Store, id: EntryId, entry: Entry) {
   links.adding_pins(was.nodes, was.pins, u32(id), node)
   heights.adding(was.nodes, u32(id), node)
   lists.joining(was.siblings, u32(id), sibling_of(entry, before.added.value))
+  lists.joining(was.watchers, u32(id), watcher_of(entry, before.added.value))
+  now = view(after)
+  prove every x: u32 {
+    watches_rightly(now.nodes, now.nodes[x], now.watchers[x].owner, now.seen[x])
+  } by {
+    prove watches_rightly(was.nodes, was.nodes[x], was.watchers[x].owner, was.seen[x])
+    prove links.has_its_links(was.nodes, x)
+  }
 }
 
 pub proof fn removing(before: Store, after: Store, id: EntryId) {
@@ -105,6 +137,14 @@ pub proof fn removing(before: Store, after: Store, id: EntryId) {
   links.removing(was.nodes, u32(id))
   heights.keeping(was.nodes, view(after).nodes)
   lists.leaving(was.siblings, u32(id))
+  lists.leaving(was.watchers, u32(id))
+  now = view(after)
+  prove every x: u32 {
+    watches_rightly(now.nodes, now.nodes[x], now.watchers[x].owner, now.seen[x])
+  } by {
+    prove watches_rightly(was.nodes, was.nodes[x], was.watchers[x].owner, was.seen[x])
+    prove links.has_its_links(was.nodes, x)
+  }
 }
 
 pub proof fn changing_names(before: Store, after: Store) {
@@ -118,6 +158,11 @@ pub proof fn changing_file(before: Store, after: Store, id: FileId) {
   spec now = view(after).nodes[Int(id)]
 
   require is_sound(before), can_become(was, now)
+  require before.slots[Int(id)].tag is not :entry, after.slots[Int(id)].tag is not :entry
+  require if after.find(id) is some(file) {
+    file.changes == was.changes and file.first_watcher == before.find(id)?.first_watcher
+  }
+
   require after.slots == before.slots.with_item_at(Int(id), after.slots[Int(id)])
 
   claim if now.role is :file { grew(before, after) } else { shrank(before, after) }
@@ -127,17 +172,66 @@ pub proof fn changing_file(before: Store, after: Store, id: FileId) {
         + Int(other != 0 and other == was.latest and now.role is :file and now.latest == 0)
   }
 
+  it = view(before)
+  lists.neighbors(it.watchers, u32(id))
+  prove every x: u32 {
+    if now.role is :other and it.nodes[x].is_entry() { it.nodes[x].file != u32(id) }
+  } by {
+    prove links.has_its_links(it.nodes, x) and links.has_its_writes(it.nodes, u32(id))
+  }
+
+  prove it.watchers[Int(id)] == view(after).watchers[Int(id)] by {
+    first = it.watchers[Int(id)].first
+    prove watches_rightly(it.nodes, it.nodes[first], it.watchers[first].owner, it.seen[first])
+  }
+
   prove view(after) == View { ..view(before), nodes: view(before).nodes.with_item_at(Int(id), now) }
+  prove every x: u32 {
+    watches_rightly(view(after).nodes, view(after).nodes[x], it.watchers[x].owner, it.seen[x])
+  } by {
+    prove watches_rightly(it.nodes, it.nodes[x], it.watchers[x].owner, it.seen[x])
+  }
+
   links.changing_file(view(before).nodes, u32(id), now)
   heights.keeping(view(before).nodes, view(after).nodes)
   links.changing_file_pins(view(before).nodes, view(before).pins, u32(id), now)
+}
+
+// A file has counted a change, and let go of its watchers.
+pub spec fn with_change(was: View, file: u32) -> View {
+  View {
+    ..was,
+    nodes: was.nodes.with_item_at(file, Node {
+      ..was.nodes[file],
+      changes: was.nodes[file].changes + 1,
+    }),
+    watchers: lists.emptied(was.watchers, file),
+  }
+}
+
+pub proof fn counting_change(before: Store, after: Store, id: FileId) {
+  require is_sound(before),
+    before.find(id) is not none,
+    view(after) == with_change(view(before), u32(id))
+  claim grew(before, after) and has_same_pins(before, after)
+
+  (was, now) = (view(before), view(after))
+  links.changing_file(was.nodes, u32(id), now.nodes[Int(id)])
+  links.changing_file_pins(was.nodes, was.pins, u32(id), now.nodes[Int(id)])
+  heights.keeping(was.nodes, now.nodes)
+  lists.emptying(was.watchers, u32(id))
+  prove every x: u32 {
+    watches_rightly(now.nodes, now.nodes[x], now.watchers[x].owner, now.seen[x])
+  } by {
+    prove watches_rightly(was.nodes, was.nodes[x], was.watchers[x].owner, was.seen[x])
+  }
 }
 
 // A pin has been put on a write, or a spare one has been taken off any entry.
 pub proof fn repinning(before: Store, after: Store, id: EntryId, change: Int) {
   require is_sound(before)
   require after.slots == before.slots.with_item_at(Int(id), after.slots[Int(id)])
-  require after.serial(id) == before.serial(id)
+  require after.serial(id) == before.serial(id), after.memo(id) == before.memo(id)
   require before.find(id) is some(was)
     and after.find(id) is some(now)
     and now.pins == was.pins + change

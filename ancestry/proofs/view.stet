@@ -49,14 +49,28 @@ pub spec fn Node.continues(self, was: Node) -> Bool {
     and (not was.is_generation_read or @knows_was_read(was.generation))
 }
 
-pub spec data View { nodes: List<Node>, pins: List<Int>, siblings: List<Member> }
-  where nodes.size == address_count, pins.size == address_count, siblings.size == address_count
+pub spec data View {
+  nodes: List<Node>,
+  pins: List<Int>,
+  siblings: List<Member>,
+  watchers: List<Member>,
+
+  // For each read, how many times its file had changed when it was read.
+  seen: List<Int>,
+}
+  where nodes.size == address_count,
+    pins.size == address_count,
+    siblings.size == address_count,
+    watchers.size == address_count,
+    seen.size == address_count
 
 pub spec fn view(store: Store) -> View {
   View {
     nodes: store.slots.map(slot => node_in(slot)),
     pins: store.slots.map(slot => pins_in(slot)),
     siblings: store.slots.map(slot => sibling_in(slot)),
+    watchers: store.slots.map(slot => watcher_in(slot)),
+    seen: store.slots.map(slot => if slot.tag is :entry { Int(slot.memo) } else { 0 }),
   }
 }
 
@@ -106,5 +120,19 @@ pub spec fn sibling_of(entry: Entry, serial: Int) -> Member {
     next: address(entry.siblings.next),
     serial,
     first: address(entry.first_dependent),
+  }
+}
+
+spec fn watcher_in(slot: Slot) -> Member {
+  if slot.record<Entry>() is some(entry) { return watcher_of(entry, slot.serial) }
+  Member { first: address(slot.record<File>()?.first_watcher) }
+}
+
+pub spec fn watcher_of(entry: Entry, serial: Int) -> Member {
+  Member {
+    owner: if entry.kind is :read and not entry.has_changed { u32(entry.file) } else { 0 },
+    previous: address(entry.watchers.previous),
+    next: address(entry.watchers.next),
+    serial,
   }
 }
