@@ -11,6 +11,7 @@ import ./ancestry/layout { EntryId, File, FileId }
 import ./ancestry/proofs/soundness { is_sound }
 import ./ancestry/proofs/view { view }
 import ./ancestry/redo
+import ./ancestry/rules
 import ./ancestry/sources
 import ./ancestry/staleness
 import ./storage/contents { Contents, blocks_for }
@@ -321,6 +322,13 @@ pub fn FileSystem.sources(self, name: Str) -> List<Source> fails Problem {
 // Whether any of a file's sources, direct or indirect, has changed since it was read. The one
 // exception is a job's own change to a file that it's updating in place.
 pub fn FileSystem.is_stale(self, name: Str) -> Bool fails Problem {
+  claim if @directory.get(name) is some(id) and @store.find(id)?.latest is some(write) {
+    succeeds and result == rules.spoils(@store, write, id)
+  } else {
+    fails :missing(_)
+  }
+
+  proof if @directory.get(name) is some(id) { soundness.latest_write(@store, id) }
   staleness.is_stale(@store, @latest_write(name))
 }
 

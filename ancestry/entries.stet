@@ -6,13 +6,16 @@ import ./layout { Entry, EntryId, FileId, Neighbors }
 import ./proofs/links
 import ./proofs/lists { joined, left }
 import ./proofs/soundness { can_add, grew, has_same_pins, is_sound, shrank, spare_pins }
-import ./proofs/view { View, address, entry_node, sibling_of, view, watcher_of }
+import ./proofs/view { Mark, View, address, entry_node, sibling_of, view, watcher_of }
 import ./staleness
 
 // Stores an entry, and links it from its `earlier` and its `origin`. It starts with one pin, and
 // takes over the pin that was on the end of its chain. A write becomes its file's latest.
 pub fn add(edit store: Store, draft: Entry, seen: ProofOnly<u64> = no_memo()) -> EntryId {
-  proved require store.room() >= 1, is_sound(store), can_add(store, draft, seen)
+  proved require store.room() >= 1,
+    is_sound(store),
+    can_add(store, draft, seen),
+    draft.freshness is :fresh
   claim store.room() == (old store).room() - 1 and grew(old store, store)
   claim view(store).nodes[Int(result)] == entry_node(draft, old store.added.value)
   claim if draft.kind is :read {
@@ -180,6 +183,7 @@ fn remove(edit store: Store, id: EntryId, entry: Entry) {
   prove view(store).pins == was.pins
   prove view(store).siblings == lists.without_member(was.siblings, u32(id))
   prove view(store).watchers == lists.without_member(was.watchers, u32(id))
+  prove view(store).marks == was.marks.with_item_at(Int(id), Mark {})
   prove view(store).seen == was.seen.with_item_at(Int(id), 0)
   proof soundness.removing(old store, store, id)
 }

@@ -84,6 +84,8 @@ fn RunningJob.is_overtaken(self, store: Store, id: FileId) -> Bool {
 
 // Whether adding to a file would tell its ancestry something that it doesn't say already.
 pub fn RunningJob.has_news_for(self, store: Store, id: FileId) -> Bool {
+  proved require is_sound(store)
+
   file = store.get(id)
   write = file.latest else return true
   not @pending.is_empty()
@@ -121,7 +123,7 @@ pub fn RunningJob.record_write(edit self, edit store: Store, id: FileId) {
     generation: file.generation,
     earlier: file.latest,
     origin: @last_read,
-    freshness: if @is_overtaken(store, id) { :stale } else { :fresh },
+    is_overtaken: @is_overtaken(store, id),
   }
 
   _ = entries.add(edit store, entry)

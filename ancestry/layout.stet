@@ -84,6 +84,9 @@ pub data Entry {
   // file's watchers.
   has_changed: Bool = false,
   watchers: Neighbors = Neighbors {},
+
+  // For a write, whether the job had read this file, and another had then changed it.
+  is_overtaken: Bool = false,
 }
 
 pub fn Entry.is_watching(self) -> Bool { @kind is :read and not @has_changed }
@@ -126,6 +129,7 @@ pub Entry is Record {
     Entry {
       kind: if bytes[0] == 0 { :read } else { :write },
       has_changed: bytes[1] != 0,
+      is_overtaken: bytes[2] != 0,
       file: FileId(bytes.load_le32(4)),
       job: load_id(bytes, 8),
       earlier: load_id(bytes, 12),
@@ -143,6 +147,7 @@ pub Entry is Record {
   inline fn encode(self, edit bytes: [u8]) {
     bytes[0] = u8(Int(@kind))
     bytes[1] = u8(Int(@has_changed))
+    bytes[2] = u8(Int(@is_overtaken))
     bytes.store_le32(4, u32(@file))
     store_id(edit bytes, 8, @job)
     store_id(edit bytes, 12, @earlier)

@@ -4,10 +4,11 @@
 part proofs/rules
 
 import ../storage/records { Store }
-import ./layout { EntryId }
+import ./layout { EntryId, FileId }
 import ./proofs/changes { watches_rightly }
 import ./proofs/heights { Heights, generation_is_level, is_above_its_links, leads_down }
 import ./proofs/links { has_its_links }
+import ./proofs/marks { due_at }
 import ./proofs/soundness { is_sound }
 import ./proofs/view { view }
 
@@ -79,4 +80,46 @@ pub proof fn changes_are_marked(store: Store, id: EntryId) {
   it = view(store)
   prove has_its_links(it.nodes, u32(id))
   prove watches_rightly(it.nodes, it.nodes[Int(id)], it.watchers[Int(id)].owner, it.seen[Int(id)])
+}
+
+// Whether a file is stale if it's made from this entry. This looks at no marks, and goes through
+// the whole ancestry. Any source that has changed since it was read counts, except that a job's
+// read of the very file that it then wrote only counts if another job changed that in between.
+pub spec fn spoils(store: Store, id: EntryId, output: FileId) -> Bool {
+  require is_sound(store)
+  decreases store.serial(id)
+
+  prove has_its_links(view(store).nodes, u32(id))
+
+  entry = store.find(id) else return false
+  made = if entry.kind is :write { entry.file } else { output }
+  is_cause = match entry.kind {
+    :read => entry.file != output and has_changed_since(store, id)
+    :write => entry.is_overtaken
+  }
+
+  is_cause
+    or (entry.earlier is some(earlier) and spoils(store, earlier, made))
+    or (entry.origin is some(origin) and spoils(store, origin, made))
+}
+
+// The marks give that same answer, for every entry.
+pub proof fn marks_are_right(store: Store, id: EntryId, output: FileId) {
+  require is_sound(store), store.find(id) is not none
+  decreases store.serial(id)
+  claim if store.find(id) is some(entry) {
+    entry.freshness.spoils(output) == spoils(store, id, output)
+      and (entry.kind is :read or entry.freshness is :fresh | :stale)
+  }
+
+  it = view(store)
+  prove has_its_links(it.nodes, u32(id))
+  prove it.marks[0].freshness is :fresh
+    and it.marks[Int(id)].freshness == due_at(it.nodes, it.marks, id)
+  changes_are_marked(store, id)
+  if store.find(id) is some(entry) {
+    made = if entry.kind is :write { entry.file } else { output }
+    if entry.earlier is some(earlier) { marks_are_right(store, earlier, made) }
+    if entry.origin is some(origin) { marks_are_right(store, origin, made) }
+  }
 }

@@ -5,12 +5,17 @@
 import ../storage/records { Store }
 import ./freshness { Freshness }
 import ./layout { Entry, EntryId, FileId }
-import ./proofs/lists { Member, is_ahead }
+import ./proofs/links { has_its_links, is_linked }
+import ./proofs/lists { Member, is_ahead, is_listed }
+import ./proofs/marks { due, effect, is_marked, is_settling, passes_on, worse }
 import ./proofs/soundness { grew, has_same_pins, is_sound }
-import ./proofs/view { View, address, view }
+import ./proofs/view { Mark, View, address, entry_node, mark_of, view }
+import ./rules
 
 // The freshness that an entry has once it takes account of something that it depends on.
 fn after(entry: Entry, cause: Freshness) -> Freshness {
+  claim result == worse(entry.freshness, effect(entry_node(entry, 0), cause))
+
   match entry.kind {
     :read => entry.freshness.combine(cause)
     :write => if cause.spoils(entry.file) { :stale } else { entry.freshness }
@@ -19,6 +24,13 @@ fn after(entry: Entry, cause: Freshness) -> Freshness {
 
 // Gives a new entry the marks that it would have had if it had been there all along.
 pub fn inherit(store: Store, edit entry: Entry) {
+  proved require is_sound(store), entry.freshness is :fresh
+  claim entry == Entry {
+    ..old entry,
+    freshness: due(view(store).marks, entry_node(entry, 0), mark_of(entry).own),
+  }
+
+  if entry.kind is :write and entry.is_overtaken { entry.freshness = :stale }
   if entry.has_changed { entry.freshness = after(entry, :only_changed(entry.file)) }
   for parent in [entry.earlier, entry.origin] {
     if parent is some(id) { entry.freshness = after(entry, store.get(id).freshness) }
@@ -40,10 +52,13 @@ pub fn note_change(edit store: Store, id: FileId) {
 
   spec was = view(old store)
   spec at_end = soundness.with_change(was, u32(id))
+  proof soundness.before_marking(old store, id)
   proof lists.starting_walk(was.watchers, u32(id))
   var work = List<(EntryId, Freshness)>()
   while next is some(read) {
-    invariant view(store) == View { ..at_end, watchers: view(store).watchers }
+    invariant view(store)
+      == View { ..at_end, watchers: view(store).watchers, marks: view(store).marks }
+    invariant is_marked(at_end.nodes, view(store).marks) and work.is_empty()
     invariant next is none or was.watchers[address(next)].owner == u32(id)
     invariant every other: u32 {
       is_left =
@@ -54,6 +69,8 @@ pub fn note_change(edit store: Store, id: FileId) {
 
     proof lists.walking(was.watchers, u32(read))
     next = store.get(read).watchers.next
+    proof soundness.watcher(old store, read)
+    proof marks.unsettling(at_end.nodes, view(store).marks, read, :only_changed(id))
     mark_changed(edit store, read)
     work.push((read, :only_changed(id)))
     spread(edit store, edit work)
@@ -64,32 +81,109 @@ pub fn note_change(edit store: Store, id: FileId) {
 
 fn mark_changed(edit store: Store, read: EntryId) {
   spec was = view(old store)
-  spec watchers =
-    was.watchers.with_item_at(Int(read), Member { ..was.watchers[Int(read)], owner: 0 })
+  spec at = Int(read)
 
-  claim view(store) == View { ..was, watchers }
+  claim view(store) == View {
+    ..was,
+    watchers: was.watchers.with_item_at(at, Member { ..was.watchers[at], owner: 0 }),
+    marks: view(store).marks,
+  }
+
+  claim if (old store).find(read) is some(entry) and entry.kind is :read {
+    view(store).marks
+      == was.marks.with_item_at(at, Mark { ..was.marks[at], own: :only_changed(entry.file) })
+  }
 
   store.update(read, (edit it) => { it.has_changed = true })
 }
 
 fn spread(edit store: Store, edit work: List<(EntryId, Freshness)>) {
-  claim store.room() == (old store).room() and view(store) == view(old store)
+  spec was = view(old store)
+
+  proved require is_linked(was.nodes),
+    is_listed(was.siblings),
+    is_settling(was.nodes, was.marks, work)
+  claim store.room() == (old store).room()
+    and view(store) == View { ..was, marks: view(store).marks }
+  claim is_marked(was.nodes, view(store).marks) and work.is_empty()
 
   while work.pop() is some((id, cause)) {
-    invariant view(store) == view(old store)
+    invariant view(store) == View { ..was, marks: view(store).marks }
+    invariant is_settling(was.nodes, view(store).marks, work)
 
+    spec rest = work
+    spec before = view(store).marks
     entry = store.get(id)
     freshness = after(entry, cause)
-    if freshness == entry.freshness { continue }
-    store.update(id, (edit it) => { it.freshness = freshness })
-
-    if entry.later is some(later) { work.push((later, freshness)) }
-    var next = entry.first_dependent
-    while next is some(dependent) {
-      work.push((dependent, freshness))
-      next = store.get(dependent).siblings.next
+    if freshness != entry.freshness {
+      mark(edit store, id, freshness)
+      queue_dependents(store, id, freshness, edit work)
     }
+
+    proof marks.settling(was.nodes, before, rest, id, cause, work)
+  }
+
+  proof marks.settled(was.nodes, view(store).marks)
+}
+
+fn mark(edit store: Store, id: EntryId, freshness: Freshness) {
+  spec was = view(old store)
+
+  claim view(store) == View {
+    ..was,
+    marks: was.marks.with_item_at(Int(id), Mark { ..was.marks[Int(id)], freshness }),
+  }
+
+  store.update(id, (edit it) => { it.freshness = freshness })
+}
+
+// Adds a task for each entry whose `earlier` or `origin` is this one.
+fn queue_dependents(
+  store: Store,
+  id: EntryId,
+  freshness: Freshness,
+  edit work: List<(EntryId, Freshness)>,
+) {
+  spec nodes = view(store).nodes
+  spec siblings = view(store).siblings
+
+  proved require is_linked(nodes), is_listed(siblings)
+  claim passes_on(nodes, old work, work, id, freshness)
+  claim every other: EntryId {
+    if marks.depends_on(nodes, other, id) { work.has((other, freshness)) }
+  } by {
+    prove has_its_links(nodes, u32(other))
+  }
+
+  entry = store.get(id)
+  prove has_its_links(nodes, u32(id))
+  if entry.later is some(later) { work.push((later, freshness)) }
+
+  proof lists.starting_walk(siblings, u32(id))
+  var next = entry.first_dependent
+  while next is some(dependent) {
+    invariant passes_on(nodes, old work, work, id, freshness)
+    invariant if entry.later is some(later) { work.has((later, freshness)) }
+    invariant next is none or siblings[address(next)].owner == u32(id)
+    invariant every other: EntryId {
+      if siblings[Int(other)].owner == u32(id) {
+        work.has((other, freshness)) or is_ahead(siblings, address(next), u32(other))
+      }
+    }
+
+    proof lists.walking(siblings, u32(dependent))
+    work.push((dependent, freshness))
+    next = store.get(dependent).siblings.next
   }
 }
 
-pub fn is_stale(store: Store, write: EntryId) -> Bool { store.get(write).freshness is :stale }
+pub fn is_stale(store: Store, write: EntryId) -> Bool {
+  proved require is_sound(store)
+  claim if store.find(write) is some(entry) and entry.kind is :write {
+    result == rules.spoils(store, write, entry.file)
+  }
+
+  entry = store.get(write)
+  proof rules.marks_are_right(store, write, entry.file)
+  entry.freshness is :stale
+}

@@ -7,7 +7,8 @@ import ./changes { is_watched, watches_rightly }
 import ./heights { is_layered, makes_no_loop }
 import ./links { can_become, has_grown, has_shrunk, is_linked, is_pinned }
 import ./lists { is_listed }
-import ./view { Node, View, address, entry_node, sibling_of, view, watcher_of }
+import ./marks { due, is_marked }
+import ./view { Mark, Node, View, address, entry_node, mark_of, sibling_of, view, watcher_of }
 
 pub spec fn is_sound(store: Store) -> Bool {
   it = view(store)
@@ -17,6 +18,7 @@ pub spec fn is_sound(store: Store) -> Bool {
     and is_layered(it.nodes)
     and is_listed(it.watchers)
     and is_watched(it.nodes, it.watchers, it.seen)
+    and is_marked(it.nodes, it.marks)
 }
 
 pub spec fn spare_pins(store: Store, id: u32) -> Int {
@@ -56,6 +58,7 @@ pub spec fn with_unlinked(was: View, id: u32, entry: Entry, serial: Int, seen: u
     pins: was.pins.with_item_at(id, 1),
     siblings: was.siblings.with_item_at(id, sibling_of(entry, serial)),
     watchers: was.watchers.with_item_at(id, watcher_of(entry, serial)),
+    marks: was.marks.with_item_at(id, mark_of(entry)),
     seen: was.seen.with_item_at(id, seen),
   }
 }
@@ -67,6 +70,7 @@ pub spec fn with_entry(was: View, id: u32, entry: Entry, serial: Int, seen: u64)
     pins: links.with_pin_moved(was.pins, node.earlier, id),
     siblings: lists.with_member(was.siblings, id, sibling_of(entry, serial)),
     watchers: lists.with_member(was.watchers, id, watcher_of(entry, serial)),
+    marks: was.marks.with_item_at(id, mark_of(entry)),
     seen: was.seen.with_item_at(id, seen),
   }
 }
@@ -77,6 +81,7 @@ pub spec fn without_entry(was: View, id: u32) -> View {
     pins: was.pins,
     siblings: lists.without_member(was.siblings, id),
     watchers: lists.without_member(was.watchers, id),
+    marks: was.marks.with_item_at(id, Mark {}),
     seen: was.seen.with_item_at(id, 0),
   }
 }
@@ -91,6 +96,7 @@ pub proof fn adding(before: Store, after: Store, id: EntryId, entry: Entry, seen
     entry.watchers.next == before.find(entry.file)?.first_watcher
   }
 
+  require entry.freshness == due(view(before).marks, entry_node(entry, 0), mark_of(entry).own)
   require view(after) == with_entry(view(before), u32(id), entry, before.added.value, seen)
   claim grew(before, after)
   claim every other: u32 {
@@ -110,6 +116,7 @@ pub proof fn adding(before: Store, after: Store, id: EntryId, entry: Entry, seen
   lists.joining(was.siblings, u32(id), sibling_of(entry, before.added.value))
   lists.joining(was.watchers, u32(id), watcher_of(entry, before.added.value))
   now = view(after)
+  marks.keeping(was.nodes, was.marks, now.nodes, u32(id), mark_of(entry))
   prove every x: u32 {
     watches_rightly(now.nodes, now.nodes[x], now.watchers[x].owner, now.seen[x])
   } by {
@@ -139,6 +146,7 @@ pub proof fn removing(before: Store, after: Store, id: EntryId) {
   lists.leaving(was.siblings, u32(id))
   lists.leaving(was.watchers, u32(id))
   now = view(after)
+  marks.keeping(was.nodes, was.marks, now.nodes, u32(id), Mark {})
   prove every x: u32 {
     watches_rightly(now.nodes, now.nodes[x], now.watchers[x].owner, now.seen[x])
   } by {
@@ -194,6 +202,7 @@ pub proof fn changing_file(before: Store, after: Store, id: FileId) {
 
   links.changing_file(view(before).nodes, u32(id), now)
   heights.keeping(view(before).nodes, view(after).nodes)
+  marks.keeping(it.nodes, it.marks, view(after).nodes, u32(id), it.marks[Int(id)])
   links.changing_file_pins(view(before).nodes, view(before).pins, u32(id), now)
 }
 
@@ -209,10 +218,31 @@ pub spec fn with_change(was: View, file: u32) -> View {
   }
 }
 
+pub proof fn before_marking(store: Store, id: FileId) {
+  require is_sound(store), store.find(id) is not none
+
+  spec was = view(store)
+  spec nodes = with_change(was, u32(id)).nodes
+
+  claim is_linked(nodes) and is_marked(nodes, was.marks)
+
+  links.changing_file(was.nodes, u32(id), nodes[Int(id)])
+  marks.keeping(was.nodes, was.marks, nodes, u32(id), was.marks[Int(id)])
+}
+
+pub proof fn watcher(store: Store, id: EntryId) {
+  require is_sound(store)
+
+  spec it = view(store)
+
+  claim watches_rightly(it.nodes, it.nodes[Int(id)], it.watchers[Int(id)].owner, it.seen[Int(id)])
+}
+
 pub proof fn counting_change(before: Store, after: Store, id: FileId) {
   require is_sound(before),
     before.find(id) is not none,
-    view(after) == with_change(view(before), u32(id))
+    view(after) == View { ..with_change(view(before), u32(id)), marks: view(after).marks }
+  require is_marked(view(after).nodes, view(after).marks)
   claim grew(before, after) and has_same_pins(before, after)
 
   (was, now) = (view(before), view(after))

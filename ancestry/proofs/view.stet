@@ -2,6 +2,7 @@
 // fields that one rule is about, so an edit of any other field plainly keeps that rule.
 
 import ../../storage/records { Id, Slot, Store, address_count }
+import ../freshness { Freshness }
 import ../layout { Entry, File }
 import ./lists { Member }
 
@@ -49,11 +50,15 @@ pub spec fn Node.continues(self, was: Node) -> Bool {
     and (not was.is_generation_read or @knows_was_read(was.generation))
 }
 
+// An entry's freshness, and what that would be if nothing behind it had changed.
+pub spec data Mark { freshness: Freshness = :fresh, own: Freshness = :fresh }
+
 pub spec data View {
   nodes: List<Node>,
   pins: List<Int>,
   siblings: List<Member>,
   watchers: List<Member>,
+  marks: List<Mark>,
 
   // For each read, how many times its file had changed when it was read.
   seen: List<Int>,
@@ -62,6 +67,7 @@ pub spec data View {
     pins.size == address_count,
     siblings.size == address_count,
     watchers.size == address_count,
+    marks.size == address_count,
     seen.size == address_count
 
 pub spec fn view(store: Store) -> View {
@@ -70,6 +76,11 @@ pub spec fn view(store: Store) -> View {
     pins: store.slots.map(slot => pins_in(slot)),
     siblings: store.slots.map(slot => sibling_in(slot)),
     watchers: store.slots.map(slot => watcher_in(slot)),
+    marks: store.slots.map(slot => if slot.record<Entry>() is some(entry) {
+      mark_of(entry)
+    } else {
+      Mark {}
+    }),
     seen: store.slots.map(slot => if slot.tag is :entry { Int(slot.memo) } else { 0 }),
   }
 }
@@ -135,4 +146,13 @@ pub spec fn watcher_of(entry: Entry, serial: Int) -> Member {
     next: address(entry.watchers.next),
     serial,
   }
+}
+
+pub spec fn mark_of(entry: Entry) -> Mark {
+  own: Freshness = match entry.kind {
+    :read => if entry.has_changed { :only_changed(entry.file) } else { :fresh }
+    :write => if entry.is_overtaken { :stale } else { :fresh }
+  }
+
+  Mark { freshness: entry.freshness, own }
 }
