@@ -8,7 +8,7 @@ pub module
 import ./ancestry/entries { are_unused }
 import ./ancestry/jobs { RunningJob, are_running, loose_pins, still_running }
 import ./ancestry/layout { EntryId, File, FileId }
-import ./ancestry/proofs/soundness { is_sound }
+import ./ancestry/proofs/soundness { grew, is_sound, shrank }
 import ./ancestry/proofs/view { view }
 import ./ancestry/redo
 import ./ancestry/rules
@@ -68,6 +68,14 @@ pub type FileSystem {
 }
   // No record is freed while an entry, a file or a running job still leads to it.
   claim is_sound(@store) and are_running(@running, @store)
+
+  // A call that's refused changes nothing.
+  claim every pub method {
+    if fails { identical(self, old self) }
+  }
+
+  // No call, not even a rename or a removal, changes what a surviving result was made from.
+  claim every pub method { rules.keeps_ancestry(old @store, @store) }
 
 // Where a write puts its bytes.
 type Placement = whole | end | at(Size)
@@ -129,6 +137,9 @@ pub fn FileSystem.write_at(edit self, job: Job, name: Str, offset: Size, bytes: 
 }
 
 fn FileSystem.write(edit self, job: Job, name: Str, placement: Placement, bytes: [u8]) {
+  claim if fails { identical(self, old self) }
+  claim rules.keeps_ancestry(old @store, @store)
+
   writer = @running.get(job.number) else fail Problem.job_finished
   known = @directory.get(name).map(id => id)
   before = known.map(id => @store.get(id))
@@ -162,6 +173,7 @@ fn FileSystem.set_contents(edit self, id: FileId, contents: Contents) {
 }
 
 fn FileSystem.note_change(edit self, job: Job, id: FileId) {
+  claim grew(old @store, @store)
   claim if (old self).has_room_for(job) { @has_room_for(job) }
   claim view(@store).nodes[Int(id)].latest == view(old @store).nodes[Int(id)].latest
 
@@ -175,6 +187,7 @@ spec fn FileSystem.has_room_for(self, job: Job) -> Bool {
 
 fn FileSystem.record_write(edit self, job: Job, id: FileId) {
   proved require @has_room_for(job), jobs.can_write(@store, id)
+  claim grew(old @store, @store)
   claim every other: u32 {
     loose_pins(@running, @store, other) == loose_pins(old @running, old @store, other)
   }
@@ -185,6 +198,7 @@ fn FileSystem.record_write(edit self, job: Job, id: FileId) {
 // Records a write that owes nothing to what the file held before.
 fn FileSystem.start_chain(edit self, job: Job, id: FileId) {
   proved require @has_room_for(job)
+  claim rules.keeps_ancestry(old @store, @store)
 
   replaced = @store.get(id).latest
   @chains_started += 1
@@ -217,6 +231,7 @@ fn Placement.offset_and_size(self, old_size: Size, count: Size) -> (Size, Size) 
 fn FileSystem.create(edit self, name: Str) -> FileId {
   proved require @store.room() >= 1 + names.records_for(name)
   claim @store.room() == (old @store).room() - 1 - names.records_for(name)
+  claim grew(old @store, @store)
 
   stored_name = names.add(edit @store, name)
   proof soundness.changing_names(old @store, @store)
@@ -231,6 +246,11 @@ fn FileSystem.create(edit self, name: Str) -> FileId {
 
 // Gives a file another name. Any file that had that name is deleted, and counts as changed.
 pub fn FileSystem.rename(edit self, from: Str, to: Str) fails Problem {
+  claim if succeeds { @directory.get(to) == (old @directory).get(from) }
+
+  // Onto a new name, it changes nothing in any ancestry, and makes nothing stale or fresh.
+  claim if not (old @directory).has(to) { view(@store) == view(old @store) }
+
   id = @find(from)
   if from == to { return }
   old_name = @store.get(id).name
@@ -259,6 +279,8 @@ pub fn FileSystem.rename(edit self, from: Str, to: Str) fails Problem {
 pub fn FileSystem.remove(edit self, name: Str) fails Problem { @delete(@find(name)) }
 
 fn FileSystem.delete(edit self, id: FileId) {
+  claim shrank(old @store, @store)
+
   var file = @store.get(id)
   write = file.latest.take() else return
   @store.resize(edit file.contents, 0)
@@ -270,6 +292,7 @@ fn FileSystem.delete(edit self, id: FileId) {
 
 fn FileSystem.let_go(edit self, write: EntryId) {
   proved require loose_pins(@running, @store, u32(write)) >= 1
+  claim shrank(old @store, @store)
 
   var forgotten = List<FileId>()
   entries.unpin(edit @store, write, edit forgotten)
@@ -280,9 +303,12 @@ fn FileSystem.let_go(edit self, write: EntryId) {
 // Frees the records of deleted files that nothing descends from any more.
 fn FileSystem.forget(edit self, ids: [FileId]) {
   proved require are_unused(@store, ids)
+  claim shrank(old @store, @store)
 
   for id in ids {
-    invariant is_sound(@store) and are_running(@running, @store) and are_unused(@store, ids)
+    invariant shrank(old @store, @store)
+      and are_running(@running, @store)
+      and are_unused(@store, ids)
 
     spec before = @store
     stored_name = @store.get(id).name

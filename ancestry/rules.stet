@@ -123,3 +123,11 @@ pub proof fn marks_are_right(store: Store, id: EntryId, output: FileId) {
     if entry.origin is some(origin) { marks_are_right(store, origin, made) }
   }
 }
+
+// Each entry that's still there has the same file and generation, and descends from the same ones.
+pub spec fn keeps_ancestry(before: Store, after: Store) -> Bool {
+  every id: u32 {
+    (was, now) = (view(before).nodes[id], view(after).nodes[id])
+    if was.is_entry() and now.is_entry() { now.continues(was) }
+  }
+}
