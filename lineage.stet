@@ -111,12 +111,33 @@ pub fn FileSystem.read(edit self, job: Job, name: Str) -> List<u8> fails Problem
 // Reads part of a file, and returns fewer bytes if the file ends first.
 pub fn FileSystem.read_at(edit self, job: Job, name: Str, offset: Size, size: Size) -> List<u8>
     fails Problem {
+  // Whatever the offset and the size, the job has now read the file. That takes no records.
+  claim if succeeds { @has_read(job, name) }
+  claim @store.record_count == old @store.record_count
+
+  // Reading the same thing again changes nothing at all, whatever else the job has read meanwhile.
+  claim if (old self).has_read(job, name) { succeeds and identical(@store, old @store) }
+  claim if (old self).has_read(job, name) {
+    identical(@running.get(job.number), (old @running).get(job.number))
+  }
+
+  claim every other: Text {
+    if (old self).has_read(job, other) { @has_read(job, other) }
+  }
+
   if not @running.has(job.number) { fail :job_finished }
   id = @find(name)
   @running[job.number].note_read(edit @store, id)
   contents = @store.get(id).contents
   start = min(offset, contents.size)
   contents.read(@store.disk, start, min(size, contents.size - start))
+}
+
+// A job has read a file, and nothing has been written to it since.
+spec fn FileSystem.has_read(self, job: Job, name: Str) -> Bool {
+  @running.get(job.number) is some(reader)
+    and @directory.get(name) is some(id)
+    and reader.has_read(@store, id)
 }
 
 // Creates a file, or replaces all that it holds. Its sources are then just what this job has read.
@@ -139,6 +160,7 @@ pub fn FileSystem.write_at(edit self, job: Job, name: Str, offset: Size, bytes: 
 fn FileSystem.write(edit self, job: Job, name: Str, placement: Placement, bytes: [u8]) {
   claim if fails { identical(self, old self) }
   claim rules.keeps_ancestry(old @store, @store)
+  claim if succeeds { @has_recorded_all(job) }
 
   writer = @running.get(job.number) else fail Problem.job_finished
   known = @directory.get(name).map(id => id)
@@ -175,6 +197,7 @@ fn FileSystem.set_contents(edit self, id: FileId, contents: Contents) {
 fn FileSystem.note_change(edit self, job: Job, id: FileId) {
   claim grew(old @store, @store)
   claim if (old self).has_room_for(job) { @has_room_for(job) }
+  claim if (old self).has_recorded_all(job) { @has_recorded_all(job) }
   claim view(@store).nodes[Int(id)].latest == view(old @store).nodes[Int(id)].latest
 
   @running[job.number].note_change(edit @store, id)
@@ -185,9 +208,14 @@ spec fn FileSystem.has_room_for(self, job: Job) -> Bool {
   @running.get(job.number) is some(writer) and @store.room() >= writer.records_for_write()
 }
 
+// Each of a job's reads has its entry.
+spec fn FileSystem.has_recorded_all(self, job: Job) -> Bool {
+  @running.get(job.number) is some(writer) and writer.has_recorded_all()
+}
+
 fn FileSystem.record_write(edit self, job: Job, id: FileId) {
   proved require @has_room_for(job), jobs.can_write(@store, id)
-  claim grew(old @store, @store)
+  claim grew(old @store, @store) and @has_recorded_all(job)
   claim every other: u32 {
     loose_pins(@running, @store, other) == loose_pins(old @running, old @store, other)
   }
@@ -198,7 +226,7 @@ fn FileSystem.record_write(edit self, job: Job, id: FileId) {
 // Records a write that owes nothing to what the file held before.
 fn FileSystem.start_chain(edit self, job: Job, id: FileId) {
   proved require @has_room_for(job)
-  claim rules.keeps_ancestry(old @store, @store)
+  claim rules.keeps_ancestry(old @store, @store) and @has_recorded_all(job)
 
   replaced = @store.get(id).latest
   @chains_started += 1

@@ -18,6 +18,9 @@ pub fn add(edit store: Store, draft: Entry, seen: ProofOnly<u64> = no_memo()) ->
     draft.freshness is :fresh
   claim store.room() == (old store).room() - 1 and grew(old store, store)
   claim view(store).nodes[Int(result)] == entry_node(draft, old store.added.value)
+  claim view(old store).nodes[Int(result)].role is :other
+  claim view(store).seen == view(old store).seen.with_item_at(Int(result), seen)
+  claim if draft.kind is :write { view(store).nodes[Int(draft.file)].latest == u32(result) }
   claim if draft.kind is :read {
     links.has_same_writes(view(old store).nodes, view(store).nodes)
   }

@@ -9,9 +9,9 @@ import ./entries { are_unused }
 import ./layout { Entry, EntryId, FileId }
 import ./loops
 import ./proofs/heights { can_follow, has_empty_generation }
-import ./proofs/links { has_same_writes }
+import ./proofs/links { has_grown, has_same_writes }
 import ./proofs/soundness { grew, has_same_pins, is_sound, shrank, spare_pins }
-import ./proofs/view { Node, address, view }
+import ./proofs/view { Node, View, address, view }
 import ./staleness
 
 // A file as a job found it.
@@ -46,6 +46,17 @@ pub fn RunningJob.new(name: Str) -> RunningJob {
 pub fn RunningJob.note_read(edit self, edit store: Store, id: FileId) {
   proved require @can_use(store)
   claim @carries_on(old self, old store, store)
+  claim @has_read(store, id) and store.record_count == old store.record_count
+  claim every other: FileId {
+    if (old self).has_read(old store, other) { @has_read(store, other) }
+  }
+
+  // A repeated read changes nothing, and any other waits for the job's next write.
+  claim if (old self).has_read(old store, id) {
+    identical(self, old self) and identical(store, old store)
+  } else {
+    reading_of(store, id) is some(reading) and @pending == old @pending + [reading]
+  }
 
   file = store.get(id)
   write = file.latest else panic("a deleted file can't be read")
@@ -107,6 +118,14 @@ pub fn RunningJob.record_write(edit self, edit store: Store, id: FileId) {
   proved require store.room() >= @records_for_write(), can_write(store, id)
   claim store.room() == (old store).room() - (old self).records_for_write()
 
+  // The file keeps the sources that it had, and gains the job's whole chain of reads.
+  claim @has_recorded_all()
+  claim is_chain_of(view(store), old @pending, address(old @last_read), address(@last_read))
+  claim store.find(id)?.latest is some(latest)
+    and store.find(latest) is some(write)
+    and write.earlier == (old store).find(id)?.latest
+    and write.origin == @last_read
+
   @record_reads(edit store)
   spec with_reads = store
   proof soundness.latest_write(store, id)
@@ -127,6 +146,13 @@ pub fn RunningJob.record_write(edit self, edit store: Store, id: FileId) {
   }
 
   _ = entries.add(edit store, entry)
+  proof chain_stays(
+    view(with_reads),
+    view(store),
+    old @pending,
+    address(old @last_read),
+    address(@last_read),
+  )
   if @last_read is some(linked) { @outputs[file.chain_number] = linked }
 }
 
@@ -163,6 +189,8 @@ fn RunningJob.record_reads(edit self, edit store: Store) {
   proved require store.room() >= @records_for_write()
   claim store.room() == (old store).room() - (old self).records_for_write() + 1
   claim has_same_writes(view(old store).nodes, view(store).nodes)
+  claim @has_recorded_all()
+  claim is_chain_of(view(store), old @pending, address(old @last_read), address(@last_read))
 
   if @pending.is_empty() { return }
   job: NameId? = match @last_read {
@@ -173,6 +201,12 @@ fn RunningJob.record_reads(edit self, edit store: Store) {
   proof soundness.changing_names(old store, store)
   for done, reading in @pending {
     invariant grew(old store, store) and has_same_writes(view(old store).nodes, view(store).nodes)
+    invariant is_chain_of(
+      view(store),
+      @pending[..done],
+      address(old @last_read),
+      address(@last_read),
+    )
     invariant @last_read is none or view(store).nodes[address(@last_read)].role is :read
     invariant every id: u32 {
       spare_pins(store, id) - pins_of(@last_read, @pending[done..], id)
@@ -193,10 +227,18 @@ fn RunningJob.record_reads(edit self, edit store: Store) {
     }
 
     prove reading.fits(view(store).nodes)
+    spec was = view(store)
     @last_read = entries.add(edit store, entry, proof_only(reading.changes))
 
     // From here on it's the entry that keeps the write.
     entries.drop_pin(edit store, reading.write)
+    proof chain_stays(
+      was,
+      view(store),
+      @pending[..done],
+      address(old @last_read),
+      address(entry.earlier),
+    )
   }
 
   @pending.clear()

@@ -87,3 +87,41 @@ proof fn still_fits(job: RunningJob, before: Store, after: Store) {
     soundness.pinned_entry(after, u32(reading.write))
   }
 }
+
+// A file as it is now, if it hasn't been deleted.
+spec fn reading_of(store: Store, id: FileId) -> Reading? {
+  file = store.find(id) else return none
+  write = file.latest else return none
+  Reading { file: id, write, changes: file.changes }
+}
+
+// The last time that the job read this file, it was just as it is now.
+pub spec fn RunningJob.has_read(self, store: Store, id: FileId) -> Bool {
+  @inputs.get(id) is some(input) and input.latest == reading_of(store, id)
+}
+
+pub spec fn RunningJob.has_recorded_all(self) -> Bool { @pending.is_empty() }
+
+// Going back from `last` to `first`, a chain has an entry for each of these reads, and no other.
+spec fn is_chain_of(it: View, readings: [Reading], first: u32, last: u32) -> Bool {
+  reading = readings.last() else return last == first
+  node = it.nodes[last]
+  node.role is :read
+    and node.file == u32(reading.file)
+    and node.origin == u32(reading.write)
+    and it.seen[last] == reading.changes
+    and is_chain_of(it, readings[..readings.size - 1], first, node.earlier)
+}
+
+proof fn chain_stays(was: View, now: View, readings: [Reading], first: u32, last: u32) {
+  require is_chain_of(was, readings, first, last), has_grown(was.nodes, now.nodes)
+  require every id: u32 {
+    if was.nodes[id].role is :read { now.seen[id] == was.seen[id] }
+  }
+
+  claim is_chain_of(now, readings, first, last)
+
+  if readings.size > 0 {
+    chain_stays(was, now, readings[..readings.size - 1], first, was.nodes[last].earlier)
+  }
+}
