@@ -191,7 +191,6 @@ fn FileSystem.set_contents(edit self, id: FileId, contents: Contents) {
   claim view(@store) == view(old @store) and @store.room() == (old @store).room()
 
   @store.update(id, (edit file) => { file.contents = contents })
-  prove view(@store) == view(old @store)
 }
 
 fn FileSystem.note_change(edit self, job: Job, id: FileId) {

@@ -123,10 +123,6 @@ pub fn unpin(edit store: Store, id: EntryId, edit forgotten: List<FileId>) {
   var unneeded: List<EntryId> = [id]
   while unneeded.pop() is some(next) {
     invariant shrank(old store, store) and are_unused(store, forgotten)
-    invariant every other: u32 {
-      spare_pins(store, other) == spare_pins(old store, other) - Int(other == u32(id))
-    }
-
     invariant every other in unneeded { is_unneeded(store, other) }
 
     entry = store.get(next)

@@ -198,7 +198,6 @@ fn RunningJob.record_reads(edit self, edit store: Store) {
     none => names.add(edit store, @name)
   }
 
-  proof soundness.changing_names(old store, store)
   for done, reading in @pending {
     invariant grew(old store, store) and has_same_writes(view(old store).nodes, view(store).nodes)
     invariant is_chain_of(

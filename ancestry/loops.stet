@@ -120,7 +120,6 @@ fn search_descendants(store: Store, read: EntryId, write: EntryId, budget: Size)
 
   var visited = Set.of([write])
   for at in 0..budget {
-    invariant at <= visited.size and visited.has(write)
     invariant every i in 0..at {
       visited.key_at(i) != read and was_descended(view(store), visited, u32(visited.key_at(i)))
     }

@@ -76,10 +76,6 @@ pub proof fn changes_are_marked(store: Store, id: EntryId) {
   claim if store.find(id) is some(read) and read.kind is :read {
     read.has_changed == has_changed_since(store, id)
   }
-
-  it = view(store)
-  prove has_its_links(it.nodes, u32(id))
-  prove watches_rightly(it.nodes, it.nodes[Int(id)], it.watchers[Int(id)].owner, it.seen[Int(id)])
 }
 
 // Whether a file is stale if it's made from this entry. This looks at no marks, and goes through
@@ -116,6 +112,8 @@ pub proof fn marks_are_right(store: Store, id: EntryId, output: FileId) {
   prove has_its_links(it.nodes, u32(id))
   prove it.marks[0].freshness is :fresh
     and it.marks[Int(id)].freshness == due_at(it.nodes, it.marks, id)
+
+  // The entry's own mark is right, and so are those of the two older entries that it leads to.
   changes_are_marked(store, id)
   if store.find(id) is some(entry) {
     made = if entry.kind is :write { entry.file } else { output }

@@ -105,8 +105,6 @@ pub fn Contents.write(self, edit disk: Disk, offset: Size, bytes: [u8]) {
 
   var done = 0
   while done < bytes.size {
-    invariant disk.has_records_of(old disk)
-
     (block, start, count) = @piece(disk, offset + done, offset + bytes.size)
     disk.block(block)[start..start + count].copy_from(bytes[done..done + count])
     done += count
@@ -127,19 +125,12 @@ pub fn Contents.resize(edit self, edit disk: Disk, size: Size) {
     disk.block(block)[start..start + count].fill(0)
   }
 
-  spec others = disk.used_blocks - tree_size(leaves_for(@size))
   for leaf in leaves_for(@size)..leaves_for(size) {
-    invariant disk.used_blocks == others + tree_size(leaf)
-
     proof more_leaves(leaf + 1, leaves_for(size))
     @add_leaf(edit disk, leaf)
   }
 
-  for leaf in reverse leaves_for(size)..leaves_for(@size) {
-    invariant size >= @size or disk.used_blocks == others + tree_size(leaf)
-
-    @remove_leaf(edit disk, leaf)
-  }
+  for leaf in reverse leaves_for(size)..leaves_for(@size) { @remove_leaf(edit disk, leaf) }
 
   @size = size
 }

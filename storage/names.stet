@@ -91,7 +91,6 @@ pub fn records_in(store: Store, name: NameId) -> Size {
   var count: Size = 0, next: NameId? = name
   while next is some(id) {
     invariant next == part_after(store, name, count)
-    invariant every steps in 0..count { part_after(store, name, steps) is not none }
 
     next = store.get(id).next
     count += 1
@@ -108,9 +107,7 @@ pub fn remove(edit store: Store, name: NameId) {
   while next is some(id) {
     spec count = store.room() - (old store).room()
 
-    invariant differs_in_names(old store, store)
     invariant count >= 0 and next == part_after(old store, name, count)
-    invariant every steps in 0..count { part_after(old store, name, steps) is not none }
     invariant every at, slot in store.slots { slot.tag is :vacant or slot == (old store).slots[at] }
 
     next = store.get(id).next

@@ -114,20 +114,6 @@ pub proof fn keeping(before: [Node], after: [Node]) {
     if after[id].is_entry() {
       continues_generation(after, id) == continues_generation(before, id)
     }
-  } by {
-    prove has_its_links(after, id)
-  }
-
-  prove has_unbroken_generations(before)
-  prove has_unbroken_generations(after)
-  prove every heights: Heights {
-    if leads_down(before, heights) { is_layered(after) }
-  } by {
-    prove every id: u32 { is_above_its_links(after, heights.of, id) } by {
-      prove is_above_its_links(before, heights.of, id)
-    }
-
-    shown_by(after, heights)
   }
 }
 
@@ -143,16 +129,12 @@ pub proof fn adding(nodes: [Node], id: u32, it: Node) {
     if nodes[x].is_entry() {
       continues_generation(after, x) == continues_generation(nodes, x)
     }
-  } by {
-    prove has_its_links(nodes, x)
   }
 
   prove has_unbroken_generations(nodes)
   prove has_its_links(nodes, it.earlier)
   prove every x: u32 {
     if it.shares_generation(nodes[x]) { continues_generation(after, id) }
-  } by {
-    prove has_its_links(nodes, x)
   }
 
   continues = continues_generation(after, id)
@@ -201,11 +183,7 @@ pub proof fn lifting(nodes: [Node], upper: [Bool], read: u32, write: u32) {
     lift = max(heights.of[read] - heights.of[write] + 1, 0)
     lifted =
       range_list(0, address_count).map(id => heights.of[id] + if upper[id] { lift } else { 0 })
-    prove every id: u32 { is_above_its_links(nodes, lifted, id) } by {
-      prove is_above_its_links(nodes, heights.of, id) and is_upper_at(nodes, upper, id)
-    }
-
-    prove leads_down(nodes, Heights { of: lifted })
+    prove every id: u32 { is_above_its_links(nodes, lifted, id) }
   }
 }
 
@@ -221,7 +199,9 @@ pub proof fn unread(nodes: [Node], read: u32, write: u32) {
   claim can_follow(nodes, read, write)
 
   upper = nodes.map(it => it.shares_generation(nodes[write]))
-  prove every id: u32 { is_upper_at(nodes, upper, id) } by { prove has_its_links(nodes, id) }
+
+  // The generation alone is an upper part, since no read leads to it.
+  prove every id: u32 { is_upper_at(nodes, upper, id) }
   lifting(nodes, upper, read, write)
 }
 
@@ -230,9 +210,6 @@ pub proof fn generation_is_level(nodes: [Node], heights: Heights, a: u32, b: u32
   require nodes[a].shares_generation(nodes[b])
   decreases nodes[a].serial + nodes[b].serial
   claim heights.of[a] == heights.of[b]
-
-  prove has_its_links(nodes, a) and is_above_its_links(nodes, heights.of, a)
-  prove has_its_links(nodes, b) and is_above_its_links(nodes, heights.of, b)
 
   if continues_generation(nodes, a) {
     generation_is_level(nodes, heights, nodes[a].earlier, b)

@@ -68,10 +68,6 @@ pub proof fn still_running(running: Map<Int, RunningJob>, before: Store, after: 
   claim are_running(running, after)
 
   prove every _, job in running { job.fits(view(after).nodes) } by {
-    prove every id: u32 { job.pins_on(id) <= spare_pins(after, id) } by {
-      prove loose_pins(running, after, id) >= 0
-    }
-
     still_fits(job, before, after)
   }
 }
@@ -81,7 +77,6 @@ proof fn still_fits(job: RunningJob, before: Store, after: Store) {
   require every id: u32 { job.pins_on(id) <= spare_pins(after, id) }
   claim job.fits(view(after).nodes)
 
-  soundness.pinned_entry(after, address(job.last_read))
   prove every reading in job.pending { reading.fits(view(after).nodes) } by {
     prove job.pins_on(u32(reading.write)) >= 1
     soundness.pinned_entry(after, u32(reading.write))

@@ -197,11 +197,7 @@ pub proof fn changing_file(nodes: [Node], id: u32, now: Node) {
   claim is_linked(after)
 
   prove has_its_writes(nodes, id)
-  prove every x: u32 { has_its_links(after, x) } by {
-    prove has_its_links(nodes, x) and has_its_writes(nodes, nodes[x].file)
-  }
-
-  prove every x: u32 { has_its_writes(after, x) } by { prove has_its_writes(nodes, x) }
+  prove every x: u32 { has_its_links(after, x) }
 }
 
 pub proof fn adding_pins(nodes: [Node], pins: [Int], id: u32, it: Node) {
@@ -222,7 +218,6 @@ pub proof fn adding_pins(nodes: [Node], pins: [Int], id: u32, it: Node) {
       == if it.role is :write { 0 } else { Int(x == id) - Int(x != 0 and x == it.earlier) }
   }
 
-  prove has_its_writes(nodes, it.file)
   prove every x: u32 { has_its_links(nodes, x) }
 }
 
@@ -257,7 +252,5 @@ pub proof fn changing_file_pins(nodes: [Node], pins: [Int], id: u32, now: Node) 
   claim every x: u32 {
     spare_pins(after, pins, x)
       == spare_pins(nodes, pins, x) + Int(is_let_go and x != 0 and x == nodes[id].latest)
-  } by {
-    prove has_its_links(nodes, x) and has_its_writes(nodes, id)
   }
 }

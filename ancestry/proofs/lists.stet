@@ -137,7 +137,7 @@ pub proof fn leaving(members: [Member], id: u32) {
 
 pub proof fn is_empty(members: [Member], id: u32) {
   require members.size == address_count, is_listed(members), id != 0, members[id].first == 0
-  claim every x: u32 { members[x].owner != id } by { prove has_its_neighbors(members, x) }
+  claim every x: u32 { members[x].owner != id }
 }
 
 pub proof fn neighbors(members: [Member], id: u32) {
@@ -158,11 +158,9 @@ pub proof fn starting_walk(members: [Member], owner: u32) {
 
   spec first = members[owner].first
 
-  claim first == 0 or members[first].owner == owner by { prove has_its_first(members, owner) }
+  claim first == 0 or members[first].owner == owner
   claim every id: u32 {
     if members[id].owner == owner { is_ahead(members, first, id) }
-  } by {
-    prove has_its_neighbors(members, id)
   }
 }
 
@@ -172,16 +170,12 @@ pub proof fn walking(members: [Member], at: u32) {
 
   spec it = members[at]
 
-  claim it.next == 0 or members[it.next].owner == it.owner by {
-    prove has_its_neighbors(members, at)
-  }
+  claim it.next == 0 or members[it.next].owner == it.owner
 
   claim every id: u32 {
     if members[id].owner == it.owner {
       is_ahead(members, it.next, id) == (id != at and is_ahead(members, at, id))
     }
-  } by {
-    prove has_its_neighbors(members, at) and does_not_skip(members, at, id)
   }
 }
 
@@ -196,13 +190,4 @@ pub spec fn emptied(members: [Member], owner: u32) -> [Member] {
 pub proof fn emptying(members: [Member], owner: u32) {
   require members.size == address_count, is_listed(members)
   claim is_listed(emptied(members, owner))
-
-  after = emptied(members, owner)
-  prove every x: u32 { has_its_first(after, x) } by { prove has_its_first(members, x) }
-  prove every x: u32 { has_its_neighbors(after, x) } by { prove has_its_neighbors(members, x) }
-  prove every x: u32 {
-    every y: u32 { does_not_skip(after, x, y) }
-  } by {
-    prove does_not_skip(members, x, y)
-  }
 }

@@ -46,13 +46,6 @@ proof fn staying_behind(nodes: [Node], from: u32, start: u32) {
     is_behind(nodes, from, start)
   claim every to: u32 {
     if is_step_up(nodes, from, to) { is_behind(nodes, to, start) }
-  } by {
-    prove has_its_links(nodes, from)
-    prove every heights: Heights {
-      if leads_down(nodes, heights) {
-        is_above_its_links(nodes, heights.of, from) and is_above_its_links(nodes, heights.of, to)
-      }
-    }
   }
 }
 
@@ -101,12 +94,6 @@ proof fn sources_are_clear(
     )
     prove every id: u32 {
       if holds(behind, id) and upper[id] { nodes[id].shares_generation(goal) }
-    } by {
-      prove is_behind(nodes, id, write)
-    }
-
-    prove every id: u32 { is_upper_at(nodes, upper, id) } by {
-      prove has_its_links(nodes, id) and is_above_its_links(nodes, heights.of, id)
     }
 
     lifting(nodes, upper, read, write)

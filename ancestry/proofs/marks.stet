@@ -97,20 +97,11 @@ pub proof fn unsettling(nodes: [Node], marks: [Mark], read: EntryId, cause: Fres
   spec after = marks.with_item_at(Int(read), Mark { ..marks[Int(read)], own: cause })
 
   claim is_settling(nodes, after, [(read, cause)])
-
-  prove every id: EntryId { is_settling_at(nodes, after, [(read, cause)], id) }
 }
 
 pub proof fn settled(nodes: [Node], marks: [Mark]) {
   require is_settling(nodes, marks, [])
   claim is_marked(nodes, marks)
-
-  prove nodes.size == address_count and marks.size == address_count
-  prove every id: EntryId {
-    if nodes[Int(id)].is_entry() { marks[Int(id)].freshness == due_at(nodes, marks, id) }
-  } by {
-    prove is_settling_at(nodes, marks, [], id)
-  }
 }
 
 pub spec fn depends_on(nodes: [Node], id: EntryId, parent: EntryId) -> Bool {
@@ -165,11 +156,6 @@ pub proof fn settling(
     prove is_settling_at(nodes, marks, before, x)
     prove covers(due_at(nodes, after, x), due_at(nodes, marks, x))
   }
-
-  prove every task in work { is_called_for(nodes, after, task) } by {
-    prove covers(due_at(nodes, after, task.0), due_at(nodes, marks, task.0))
-    prove if rest.has(task) { is_called_for(nodes, marks, task) }
-  }
 }
 
 // An entry has been added with the mark that's due, or freed, or else no entry has changed.
@@ -187,7 +173,5 @@ pub proof fn keeping(was: [Node], marks: [Mark], now: [Node], id: u32, mark: Mar
 
   prove every x: EntryId {
     if now[Int(x)].is_entry() { after[Int(x)].freshness == due_at(now, after, x) }
-  } by {
-    prove has_its_links(now, u32(x)) and has_its_links(was, u32(x))
   }
 }

@@ -18,7 +18,6 @@ proof fn step_leads_down(store: Store, heights: Heights, trail: [EntryId], i: In
   }
 
   nodes = view(store).nodes
-  prove is_above_its_links(nodes, heights.of, u32(from))
   if are_in_one_generation(store, trail[i - 1], trail[i]) {
     generation_is_level(nodes, heights, u32(from), u32(to))
   }
@@ -63,9 +62,7 @@ proof fn trail_never_returns(store: Store, trail: [EntryId]) {
   } by {
     trail_leads_down(store, heights, trail, 0, last)
     prove every i in 0..trail.size { never_returns(store, trail, i) } by {
-      if i > 0 { trail_leads_down(store, heights, trail, 0, i) }
       if i < last { trail_leads_down(store, heights, trail, i, last) }
-      prove is_above_its_links(nodes, heights.of, u32(trail[i]))
       origin = nodes[Int(trail[i])].origin
       if nodes[origin].shares_generation(nodes[Int(trail[0])]) {
         generation_is_level(nodes, heights, origin, u32(trail[0]))

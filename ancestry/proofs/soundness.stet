@@ -227,7 +227,6 @@ pub proof fn before_marking(store: Store, id: FileId) {
   claim is_linked(nodes) and is_marked(nodes, was.marks)
 
   links.changing_file(was.nodes, u32(id), nodes[Int(id)])
-  marks.keeping(was.nodes, was.marks, nodes, u32(id), was.marks[Int(id)])
 }
 
 pub proof fn watcher(store: Store, id: EntryId) {
@@ -252,8 +251,6 @@ pub proof fn counting_change(before: Store, after: Store, id: FileId) {
   lists.emptying(was.watchers, u32(id))
   prove every x: u32 {
     watches_rightly(now.nodes, now.nodes[x], now.watchers[x].owner, now.seen[x])
-  } by {
-    prove watches_rightly(was.nodes, was.nodes[x], was.watchers[x].owner, was.seen[x])
   }
 }
 
