@@ -30,8 +30,10 @@ pub type Id<R> = distinct u32 where it >= 8
 pub fn load_id<R>(bytes: [u8], at: Size) -> Id<R>? {
   require at + 4 <= bytes.size
 
+  // It's proved that only an address or 0 is ever stored. Testing for all that's too low to be an
+  // address leaves no guard, so a link that isn't used needn't be loaded.
   address = bytes.load_le32(at)
-  if address == 0 { none } else { Id<R>(address) }
+  if address < slots_per_block { none } else { Id<R>(address) }
 }
 
 pub fn store_id<R>(edit bytes: [u8], at: Size, id: Id<R>?) {
