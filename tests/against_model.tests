@@ -204,6 +204,7 @@ fn expect_same_history(steps: [Step], capacity: lineage.Capacity) {
     }
 
     pair.expect_agreement()
+    expect pair.real.usage().used_blocks + pair.real.usage().free_blocks == capacity
   }
 
   for (job, _) in pair.lanes { pair.real.finish(job) }

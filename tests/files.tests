@@ -65,3 +65,11 @@ test "a call that doesn't fit on the disk changes nothing" {
   expect files.usage() == before and files.names() == ["depths"]
   expect files.read(job, "depths") == "1".repeat(512)
 }
+
+test "a file with two levels of blocks above its bytes is read whole" {
+  var files = FileSystem.new()
+  job = files.start("import")
+  spectrum = List.filled_by(200_000, at => u8(at % 251))
+  files.save(job, "spectrum", spectrum)
+  expect files.read(job, "spectrum") == spectrum
+}

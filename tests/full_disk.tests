@@ -51,3 +51,15 @@ test "a call is refused exactly when its records and blocks don't fit" {
     }
   }
 }
+
+test "on a full disk, a save can use the blocks that it frees for its records" {
+  var files = FileSystem.new(4)
+  measure(edit files, "ages", "x".repeat(1024))
+  expect files.usage().free_blocks == 0
+
+  job = files.start("j".repeat(500))
+  _ = files.read(job, "ages")
+  files.save(job, "ages", "short")
+  expect files.read(job, "ages") == "short"
+  expect files.usage().used_blocks == 3 and files.usage().free_blocks == 1
+}
