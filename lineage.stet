@@ -66,7 +66,8 @@ pub type FileSystem {
   jobs_started: Int = 0,
   chains_started: u64 = 0,
 }
-  // No record is freed while an entry, a file or a running job still leads to it.
+  // The rules in ancestry/rules.stet hold after any calls: there's no loop, the marks of staleness
+  // are right, and no record is freed while an entry, a file or a running job still leads to it.
   claim is_sound(@store) and are_running(@running, @store)
 
   // A call that's refused changes nothing.
@@ -74,7 +75,7 @@ pub type FileSystem {
     if fails { identical(self, old self) }
   }
 
-  // No call, not even a rename or a removal, changes what a surviving result was made from.
+  // No call, not even a rename or a removal, changes what a kept entry was made from.
   claim every pub method { rules.keeps_ancestry(old @store, @store) }
 
 // Where a write puts its bytes.
@@ -375,6 +376,7 @@ pub fn FileSystem.sources(self, name: Str) -> List<Source> fails Problem {
 // Whether any of a file's sources, direct or indirect, has changed since it was read. The one
 // exception is a job's own change to a file that it's updating in place.
 pub fn FileSystem.is_stale(self, name: Str) -> Bool fails Problem {
+  // The answer is that of a plain walk through the file's whole ancestry.
   claim if @directory.get(name) is some(id) and @store.find(id)?.latest is some(write) {
     succeeds and result == rules.spoils(@store, write, id)
   } else {

@@ -10,7 +10,8 @@ import ./proofs/view { Mark, View, address, entry_node, sibling_of, view, watche
 import ./staleness
 
 // Stores an entry, and links it from its `earlier` and its `origin`. It starts with one pin, and
-// takes over the pin that was on the end of its chain. A write becomes its file's latest.
+// takes over the pin that was on the end of its chain. A write becomes its file's latest. For
+// a read, `seen` tells the proofs how many times the file had changed when it was read.
 pub fn add(edit store: Store, draft: Entry, seen: ProofOnly<u64> = no_memo()) -> EntryId {
   proved require store.room() >= 1,
     is_sound(store),

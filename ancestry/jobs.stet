@@ -113,14 +113,15 @@ pub fn RunningJob.records_for_write(self) -> Int {
 // Adds a write to the end of a file's chain, with all of the job's reads as its sources. It starts
 // a new generation if the present one would otherwise become its own ancestor.
 pub fn RunningJob.record_write(edit self, edit store: Store, id: FileId) {
-  proved require @can_use(store)
+  spec first = address(old @last_read)
+
+  proved require @can_use(store), store.room() >= @records_for_write(), can_write(store, id)
   claim @carries_on(old self, old store, store)
-  proved require store.room() >= @records_for_write(), can_write(store, id)
   claim store.room() == (old store).room() - (old self).records_for_write()
 
   // The file keeps the sources that it had, and gains the job's whole chain of reads.
   claim @has_recorded_all()
-  claim is_chain_of(view(store), old @pending, address(old @last_read), address(@last_read))
+  claim is_chain_of(view(store), old @pending, first, address(@last_read))
   claim store.find(id)?.latest is some(latest)
     and store.find(latest) is some(write)
     and write.earlier == (old store).find(id)?.latest
@@ -146,34 +147,23 @@ pub fn RunningJob.record_write(edit self, edit store: Store, id: FileId) {
   }
 
   _ = entries.add(edit store, entry)
-  proof chain_stays(
-    view(with_reads),
-    view(store),
-    old @pending,
-    address(old @last_read),
-    address(@last_read),
-  )
+  proof chain_stays(view(with_reads), view(store), old @pending, first, address(@last_read))
   if @last_read is some(linked) { @outputs[file.chain_number] = linked }
 }
 
 fn RunningJob.would_loop(self, store: Store, id: FileId) -> Bool {
   spec nodes = view(store).nodes
   spec latest = nodes[Int(id)].latest
+  spec has_written = latest != 0 and nodes[latest].generation == nodes[Int(id)].generation
 
   proved require @can_use(store)
-  claim if not result
-      and @last_read is some(read)
-      and latest != 0
-      and nodes[latest].generation == nodes[Int(id)].generation {
-    can_follow(nodes, u32(read), latest)
+  claim if has_written and @last_read is some(read) {
+    result or can_follow(nodes, u32(read), latest)
   }
 
   file = store.get(id)
   proof soundness.latest_write(store, id)
-  proof if not file.is_generation_read
-      and @last_read is some(read)
-      and latest != 0
-      and nodes[latest].generation == file.generation {
+  proof if has_written and not file.is_generation_read and @last_read is some(read) {
     heights.unread(nodes, u32(read), latest)
   }
 
@@ -184,13 +174,14 @@ fn RunningJob.would_loop(self, store: Store, id: FileId) -> Bool {
 }
 
 fn RunningJob.record_reads(edit self, edit store: Store) {
-  proved require @can_use(store)
+  spec first = address(old @last_read)
+
+  proved require @can_use(store), store.room() >= @records_for_write()
   claim @carries_on(old self, old store, store)
-  proved require store.room() >= @records_for_write()
   claim store.room() == (old store).room() - (old self).records_for_write() + 1
   claim has_same_writes(view(old store).nodes, view(store).nodes)
   claim @has_recorded_all()
-  claim is_chain_of(view(store), old @pending, address(old @last_read), address(@last_read))
+  claim is_chain_of(view(store), old @pending, first, address(@last_read))
 
   if @pending.is_empty() { return }
   job: NameId? = match @last_read {
@@ -200,12 +191,7 @@ fn RunningJob.record_reads(edit self, edit store: Store) {
 
   for done, reading in @pending {
     invariant grew(old store, store) and has_same_writes(view(old store).nodes, view(store).nodes)
-    invariant is_chain_of(
-      view(store),
-      @pending[..done],
-      address(old @last_read),
-      address(@last_read),
-    )
+    invariant is_chain_of(view(store), @pending[..done], first, address(@last_read))
     invariant @last_read is none or view(store).nodes[address(@last_read)].role is :read
     invariant every id: u32 {
       spare_pins(store, id) - pins_of(@last_read, @pending[done..], id)
@@ -231,13 +217,7 @@ fn RunningJob.record_reads(edit self, edit store: Store) {
 
     // From here on it's the entry that keeps the write.
     entries.drop_pin(edit store, reading.write)
-    proof chain_stays(
-      was,
-      view(store),
-      @pending[..done],
-      address(old @last_read),
-      address(entry.earlier),
-    )
+    proof chain_stays(was, view(store), @pending[..done], first, address(entry.earlier))
   }
 
   @pending.clear()

@@ -205,6 +205,7 @@ pub proof fn unread(nodes: [Node], read: u32, write: u32) {
   lifting(nodes, upper, read, write)
 }
 
+// Two writes in a generation both lead back, on the level, to its one first write.
 pub proof fn generation_is_level(nodes: [Node], heights: Heights, a: u32, b: u32) {
   require leads_down(nodes, heights), is_linked(nodes), has_unbroken_generations(nodes)
   require nodes[a].shares_generation(nodes[b])

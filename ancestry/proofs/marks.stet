@@ -27,6 +27,7 @@ pub spec fn effect(it: Node, cause: Freshness) -> Freshness {
   if cause is :only_changed(file) and u32(file) == it.file { :fresh } else { :stale }
 }
 
+// The freshness that an entry should have, given the marks on its two links.
 pub spec fn due(marks: [Mark], it: Node, own: Freshness) -> Freshness {
   require marks.size == address_count
 
@@ -42,6 +43,7 @@ pub spec fn due_at(nodes: [Node], marks: [Mark], id: EntryId) -> Freshness {
   due(marks, nodes[Int(id)], marks[Int(id)].own)
 }
 
+// The first is at least as bad as the second.
 spec fn covers(a: Freshness, b: Freshness) -> Bool { b is :fresh or a is :stale or a == b }
 
 // An entry has taken account of a cause, or it's on the list to.

@@ -39,6 +39,7 @@ pub spec fn has_same_pins(before: Store, after: Store) -> Bool {
   every id: u32 { spare_pins(after, id) == spare_pins(before, id) }
 }
 
+// The draft leads to records that fit it, makes no loop, and says truly whether it has changed.
 pub spec fn can_add(store: Store, draft: Entry, seen: u64) -> Bool {
   links.can_add(view(store).nodes, entry_node(draft, 0))
     and makes_no_loop(view(store).nodes, entry_node(draft, 0))
@@ -218,6 +219,7 @@ pub spec fn with_change(was: View, file: u32) -> View {
   }
 }
 
+// Counting a change leaves the links and the marks right, until the first watcher is told.
 pub proof fn before_marking(store: Store, id: FileId) {
   require is_sound(store), store.find(id) is not none
 
@@ -275,6 +277,7 @@ pub proof fn repinning(before: Store, after: Store, id: EntryId, change: Int) {
     == View { ..was, pins: was.pins.with_item_at(Int(id), was.pins[Int(id)] + change) }
 }
 
+// A file's latest write is there, and is what the file takes it for.
 pub proof fn latest_write(store: Store, id: FileId) {
   require is_sound(store)
 
