@@ -46,8 +46,9 @@ demo/main.stet is a longer story. Build it with `stet build demo/main.stet -o tm
 A call fails with `:missing(name)`, `:job_finished` or `:disk_full`, and then changes nothing. A file starts a new generation at each `save`, and whenever writing more to it would make it its own ancestor. NOTES.md says what counts as a change.
 
 ## How it works
-- storage/ has the disk, the tree of blocks that holds a file's bytes, and the 64-byte records. The index of names, the lists of free space and the running jobs are ordinary memory.
+- storage/ has the disk, the tree of blocks that holds a file's bytes, and the 64-byte records. The index of names, the notes of what each block and slot holds, and the running jobs are ordinary memory.
 - ancestry/ has the records' meaning. Start with layout.stet. A job's reads are stored once, however many files it writes. Staleness is marked when a file changes, and records are freed when their last descendant goes.
+- ancestry/rules.stet states the main rules that are proved, and ancestry/proofs/ says why they hold. Start there with view.stet and soundness.stet. None of it is compiled.
 
 ## Speed
 bench/main.stet builds a million files in each of several awkward shapes. On one core it takes about 1.5 µs to run a job that reads one small file and writes another, and about a second to list a million sources or to order a million stale files. A million such files take about 1 GB.
@@ -55,8 +56,22 @@ bench/main.stet builds a million files in each of several awkward shapes. On one
 `is_stale` takes constant time. A write searches for a loop only if it adds sources to a generation that has been read. That's slow only when the generation has many descendants or writes, and the job also has a large ancestry that the file's recent writers don't share.
 
 ## What's proved, and what's tested
-Only small parts are proved:
-- Combining the verdicts on two groups of reads spoils an output exactly when one of them would, and a verdict reads back from its four bytes as it was stored. Passing verdicts along the ancestry is only tested.
-- The disk's count of used blocks never passes its capacity. That's checked at each allocation. That a write is refused before it gets that far is only tested.
+The proofs cover any series of calls, by any number of jobs, on the bytes that are really on the disk. They're about calls that end. That no call panics or runs for ever is only tested. The numbers are those of the rules in NOTES.md.
 
-The seven rules in NOTES.md are tested, and not proved. Generated histories, with three jobs running at once and on disks that keep filling, are compared after each step with a plain version (tests/model.tests). That covers the bytes, the sources, the generations, the absence of loops, staleness, the order of redoing and which deleted files are remembered. Other tests count the records that repeated reads add, and test/large.sh runs the benchmark's checks on 300,000 files. Indexes and arithmetic that the compiler can't prove safe are checked at run time.
+| Rule | Proved | Only tested |
+|-|-|-|
+| 1. Exact ancestry | Reading any part of a file, even no bytes, is noted by the job. Its next write stores an entry for each noted read and no other, and links the file to them. | That those reads also reach the job's later writes, that `save` drops the old sources, and the list that `sources` makes. |
+| 2. No loop | No generation of a file is among its own recorded sources, however indirect. | That a new generation starts only when it has to. |
+| 3. Staleness | `is_stale` is true exactly when a recorded source, direct or indirect, has had a change counted since it was read. For a file that was updated in place, it goes by the job's note of whether another job changed it first. | Which calls count as a change, that note, and `needs_redoing`. |
+| 4. Renaming | No call changes what a kept read or write was made from. A rename to a name that no file holds, not even a deleted one that's remembered, changes nothing in any ancestry or in what's stale. | The rest of a rename onto another file, and that each name leads to the right file. |
+| 5. Deleted sources | A source's file record and entries are kept while any file or running job descends from them. | That its name is kept too, and that the records go with the last descendant. |
+| 6. Repeated reads | No read adds a record by itself. If a job reads a file again, and it hasn't been written since, that changes neither the disk nor the job, whatever the job read in between. | The exact number of records after each call. |
+| 7. Bytes and refusals | A call that's refused changes nothing. | That a file gives back its bytes, and that a call is refused only when it doesn't fit. |
+
+Two more things are proved of the storage:
+- A record reads back as it was stored, whatever is done to other records or to any file's contents. Putting a long name together from its records is only tested.
+- The room that a write or a rename checks for is enough for all that follows, so it never finds the disk full halfway through.
+
+Some things are checked on every call, and panic if they're false. The proofs rely on these checks: that a record is of the kind that's asked for and hasn't been freed, and that a file's tree of blocks leads only to blocks of contents. Indexes and arithmetic that the compiler can't prove safe are checked at run time too.
+
+The tests compare generated histories with a plain version (tests/model.tests) after each step. They have three jobs running at once, partial reads, writes at offsets, finished jobs, long names and disks that keep filling. That covers the bytes, each listed source, the generations, staleness, the order of redoing and the number of records. tests/full_disk.tests tries writes and renames just below and at the room that they need, and test/large.sh runs the benchmark's checks on 300,000 files.
