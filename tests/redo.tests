@@ -1,5 +1,5 @@
 // What needs redoing, and in what order.
-import ./helpers { dated_cave, derive, measure }
+import ./helpers { dated_cave, derive, extend, measure }
 
 test "redoing the files in the order given leaves nothing stale" {
   var files = dated_cave()
@@ -30,4 +30,13 @@ test "a deleted file isn't listed, but still orders the rest" {
   files.rename("ratios", "renamed")
   measure(edit files, "counts", "18")
   expect files.needs_redoing() == ["renamed", "paper"]
+}
+
+test "feeding a result back into a source doesn't upset the order of the steps between them" {
+  var files = dated_cave()
+  measure(edit files, "notebook", "sample 3 is cracked")
+  derive(edit files, "ratios", ["counts", "notebook"])
+  derive(edit files, "ages", ["ratios"])
+  extend(edit files, "notebook", ["ages"])
+  expect files.needs_redoing() == ["ratios", "ages", "notebook"]
 }
