@@ -166,8 +166,12 @@ fn Pair.expect_redo_order(self) {
 
   files = order.filter_map(name => @model.find(name))
   for position, file in files {
+    ancestors = @model.ancestors(@model.files[file].writes)
     for later in files[position + 1..] {
       if @model.inputs_of(file).has(later) { expect @model.inputs_of(later).has(file) }
+
+      // Even in a circle, no file comes before one whose present contents it was made from.
+      expect not @model.files[later].writes.all(write => ancestors.has(write))
     }
   }
 }
