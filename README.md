@@ -40,7 +40,7 @@ demo/main.stet is a longer story. Build it with `stet build demo/main.stet -o tm
 | `rename(from, to)`, `remove(name)` | Ancestry follows a renamed file, and leads through a deleted one. |
 | `sources(name)` | Where a result came from, nearest first: each source's name and generation, the job that read it, and whether it has since been changed or deleted. |
 | `is_stale(name)` | Whether some source, direct or indirect, has changed since it was read. A file that's updated in place isn't made stale by that update. |
-| `needs_redoing()` | Every stale file, each after the stale files that it was made from, unless they were made from each other. |
+| `needs_redoing()` | Every stale file, each after the stale files that it was made from. Where files feed each other in a circle, each comes after those whose present contents it was made from. |
 | `names()`, `details(name)`, `usage()` | The files, one's size and generation, and how many blocks and records are in use. |
 
 A call fails with `:missing(name)`, `:job_finished` or `:disk_full`, and then changes nothing. A file starts a new generation at each `save`, and whenever writing more to it would make it its own ancestor. NOTES.md says what counts as a change.

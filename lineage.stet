@@ -387,8 +387,9 @@ pub fn FileSystem.is_stale(self, name: Str) -> Bool fails Problem {
   staleness.is_stale(@store, @latest_write(name))
 }
 
-// What needs redoing: every stale file, each after the stale files that it was made from. Only
-// files that were made from each other can be out of that order.
+// What needs redoing: every stale file, each after the stale files that it was made from. Where
+// files feed each other in a circle, each comes after those whose present contents it was made
+// from.
 pub fn FileSystem.needs_redoing(self) -> List<Text> {
   var stale = List<(Str, EntryId)>()
   for name, id in @directory {

@@ -5,23 +5,33 @@ import ../storage/records { Store }
 import ./layout { EntryId }
 
 // Given the latest writes of some files, returns their positions, ordered so that each file comes
-// after those that it was made from. Files that were made from each other come together.
+// after those that it was made from. Files that feed each other in a circle come together, each
+// after those whose present contents it was made from.
 pub fn order(store: Store, writes: [EntryId]) -> List<Size> {
   // An entry's node is its position here, so the given writes are the first nodes.
-  var nodes = Map.of(writes, write => (write, ())), needs = Graph.new()
+  var nodes = Map.of(writes, write => (write, ()))
+  var ancestry = Graph.new(), needs = Graph.new()
   while needs.node_count < nodes.size {
     entry = store.get(nodes.key_at(needs.node_count))
-
-    // A job that's run again will read its inputs as they are now, and not as they were.
-    present = if entry.kind is :read { store.get(entry.file).latest } else { none }
-    for needed in [entry.earlier, entry.origin, present] {
-      if needed is some(id) { needs.add(nodes.position_or_insert(id, ())) }
+    for parent in [entry.earlier, entry.origin] {
+      node = nodes.position_or_insert(parent else continue, ())
+      ancestry.add(node)
+      needs.add(node)
     }
 
+    // A job that's run again will read its inputs as they are now, and not as they were. Only these
+    // links can make a circle.
+    if entry.kind is :read and store.get(entry.file).latest is some(present) {
+      needs.add(nodes.position_or_insert(present, ()))
+    }
+
+    ancestry.end_node()
     needs.end_node()
   }
 
-  needs.strongly_connected_components().order
+  components = needs.strongly_connected_components()
+  ancestry.postorder(List.filled_by(writes.size, node => node))
     .filter(node => node < writes.size)
+    .sorted_by(node => components.labels[node])
     .map(node => Size(node))
 }
