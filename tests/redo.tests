@@ -40,3 +40,11 @@ test "feeding a result back into a source doesn't upset the order of the steps b
   extend(edit files, "notebook", ["ages"])
   expect files.needs_redoing() == ["ratios", "ages", "notebook"]
 }
+
+test "a source comes first if it was redone under another name, and renamed into place" {
+  var files = dated_cave()
+  derive(edit files, "draft", ["counts", "calibration"])
+  files.rename("draft", "ratios")
+  measure(edit files, "calibration", "1.03")
+  expect files.needs_redoing() == ["ratios", "ages"]
+}
