@@ -1,4 +1,6 @@
 // What needs redoing, and in what order.
+import lineage { FileSystem }
+import random
 import ./helpers { dated_cave, derive, extend, measure }
 
 test "redoing the files in the order given leaves nothing stale" {
@@ -47,4 +49,45 @@ test "a source comes first if it was redone under another name, and renamed into
   files.rename("draft", "ratios")
   measure(edit files, "calibration", "1.03")
   expect files.needs_redoing() == ["ratios", "ages"]
+}
+
+// The ways in which programs replace their output.
+type Habit = save | remove_and_save | rename_draft | remove_and_rename_draft
+
+// Each file has a fixed list of inputs. Every run of its job writes new bytes.
+type Pipeline {
+  rng: random.Rng,
+  files: FileSystem = FileSystem.new(),
+  inputs: Map<Text, List<Text>> = Map(),
+  runs: Int = 0,
+}
+
+fn Pipeline.run(edit self, output: Str) {
+  habit = Habit.all[@rng.below(Habit.all.size)]
+  if habit is :remove_and_save | :remove_and_rename_draft and @files.names().has(output) {
+    @files.remove(output)
+  }
+
+  written = if habit is :save | :remove_and_save { output } else { "draft" }
+  job = @files.start("make {output}")
+  for input in @inputs[output] { _ = @files.read(job, input) }
+  @runs += 1
+  @files.save(job, written, "run {@runs}")
+  @files.finish(job)
+  @files.rename(written, output)
+}
+
+test "one pass in the order given leaves any pipeline fresh, however it was run" (seed: Int) {
+  var pipeline = Pipeline { rng: random.new(seed) }
+  for step in 0..8 {
+    inputs = pipeline.files.names().filter(_ => pipeline.rng.below(3) == 0)
+    pipeline.inputs["step {step}"] = inputs
+    pipeline.run("step {step}")
+  }
+
+  for _ in 0..4 {
+    for _ in 0..5 { pipeline.run("step {pipeline.rng.below(8)}") }
+    for name in pipeline.files.needs_redoing() { pipeline.run(name) }
+    expect pipeline.files.needs_redoing() == []
+  }
 }
