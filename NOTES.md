@@ -26,5 +26,5 @@
 - A stale file stays stale until it's made afresh, as by a `save` from fresh sources. Appending to it or overwriting part of it isn't enough.
 - When a job updates a file in place, `sources` lists the earlier generation as changed, though the file isn't stale.
 - A running job keeps the records of what it has read, as a descendant would.
-- `needs_redoing` doesn't list a deleted intermediate file, though it may have to be made again first. `sources` shows it.
+- `needs_redoing` doesn't list a deleted intermediate file, though it may have to be made again first. `sources` shows it. If another file now has a deleted source's name, that file takes its place in the order.
 - A write or a rename needs room for its new records before it frees any that it replaces, so it can be refused on a disk that would just have fitted afterwards. It can reuse the blocks of contents that it cuts off, and a rename can reuse the records of the file's old name.

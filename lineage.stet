@@ -397,7 +397,16 @@ pub fn FileSystem.needs_redoing(self) -> List<Text> {
     if staleness.is_stale(@store, write) { stale.push((name, write)) }
   }
 
-  redo.order(@store, stale.map(file => file.1)).map(at => Text(stale[at].0))
+  order = redo.order(@store, stale.map(file => file.1), id => @present_write(id))
+  order.map(at => Text(stale[at].0))
+}
+
+// The latest write of a file or, if it has been deleted, of the one that now has its name.
+fn FileSystem.present_write(self, id: FileId) -> EntryId? {
+  file = @store.get(id)
+  if not file.is_deleted() { return file.latest }
+  successor = try @directory.get(names.text(@store, file.name))
+  @store.get(successor).latest
 }
 
 pub fn FileSystem.usage(self) -> Usage {

@@ -2,12 +2,13 @@
 
 import graph { Graph }
 import ../storage/records { Store }
-import ./layout { EntryId }
+import ./layout { EntryId, FileId }
 
 // Given the latest writes of some files, returns their positions, ordered so that each file comes
 // after those that it was made from. Files that feed each other in a circle come together, each
-// after those whose present contents it was made from.
-pub fn order(store: Store, writes: [EntryId]) -> List<Size> {
+// after those whose present contents it was made from. `present` gives the write that a job would
+// find if it went back for a file that it once read.
+pub fn order(store: Store, writes: [EntryId], present: fn(FileId) -> EntryId?) -> List<Size> {
   // An entry's node is its position here, so the given writes are the first nodes.
   var nodes = Map.of(writes, write => (write, ()))
   var ancestry = Graph.new(), needs = Graph.new()
@@ -21,8 +22,8 @@ pub fn order(store: Store, writes: [EntryId]) -> List<Size> {
 
     // A job that's run again will read its inputs as they are now, and not as they were. Only these
     // links can make a circle.
-    if entry.kind is :read and store.get(entry.file).latest is some(present) {
-      needs.add(nodes.position_or_insert(present, ()))
+    if entry.kind is :read and present(entry.file) is some(write) {
+      needs.add(nodes.position_or_insert(write, ()))
     }
 
     ancestry.end_node()

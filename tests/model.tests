@@ -155,11 +155,15 @@ pub fn Model.ancestors(self, writes: [Int]) -> Map<Int, Int> {
 }
 
 // A file, the files that it was made from, those that their present contents were made from, and so
-// on.
+// on. A file that has a deleted one's name stands in for it.
 pub fn Model.inputs_of(self, at: Int) -> Set<Int> {
   var found = Set.of([at]), done = 0
   while done < found.size {
-    for write, _ in @ancestors(@files[found.key_at(done)].writes) { found.add(@writes[write].file) }
+    for write, _ in @ancestors(@files[found.key_at(done)].writes) {
+      source = @writes[write].file
+      found.add(@find(@files[source].name) else source)
+    }
+
     done += 1
   }
 
