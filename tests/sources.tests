@@ -74,3 +74,13 @@ test "ancestry leads through deleted files" {
     == [("ratios", true), ("counts", true), ("counts", false)]
   expect files.sources("ratios") fails :missing("ratios")
 }
+
+test "a deleted source isn't mistaken for a new file that started out with its name" {
+  var files = dated_cave()
+  files.rename("ratios", "scratch")
+  files.remove("scratch")
+  measure(edit files, "scratch", "rope, lamps")
+  files.rename("scratch", "packing list")
+  expect files.sources("ages").map(it => (it.name, it.is_deleted))
+    == [("scratch", true), ("counts", false), ("calibration", false)]
+}
