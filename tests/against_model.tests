@@ -252,6 +252,32 @@ test "it agrees with the plain version on a disk that keeps filling" (seed: Int,
   expect_same_history(busy_day(seed), blocks % 24)
 }
 
+// The files that a step writes, renames or removes.
+fn Step.targets(self) -> List<Name> {
+  match self {
+    :save(_, name, _) | :append(_, name, _) | :write_at(_, name, _, _) | :remove(name) => [name]
+    :rename(from, to) => [from, to]
+    else => []
+  }
+}
+
+test "nothing that's done to other files renames or revives a deleted source" (seed: Int) {
+  var pair = Pair.new(FileSystem.new())
+  for step in busy_day(seed) {
+    before = copy pair.real
+    pair.take_step(step)
+    for name in before.names() {
+      if step.targets().any(target => target.text() == name) { continue }
+      sources = pair.real.sources(name)
+      for at, was in before.sources(name) {
+        if was.is_deleted {
+          expect sources[at].is_deleted and sources[at].name == was.name
+        }
+      }
+    }
+  }
+}
+
 test "making every read twice takes no more records" (seed: Int) {
   var once = Pair.new(FileSystem.new()), twice = Pair.new(FileSystem.new())
   for step in busy_day(seed) {
