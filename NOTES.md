@@ -1,7 +1,7 @@
 # Notes
 
 ## Open questions about the spec
-- **Is a file that was corrected in place stale?** Read to the letter it always is, since its source is its own earlier contents, and so is every age worked out from it afterwards. We make one exception: when a job reads a file and then writes that same file, its own writes don't make that file stale. They do make the job's other outputs stale, and so does another job's change between the read and the write. A result that's fed back into its source through a second file is stale, as the spec says. So is one that's renamed over its source.
+- **Is a file that was corrected in place stale?** Read to the letter it always is, since its source is its own earlier contents, and so is every age worked out from it afterwards. We make one exception: when a job reads a file and then writes that same file, its own writes don't make that file stale. They do make the job's other outputs stale, and so does another job's change between the read and the write. A result that's fed back into its source through a second file is stale, as the spec says. So is one that takes its source's name, by a rename or after the source is removed.
 - **Is deleting a source a change to it?** We say no, so that clearing away intermediate files doesn't make every age stale. It becomes a change when the name is used again.
 - **Is a write that leaves the same bytes a change?** We say no, so importing a calibration twice makes nothing stale. Changing a file and changing it back is a change.
 - **Must the disk outlive the program?** The spec calls the file system simulated, so its blocks are in memory, and there's no way to save them.
@@ -18,7 +18,7 @@
 ## Other rules
 - Names are any text, compared byte for byte. There are no folders, so `/` is an ordinary character.
 - Ancestry follows the file and not the name. If a source is renamed and a new file takes its old name, nothing becomes stale.
-- A rename onto a name deletes the file that had it, and counts as a change to that file even if the bytes are the same. So does creating a file under a deleted source's name, which continues that source's generations.
+- A rename onto a name deletes the file that had it, and counts as a change to that file even if the bytes are the same. So does creating a file under a deleted source's name. That's a new file, whose generations are numbered on from the source's, and the source is still listed as deleted.
 - Reading any part of a file, even no bytes, makes all of it a source. A read that fails, `names` and `details` make nothing a source.
 - A job that reads a file both before and after it changes has both versions as sources, so what it then writes is stale, apart from an update in place.
 - Repeated reads are counted for each job. A second job that reads the same file gets a record of its own.

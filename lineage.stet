@@ -164,17 +164,16 @@ fn FileSystem.write(edit self, job: Job, name: Str, placement: Placement, bytes:
   claim if succeeds { @has_recorded_all(job) }
 
   writer = @running.get(job.number) else fail Problem.job_finished
-  known = @directory.get(name).map(id => id)
-  before = known.map(id => @store.get(id))
-  var contents = copy (before?.contents else Contents {})
+  known = @look_up(name)
+  var contents = if known is some(id) { @store.get(id).contents } else { Contents {} }
   (offset, size) = placement.offset_and_size(contents.size, bytes.size)
-  is_new = before?.latest is none
+  is_new = known is none
   is_change = is_new or size != contents.size or not contents.holds(@store.disk, offset, bytes)
   starts_over = is_new or placement is :whole
   needs_entry = starts_over or (known is some(id) and writer.has_news_for(@store, id))
 
   var records = if needs_entry { writer.records_for_write() } else { 0 }
-  if known is none { records += 1 + names.records_for(name) }
+  if is_new { records += 1 + names.records_for(name) }
   blocks = blocks_for(size) - blocks_for(contents.size)
   if not @store.has_room(records, blocks) { fail Problem.disk_full }
 
@@ -256,16 +255,21 @@ fn Placement.offset_and_size(self, old_size: Size, count: Size) -> (Size, Size) 
   (offset, max(old_size, Size.of(offset + count) else fail Problem.disk_full))
 }
 
+// If a deleted source had the name, it keeps its own records and counts as changed. The new file's
+// generations go on from its last, so that the two can be told apart.
 fn FileSystem.create(edit self, name: Str) -> FileId {
   proved require @store.room() >= 1 + names.records_for(name)
   claim @store.room() == (old @store).room() - 1 - names.records_for(name)
   claim grew(old @store, @store)
 
+  displaced = @directory.get(name).map(id => id)
+  generation = displaced.map(id => @store.get(id).generation) else 0
   stored_name = names.add(edit @store, name)
   proof soundness.changing_names(old @store, @store)
   spec named = @store
-  id = @store.add(File { name: stored_name })
+  id = @store.add(File { name: stored_name, generation })
   proof soundness.changing_file(named, @store, id)
+  if displaced is some(source) { staleness.note_change(edit @store, source) }
   proof still_running(@running, old @store, @store)
   @directory[name] = id
   @recorded_files += 1
@@ -418,10 +422,14 @@ pub fn FileSystem.usage(self) -> Usage {
   }
 }
 
+// The file that has a name, unless it's a deleted one.
+fn FileSystem.look_up(self, name: Str) -> FileId? {
+  id = try @directory.get(name)
+  if @store.get(id).is_deleted() { none } else { id }
+}
+
 fn FileSystem.find(self, name: Str) -> FileId fails Problem {
-  id = @directory.get(name) else fail :missing(name)
-  if @store.get(id).is_deleted() { fail :missing(name) }
-  id
+  @look_up(name) else fail :missing(name)
 }
 
 fn FileSystem.latest_write(self, name: Str) -> EntryId fails Problem {

@@ -85,8 +85,7 @@ pub fn Model.read(edit self, job: Int, at: Int) {
 
 // Gives a file the bytes that it has after a write.
 pub fn Model.write(edit self, job: Int, name: Str, bytes: [u8], is_save: Bool) {
-  at = @holder(name) else @files.size
-  if at == @files.size { @files.push(File { name }) }
+  at = @find(name) else @create(name)
   starts_over = is_save or @files[at].is_deleted
   sources = @jobs[job].reads.map(read => (@reads[read].file, @reads[read].generation))
   would_loop = @generations_from(sources).has((at, @files[at].generation))
@@ -112,6 +111,17 @@ pub fn Model.write(edit self, job: Int, name: Str, bytes: [u8], is_save: Bool) {
   })
 }
 
+fn Model.create(edit self, name: Str) -> Int {
+  var file = File { name }
+  if @holder(name) is some(deleted) {
+    file.generation = @files[deleted].generation
+    @displace(deleted)
+  }
+
+  @files.push(file)
+  @files.size - 1
+}
+
 // Whether a job has a source that a file lacks, or makes it stale by working from its old contents.
 fn Model.has_news(self, job: Int, at: Int) -> Bool {
   file = @files[at]
@@ -129,13 +139,15 @@ pub fn Model.remove(edit self, at: Int) {
   @files[at].writes.clear()
 }
 
-pub fn Model.rename(edit self, at: Int, to: Str) {
-  if @holder(to) is some(other) and other != at {
-    @remove(other)
-    @files[other].is_displaced = true
-    @files[other].changers.push(no_job)
-  }
+// Another file is taking this one's name.
+fn Model.displace(edit self, at: Int) {
+  @remove(at)
+  @files[at].is_displaced = true
+  @files[at].changers.push(no_job)
+}
 
+pub fn Model.rename(edit self, at: Int, to: Str) {
+  if @holder(to) is some(other) and other != at { @displace(other) }
   @files[at].name = to
 }
 

@@ -65,6 +65,21 @@ test "a source has changed once another file takes its place" {
   expect stale(files) == ["ages", "ratios"]
 }
 
+test "a result that takes its source's name is stale" {
+  var files = dated_cave()
+  job = files.start("correct")
+  _ = files.read(job, "calibration")
+  if each(true, false) {
+    files.remove("calibration")
+    files.save(job, "calibration", "1.03")
+  } else {
+    files.save(job, "draft", "1.03")
+    files.rename("draft", "calibration")
+  }
+
+  expect stale(files) == ["ages", "calibration", "ratios"]
+}
+
 test "a file that's updated in place is fresh until one of its other sources changes" {
   var files = dated_cave()
   for _ in 0..3 { derive(edit files, "ratios", ["ratios", "ratios"]) }
