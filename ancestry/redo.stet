@@ -31,6 +31,8 @@ pub fn order(store: Store, writes: [EntryId], present: fn(FileId) -> EntryId?) -
   }
 
   components = needs.strongly_connected_components()
+
+  // allow(slow-guard): the starts are checked just once, which costs less than the search.
   ancestry.postorder(List.filled_by(writes.size, node => node))
     .filter(node => node < writes.size)
     .sorted_by(node => components.labels[node])
