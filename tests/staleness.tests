@@ -110,6 +110,22 @@ test "an update in place is stale if another job got there first" {
   expect files.is_stale("calibration")
 }
 
+test "an update in place is stale once another job corrects what it read" {
+  var files = FileSystem.new()
+  measure(edit files, "sample", "count 17")
+  dating = files.start("date")
+  _ = files.read(dating, "sample")
+  files.append(dating, "sample", ", age 236 ka")
+  files.finish(dating)
+  expect not files.is_stale("sample")
+
+  correction = files.start("correct the count")
+  files.write_at(correction, "sample", 6, "17")
+  expect not files.is_stale("sample")
+  files.write_at(correction, "sample", 6, "71")
+  expect files.needs_redoing() == ["sample"]
+}
+
 test "a result that's fed back into its source is stale, and so is the source" {
   var files = dated_cave()
   extend(edit files, "calibration", ["ages"])
