@@ -3,8 +3,11 @@
 //
 // Files, jobs, reads and writes are known by their positions in the lists.
 
-// `changers` has the job behind each change, and `writes` those that made the present contents.
-// `version` counts the writes that changed either the bytes or the ancestry.
+// A change is in place if its job had read the file.
+pub data Change { job: Int, is_in_place: Bool }
+
+// `writes` has those that made the present contents. `version` counts the writes that changed
+// either the bytes or the ancestry.
 pub data File {
   name: Text,
   bytes: List<u8> = [],
@@ -12,7 +15,7 @@ pub data File {
   is_displaced: Bool = false,
   generation: Int = 0,
   version: Int = 0,
-  changers: List<Int> = [],
+  changes: List<Change> = [],
   writes: List<Int> = [],
 }
 
@@ -77,7 +80,7 @@ pub fn Model.read(edit self, job: Int, at: Int) {
     file: at,
     generation: file.generation,
     version: file.version,
-    changes_seen: file.changers.size,
+    changes_seen: file.changes.size,
     writes: file.writes,
     is_repeat: earlier.has((at, file.version)),
   })
@@ -89,12 +92,13 @@ pub fn Model.write(edit self, job: Int, name: Str, bytes: [u8], is_save: Bool) {
   starts_over = is_save or @files[at].is_deleted
   sources = @jobs[job].reads.map(read => (@reads[read].file, @reads[read].generation))
   would_loop = @generations_from(sources).has((at, @files[at].generation))
+  is_in_place = sources.any(source => source.0 == at)
   is_repeat = not starts_over and not @has_news(job, at)
 
   @jobs[job].used_reads = @jobs[job].reads
   edit file = @files[at]
   if file.bytes != bytes or not is_repeat { file.version += 1 }
-  if file.is_deleted or file.bytes != bytes { file.changers.push(job) }
+  if file.is_deleted or file.bytes != bytes { file.changes.push(Change { job, is_in_place }) }
   if starts_over or would_loop { file.generation += 1 }
   if starts_over { file.writes.clear() }
   file.bytes = copy bytes
@@ -104,7 +108,7 @@ pub fn Model.write(edit self, job: Int, name: Str, bytes: [u8], is_save: Bool) {
     job,
     file: at,
     generation: file.generation,
-    changes_seen: file.changers.size,
+    changes_seen: file.changes.size,
     reads: @jobs[job].reads,
     carries_over: would_loop and not starts_over,
     is_repeat,
@@ -128,7 +132,7 @@ fn Model.has_news(self, job: Int, at: Int) -> Bool {
   known = file.writes.flat_map(write => @writes[write].reads)
   @jobs[job].reads.any(number => {
     read = @reads[number]
-    is_overtaken = read.file == at and file.changers[read.changes_seen..].any(other => other != job)
+    is_overtaken = read.file == at and file.changes[read.changes_seen..].any(it => it.job != job)
     (not read.is_repeat and not known.has(number)) or (is_overtaken and not @is_stale(at))
   })
 }
@@ -143,7 +147,7 @@ pub fn Model.remove(edit self, at: Int) {
 fn Model.displace(edit self, at: Int) {
   @remove(at)
   @files[at].is_displaced = true
-  @files[at].changers.push(no_job)
+  @files[at].changes.push(Change { job: no_job, is_in_place: false })
 }
 
 pub fn Model.rename(edit self, at: Int, to: Str) {
@@ -183,7 +187,7 @@ pub fn Model.inputs_of(self, at: Int) -> Set<Int> {
 }
 
 pub fn Model.has_changed(self, read: Read) -> Bool {
-  @files[read.file].changers.size > read.changes_seen
+  @files[read.file].changes.size > read.changes_seen
 }
 
 pub fn Model.is_stale(self, at: Int) -> Bool {
@@ -193,9 +197,13 @@ pub fn Model.is_stale(self, at: Int) -> Bool {
   })
 }
 
+// Any change to a source counts, except that a file isn't spoiled by updates in place that each saw
+// the one before.
 fn Model.spoils(self, read: Read, write: Write) -> Bool {
   if read.file != write.file { return @has_changed(read) }
-  @files[read.file].changers[read.changes_seen..write.changes_seen].any(job => job != write.job)
+  changes = @files[read.file].changes
+  changes[read.changes_seen..].any(it => not it.is_in_place)
+    or changes[read.changes_seen..write.changes_seen].any(it => it.job != write.job)
 }
 
 // The writes that a surviving file, or something that a running job has read, descends from.
