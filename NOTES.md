@@ -1,7 +1,7 @@
 # Notes
 
 ## Open questions about the spec
-- **Is a file that was corrected in place stale?** Read to the letter it always is, since its source is its own earlier contents, and so is every age worked out from it afterwards. We make one exception: when a job reads a file and then writes that same file, its own writes don't make that file stale. They do make the job's other outputs stale, and so does another job's change between the read and the write. A result that's fed back into its source through a second file is stale, as the spec says. So is one that takes its source's name, by a rename or after the source is removed.
+- **Is a file that was corrected in place stale?** Read to the letter it always is, since its source is its own earlier contents, and so is every age worked out from it afterwards. We make one exception: when a job reads a file and then writes that same file, its own writes don't make that file stale. They do make the job's other outputs stale. The file itself is stale if another job changed it between the read and the write, or if a job that hasn't read it changes part of it afterwards. The exception has a price: if one job appends an age to a sample's file, and a second reads that file and corrects the count in it, the file isn't stale. A result that's fed back into its source through a second file is stale, as the spec says. So is one that takes its source's name, by a rename or after the source is removed.
 - **Is deleting a source a change to it?** We say no, so that clearing away intermediate files doesn't make every age stale. It becomes a change when the name is used again.
 - **Is a write that leaves the same bytes a change?** We say no, so importing a calibration twice makes nothing stale. Changing a file and changing it back is a change.
 - **Must the disk outlive the program?** The spec calls the file system simulated, so its blocks are in memory, and there's no way to save them.
@@ -20,7 +20,7 @@
 - Ancestry follows the file and not the name. If a source is renamed and a new file takes its old name, nothing becomes stale.
 - A rename onto a name deletes the file that had it, and counts as a change to that file even if the bytes are the same. So does creating a file under a deleted source's name. That's a new file, whose generations are numbered on from the source's, and the source is still listed as deleted.
 - Reading any part of a file, even no bytes, makes all of it a source. A read that fails, `names` and `details` make nothing a source.
-- A job that reads a file both before and after it changes has both versions as sources, so what it then writes is stale, apart from an update in place.
+- A job that reads a file both before and after it changes has both versions as sources, so what it then writes is stale, apart from that file if the changes were all its own.
 - Repeated reads are counted for each job. A second job that reads the same file gets a record of its own.
 - A write that leaves the same bytes still gives the file the job's sources.
 - A stale file stays stale until it's made afresh, as by a `save` from fresh sources. Appending to it or overwriting part of it isn't enough.

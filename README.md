@@ -62,7 +62,7 @@ The proofs cover any series of calls, by any number of jobs, on the bytes that a
 |-|-|-|
 | 1. Exact ancestry | Reading any part of a file, even no bytes, is noted by the job. Its next write stores an entry for each noted read and no other, and links the file to them. | That those reads also reach the job's later writes, that `save` drops the old sources, and the list that `sources` makes. |
 | 2. No loop | No generation of a file is among its own recorded sources, however indirect. | That a new generation starts only when it has to. |
-| 3. Staleness | `is_stale` is true exactly when a recorded source, direct or indirect, has had a change counted since it was read. For a file that was updated in place, it goes by the job's note of whether another job changed it first. | Which calls count as a change, that note, and `needs_redoing`. |
+| 3. Staleness | `is_stale` is true exactly when a recorded source, direct or indirect, has had a change counted since it was read. For a file that was updated in place, it goes by each write's note of whether another job's change has overtaken the update. | Which calls count as a change, that note, and `needs_redoing`. |
 | 4. Renaming | No call changes what a kept read or write was made from. A rename to a name that no file holds, not even a deleted one that's remembered, changes nothing in any ancestry or in what's stale. | The rest of a rename onto another file, and that each name leads to the right file. |
 | 5. Deleted sources | A source's file record and entries are kept while any file or running job descends from them. | That its name is kept too, and that the records go with the last descendant. |
 | 6. Repeated reads | No read adds a record by itself. If a job reads a file again, and it hasn't been written since, that changes neither the disk nor the job, whatever the job read in between. | The exact number of records after each call. |

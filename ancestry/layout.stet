@@ -85,7 +85,11 @@ pub data Entry {
   has_changed: Bool = false,
   watchers: Neighbors = Neighbors {},
 
-  // For a write, whether the job had read this file, and another had then changed it.
+  // For a write, whether it or an earlier one in its chain was by a job that had read this file.
+  is_in_place: Bool = false,
+
+  // For a write, whether it leaves an update in place out of date, because of a change by another
+  // job than the one that made the update.
   is_overtaken: Bool = false,
 }
 
@@ -130,6 +134,7 @@ pub Entry is Record {
       kind: if bytes[0] == 0 { :read } else { :write },
       has_changed: bytes[1] != 0,
       is_overtaken: bytes[2] != 0,
+      is_in_place: bytes[3] != 0,
       file: FileId(bytes.load_le32(4)),
       job: load_id(bytes, 8),
       earlier: load_id(bytes, 12),
@@ -148,6 +153,7 @@ pub Entry is Record {
     bytes[0] = u8(Int(@kind))
     bytes[1] = u8(Int(@has_changed))
     bytes[2] = u8(Int(@is_overtaken))
+    bytes[3] = u8(Int(@is_in_place))
     bytes.store_le32(4, u32(@file))
     store_id(edit bytes, 8, @job)
     store_id(edit bytes, 12, @earlier)

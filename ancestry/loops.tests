@@ -11,14 +11,14 @@ test "the two searches agree" (seed: Int) {
     name = names.add(edit store, "file")
     files.push(store.add(File { name, generation: 1, chain_number: u64(number) }))
     var maker = RunningJob.new("make")
-    maker.record_write(edit store, files[number])
+    maker.record_write(edit store, files[number], is_change: true)
   }
 
   for _ in 0..16 {
     var job = RunningJob.new("extend")
     for _ in 0..1 + rng.below(2) { job.note_read(edit store, files[rng.below(8)]) }
     output = files[rng.below(8)]
-    job.record_write(edit store, output)
+    job.record_write(edit store, output, is_change: true)
     read = store.get(latest(store, output)).origin else panic("the job read a file")
 
     for file in files {

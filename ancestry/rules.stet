@@ -80,7 +80,7 @@ pub proof fn changes_are_marked(store: Store, id: EntryId) {
 
 // Whether a file is stale if it's made from this entry. This looks at no marks, and goes through
 // the whole ancestry. Any source that has changed since it was read counts, except that a job's
-// read of the very file that it then wrote only counts if another job changed that in between.
+// read of the very file that it then wrote only counts if a write says that it was overtaken.
 pub spec fn spoils(store: Store, id: EntryId, output: FileId) -> Bool {
   require is_sound(store)
   decreases store.serial(id)

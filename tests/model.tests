@@ -93,7 +93,8 @@ pub fn Model.write(edit self, job: Int, name: Str, bytes: [u8], is_save: Bool) {
   sources = @jobs[job].reads.map(read => (@reads[read].file, @reads[read].generation))
   would_loop = @generations_from(sources).has((at, @files[at].generation))
   is_in_place = sources.any(source => source.0 == at)
-  is_repeat = not starts_over and not @has_news(job, at)
+  spoils_update = @files[at].bytes != bytes and not is_in_place and @is_fresh_update(at)
+  is_repeat = not starts_over and not @has_news(job, at) and not spoils_update
 
   @jobs[job].used_reads = @jobs[job].reads
   edit file = @files[at]
@@ -124,6 +125,12 @@ fn Model.create(edit self, name: Str) -> Int {
 
   @files.push(file)
   @files.size - 1
+}
+
+// Whether a file was updated in place, and isn't stale.
+fn Model.is_fresh_update(self, at: Int) -> Bool {
+  reads = @files[at].writes.flat_map(write => @writes[write].reads)
+  reads.any(read => @reads[read].file == at) and not @is_stale(at)
 }
 
 // Whether a job has a source that a file lacks, or makes it stale by working from its old contents.
