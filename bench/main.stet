@@ -92,6 +92,20 @@ fn one_batch(count: Size) {
   })
 }
 
+// One job reads every sample, and then adds to each of them.
+fn write_back(count: Size) {
+  var files = FileSystem.new()
+  for n in 0..count { run_job(edit files, [], "sample {n}", "1") }
+  timed("write back: read every sample, then append to each", () => {
+    job = files.start("normalize")
+    for n in 0..count { _ = files.read(job, "sample {n}") }
+    for n in 0..count {
+      files.append(job, "sample {n}", ".")
+      check(files.details("sample {n}").generation == 2, "a loop")
+    }
+  })
+}
+
 // Two pipelines share a log, which is read as it grows.
 fn shared_log(count: Size) {
   var files = FileSystem.new()
@@ -149,6 +163,7 @@ fn main() -> u8 {
   deep_chain(count)
   wide_fan(count)
   one_batch(count)
+  write_back(count)
   large_file(count)
   shared_log(count)
   0
