@@ -6,14 +6,8 @@ import ../storage/names
 // In a small ancestry the search of the sources nearly always finishes first, so comparing whole
 // file systems says little about the other one.
 test "the two searches agree" (seed: Int) {
-  var rng = random.new(seed), store = Store.new(1000), files = List<FileId>()
-  for number in 0..8 {
-    name = names.add(edit store, "file")
-    files.push(store.add(File { name, generation: 1, chain_number: u64(number) }))
-    var maker = RunningJob.new("make")
-    maker.record_write(edit store, files[number], is_change: true)
-  }
-
+  var rng = random.new(seed), store = Store.new(1000)
+  files = make_files(edit store, 8)
   for _ in 0..16 {
     var job = RunningJob.new("extend")
     for _ in 0..1 + rng.below(2) { job.note_read(edit store, files[rng.below(8)]) }
@@ -31,6 +25,36 @@ test "the two searches agree" (seed: Int) {
       expect [expected, :over_budget].has(search_descendants(store, read, write, budget))
     }
   }
+}
+
+test "a short loop is found on a small budget, however much else the job has read" (seed: Int) {
+  var rng = random.new(seed), store = Store.new(1000)
+  files = make_files(edit store, 200)
+
+  // The job reads the first file, or one that's a few steps from it, anywhere among its reads.
+  steps = rng.below(4)
+  for step in 0..steps {
+    var deriving = RunningJob.new("derive")
+    deriving.note_read(edit store, files[step])
+    deriving.record_write(edit store, files[step + 1], is_change: true)
+  }
+
+  var job = RunningJob.new("batch"), inputs = copy files[steps..199]
+  rng.shuffle(edit inputs)
+  for input in inputs { job.note_read(edit store, input) }
+  job.record_write(edit store, files[199], is_change: true)
+  read = store.get(latest(store, files[199])).origin else panic("the job read a file")
+  expect search_descendants(store, read, latest(store, files[0]), 8) == :reached
+}
+
+fn make_files(edit store: Store, count: Size) -> List<FileId> {
+  List.filled_by(count, number => {
+    name = names.add(edit store, "file")
+    file = store.add(File { name, generation: 1, chain_number: u64(number) })
+    var maker = RunningJob.new("make")
+    maker.record_write(edit store, file, is_change: true)
+    file
+  })
 }
 
 fn latest(store: Store, file: FileId) -> EntryId {
