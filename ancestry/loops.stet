@@ -23,7 +23,7 @@ import ./proofs/view { Node, View, address, view }
 type Outcome = reached | exhausted | over_budget
 
 // Whether `read`, or an earlier read in its chain, descends from the generation that `write` is in.
-// That has to be its file's newest generation.
+// That has to be its file's newest generation, and `read` has to end its chain.
 pub fn descends_from(store: Store, read: EntryId, write: EntryId) -> Bool {
   proved require is_sound(store),
     view(store).nodes[Int(read)].role is :read,
@@ -118,6 +118,8 @@ fn search_descendants(store: Store, read: EntryId, write: EntryId, budget: Size)
   proved require is_sound(store)
   claim if result is :exhausted { can_follow(view(store).nodes, u32(read), u32(write)) }
 
+  // Reaching any of the job's reads is enough, and only they share this record of its name.
+  job = store.get(read).job
   var visited = Set.of([write])
   for at in 0..budget {
     invariant every i in 0..at {
@@ -129,8 +131,8 @@ fn search_descendants(store: Store, read: EntryId, write: EntryId, budget: Size)
     spec here = u32(visited.key_at(at))
     spec before = visited
     spec siblings = view(store).siblings
-    if visited.key_at(at) == read { return :reached }
     entry = store.get(visited.key_at(at))
+    if entry.job == job { return :reached }
     for next in [entry.later, in_same_generation(store, entry, entry.earlier)] {
       if next is some(id) { visited.add(id) }
     }

@@ -44,7 +44,9 @@ test "a short loop is found on a small budget, however much else the job has rea
   for input in inputs { job.note_read(edit store, input) }
   job.record_write(edit store, files[199], is_change: true)
   read = store.get(latest(store, files[199])).origin else panic("the job read a file")
-  expect search_descendants(store, read, latest(store, files[0]), 8) == :reached
+
+  // The search meets the first write, a read and two writes for each step, and the job's read.
+  expect search_descendants(store, read, latest(store, files[0]), 3 * steps + 2) == :reached
 }
 
 fn make_files(edit store: Store, count: Size) -> List<FileId> {
