@@ -120,7 +120,11 @@ test "an update in place is stale once another job corrects what it read" {
   files.finish(dating)
   expect not files.is_stale("sample")
 
+  // A write that changes nothing leaves it fresh, and doesn't hide the update even if it's
+  // recorded.
+  measure(edit files, "lab book", "71")
   correction = files.start("correct the count")
+  if each(true, false) { _ = files.read(correction, "lab book") }
   files.write_at(correction, "sample", 6, "17")
   expect not files.is_stale("sample")
   files.write_at(correction, "sample", 6, "71")
