@@ -60,12 +60,12 @@ The proofs cover any series of calls, by any number of jobs, on the bytes that a
 
 | Rule | Proved | Only tested |
 |-|-|-|
-| 1. Exact ancestry | Reading any part of a file, even no bytes, is noted by the job. Its next write stores an entry for each noted read and no other, and links the file to them. | That those reads also reach the job's later writes, that `save` drops the old sources, and the list that `sources` makes. |
+| 1. Exact ancestry | Reading any part of a file, even no bytes, is noted by the job. Recording a write stores an entry for each read in the job's notes and no other, and links the file to them. | That each job's notes last until it finishes and are kept apart from other jobs', that those reads also reach the job's later writes, that `save` drops the old sources, and the list that `sources` makes. |
 | 2. No loop | No generation of a file is among its own recorded sources, however indirect. | That a new generation starts only when it has to. |
 | 3. Staleness | `is_stale` is true exactly when a recorded source, direct or indirect, has had a change counted since it was read. For a file that was updated in place, it goes by each write's note of whether another job's change has overtaken the update. | Which calls count as a change, that note, and `needs_redoing`. |
 | 4. Renaming | No call changes what a kept read or write was made from. A rename to a name that no file holds, not even a deleted one that's remembered, changes nothing in any ancestry or in what's stale. | The rest of a rename onto another file, and that each name leads to the right file. |
-| 5. Deleted sources | A source's file record and entries are kept while any file or running job descends from them. | That its name is kept too, and that the records go with the last descendant. |
-| 6. Repeated reads | No read adds a record by itself. If a job reads a file again, and it hasn't been written since, that changes neither the disk nor the job, whatever the job read in between. | The exact number of records after each call. |
+| 5. Deleted sources | A source's file record and entries are kept while any file or running job descends from them. | That its name is kept too, that it's never mistaken for a later file of that name, and that the records go with the last descendant. |
+| 6. Repeated reads | No read adds a record by itself. If a job reads a file again, with only its own reads in between, that changes neither the disk nor the job. | That it's still a repeat after other calls that leave the file alone, and the exact number of records after each call. |
 | 7. Bytes and refusals | A call that's refused changes nothing. | That a file gives back its bytes, and that a call is refused only when it doesn't fit. |
 
 Two more things are proved of the storage:
@@ -74,4 +74,4 @@ Two more things are proved of the storage:
 
 Some things are checked on every call, and panic if they're false. The proofs rely on these checks: that a record is of the kind that's asked for and hasn't been freed, and that a file's tree of blocks leads only to blocks of contents. Indexes and arithmetic that the compiler can't prove safe are checked at run time too.
 
-The tests compare generated histories with a plain version (tests/model.tests) after each step. They have three jobs running at once, partial reads, writes at offsets, finished jobs, long names and disks that keep filling. That covers the bytes, each listed source, the generations, staleness, the order of redoing and the number of records. tests/full_disk.tests tries writes and renames just below and at the room that they need, and test/large.sh runs the benchmark's checks on 300,000 files.
+The tests compare generated histories with a plain version (tests/model.tests) after each step. They have three jobs running at once, partial reads, writes at offsets, finished jobs, long names and disks that keep filling. That covers the bytes, each listed source, the generations, staleness, the order of redoing and the number of records. tests/redo.tests redoes generated pipelines in the order given, tests/full_disk.tests tries writes and renames just below and at the room that they need, and test/large.sh runs the benchmark's checks on 300,000 files.
