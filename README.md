@@ -32,8 +32,8 @@ demo/main.stet is a longer story. Build it with `stet build demo/main.stet -o tm
 
 | Call | What it does |
 |-|-|
-| `FileSystem.new(capacity)` | Makes an empty disk of that many 512-byte blocks. Leave it out for the largest, 256 GiB. Memory is taken only as the disk fills. |
-| `start(name)`, `finish(job)` | Start and end a job. Any number can be running. All that a job has read is a source of what it writes next, so use one job for each independent result. |
+| `FileSystem.new(capacity)` | Makes an empty disk of that many 512-byte blocks. Leave it out for the largest, 256 GiB. Memory is taken only as the disk fills, so give a capacity if it could outgrow the machine's memory. |
+| `start(name)`, `finish(job)` | Start and end a job. Any number can be running. All that a job has read is a source of what it writes next, so use one job for each independent result. Use a job only with the file system that started it, which isn't checked. |
 | `read(job, name)`, `read_at(job, name, offset, size)` | Read a file, or part of one. When a job reads a file again, that adds no records unless the file was written in between. |
 | `save(job, name, bytes)` | Creates or replaces a file, and its sources too. This is how to redo a result. |
 | `append(job, name, bytes)`, `write_at(job, name, offset, bytes)` | Add to a file or overwrite part of it, creating it if need be. It keeps its sources, and gains the job's. |
@@ -53,7 +53,7 @@ A call fails with `:missing(name)`, `:job_finished` or `:disk_full`, and then ch
 ## Speed
 bench/main.stet builds a million files in each of several awkward shapes. On one core it takes about 1.5 µs to run a job that reads one small file and writes another, and about a second to list a million sources or to order a million stale files. A million such files take about 1 GB.
 
-`is_stale` takes constant time. A write searches for a loop only if it adds sources to a generation that has been read. That's slow only when the generation has many descendants or writes, and the job also has a large ancestry that the file's recent writers don't share.
+`is_stale` takes constant time. A write searches for a loop only if it adds sources to a generation that has been read. That's slow only when the job has a large ancestry that the file's recent writers don't share, and the generation has many descendants or writes, or was read by a job that went on to read many more files. For example, once a summary has read 20,000 results, one job that reads a new measurement for each and appends to it takes about 10 s, and twice as many take four times as long. Using one job for each result avoids that, and so does `save`.
 
 ## What's proved, and what's tested
 The proofs cover any series of calls, by any number of jobs, on the bytes that are really on the disk. They're about calls that end. That no call panics or runs for ever is only tested. The numbers are those of the rules in NOTES.md.
