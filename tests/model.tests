@@ -3,8 +3,8 @@
 //
 // Files, jobs, reads and writes are known by their positions in the lists.
 
-// A change is in place if its job had read the file.
-pub data Change { job: Int, is_in_place: Bool }
+// A change is in place if its job had read the file. An addition leaves each byte that was there.
+pub data Change { job: Int, is_in_place: Bool, is_addition: Bool }
 
 // `writes` has those that made the present contents. `version` counts the writes that changed
 // either the bytes or the ancestry.
@@ -93,13 +93,17 @@ pub fn Model.write(edit self, job: Int, name: Str, bytes: [u8], is_save: Bool) {
   sources = @jobs[job].reads.map(read => (@reads[read].file, @reads[read].generation))
   would_loop = @generations_from(sources).has((at, @files[at].generation))
   is_in_place = sources.any(source => source.0 == at)
-  spoils_update = @files[at].bytes != bytes and not is_in_place and @is_fresh_update(at)
+  is_addition = bytes.starts_with(@files[at].bytes)
+  spoils_update = not is_addition and not is_in_place and @is_fresh_update(at)
   is_repeat = not starts_over and not @has_news(job, at) and not spoils_update
 
   @jobs[job].used_reads = @jobs[job].reads
   edit file = @files[at]
   if file.bytes != bytes or not is_repeat { file.version += 1 }
-  if file.is_deleted or file.bytes != bytes { file.changes.push(Change { job, is_in_place }) }
+  if file.is_deleted or file.bytes != bytes {
+    file.changes.push(Change { job, is_in_place, is_addition })
+  }
+
   if starts_over or would_loop { file.generation += 1 }
   if starts_over { file.writes.clear() }
   file.bytes = copy bytes
@@ -154,7 +158,7 @@ pub fn Model.remove(edit self, at: Int) {
 fn Model.displace(edit self, at: Int) {
   @remove(at)
   @files[at].is_displaced = true
-  @files[at].changes.push(Change { job: no_job, is_in_place: false })
+  @files[at].changes.push(Change { job: no_job, is_in_place: false, is_addition: false })
 }
 
 pub fn Model.rename(edit self, at: Int, to: Str) {
@@ -205,11 +209,11 @@ pub fn Model.is_stale(self, at: Int) -> Bool {
 }
 
 // Any change to a source counts, except that a file isn't spoiled by updates in place that each saw
-// the one before.
+// the one before, or by what's added to its end afterwards.
 fn Model.spoils(self, read: Read, write: Write) -> Bool {
   if read.file != write.file { return @has_changed(read) }
   changes = @files[read.file].changes
-  changes[read.changes_seen..].any(it => not it.is_in_place)
+  changes[read.changes_seen..].any(it => not it.is_in_place and not it.is_addition)
     or changes[read.changes_seen..write.changes_seen].any(it => it.job != write.job)
 }
 

@@ -77,7 +77,7 @@ fn Pipeline.run(edit self, output: Str) {
   @files.rename(written, output)
 }
 
-test "one pass in the order given leaves any pipeline fresh, however it was run" (seed: Int) {
+fn Pipeline.new(seed: Int) -> Pipeline {
   var pipeline = Pipeline { rng: random.new(seed) }
   for step in 0..8 {
     inputs = pipeline.files.names().filter(_ => pipeline.rng.below(3) == 0)
@@ -85,8 +85,53 @@ test "one pass in the order given leaves any pipeline fresh, however it was run"
     pipeline.run("step {step}")
   }
 
+  pipeline
+}
+
+test "one pass in the order given leaves any pipeline fresh, however it was run" (seed: Int) {
+  var pipeline = Pipeline.new(seed)
   for _ in 0..4 {
     for _ in 0..5 { pipeline.run("step {pipeline.rng.below(8)}") }
+    for name in pipeline.files.needs_redoing() { pipeline.run(name) }
+    expect pipeline.files.needs_redoing() == []
+  }
+}
+
+// The ways in which people correct a file. The last two don't read it first.
+type Correction = save | overwrite | append | write_past_end
+
+fn Pipeline.correct(edit self, name: Str) {
+  way = Correction.all[@rng.below(Correction.all.size)]
+  job = @files.start("correct {name}")
+  if way is not :append | :write_past_end { _ = @files.read(job, name) }
+  @runs += 1
+  bytes = "correction {@runs}"
+  match way {
+    :save => @files.save(job, name, bytes)
+    :overwrite => @files.write_at(job, name, 0, bytes)
+    :append => @files.append(job, name, bytes)
+    :write_past_end => @files.write_at(job, name, @files.details(name).size + @rng.below(2), bytes)
+  }
+
+  @files.finish(job)
+}
+
+// What's made from a file, going by the lists of inputs alone.
+fn Pipeline.results_of(self, source: Str) -> List<Text> {
+  var results = List<Text>()
+  for output, inputs in @inputs {
+    if inputs.any(input => input == source or results.has(input)) { results.push(output) }
+  }
+
+  results
+}
+
+test "corrections make just the file's results stale, and one pass mends those" (seed: Int) {
+  var pipeline = Pipeline.new(seed)
+  for _ in 0..8 {
+    corrected = "step {pipeline.rng.below(8)}"
+    for _ in 0..1 + pipeline.rng.below(3) { pipeline.correct(corrected) }
+    expect pipeline.files.needs_redoing().sorted() == pipeline.results_of(corrected)
     for name in pipeline.files.needs_redoing() { pipeline.run(name) }
     expect pipeline.files.needs_redoing() == []
   }
