@@ -170,7 +170,9 @@ fn FileSystem.write(edit self, job: Job, name: Str, placement: Placement, bytes:
   is_new = known is none
   is_change = is_new or size != contents.size or not contents.holds(@store.disk, offset, bytes)
   starts_over = is_new or placement is :whole
-  needs_entry = starts_over or (known is some(id) and writer.has_news_for(@store, id, is_change))
+  is_overwrite =
+    is_change and not starts_over and contents.is_altered_by(@store.disk, offset, bytes)
+  needs_entry = starts_over or (known is some(id) and writer.has_news_for(@store, id, is_overwrite))
 
   var records = if needs_entry { writer.records_for_write() } else { 0 }
   if is_new { records += 1 + names.records_for(name) }
@@ -185,9 +187,9 @@ fn FileSystem.write(edit self, job: Job, name: Str, placement: Placement, bytes:
 
   if is_change { @note_change(job, id) }
   if starts_over {
-    @start_chain(job, id, is_change)
+    @start_chain(job, id)
   } else if needs_entry {
-    @record_write(job, id, is_change)
+    @record_write(job, id, is_overwrite)
   }
 }
 
@@ -216,18 +218,18 @@ spec fn FileSystem.has_recorded_all(self, job: Job) -> Bool {
   @running.get(job.number) is some(writer) and writer.has_recorded_all()
 }
 
-fn FileSystem.record_write(edit self, job: Job, id: FileId, is_change: Bool) {
+fn FileSystem.record_write(edit self, job: Job, id: FileId, is_overwrite: Bool) {
   proved require @has_room_for(job), jobs.can_write(@store, id)
   claim grew(old @store, @store) and @has_recorded_all(job)
   claim every other: u32 {
     loose_pins(@running, @store, other) == loose_pins(old @running, old @store, other)
   }
 
-  @running[job.number].record_write(edit @store, id, is_change)
+  @running[job.number].record_write(edit @store, id, is_overwrite)
 }
 
 // Records a write that owes nothing to what the file held before.
-fn FileSystem.start_chain(edit self, job: Job, id: FileId, is_change: Bool) {
+fn FileSystem.start_chain(edit self, job: Job, id: FileId) {
   proved require @has_room_for(job)
   claim rules.keeps_ancestry(old @store, @store) and @has_recorded_all(job)
 
@@ -244,7 +246,7 @@ fn FileSystem.start_chain(edit self, job: Job, id: FileId, is_change: Bool) {
   proof still_running(@running, old @store, @store)
 
   // The old chain is let go last, or the file would be forgotten along with it.
-  @record_write(job, id, is_change)
+  @record_write(job, id, is_overwrite: false)
   if replaced is some(write) { @let_go(write) }
 }
 

@@ -89,11 +89,11 @@ pub fn RunningJob.note_change(edit self, edit store: Store, id: FileId) {
 
 // Whether a write would leave an update in place out of date. If this job has read the file, that's
 // its own update, when another job has changed the file since. If it hasn't, that's an earlier
-// job's, whose source this one is changing.
-fn RunningJob.is_overtaken(self, store: Store, id: FileId, is_change: Bool) -> Bool {
+// job's, whose source this one is overwriting. Adding past the end leaves that source as it was.
+fn RunningJob.is_overtaken(self, store: Store, id: FileId, is_overwrite: Bool) -> Bool {
   match @inputs.get(id) {
     some(input) => input.expected_changes != store.get(id).changes
-    none => is_change and was_updated_in_place(store, id)
+    none => is_overwrite and was_updated_in_place(store, id)
   }
 }
 
@@ -102,14 +102,14 @@ fn was_updated_in_place(store: Store, id: FileId) -> Bool {
 }
 
 // Whether adding to a file would tell its ancestry something that it doesn't say already.
-pub fn RunningJob.has_news_for(self, store: Store, id: FileId, is_change: Bool) -> Bool {
+pub fn RunningJob.has_news_for(self, store: Store, id: FileId, is_overwrite: Bool) -> Bool {
   proved require is_sound(store)
 
   file = store.get(id)
   write = file.latest else return true
   not @pending.is_empty()
     or @outputs.get(file.chain_number) != @last_read
-    or (@is_overtaken(store, id, is_change) and not staleness.is_stale(store, write))
+    or (@is_overtaken(store, id, is_overwrite) and not staleness.is_stale(store, write))
 }
 
 // How many records `record_write` would add.
@@ -120,7 +120,7 @@ pub fn RunningJob.records_for_write(self) -> Int {
 
 // Adds a write to the end of a file's chain, with all of the job's reads as its sources. It starts
 // a new generation if the present one would otherwise become its own ancestor.
-pub fn RunningJob.record_write(edit self, edit store: Store, id: FileId, is_change: Bool) {
+pub fn RunningJob.record_write(edit self, edit store: Store, id: FileId, is_overwrite: Bool) {
   spec first = address(old @last_read)
 
   proved require @can_use(store), store.room() >= @records_for_write(), can_write(store, id)
@@ -152,7 +152,7 @@ pub fn RunningJob.record_write(edit self, edit store: Store, id: FileId, is_chan
     earlier: file.latest,
     origin: @last_read,
     is_in_place: @inputs.has(id) or was_updated_in_place(store, id),
-    is_overtaken: @is_overtaken(store, id, is_change),
+    is_overtaken: @is_overtaken(store, id, is_overwrite),
   }
 
   _ = entries.add(edit store, entry)

@@ -12,7 +12,7 @@ test "the two searches agree" (seed: Int) {
     var job = RunningJob.new("extend")
     for _ in 0..1 + rng.below(2) { job.note_read(edit store, files[rng.below(8)]) }
     output = files[rng.below(8)]
-    job.record_write(edit store, output, is_change: true)
+    job.record_write(edit store, output, is_overwrite: true)
     read = store.get(latest(store, output)).origin else panic("the job read a file")
 
     for file in files {
@@ -36,13 +36,13 @@ test "a short loop is found on a small budget, however much else the job has rea
   for step in 0..steps {
     var deriving = RunningJob.new("derive")
     deriving.note_read(edit store, files[step])
-    deriving.record_write(edit store, files[step + 1], is_change: true)
+    deriving.record_write(edit store, files[step + 1], is_overwrite: true)
   }
 
   var job = RunningJob.new("batch"), inputs = copy files[steps..199]
   rng.shuffle(edit inputs)
   for input in inputs { job.note_read(edit store, input) }
-  job.record_write(edit store, files[199], is_change: true)
+  job.record_write(edit store, files[199], is_overwrite: true)
   read = store.get(latest(store, files[199])).origin else panic("the job read a file")
 
   // The search meets the first write, a read and two writes for each step, and the job's read.
@@ -54,7 +54,7 @@ fn make_files(edit store: Store, count: Size) -> List<FileId> {
     name = names.add(edit store, "file")
     file = store.add(File { name, generation: 1, chain_number: u64(number) })
     var maker = RunningJob.new("make")
-    maker.record_write(edit store, file, is_change: true)
+    maker.record_write(edit store, file, is_overwrite: true)
     file
   })
 }

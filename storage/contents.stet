@@ -99,6 +99,11 @@ pub fn Contents.holds(self, disk: Disk, offset: Size, bytes: [u8]) -> Bool {
   true
 }
 
+// Whether writing these bytes would alter any that's already there. Those past the end don't count.
+pub fn Contents.is_altered_by(self, disk: Disk, offset: Size, bytes: [u8]) -> Bool {
+  offset < @size and not @holds(disk, offset, bytes.first_items(@size - offset))
+}
+
 pub fn Contents.write(self, edit disk: Disk, offset: Size, bytes: [u8]) {
   require offset + bytes.size <= @size
   claim disk.has_records_of(old disk) and disk.used_blocks == old disk.used_blocks

@@ -103,10 +103,9 @@ test "an update in place is stale if another job got there first" {
   var files = dated_cave()
   job = files.start("correct")
   _ = files.read(job, "calibration")
-  has_begun = each(true, false)
-  if has_begun { files.append(job, "calibration", "5") }
+  if each(true, false) { files.append(job, "calibration", "5") }
   extend(edit files, "calibration", [])
-  expect files.is_stale("calibration") == has_begun
+  expect not files.is_stale("calibration")
   files.append(job, "calibration", "5")
   expect files.is_stale("calibration")
 }
