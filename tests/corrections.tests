@@ -70,3 +70,26 @@ test "an added row still overtakes a job that read the file before it" {
   files.write_at(job, "counts", 0, "72")
   expect stale(files) == ["ages", "counts"]
 }
+
+fn generation(files: FileSystem, name: Str) -> Int { files.details(name).generation }
+
+// Each source's name and generation, and whether it's deleted and has changed.
+fn cited(files: FileSystem, name: Str) -> List<(Text, Int, Bool, Bool)> {
+  files.sources(name).map(it => (it.name, Int(it.generation), it.is_deleted, it.has_changed))
+}
+
+test "a draft's generations go on from the file that it replaces, even in earlier reads" {
+  var files = cave()
+  revise(edit files, "calibration", "draft", "1.02")
+  derive(edit files, "preview", ["draft"])
+  if each(true, false) { files.remove("calibration") }
+  files.rename("draft", "calibration")
+  expect generation(files, "calibration") == 2
+  expect cited(files, "preview")
+    == [("calibration", 2, false, false), ("calibration", 1, true, true)]
+
+  // A rename to a name that nothing holds changes no number, and neither does one to the same name.
+  files.rename("calibration", "curve")
+  files.rename("curve", "curve")
+  expect generation(files, "curve") == 2
+}
