@@ -278,6 +278,24 @@ test "nothing that's done to other files renames or revives a deleted source" (s
   }
 }
 
+test "a rename keeps every source, and never reuses the numbers of what it replaces" (seed: Int) {
+  var pair = Pair.new(FileSystem.new())
+  for step in busy_day(seed) {
+    before = copy pair.real
+    pair.take_step(step)
+    :rename(from, to) = step else continue
+    if from == to or not before.names().has(from.text()) { continue }
+    last = if before.names().has(to.text()) { before.details(to.text()).generation } else { 0 }
+    expect pair.real.details(to.text()).generation > last
+    for name in pair.real.names() {
+      was = before.sources(if name == to.text() { from.text() } else { name })
+      now = pair.real.sources(name)
+      expect now.map(it => (it.job, it.distance)) == was.map(it => (it.job, it.distance))
+      expect now.all(it => it.name != to.text() or it.is_deleted or it.generation > last)
+    }
+  }
+}
+
 test "making every read twice takes no more records" (seed: Int) {
   var once = Pair.new(FileSystem.new()), twice = Pair.new(FileSystem.new())
   for step in busy_day(seed) {

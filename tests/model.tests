@@ -162,8 +162,23 @@ fn Model.displace(edit self, at: Int) {
 }
 
 pub fn Model.rename(edit self, at: Int, to: Str) {
-  if @holder(to) is some(other) and other != at { @displace(other) }
+  if @holder(to) is some(other) and other != at {
+    @raise_generations(at, @files[other].generation)
+    @displace(other)
+  }
+
   @files[at].name = to
+}
+
+fn Model.raise_generations(edit self, at: Int, amount: Int) {
+  @files[at].generation += amount
+  for edit read in @reads {
+    if read.file == at { read.generation += amount }
+  }
+
+  for edit write in @writes {
+    if write.file == at { write.generation += amount }
+  }
 }
 
 // These writes, and all that they descend from, each with how many reads away it is.
