@@ -6,7 +6,6 @@
 - **Is a write that leaves the same bytes a change?** We say no, so importing a calibration twice makes nothing stale. Changing a file and changing it back is a change.
 - **Does a new file under a renamed source's old name change that source?** We say no, since ancestry follows the file and not the name. So moving a calibration to "calibration.old" and saving a corrected "calibration" makes nothing stale. The alternative is to count that as a change, which would also make results stale whenever a draft's name is used again.
 - **Which reads are repeats?** We say those by the same job, of a file that hasn't been changed, saved or given a new source in between. So a second job gets a record of its own, and a job that keeps reading a file and writing the same bytes back adds two records each time. The alternative is to go by the bytes alone, which would leave out sources that the file gained in between.
-- **Should a file that's renamed over another go on from that one's generations?** It keeps its own numbers. So generation 1 of "calibration" can list generation 1 of an earlier "calibration" as its source. That's no loop, but only `is_deleted` tells the two apart.
 - **Must the disk outlive the program?** The spec calls the file system simulated, so its blocks are in memory, and there's no way to save them.
 
 ## What must always hold
@@ -20,7 +19,8 @@
 
 ## Other rules
 - Names are any text, compared byte for byte. There are no folders, so `/` is an ordinary character.
-- A rename onto a name deletes the file that had it, and counts as a change to that file even if the bytes are the same. So does creating a file under a deleted source's name. That's a new file, whose generations are numbered on from the source's, and the source is still listed as deleted.
+- A rename onto a name deletes the file that had it, and counts as a change to that file even if the bytes are the same. So does creating a file under a deleted source's name. That's a new file, and the source is still listed as deleted.
+- When a file takes a name from another, or from a deleted source whose records are kept, each of its generation numbers is raised by that file's last, even in reads that were made before. No other rename changes a number.
 - Reading any part of a file, even no bytes, makes all of it a source. A read that fails, `names` and `details` make nothing a source.
 - A job that reads a file both before and after it changes has both versions as sources, so what it then writes is stale, apart from that file if the changes were all its own.
 - Repeated reads are counted for each job. A second job that reads the same file gets a record of its own.

@@ -42,7 +42,8 @@ pub type Job { number: Int }
 Job is Equal
 
 // A file's first generation is 1. A new one starts with each `save`, and whenever writing more to
-// the present one would make it its own ancestor.
+// the present one would make it its own ancestor. When a file takes another's name, all its numbers
+// are raised by that file's last.
 pub data Details { size: Size, generation: Size }
 
 pub data Usage {
@@ -261,28 +262,40 @@ fn Placement.offset_and_size(self, old_size: Size, count: Size) -> (Size, Size) 
   (offset, max(old_size, Size.of(offset + count) else fail Problem.disk_full))
 }
 
-// If a deleted source had the name, it keeps its own records and counts as changed. The new file's
-// generations go on from its last, so that the two can be told apart.
+// If a deleted source had the name, it keeps its own records.
 fn FileSystem.create(edit self, name: Str) -> FileId {
   proved require @store.room() >= 1 + names.records_for(name)
   claim @store.room() == (old @store).room() - 1 - names.records_for(name)
   claim grew(old @store, @store)
 
   displaced = @directory.get(name).map(id => id)
-  generation = displaced.map(id => @store.get(id).generation) else 0
   stored_name = names.add(edit @store, name)
   proof soundness.changing_names(old @store, @store)
   spec named = @store
-  id = @store.add(File { name: stored_name, generation })
+  id = @store.add(File { name: stored_name })
   proof soundness.changing_file(named, @store, id)
-  if displaced is some(source) { staleness.note_change(edit @store, source) }
   proof still_running(@running, old @store, @store)
+  if displaced is some(source) { @displace(source, id) }
   @directory[name] = id
   @recorded_files += 1
   id
 }
 
-// Gives a file another name. Any file that had that name is deleted, and counts as changed.
+// A file is losing its name to another, its heir, which counts as a change. The heir's generations
+// go on from its last, so that the two can be told apart.
+fn FileSystem.displace(edit self, id: FileId, heir: FileId) {
+  claim grew(old @store, @store) and @store.room() == (old @store).room()
+
+  file = @store.get(id)
+  last = file.number_of(file.generation)
+  @store.update(heir, (edit it) => { it.inherited_generations += last })
+  prove view(@store) == view(old @store)
+  staleness.note_change(edit @store, id)
+  proof still_running(@running, old @store, @store)
+}
+
+// Gives a file another name. Any file that had that name is deleted, and counts as changed. The
+// renamed file's generation numbers are all raised by that file's last.
 pub fn FileSystem.rename(edit self, from: Str, to: Str) fails Problem {
   claim if succeeds { @directory.get(to) == (old @directory).get(from) }
 
@@ -303,8 +316,7 @@ pub fn FileSystem.rename(edit self, from: Str, to: Str) fails Problem {
   prove view(@store) == view(named)
 
   if @directory.swap_remove(to) is some(displaced) {
-    staleness.note_change(edit @store, displaced)
-    proof still_running(@running, old @store, @store)
+    @displace(displaced, id)
     @delete(displaced)
   }
 
@@ -374,7 +386,7 @@ pub fn FileSystem.names(self) -> List<Text> {
 
 pub fn FileSystem.details(self, name: Str) -> Details fails Problem {
   file = @store.get(@find(name))
-  Details { size: file.contents.size, generation: file.generation }
+  Details { size: file.contents.size, generation: file.number_of(file.generation) }
 }
 
 // Where a file came from: its sources, direct and indirect, nearest first. A source is listed once

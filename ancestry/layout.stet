@@ -40,6 +40,10 @@ pub data File {
   generation: Size = 0,
   is_generation_read: Bool = false,
 
+  // How many generations there were in the files whose names this one has taken. It's added to each
+  // number that people see, so that a rename needn't touch the entries.
+  inherited_generations: Size = 0,
+
   // How many times the bytes have changed, and the list of reads that came after the last change.
   changes: u64 = 0,
   first_watcher: EntryId? = none,
@@ -49,6 +53,9 @@ pub fn File.start_generation(edit self) {
   @generation += 1
   @is_generation_read = false
 }
+
+// The number that people know one of this file's generations by.
+pub fn File.number_of(self, generation: Size) -> Size { @inherited_generations + generation }
 
 pub fn File.is_deleted(self) -> Bool { @latest is none }
 
@@ -109,6 +116,7 @@ pub File is Record {
       is_generation_read: bytes[40] != 0,
       first_watcher: load_id(bytes, 44),
       changes: bytes.load_le64(48),
+      inherited_generations: Size(bytes.load_le64(56)),
     }
   }
 
@@ -123,6 +131,7 @@ pub File is Record {
     bytes[40] = u8(Int(@is_generation_read))
     store_id(edit bytes, 44, @first_watcher)
     bytes.store_le64(48, @changes)
+    bytes.store_le64(56, u64(@inherited_generations))
   }
 }
 

@@ -68,10 +68,11 @@ fn add_direct_reads(
 
 fn describe(store: Store, found: Found) -> Source {
   read = store.get(found.read)
+  file = store.get(read.file)
   Source {
     name: file_name(store, read),
-    generation: read.generation,
-    is_deleted: store.get(read.file).is_deleted(),
+    generation: file.number_of(read.generation),
+    is_deleted: file.is_deleted(),
     has_changed: read.has_changed,
     job: names.text(store, read.job else panic("a read has a job")),
     used_for: file_name(store, store.get(found.write)),
