@@ -1,6 +1,6 @@
 // The ways of correcting a source that leave it fresh, and where each stops.
 import lineage { FileSystem }
-import ./helpers { derive }
+import ./helpers { derive, measure }
 
 // calibration and counts -> ages
 fn cave() -> FileSystem {
@@ -92,4 +92,151 @@ test "a draft's generations go on from the file that it replaces, even in earlie
   files.rename("calibration", "curve")
   files.rename("curve", "curve")
   expect generation(files, "curve") == 2
+}
+
+fn correct(edit files: FileSystem) {
+  revise(edit files, "calibration", "draft", "1.02")
+  files.rename("draft", "calibration")
+}
+
+test "a draft that replaces its source is fresh, but its job's other outputs aren't" {
+  var files = cave()
+  job = files.start("correct")
+  _ = files.read(job, "calibration")
+  files.save(job, "draft", "1.02")
+  files.save(job, "memo", "it was 1.00")
+  files.finish(job)
+  derive(edit files, "preview", ["draft"])
+  files.rename("draft", "calibration")
+  expect stale(files) == ["ages", "memo"] and generation(files, "calibration") == 2
+  expect cited(files, "preview")
+    == [("calibration", 2, false, false), ("calibration", 1, true, true)]
+  expect files.sources("preview").map(it => it.distance) == [1, 2]
+
+  redo_ages(edit files)
+  expect stale(files) == ["memo"]
+}
+
+test "a job can read a file, remove it and write another under its name" {
+  var files = cave()
+  job = files.start("correct")
+  _ = files.read(job, "calibration")
+  files.remove("calibration")
+  files.save(job, "calibration", "1.0")
+  files.append(job, "calibration", "2")
+  files.finish(job)
+  expect stale(files) == ["ages"] and generation(files, "calibration") == 2
+  redo_ages(edit files)
+  expect stale(files) == []
+}
+
+test "a draft can be revised before it replaces its source, and be replaced in turn" {
+  var files = cave()
+  revise(edit files, "calibration", "draft", "1.00")
+  revise(edit files, "draft", "draft", "1.02")
+  files.rename("draft", "calibration")
+  expect stale(files) == ["ages"] and generation(files, "calibration") == 3
+  expect cited(files, "calibration")
+    == [("calibration", 2, false, true), ("calibration", 1, true, true)]
+
+  correct(edit files)
+  expect generation(files, "calibration") == 4
+  redo_ages(edit files)
+  expect stale(files) == []
+}
+
+test "a correction is stale if its source had changed in another way" {
+  var files = cave()
+  revise(edit files, "calibration", "draft", "1.02")
+  measure(edit files, "calibration", "1.01")
+  files.rename("draft", "calibration")
+  expect stale(files) == ["ages", "calibration"]
+}
+
+test "a correction is stale if it came from its source through a second file" {
+  var files = cave()
+  revise(edit files, "ages", "draft", "1.02")
+  files.rename("draft", "calibration")
+  expect stale(files) == ["ages", "calibration"]
+}
+
+test "any other job that read the old file makes the new one stale by writing to it" {
+  var files = cave()
+  late = files.start("late")
+  _ = files.read(late, "calibration")
+  if each(false, true) { files.save(late, "memo", "its read is now on the disk") }
+  correct(edit files)
+  expect not files.is_stale("calibration")
+
+  if each(false, true) { _ = files.read(late, "calibration") }
+  for _ in 0..2 {
+    files.save(late, "calibration", each("1.05", "1.02"))
+    expect files.is_stale("calibration")
+  }
+}
+
+test "a job that hasn't read a correction can add to it, but not alter it" {
+  var files = cave()
+  correct(edit files)
+  append_unread(edit files, "calibration", "5")
+  expect not files.is_stale("calibration")
+  write_unread(edit files, "calibration", 0, "2")
+  expect files.is_stale("calibration")
+}
+
+test "moving a source aside and saving a new one makes nothing stale" {
+  var files = cave()
+  files.rename("calibration", "calibration.old")
+  measure(edit files, "calibration", "1.02")
+  expect stale(files) == []
+  expect cited(files, "ages") == [("calibration.old", 1, false, false), ("counts", 1, false, false)]
+}
+
+test "the correcting job may go on writing, until another job changes the new file" {
+  var files = cave()
+  job = files.start("correct")
+  has_read_first = each(true, false)
+  if has_read_first { _ = files.read(job, "calibration") }
+  files.save(job, "draft", "1.0")
+  if not has_read_first { _ = files.read(job, "calibration") }
+
+  // What other jobs do to the draft doesn't count, even if it leaves none of this job's work.
+  if each(false, true) { measure(edit files, "draft", "1.1") }
+  files.rename("draft", "calibration")
+  files.append(job, "calibration", "2")
+  if each(false, true) { _ = files.read(job, "calibration") }
+  files.write_at(job, "calibration", 0, "2")
+  files.save(job, "calibration", "1.03")
+  append_unread(edit files, "calibration", "5")
+  expect stale(files) == ["ages"]
+
+  files.append(job, "calibration", "7")
+  expect stale(files) == ["ages", "calibration"]
+}
+
+test "a source that was once saved back unchanged can still be corrected" {
+  var files = cave()
+  job = files.start("tidy")
+  files.save(job, "calibration", files.read(job, "calibration"))
+  files.finish(job)
+  correct(edit files)
+  expect stale(files) == ["ages"]
+}
+
+test "a file that takes over a removed correction's record isn't taken for it" {
+  var files = cave()
+  job = files.start("correct")
+  _ = files.read(job, "calibration")
+  files.save(job, "draft", "1.02")
+  was_renamed = each(true, false)
+  if was_renamed { files.rename("draft", "calibration") }
+  files.remove(if was_renamed { "calibration" } else { "draft" })
+
+  // Each of these may get the address that was freed.
+  for n in 0..each(1..=4) { measure(edit files, "other {n}".repeat(each(1, 9, 17)), "1") }
+  other = each(files.names().filter(name => name.starts_with("other")))
+  if not was_renamed { files.rename(other, "calibration") }
+  written = if was_renamed { other } else { "calibration" }
+  files.append(job, written, "5")
+  expect files.is_stale(written)
 }
