@@ -238,6 +238,26 @@ fn busy_day(seed: Int) -> List<Step> {
   })
 }
 
+// A busy day soon leaves most files stale, and seldom has a file take the name of its source. This
+// one has fewer names, and changes them more often.
+fn day_of_corrections(seed: Int) -> List<Step> {
+  var rng = random.new(seed)
+  List.filled_by(60, _ => {
+    lane = rng.below(2)
+    name = Name.all[rng.below(3)]
+    payload = Payload.all[rng.below(3)]
+    match rng.below(16) {
+      0..=2 => Step.read(lane, name)
+      3..=7 => :save(lane, name, payload)
+      8 => :append(lane, name, payload)
+      9 => :write_at(lane, name, :zero, payload)
+      10..=11 => :restart(lane)
+      12..=14 => :rename(name, Name.all[rng.below(3)])
+      else => :remove(name)
+    }
+  })
+}
+
 type Steps = List<Step> where it.size <= 60
 
 test "it agrees with the plain version" (steps: Steps) { expect_same_history(steps, 1000) }
@@ -245,6 +265,11 @@ test "it agrees with the plain version" (steps: Steps) { expect_same_history(ste
 test "it agrees with the plain version through a busy day" (seed: Int) {
   set_time_limit(120s)
   expect_same_history(busy_day(seed), 1000)
+}
+
+test "it agrees with the plain version through a day of corrections" (seed: Int) {
+  set_time_limit(120s)
+  expect_same_history(day_of_corrections(seed), 1000)
 }
 
 test "it agrees with the plain version on a disk that keeps filling" (seed: Int, blocks: u8) {

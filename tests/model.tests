@@ -3,8 +3,11 @@
 //
 // Files, jobs, reads and writes are known by their positions in the lists.
 
-// A change is in place if its job had read the file. An addition leaves each byte that was there.
-pub data Change { job: Int, is_in_place: Bool, is_addition: Bool }
+// A blind overwrite alters a byte that was there, and its job hadn't read the file.
+pub data Change { job: Int, is_blind_overwrite: Bool }
+
+// The file that took another's name, with its changes and the jobs that had written it by then.
+pub data Takeover { heir: Int, changes_seen: Int, writers: List<Int> }
 
 // `writes` has those that made the present contents. `version` counts the writes that changed
 // either the bytes or the ancestry.
@@ -12,7 +15,7 @@ pub data File {
   name: Text,
   bytes: List<u8> = [],
   is_deleted: Bool = true,
-  is_displaced: Bool = false,
+  takeover: Takeover? = none,
   generation: Int = 0,
   version: Int = 0,
   changes: List<Change> = [],
@@ -67,7 +70,7 @@ pub fn Model.find(self, name: Str) -> Int? {
 fn Model.holder(self, name: Str) -> Int? {
   kept = @kept_files()
   kept.keys()
-    .first_where(at => @files[at].name == name and not @files[at].is_displaced)
+    .first_where(at => @files[at].name == name and @files[at].takeover is none)
     .map(at => at)
 }
 
@@ -88,20 +91,20 @@ pub fn Model.read(edit self, job: Int, at: Int) {
 
 // Gives a file the bytes that it has after a write.
 pub fn Model.write(edit self, job: Int, name: Str, bytes: [u8], is_save: Bool) {
-  at = @find(name) else @create(name)
+  at = @find(name) else @create(job, name)
   starts_over = is_save or @files[at].is_deleted
   sources = @jobs[job].reads.map(read => (@reads[read].file, @reads[read].generation))
   would_loop = @generations_from(sources).has((at, @files[at].generation))
-  is_in_place = sources.any(source => source.0 == at)
-  is_addition = bytes.starts_with(@files[at].bytes)
-  spoils_update = not is_addition and not is_in_place and @is_fresh_update(at)
+  is_in_place = @is_update(@jobs[job].reads, at)
+  is_blind_overwrite = not is_in_place and not bytes.starts_with(@files[at].bytes)
+  spoils_update = is_blind_overwrite and @is_fresh_update(at)
   is_repeat = not starts_over and not @has_news(job, at) and not spoils_update
 
   @jobs[job].used_reads = @jobs[job].reads
   edit file = @files[at]
   if file.bytes != bytes or not is_repeat { file.version += 1 }
   if file.is_deleted or file.bytes != bytes {
-    file.changes.push(Change { job, is_in_place, is_addition })
+    file.changes.push(Change { job, is_blind_overwrite })
   }
 
   if starts_over or would_loop { file.generation += 1 }
@@ -120,21 +123,38 @@ pub fn Model.write(edit self, job: Int, name: Str, bytes: [u8], is_save: Bool) {
   })
 }
 
-fn Model.create(edit self, name: Str) -> Int {
+fn Model.create(edit self, job: Int, name: Str) -> Int {
   var file = File { name }
   if @holder(name) is some(deleted) {
     file.generation = @files[deleted].generation
-    @displace(deleted)
+    @displace(deleted, Takeover { heir: @files.size, changes_seen: 0, writers: [job] })
   }
 
   @files.push(file)
   @files.size - 1
 }
 
+// If writing a file after this read updates it in place, returns how many changes it had when the
+// update began. That's at the read, or else when it took the name of the file that was read.
+fn Model.update_start(self, read: Read, at: Int) -> Int? {
+  if read.file == at { return read.changes_seen }
+  takeover = try @files[read.file].takeover
+  is_only_change = @files[read.file].changes.size == read.changes_seen + 1
+  if takeover.heir == at and takeover.writers.has(read.job) and is_only_change {
+    takeover.changes_seen
+  } else {
+    none
+  }
+}
+
+fn Model.is_update(self, reads: [Int], at: Int) -> Bool {
+  reads.any(read => @update_start(@reads[read], at) is not none)
+}
+
 // Whether a file was updated in place, and isn't stale.
 fn Model.is_fresh_update(self, at: Int) -> Bool {
   reads = @files[at].writes.flat_map(write => @writes[write].reads)
-  reads.any(read => @reads[read].file == at) and not @is_stale(at)
+  @is_update(reads, at) and not @is_stale(at)
 }
 
 // Whether a job has a source that a file lacks, or makes it stale by working from its old contents.
@@ -143,7 +163,8 @@ fn Model.has_news(self, job: Int, at: Int) -> Bool {
   known = file.writes.flat_map(write => @writes[write].reads)
   @jobs[job].reads.any(number => {
     read = @reads[number]
-    is_overtaken = read.file == at and file.changes[read.changes_seen..].any(it => it.job != job)
+    is_overtaken =
+      @update_start(read, at) is some(start) and file.changes[start..].any(it => it.job != job)
     (not read.is_repeat and not known.has(number)) or (is_overtaken and not @is_stale(at))
   })
 }
@@ -155,16 +176,17 @@ pub fn Model.remove(edit self, at: Int) {
 }
 
 // Another file is taking this one's name.
-fn Model.displace(edit self, at: Int) {
+fn Model.displace(edit self, at: Int, takeover: Takeover) {
   @remove(at)
-  @files[at].is_displaced = true
-  @files[at].changes.push(Change { job: no_job, is_in_place: false, is_addition: false })
+  @files[at].takeover = takeover
+  @files[at].changes.push(Change { job: no_job, is_blind_overwrite: false })
 }
 
 pub fn Model.rename(edit self, at: Int, to: Str) {
   if @holder(to) is some(other) and other != at {
     @raise_generations(at, @files[other].generation)
-    @displace(other)
+    writers = @writes.filter(write => write.file == at).map(write => write.job)
+    @displace(other, Takeover { heir: at, changes_seen: @files[at].changes.size, writers })
   }
 
   @files[at].name = to
@@ -226,10 +248,10 @@ pub fn Model.is_stale(self, at: Int) -> Bool {
 // Any change to a source counts, except that a file isn't spoiled by updates in place that each saw
 // the one before, or by what's added to its end afterwards.
 fn Model.spoils(self, read: Read, write: Write) -> Bool {
-  if read.file != write.file { return @has_changed(read) }
-  changes = @files[read.file].changes
-  changes[read.changes_seen..].any(it => not it.is_in_place and not it.is_addition)
-    or changes[read.changes_seen..write.changes_seen].any(it => it.job != write.job)
+  start = @update_start(read, write.file) else return @has_changed(read)
+  changes = @files[write.file].changes
+  changes[start..].any(it => it.is_blind_overwrite)
+    or changes[start..max(start, write.changes_seen)].any(it => it.job != write.job)
 }
 
 // The writes that a surviving file, or something that a running job has read, descends from.

@@ -98,7 +98,16 @@ test "one pass in the order given leaves any pipeline fresh, however it was run"
 }
 
 // The ways in which people correct a file. The last two don't read it first.
-type Correction = save | overwrite | append | write_past_end
+type Correction =
+  | save
+  | save_unchanged_first
+  | overwrite
+  | remove_and_save
+  | rename_draft
+  | remove_and_rename_draft
+  | rename_and_go_on
+  | append
+  | write_past_end
 
 fn Pipeline.correct(edit self, name: Str) {
   way = Correction.all[@rng.below(Correction.all.size)]
@@ -108,6 +117,20 @@ fn Pipeline.correct(edit self, name: Str) {
   bytes = "correction {@runs}"
   match way {
     :save => @files.save(job, name, bytes)
+    :save_unchanged_first => {
+      @files.save(job, name, @files.read(job, name))
+      @correct(name)
+    }
+    :remove_and_save => {
+      @files.remove(name)
+      @files.save(job, name, bytes)
+    }
+    :rename_draft | :remove_and_rename_draft | :rename_and_go_on => {
+      @files.save(job, "draft", bytes)
+      if way is :remove_and_rename_draft { @files.remove(name) }
+      @files.rename("draft", name)
+      if way is :rename_and_go_on { @files.write_at(job, name, 0, "C") }
+    }
     :overwrite => @files.write_at(job, name, 0, bytes)
     :append => @files.append(job, name, bytes)
     :write_past_end => @files.write_at(job, name, @files.details(name).size + @rng.below(2), bytes)
