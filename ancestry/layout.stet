@@ -18,7 +18,7 @@ import ../storage/contents { Contents }
 import ../storage/disk { Block }
 import ../storage/names { NameId }
 import ../storage/records { Id, Record, load_id, store_id }
-import ./freshness { Freshness }
+import ./freshness { Freshness, Pair }
 
 pub type FileId = Id<File>
 pub type EntryId = Id<Entry>
@@ -92,7 +92,12 @@ pub data Entry {
   has_changed: Bool = false,
   watchers: Neighbors = Neighbors {},
 
-  // For a write, whether it or an earlier one in its chain was by a job that had read this file.
+  // For a read, the file that has taken this one's name, if nothing else has changed it since. The
+  // heir's record may since have been freed, so this is only ever compared.
+  heir: FileId? = none,
+
+  // For a write, whether it or an earlier one in its chain was by a job that had read this file, or
+  // one that this file has replaced.
   is_in_place: Bool = false,
 
   // For a write, whether it leaves an update in place out of date, because of a change by another
@@ -138,12 +143,16 @@ pub File is Record {
 pub Entry is Record {
   tag = :entry
 
+  // The generation shares its eight bytes with four flags.
   inline fn decode(bytes: [u8]) -> Entry {
+    packed = bytes.load_le64(40)
     Entry {
-      kind: if bytes[0] == 0 { :read } else { :write },
-      has_changed: bytes[1] != 0,
-      is_overtaken: bytes[2] != 0,
-      is_in_place: bytes[3] != 0,
+      kind: if packed % 2 == 0 { :read } else { :write },
+      has_changed: packed / 2 % 2 != 0,
+      is_overtaken: packed / 4 % 2 != 0,
+      is_in_place: packed / 8 % 2 != 0,
+      generation: Size(packed / 16),
+      heir: load_id(bytes, 0),
       file: FileId(bytes.load_le32(4)),
       job: load_id(bytes, 8),
       earlier: load_id(bytes, 12),
@@ -152,17 +161,15 @@ pub Entry is Record {
       first_dependent: load_id(bytes, 24),
       siblings: Neighbors { previous: load_id(bytes, 28), next: load_id(bytes, 32) },
       pins: bytes.load_le32(36),
-      generation: Size(bytes.load_le64(40)),
       watchers: Neighbors { previous: load_id(bytes, 48), next: load_id(bytes, 52) },
-      freshness: decode_freshness(bytes.load_le32(56)),
+      freshness: decode_freshness(bytes.load_le32(56), bytes.load_le32(60)),
     }
   }
 
   inline fn encode(self, edit bytes: [u8]) {
-    bytes[0] = u8(Int(@kind))
-    bytes[1] = u8(Int(@has_changed))
-    bytes[2] = u8(Int(@is_overtaken))
-    bytes[3] = u8(Int(@is_in_place))
+    flags = Int(@kind) + 2 * Int(@has_changed) + 4 * Int(@is_overtaken) + 8 * Int(@is_in_place)
+    (first, second) = encode_freshness(@freshness)
+    store_id(edit bytes, 0, @heir)
     bytes.store_le32(4, u32(@file))
     store_id(edit bytes, 8, @job)
     store_id(edit bytes, 12, @earlier)
@@ -172,28 +179,31 @@ pub Entry is Record {
     store_id(edit bytes, 28, @siblings.previous)
     store_id(edit bytes, 32, @siblings.next)
     bytes.store_le32(36, @pins)
-    bytes.store_le64(40, u64(@generation))
+    bytes.store_le64(40, u64(flags + 16 * @generation))
     store_id(edit bytes, 48, @watchers.previous)
     store_id(edit bytes, 52, @watchers.next)
-    bytes.store_le32(56, encode_freshness(@freshness))
+    bytes.store_le32(56, first)
+    bytes.store_le32(60, second)
   }
 }
 
-// Freshness is stored as a file's address, or as a number that's too low to be one.
-fn encode_freshness(freshness: Freshness) -> u32 {
-  claim decode_freshness(result) == freshness
+// Freshness is stored as the addresses of its files, or as numbers that are too low to be any.
+fn encode_freshness(freshness: Freshness) -> (u32, u32) {
+  claim decode_freshness(result.0, result.1) == freshness
 
   match freshness {
-    :fresh => 0
-    :stale => 1
-    :only_changed(file) => u32(file)
+    :fresh => (0, 0)
+    :stale => (1, 0)
+    :only_changed(file) => (u32(file), 0)
+    :replaced(pair) => (u32(pair.low), u32(pair.high))
   }
 }
 
-fn decode_freshness(stored: u32) -> Freshness {
-  match stored {
+fn decode_freshness(first: u32, second: u32) -> Freshness {
+  match first {
     0 => :fresh
     1 => :stale
-    else => :only_changed(FileId(stored))
+    _ if first < second => :replaced(Pair { low: FileId(first), high: FileId(second) })
+    else => :only_changed(FileId(first))
   }
 }

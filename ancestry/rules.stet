@@ -80,7 +80,8 @@ pub proof fn changes_are_marked(store: Store, id: EntryId) {
 
 // Whether a file is stale if it's made from this entry. This looks at no marks, and goes through
 // the whole ancestry. Any source that has changed since it was read counts, except that a job's
-// read of the very file that it then wrote only counts if a write says that it was overtaken.
+// read of the very file that it then wrote, or of one whose name that file has taken, only counts
+// if a write says that it was overtaken.
 pub spec fn spoils(store: Store, id: EntryId, output: FileId) -> Bool {
   require is_sound(store)
   decreases store.serial(id)
@@ -90,7 +91,7 @@ pub spec fn spoils(store: Store, id: EntryId, output: FileId) -> Bool {
   entry = store.find(id) else return false
   made = if entry.kind is :write { entry.file } else { output }
   is_cause = match entry.kind {
-    :read => entry.file != output and has_changed_since(store, id)
+    :read => entry.file != output and entry.heir != output and has_changed_since(store, id)
     :write => entry.is_overtaken
   }
 

@@ -1,5 +1,5 @@
 // Marks what a change makes stale, at the time of the change, so that asking costs nothing. An
-// entry is marked at most twice in its life, so all the marking costs no more than adding the
+// entry is marked at most three times in its life, so all the marking costs no more than adding the
 // entries did.
 
 import ../storage/records { Store }
@@ -31,14 +31,18 @@ pub fn inherit(store: Store, edit entry: Entry) {
   }
 
   if entry.kind is :write and entry.is_overtaken { entry.freshness = :stale }
-  if entry.has_changed { entry.freshness = after(entry, :only_changed(entry.file)) }
+  if entry.has_changed {
+    entry.freshness = after(entry, Freshness.of_change(entry.file, entry.heir))
+  }
+
   for parent in [entry.earlier, entry.origin] {
     if parent is some(id) { entry.freshness = after(entry, store.get(id).freshness) }
   }
 }
 
-// Notes that a file's bytes have changed, and marks all that descends from a read of them.
-pub fn note_change(edit store: Store, id: FileId) {
+// Notes that a file's bytes have changed, or that an heir has taken its name, and marks all that
+// descends from a read of it.
+pub fn note_change(edit store: Store, id: FileId, heir: FileId? = none) {
   proved require is_sound(store)
   claim store.room() == (old store).room()
   claim grew(old store, store) and has_same_pins(old store, store)
@@ -54,6 +58,7 @@ pub fn note_change(edit store: Store, id: FileId) {
   spec at_end = soundness.with_change(was, u32(id))
   proof soundness.before_marking(old store, id)
   proof lists.starting_walk(was.watchers, u32(id))
+  cause = Freshness.of_change(id, heir)
   var work = List<(EntryId, Freshness)>()
   while next is some(read) {
     invariant view(store)
@@ -70,16 +75,16 @@ pub fn note_change(edit store: Store, id: FileId) {
     proof lists.walking(was.watchers, u32(read))
     next = store.get(read).watchers.next
     proof soundness.watcher(old store, read)
-    proof marks.unsettling(at_end.nodes, view(store).marks, read, :only_changed(id))
-    mark_changed(edit store, read)
-    work.push((read, :only_changed(id)))
+    proof marks.unsettling(at_end.nodes, view(store).marks, read, cause)
+    mark_changed(edit store, read, heir)
+    work.push((read, cause))
     spread(edit store, edit work)
   }
 
   proof soundness.counting_change(old store, store, id)
 }
 
-fn mark_changed(edit store: Store, read: EntryId) {
+fn mark_changed(edit store: Store, read: EntryId, heir: FileId?) {
   spec was = view(old store)
   spec at = Int(read)
 
@@ -90,11 +95,16 @@ fn mark_changed(edit store: Store, read: EntryId) {
   }
 
   claim if (old store).find(read) is some(entry) and entry.kind is :read {
-    view(store).marks
-      == was.marks.with_item_at(at, Mark { ..was.marks[at], own: :only_changed(entry.file) })
+    view(store).marks == was.marks.with_item_at(at, Mark {
+      ..was.marks[at],
+      own: Freshness.of_change(entry.file, heir),
+    })
   }
 
-  store.update(read, (edit it) => { it.has_changed = true })
+  store.update(read, (edit it) => {
+    it.has_changed = true
+    it.heir = heir
+  })
 }
 
 fn spread(edit store: Store, edit work: List<(EntryId, Freshness)>) {
@@ -118,6 +128,8 @@ fn spread(edit store: Store, edit work: List<(EntryId, Freshness)>) {
     if freshness != entry.freshness {
       mark(edit store, id, freshness)
       queue_dependents(store, id, freshness, edit work)
+    } else if entry.kind is :write and freshness is :fresh {
+      mark_in_place(edit store, id)
     }
 
     proof marks.settling(was.nodes, before, rest, id, cause, work)
@@ -135,6 +147,19 @@ fn mark(edit store: Store, id: EntryId, freshness: Freshness) {
   }
 
   store.update(id, (edit it) => { it.freshness = freshness })
+}
+
+// A write that a change has spared is an update in place, though it may have been to a draft.
+fn mark_in_place(edit store: Store, write: EntryId) {
+  claim view(store) == view(old store) and store.room() == (old store).room()
+
+  var next: EntryId? = write
+  while next is some(id) and not store.get(id).is_in_place {
+    invariant view(store) == view(old store) and store.room() == (old store).room()
+
+    store.update(id, (edit it) => { it.is_in_place = true })
+    next = store.get(id).later
+  }
 }
 
 // Adds a task for each entry whose `earlier` or `origin` is this one.

@@ -17,14 +17,24 @@ pub spec fn is_marked(nodes: [Node], marks: [Mark]) -> Bool {
     }
 }
 
+// The mark that spares just the files that both of these do.
 pub spec fn worse(a: Freshness, b: Freshness) -> Freshness {
-  if a is :fresh { b } else if b is :fresh or a == b { a } else { :stale }
+  if covers(a, b) { return a }
+  if covers(b, a) { return b }
+  :replaced(pair) = a else return :stale
+  if spares(b, u32(pair.low)) { return :only_changed(pair.low) }
+  if spares(b, u32(pair.high)) { :only_changed(pair.high) } else { :stale }
+}
+
+spec fn spares(mark: Freshness, file: u32) -> Bool {
+  mark is :fresh
+    or (mark is :only_changed(one) and u32(one) == file)
+    or (mark is :replaced(pair) and (u32(pair.low) == file or u32(pair.high) == file))
 }
 
 // What a cause does to an entry that depends on it.
 pub spec fn effect(it: Node, cause: Freshness) -> Freshness {
-  if it.role is :read or cause is :fresh { return cause }
-  if cause is :only_changed(file) and u32(file) == it.file { :fresh } else { :stale }
+  if it.role is :read { cause } else if spares(cause, it.file) { :fresh } else { :stale }
 }
 
 // The freshness that an entry should have, given the marks on its two links.
@@ -44,7 +54,9 @@ pub spec fn due_at(nodes: [Node], marks: [Mark], id: EntryId) -> Freshness {
 }
 
 // The first is at least as bad as the second.
-spec fn covers(a: Freshness, b: Freshness) -> Bool { b is :fresh or a is :stale or a == b }
+spec fn covers(a: Freshness, b: Freshness) -> Bool {
+  b is :fresh or a is :stale or a == b or (a is :only_changed(file) and spares(b, u32(file)))
+}
 
 // An entry has taken account of a cause, or it's on the list to.
 spec fn is_heeded(

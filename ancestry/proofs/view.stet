@@ -150,7 +150,7 @@ pub spec fn watcher_of(entry: Entry, serial: Int) -> Member {
 
 pub spec fn mark_of(entry: Entry) -> Mark {
   own: Freshness = match entry.kind {
-    :read => if entry.has_changed { :only_changed(entry.file) } else { :fresh }
+    :read => if entry.has_changed { Freshness.of_change(entry.file, entry.heir) } else { :fresh }
     :write => if entry.is_overtaken { :stale } else { :fresh }
   }
 
