@@ -1,7 +1,7 @@
 # Notes
 
 ## Open questions about the spec
-- **Is a file that was corrected in place stale?** Read to the letter it always is, since its source is its own earlier contents, and so is every age worked out from it afterwards. We make one exception: when a job reads a file and then writes that same file, its own writes don't make that file stale. They do make the job's other outputs stale. The file itself is stale if another job changed it between the read and the write, or if a job that hasn't read it afterwards alters a byte that it already had. Adding past the end doesn't make it stale. The exception has a price: if one job appends an age to a sample's file, and a second reads that file and corrects the count in it, the file isn't stale. A result that's fed back into its source through a second file is stale, as the spec says. So is one that takes its source's name, by a rename or after the source is removed.
+- **Is a file that was corrected in place stale?** Read to the letter it always is, since its source is its own earlier contents, and so is every age worked out from it afterwards. We make one exception: when a job reads a file and then writes that same file, its own writes don't make that file stale. They do make the job's other outputs stale. The file itself is stale if another job changed it between the read and the write, or if a job that hasn't read it afterwards alters a byte that it already had. Adding past the end doesn't make it stale. The exception has a price: if one job appends an age to a sample's file, and a second reads that file and corrects the count in it, the file isn't stale. A result that's fed back into its source through a second file is stale, as the spec says. One that takes its source's name, by a rename or after the source is removed, is an update in place.
 - **Is deleting a source a change to it?** We say no, so that clearing away intermediate files doesn't make every age stale. It becomes a change when the name is used again.
 - **Is a write that leaves the same bytes a change?** We say no, so importing a calibration twice makes nothing stale. Changing a file and changing it back is a change.
 - **Does a new file under a renamed source's old name change that source?** We say no, since ancestry follows the file and not the name. So moving a calibration to "calibration.old" and saving a corrected "calibration" makes nothing stale. The alternative is to count that as a change, which would also make results stale whenever a draft's name is used again.

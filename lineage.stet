@@ -11,6 +11,7 @@ import ./ancestry/layout { EntryId, File, FileId }
 import ./ancestry/proofs/soundness { grew, is_sound, shrank }
 import ./ancestry/proofs/view { view }
 import ./ancestry/redo
+import ./ancestry/roster { Roster }
 import ./ancestry/rules
 import ./ancestry/sources
 import ./ancestry/staleness
@@ -63,6 +64,7 @@ pub type FileSystem {
   // A deleted file stays here while its records are kept, until its name is used again.
   directory: Map<Text, FileId> = Map(),
   running: Map<Int, RunningJob> = Map(),
+  roster: Roster = Roster.new(),
   recorded_files: Size = 0,
   jobs_started: Int = 0,
   chains_started: u64 = 0,
@@ -99,6 +101,7 @@ pub fn FileSystem.start(edit self, name: Str) -> Job {
 // Ends a job. Until then, the records of all that it has read are kept, in case it writes again.
 pub fn FileSystem.finish(edit self, job: Job) fails Problem {
   running = @running.swap_remove(job.number) else fail :job_finished
+  for id in running.files() { @roster.remove(id, job.number) }
   var forgotten = List<FileId>()
   running.finish(edit @store, edit forgotten)
   proof still_running(@running, old @store, @store)
@@ -130,6 +133,7 @@ pub fn FileSystem.read_at(edit self, job: Job, name: Str, offset: Size, size: Si
   if not @running.has(job.number) { fail :job_finished }
   id = @find(name)
   @running[job.number].note_read(edit @store, id)
+  @roster.add(id, job.number)
   contents = @store.get(id).contents
   start = min(offset, contents.size)
   contents.read(@store.disk, start, min(size, contents.size - start))
@@ -183,9 +187,13 @@ fn FileSystem.write(edit self, job: Job, name: Str, placement: Placement, bytes:
   // The contents go first, since the records may need the blocks that they give up.
   @store.resize(edit contents, size)
   @store.write(contents, offset, bytes)
+  displaced = if is_new { @directory.get(name).map(id => id) } else { none }
   id = known else @create(name)
   @set_contents(id, contents)
+  @note_output(job, id)
 
+  // If a deleted source had the name, it keeps its own records.
+  if displaced is some(source) { @displace(source, id) }
   if is_change { @note_change(job, id) }
   if starts_over {
     @start_chain(job, id)
@@ -198,6 +206,11 @@ fn FileSystem.set_contents(edit self, id: FileId, contents: Contents) {
   claim view(@store) == view(old @store) and @store.room() == (old @store).room()
 
   @store.update(id, (edit file) => { file.contents = contents })
+}
+
+fn FileSystem.note_output(edit self, job: Job, id: FileId) {
+  @running[job.number].note_output(id)
+  @roster.add(id, job.number)
 }
 
 fn FileSystem.note_change(edit self, job: Job, id: FileId) {
@@ -262,20 +275,17 @@ fn Placement.offset_and_size(self, old_size: Size, count: Size) -> (Size, Size) 
   (offset, max(old_size, Size.of(offset + count) else fail Problem.disk_full))
 }
 
-// If a deleted source had the name, it keeps its own records.
 fn FileSystem.create(edit self, name: Str) -> FileId {
   proved require @store.room() >= 1 + names.records_for(name)
   claim @store.room() == (old @store).room() - 1 - names.records_for(name)
   claim grew(old @store, @store)
 
-  displaced = @directory.get(name).map(id => id)
   stored_name = names.add(edit @store, name)
   proof soundness.changing_names(old @store, @store)
   spec named = @store
   id = @store.add(File { name: stored_name })
   proof soundness.changing_file(named, @store, id)
   proof still_running(@running, old @store, @store)
-  if displaced is some(source) { @displace(source, id) }
   @directory[name] = id
   @recorded_files += 1
   id
@@ -290,8 +300,9 @@ fn FileSystem.displace(edit self, id: FileId, heir: FileId) {
   last = file.number_of(file.generation)
   @store.update(heir, (edit it) => { it.inherited_generations += last })
   prove view(@store) == view(old @store)
-  staleness.note_change(edit @store, id)
+  staleness.note_change(edit @store, id, heir)
   proof still_running(@running, old @store, @store)
+  for job in @roster.jobs(id) { @running[job].note_replaced(@store, id, heir) }
 }
 
 // Gives a file another name. Any file that had that name is deleted, and counts as changed. The
@@ -371,6 +382,10 @@ fn FileSystem.forget(edit self, ids: [FileId]) {
     proof soundness.changing_file(unnamed, @store, id)
     proof still_running(@running, before, @store)
     @recorded_files -= 1
+    for job in @roster.jobs(id) {
+      @running[job].forget_output(id)
+      @roster.remove(id, job)
+    }
   }
 }
 

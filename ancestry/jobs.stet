@@ -18,8 +18,18 @@ import ./staleness
 data Reading { file: FileId, write: EntryId, changes: u64 }
 
 // `expected_changes` is what the file's count of changes would be if no other job had changed it
-// since this one first read it.
-data Input { latest: Reading, expected_changes: u64 }
+// since this one first read it. `heir` is the file that has taken its name, if any has.
+data Input { latest: Reading, expected_changes: u64, heir: FileId? = none }
+
+data Output {
+  // The chain of writes that the job last added to, and the read that it linked there.
+  chain_number: u64 = 0,
+  linked: EntryId? = none,
+
+  // If this is the job's correction of an input, what its count of changes would be if no other job
+  // had changed it since it took that input's name.
+  expected_changes: u64? = none,
+}
 
 pub type RunningJob {
   name: Text,
@@ -32,9 +42,10 @@ pub type RunningJob {
 
   // Each file that the job has read.
   inputs: Map<FileId, Input> = Map(),
+  has_replaced_input: Bool = false,
 
-  // For each chain of writes that the job has added to, the read that it last linked there.
-  outputs: Map<u64, EntryId> = Map(),
+  // Each file that the job has written, for as long as that has a record.
+  outputs: Map<FileId, Output> = Map(),
 }
 
 pub fn RunningJob.new(name: Str) -> RunningJob {
@@ -85,15 +96,42 @@ pub fn RunningJob.note_change(edit self, edit store: Store, id: FileId) {
 
   staleness.note_change(edit store, id)
   if edit @inputs.get(id) is some(input) { input.expected_changes += 1 }
+  if edit @outputs.get(id) is some(output) and output.expected_changes is some(count) {
+    output.expected_changes = count + 1
+  }
+}
+
+pub fn RunningJob.note_output(edit self, id: FileId) { _ = @outputs.get_or_insert(id, Output {}) }
+
+// A file's record has been freed, so its address may go to another.
+pub fn RunningJob.forget_output(edit self, id: FileId) { @outputs.swap_remove(id) }
+
+// The files that the job has read or written.
+pub fn RunningJob.files(self) -> List<FileId> { @inputs.keys() + @outputs.keys() }
+
+// An heir has taken a file's name. If this job has read the one and written the other, it's now
+// updating the heir in place. That's settled by the first input that it loses, since whatever else
+// it writes is out of date from then on.
+pub fn RunningJob.note_replaced(edit self, store: Store, id: FileId, heir: FileId) {
+  edit input = @inputs.get(id) else return
+  input.heir = heir
+  if not @has_replaced_input and edit @outputs.get(heir) is some(output) {
+    output.expected_changes = store.get(heir).changes
+  }
+
+  @has_replaced_input = true
 }
 
 // Whether a write would leave an update in place out of date. If this job has read the file, that's
 // its own update, when another job has changed the file since. If it hasn't, that's an earlier
 // job's, whose source this one is overwriting. Adding past the end leaves that source as it was.
+// A job that has lost an input can only go on with its correction of it, on the same terms.
 fn RunningJob.is_overtaken(self, store: Store, id: FileId, is_overwrite: Bool) -> Bool {
+  changes = store.get(id).changes
+  if @has_replaced_input and @outputs.get(id)?.expected_changes != changes { return true }
   match @inputs.get(id) {
-    some(input) => input.expected_changes != store.get(id).changes
-    none => is_overwrite and was_updated_in_place(store, id)
+    some(input) => input.expected_changes != changes
+    none => is_overwrite and not @has_replaced_input and was_updated_in_place(store, id)
   }
 }
 
@@ -107,8 +145,10 @@ pub fn RunningJob.has_news_for(self, store: Store, id: FileId, is_overwrite: Boo
 
   file = store.get(id)
   write = file.latest else return true
+  output = @outputs.get(id)
+  linked = if output?.chain_number == file.chain_number { output?.linked } else { none }
   not @pending.is_empty()
-    or @outputs.get(file.chain_number) != @last_read
+    or linked != @last_read
     or (@is_overtaken(store, id, is_overwrite) and not staleness.is_stale(store, write))
 }
 
@@ -151,13 +191,15 @@ pub fn RunningJob.record_write(edit self, edit store: Store, id: FileId, is_over
     generation: file.generation,
     earlier: file.latest,
     origin: @last_read,
-    is_in_place: @inputs.has(id) or was_updated_in_place(store, id),
+    is_in_place: @inputs.has(id) or @has_replaced_input or was_updated_in_place(store, id),
     is_overtaken: @is_overtaken(store, id, is_overwrite),
   }
 
   _ = entries.add(edit store, entry)
   proof chain_stays(view(with_reads), view(store), old @pending, first, address(@last_read))
-  if @last_read is some(linked) { @outputs[file.chain_number] = linked }
+  edit output = @outputs.get_or_insert(id, Output {})
+  output.chain_number = file.chain_number
+  output.linked = @last_read
 }
 
 fn RunningJob.would_loop(self, store: Store, id: FileId) -> Bool {
@@ -210,6 +252,7 @@ fn RunningJob.record_reads(edit self, edit store: Store) {
     invariant store.room() - (@pending.size - done)
       == (old store).room() - (old self).records_for_write() + 1
 
+    changes_since = store.get(reading.file).changes - reading.changes
     entry = Entry {
       kind: :read,
       file: reading.file,
@@ -217,7 +260,8 @@ fn RunningJob.record_reads(edit self, edit store: Store) {
       job,
       earlier: @last_read,
       origin: reading.write,
-      has_changed: store.get(reading.file).changes != reading.changes,
+      has_changed: changes_since > 0,
+      heir: if changes_since == 1 { @inputs[reading.file].heir } else { none },
     }
 
     prove reading.fits(view(store).nodes)

@@ -65,7 +65,7 @@ test "a source has changed once another file takes its place" {
   expect stale(files) == ["ages", "ratios"]
 }
 
-test "a result that takes its source's name is stale" {
+test "a result that takes its source's name is an update in place" {
   var files = dated_cave()
   job = files.start("correct")
   _ = files.read(job, "calibration")
@@ -77,7 +77,7 @@ test "a result that takes its source's name is stale" {
     files.rename("draft", "calibration")
   }
 
-  expect stale(files) == ["ages", "calibration", "ratios"]
+  expect stale(files) == ["ages", "ratios"]
 }
 
 test "a file that's updated in place is fresh until one of its other sources changes" {
