@@ -95,13 +95,14 @@ pub fn FileSystem.new(capacity: Capacity = disk.max_blocks) -> FileSystem {
 pub fn FileSystem.start(edit self, name: Str) -> Job {
   @jobs_started += 1
   @running[@jobs_started] = RunningJob.new(name)
+  @roster.start(@jobs_started)
   Job { number: @jobs_started }
 }
 
 // Ends a job. Until then, the records of all that it has read are kept, in case it writes again.
 pub fn FileSystem.finish(edit self, job: Job) fails Problem {
   running = @running.swap_remove(job.number) else fail :job_finished
-  for id in running.files() { @roster.remove(id, job.number) }
+  @roster.finish(job.number, () => running.files())
   var forgotten = List<FileId>()
   running.finish(edit @store, edit forgotten)
   proof still_running(@running, old @store, @store)
@@ -133,7 +134,7 @@ pub fn FileSystem.read_at(edit self, job: Job, name: Str, offset: Size, size: Si
   if not @running.has(job.number) { fail :job_finished }
   id = @find(name)
   @running[job.number].note_read(edit @store, id)
-  @roster.add(id, job.number)
+  @roster.note_use(job.number, id)
   contents = @store.get(id).contents
   start = min(offset, contents.size)
   contents.read(@store.disk, start, min(size, contents.size - start))
@@ -210,7 +211,7 @@ fn FileSystem.set_contents(edit self, id: FileId, contents: Contents) {
 
 fn FileSystem.note_output(edit self, job: Job, id: FileId) {
   @running[job.number].note_output(id)
-  @roster.add(id, job.number)
+  @roster.note_use(job.number, id)
 }
 
 fn FileSystem.note_change(edit self, job: Job, id: FileId) {
@@ -382,10 +383,8 @@ fn FileSystem.forget(edit self, ids: [FileId]) {
     proof soundness.changing_file(unnamed, @store, id)
     proof still_running(@running, before, @store)
     @recorded_files -= 1
-    for job in @roster.jobs(id) {
-      @running[job].forget_output(id)
-      @roster.remove(id, job)
-    }
+    for job in @roster.jobs(id) { @running[job].forget_output(id) }
+    @roster.forget(id)
   }
 }
 

@@ -106,6 +106,35 @@ fn write_back(count: Size) {
   })
 }
 
+fn corrections(count: Size) {
+  var files = FileSystem.new()
+  timed("correct: rename as many drafts over one calibration", () => {
+    run_job(edit files, [], "calibration", "1")
+    for _ in 0..count {
+      run_job(edit files, ["calibration"], "draft", "1")
+      files.rename("draft", "calibration")
+    }
+
+    check(files.details("calibration").generation == count + 1, "generations")
+    check(not files.is_stale("calibration"), "a correction")
+  })
+
+  for n in 0..count { run_job(edit files, [], "sample {n}", "1") }
+  timed("correct: replace each sample, with every job running", () => {
+    jobs = List.filled_by(count, _ => files.start("correct"))
+    for n, job in jobs {
+      files.save(job, "draft", files.read(job, "sample {n}"))
+      files.rename("draft", "sample {n}")
+      files.append(job, "sample {n}", ".")
+    }
+
+    check(files.needs_redoing().is_empty(), "corrections")
+    for name in files.names() { files.remove(name) }
+    for job in jobs { files.finish(job) }
+    check(files.usage().used_blocks == 0, "freeing")
+  })
+}
+
 // Two pipelines share a log, which is read as it grows.
 fn shared_log(count: Size) {
   var files = FileSystem.new()
@@ -164,6 +193,7 @@ fn main() -> u8 {
   wide_fan(count)
   one_batch(count)
   write_back(count)
+  corrections(count)
   large_file(count)
   shared_log(count)
   0

@@ -196,8 +196,10 @@ fn Pair.expect_agreement(self) {
   }
 }
 
-fn expect_same_history(steps: [Step], capacity: lineage.Capacity) {
-  var pair = Pair.new(FileSystem.new(capacity))
+fn expect_same_history(steps: [Step], capacity: lineage.Capacity, idle_jobs: Int = 0) {
+  var files = FileSystem.new(capacity)
+  for _ in 0..idle_jobs { _ = files.start("idle") }
+  var pair = Pair.new(files)
   for step in steps {
     before = pair.real.usage()
     pair.take_step(step) catch :disk_full {
@@ -267,9 +269,10 @@ test "it agrees with the plain version through a busy day" (seed: Int) {
   expect_same_history(busy_day(seed), 1000)
 }
 
-test "it agrees with the plain version through a day of corrections" (seed: Int) {
+// The idle jobs decide how many of the others are listed in the roster.
+test "it agrees with the plain version through a day of corrections" (seed: Int, idle_jobs: u8) {
   set_time_limit(120s)
-  expect_same_history(day_of_corrections(seed), 1000)
+  expect_same_history(day_of_corrections(seed), 1000, idle_jobs % 6)
 }
 
 test "it agrees with the plain version on a disk that keeps filling" (seed: Int, blocks: u8) {

@@ -225,6 +225,7 @@ test "a source that was once saved back unchanged can still be corrected" {
 
 test "a file that takes over a removed correction's record isn't taken for it" {
   var files = cave()
+  for _ in 0..each(0, 20) { _ = files.start("idle") }
   job = files.start("correct")
   _ = files.read(job, "calibration")
   files.save(job, "draft", "1.02")
