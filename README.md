@@ -37,16 +37,27 @@ demo/main.stet is a longer story. Build it with `stet build demo/main.stet -o tm
 | `read(job, name)`, `read_at(job, name, offset, size)` | Read a file, or part of one. When a job reads a file again, that adds no records unless the file was written in between. |
 | `save(job, name, bytes)` | Creates or replaces a file, and its sources too. This is how to redo a result. |
 | `append(job, name, bytes)`, `write_at(job, name, offset, bytes)` | Add to a file or overwrite part of it, creating it if need be. It keeps its sources, and gains the job's. |
-| `rename(from, to)`, `remove(name)` | Ancestry follows a renamed file, and leads through a deleted one. |
+| `rename(from, to)`, `remove(name)` | Ancestry follows a renamed file, and leads through a deleted one. A file that takes another's name replaces it, and has its generations numbered on from that one's. |
 | `sources(name)` | Where a result came from, nearest first: each source's name and generation, the job that read it, and whether it has since been changed or deleted. |
-| `is_stale(name)` | Whether some source, direct or indirect, has changed since it was read. A file that's updated in place isn't made stale by that update. |
+| `is_stale(name)` | Whether some source, direct or indirect, has changed since it was read. A file that's corrected as below isn't made stale by that correction. |
 | `needs_redoing()` | Every stale file, each after the stale files that it was made from. Where files feed each other in a circle, each comes after those whose present contents it was made from. |
 | `names()`, `details(name)`, `usage()` | The files, one's size and generation, and how many blocks and records are in use. |
 
 A call fails with `:missing(name)`, `:job_finished` or `:disk_full`, and then changes nothing. A file starts a new generation at each `save`, and whenever writing more to it would make it its own ancestor. NOTES.md says what counts as a change.
 
+## Correcting a source
+A job can read a file and then write it, or remove it and write another under its name, or write a draft that's renamed over it. Each is an update in place: the corrected file stays fresh, and all else that was made from the old contents is stale. Other jobs can then append to it without reading it. Use one job for each correction, since a job's other outputs go stale too, even its other corrections.
+
+Calls alone can't show what was meant in these cases:
+
+| Limit | What to do instead |
+|-|-|
+| Renaming a calibration to "calibration.old" and saving a new one makes nothing stale, since the results' ancestry follows the old file. | Keep a backup by copying it, and then correct the original. The copy is listed as stale, like all that was made from the old contents. |
+| Using one scratch name for every sample makes the earlier samples' results stale, even if the file is removed in between. | Give each sample's scratch file its own name. It can still be removed afterwards. |
+| A result that's stored inside its own source isn't made stale by rows that are appended later, or by a job that reads the file and corrects it. | Save the result in a file of its own. |
+
 ## How it works
-- storage/ has the disk, the tree of blocks that holds a file's bytes, and the 64-byte records. The index of names, the notes of what each block and slot holds, and the running jobs are ordinary memory.
+- storage/ has the disk, the tree of blocks that holds a file's bytes, and the 64-byte records. The index of names, the notes of what each block and slot holds, and the running jobs with their roster are ordinary memory.
 - ancestry/ has the records' meaning. Start with layout.stet. A job's reads are stored once, however many files it writes. Staleness is marked when a file changes, and records are freed when their last descendant goes.
 - ancestry/rules.stet states the main rules that are proved, and ancestry/proofs/ says why they hold. Start there with view.stet and soundness.stet. None of it is compiled.
 
@@ -62,8 +73,8 @@ The proofs cover any series of calls, by any number of jobs, on the bytes that a
 |-|-|-|
 | 1. Exact ancestry | Reading any part of a file, even no bytes, is noted by the job. Recording a write stores an entry for each read in the job's notes and no other, and links the file to them. | That each job's notes last until it finishes and are kept apart from other jobs', that those reads also reach the job's later writes, that `save` drops the old sources, and the list that `sources` makes. |
 | 2. No loop | No generation of a file is among its own recorded sources, however indirect. | That a new generation starts only when it has to. |
-| 3. Staleness | `is_stale` is true exactly when a recorded source, direct or indirect, has had a change counted since it was read. For a file that was updated in place, it goes by each write's note of whether another job's change has overtaken the update. | Which calls count as a change, that note, and `needs_redoing`. |
-| 4. Renaming | No call changes what a kept read or write was made from. A rename to a name that no file holds, not even a deleted one that's remembered, changes nothing in any ancestry or in what's stale. | The rest of a rename onto another file, and that each name leads to the right file. |
+| 3. Staleness | `is_stale` is true exactly when a recorded source, direct or indirect, has had a change counted since it was read. For a file that was updated in place, it goes by two notes: each read's, of which file has taken its source's name, and each write's, of whether the update has been overtaken. | Which calls count as a change, both notes, and `needs_redoing`. So it's only tested that a corrected source is fresh, and that a replaced source's other results are stale. |
+| 4. Renaming | No call changes what a kept read or write was made from, so no rename adds or loses a source. A rename to a name that no file holds, not even a deleted one that's remembered, makes nothing stale or fresh. | The rest of a rename onto another file, the generation numbers that are shown after any rename, and that each name leads to the right file. |
 | 5. Deleted sources | A source's file record and entries are kept while any file or running job descends from them. | That its name is kept too, that it's never mistaken for a later file of that name, and that the records go with the last descendant. |
 | 6. Repeated reads | No read adds a record by itself. If a job reads a file again, with only its own reads in between, that changes neither the disk nor the job. | That it's still a repeat after other calls that leave the file alone, and the exact number of records after each call. |
 | 7. Bytes and refusals | A call that's refused changes nothing. | That a file gives back its bytes, and that a call is refused only when it doesn't fit. |
@@ -74,4 +85,4 @@ Two more things are proved of the storage:
 
 Some things are checked on every call, and panic if they're false. The proofs rely on these checks: that a record is of the kind that's asked for and hasn't been freed, and that a file's tree of blocks leads only to blocks of contents. Indexes and arithmetic that the compiler can't prove safe are checked at run time too.
 
-The tests compare generated histories with a plain version (tests/model.tests) after each step. They have three jobs running at once, partial reads, writes at offsets, finished jobs, long names and disks that keep filling. That covers the bytes, each listed source, the generations, staleness, the order of redoing and the number of records. tests/redo.tests redoes generated pipelines in the order given, tests/full_disk.tests tries writes and renames just below and at the room that they need, and test/large.sh runs the benchmark's checks on 300,000 files.
+The tests compare generated histories with a plain version (tests/model.tests) after each step. They have three jobs running at once, partial reads, writes at offsets, finished jobs, long names and disks that keep filling. That covers the bytes, each listed source, the generations, staleness, the order of redoing and the number of records. tests/redo.tests corrects generated pipelines in each way and redoes them in the order given, tests/full_disk.tests tries writes and renames just below and at the room that they need, and test/large.sh runs the benchmark's checks on 300,000 files.

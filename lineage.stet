@@ -410,7 +410,8 @@ pub fn FileSystem.sources(self, name: Str) -> List<Source> fails Problem {
 }
 
 // Whether any of a file's sources, direct or indirect, has changed since it was read. The one
-// exception is a job's own change to a file that it's updating in place.
+// exception is an update in place, where a job reads a file and then writes either that file or one
+// that takes its name.
 pub fn FileSystem.is_stale(self, name: Str) -> Bool fails Problem {
   // The answer is that of a plain walk through the file's whole ancestry.
   claim if @directory.get(name) is some(id) and @store.find(id)?.latest is some(write) {

@@ -125,6 +125,7 @@ pub fn RunningJob.note_replaced(edit self, store: Store, id: FileId, heir: FileI
 // Whether a write would leave an update in place out of date. If this job has read the file, that's
 // its own update, when another job has changed the file since. If it hasn't, that's an earlier
 // job's, whose source this one is overwriting. Adding past the end leaves that source as it was.
+//
 // A job that has lost an input can only go on with its correction of it, on the same terms.
 fn RunningJob.is_overtaken(self, store: Store, id: FileId, is_overwrite: Bool) -> Bool {
   changes = store.get(id).changes

@@ -241,3 +241,31 @@ test "a file that takes over a removed correction's record isn't taken for it" {
   files.append(job, written, "5")
   expect files.is_stale(written)
 }
+
+test "a backup that's copied leaves the calibration's results stale when it's corrected" {
+  var files = cave()
+  derive(edit files, "calibration.old", ["calibration"])
+  measure(edit files, "calibration", "1.02")
+  expect stale(files) == ["ages", "calibration.old"]
+}
+
+test "one scratch name for every sample makes earlier results stale, and a name for each doesn't" {
+  var files = FileSystem.new()
+  is_shared = each(true, false)
+  for sample in ["a", "b"] {
+    scratch = if is_shared { "scratch" } else { "scratch {sample}" }
+    measure(edit files, scratch, sample)
+    derive(edit files, "age {sample}", [scratch])
+    files.remove(scratch)
+  }
+
+  expect files.is_stale("age a") == is_shared and not files.is_stale("age b")
+}
+
+test "added rows make a result stale only if it's kept apart from its source" {
+  var files = cave()
+  revise(edit files, "counts", "counts", "17,total 17")
+  revise(edit files, "counts", "total", "17")
+  append_unread(edit files, "counts", ",18")
+  expect stale(files) == ["ages", "total"]
+}
