@@ -1,6 +1,6 @@
 // The ways of correcting a source that leave it fresh, and where each stops.
 import lineage { FileSystem }
-import ./helpers { derive, measure }
+import ./helpers { derive, extend, measure }
 
 // calibration and counts -> ages
 fn cave() -> FileSystem {
@@ -182,6 +182,36 @@ test "a job that hasn't read a correction can add to it, but not alter it" {
   expect not files.is_stale("calibration")
   write_unread(edit files, "calibration", 0, "2")
   expect files.is_stale("calibration")
+}
+
+test "altering a correction makes it stale, however it took its name" {
+  var files = cave()
+  job = files.start("correct")
+  _ = files.read(job, "calibration")
+  if each(true, false) {
+    files.remove("calibration")
+    files.save(job, "calibration", "1.02")
+  } else {
+    files.save(job, "draft", "1.02")
+    measure(edit files, "lab book", "5")
+    extend(edit files, "draft", ["lab book"])
+    files.rename("draft", "calibration")
+  }
+
+  expect not files.is_stale("calibration")
+  write_unread(edit files, "calibration", 0, "2")
+  expect files.is_stale("calibration")
+}
+
+test "a job that was too late for a correction isn't let off when that replaces another input" {
+  var files = cave()
+  late = files.start("late")
+  for name in ["calibration", "counts"] { _ = files.read(late, name) }
+  correct(edit files)
+  files.save(late, "calibration", "1.05")
+  files.rename("calibration", "counts")
+  files.save(late, "counts", "1.06")
+  expect files.is_stale("counts")
 }
 
 test "moving a source aside and saving a new one makes nothing stale" {
