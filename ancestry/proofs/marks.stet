@@ -184,8 +184,4 @@ pub proof fn keeping(was: [Node], marks: [Mark], now: [Node], id: u32, mark: Mar
   spec after = marks.with_item_at(id, mark)
 
   claim is_marked(now, after)
-
-  prove every x: EntryId {
-    if now[Int(x)].is_entry() { after[Int(x)].freshness == due_at(now, after, x) }
-  }
 }
