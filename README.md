@@ -74,7 +74,7 @@ The proofs cover any series of calls, by any number of jobs, on the bytes that a
 | 1. Exact ancestry | Reading any part of a file, even no bytes, is noted by the job. Recording a write stores an entry for each read in the job's notes and no other, and links the file to them. | That each job's notes last until it finishes and are kept apart from other jobs', that those reads also reach the job's later writes, that `save` drops the old sources, and the list that `sources` makes. |
 | 2. No loop | No generation of a file is among its own recorded sources, however indirect. | That a new generation starts only when it has to. |
 | 3. Staleness | `is_stale` is true exactly when a recorded source, direct or indirect, has had a change counted since it was read. For a file that was updated in place, it goes by two notes: each read's, of which file has taken its source's name, and each write's, of whether the update has been overtaken. | Which calls count as a change, both notes, and `needs_redoing`. So it's only tested that a corrected source is fresh, and that a replaced source's other results are stale. |
-| 4. Renaming | No call changes what a kept read or write was made from, so no rename adds or loses a source. A rename to a name that no file holds, not even a deleted one that's remembered, makes nothing stale or fresh. | The rest of a rename onto another file, the generation numbers that are shown after any rename, and that each name leads to the right file. |
+| 4. Renaming | No call changes what a kept read or write was made from. A rename to a name that no file holds, not even a deleted one that's remembered, makes nothing stale or fresh. | The rest of a rename onto another file, such as that `sources` lists the same reads after it, the generation numbers that are shown after any rename, and that each name leads to the right file. |
 | 5. Deleted sources | A source's file record and entries are kept while any file or running job descends from them. | That its name is kept too, that it's never mistaken for a later file of that name, and that the records go with the last descendant. |
 | 6. Repeated reads | No read adds a record by itself. If a job reads a file again, with only its own reads in between, that changes neither the disk nor the job. | That it's still a repeat after other calls that leave the file alone, and the exact number of records after each call. |
 | 7. Bytes and refusals | A call that's refused changes nothing. | That a file gives back its bytes, and that a call is refused only when it doesn't fit. |
