@@ -1,8 +1,7 @@
 # Notes
 
 ## Open questions about the spec
-- **Must a correcting job have read the old file before it wrote the new one?** We say no: it need only have done both by the time that the name is taken. So a job can begin a draft, read the calibration, rename the draft over it and go on writing.
-- **Does a deleted source get its name back when the file that took it is gone?** We say no. So if a corrected calibration is renamed away, or is removed before anything is made from it, the next "calibration" starts at generation 1, as the first did, and only `is_deleted` tells them apart. The alternative is to keep each name's last number for as long as any record has that name.
+- **Should a forged image that tells a possible history be refused?** We say no, since that would take a secret key that the labs share. Someone who edits an image and mends its checksum can change its bytes, names and history, but it opens only if every rule below holds of it.
 
 ## What must always hold
 1. A result's ancestry names exactly the files that were read on the way to it.
@@ -12,12 +11,16 @@
 5. A deleted source keeps its records while any descendant survives, and no longer.
 6. Reading the same thing again adds no records.
 7. A file gives back the bytes that were written to it, and a call that's refused changes nothing.
+8. Taking an image and opening it, between any two calls, is the same as finishing the running jobs there.
+9. A damaged image is refused, and never gives a wrong answer.
+10. Every rule holds of an opened file system, even if its image was forged.
 
 ## Updates in place
 - When a job reads a file and then writes that same file, its own writes don't make that file stale. They do make the job's other outputs stale.
 - The file is stale if another job changed it between the read and the write, even by appending.
 - Afterwards, a job that hasn't read the file makes it stale only by altering a byte that it already had. Adding past the end doesn't, though that's a change for all else that was made from it.
 - A new file can take an old one's name by a rename, or by being created under a deleted source's name. That's an update in place by each job that had read the old file and written the new one, in any of its generations, by then. It makes neither the new file stale nor what was made from that. All else that was made from the old file is stale.
+- The job may have read the old file and written the new one in either order. So it can begin a draft, read the calibration, rename the draft over it and go on writing.
 - From then on the first three rules apply to the new file, so such a job may go on writing. Any other job that read the old file makes the new one stale by writing to it.
 - The new file is stale if the old one had changed in any other way since it was read, even at the hands of the same job.
 - A result that's fed back into its source through a second file is stale, whether it's written there or takes the name.
@@ -29,7 +32,8 @@
 - Ancestry follows the file and not the name, so a new file under a renamed source's old name doesn't change that source.
 - Names are any text, compared byte for byte. There are no folders, so `/` is an ordinary character.
 - A rename onto a name deletes the file that had it, and counts as a change to that file even if the bytes are the same. So does creating a file under a deleted source's name. That's a new file, and the source is still listed as deleted.
-- When a file takes a name from another, or from a deleted source whose records are kept, each of its generation numbers is raised by that file's last, even in reads that were made before. No other rename changes a number. A deleted source holds its name only until another file takes it.
+- When a file takes a name from another, or from a deleted source whose records are kept, each of its generation numbers is raised by that file's last, even in reads that were made before. No other rename changes a number.
+- A deleted source holds its name only until another file takes it, and doesn't get it back when that file is gone. So if a corrected calibration is renamed away, or is removed before anything is made from it, the next "calibration" starts at generation 1, as the first did, and only `is_deleted` tells them apart.
 - Reading any part of a file, even no bytes, makes all of it a source. A read that fails, `names` and `details` make nothing a source.
 - A job that reads a file both before and after it changes has both versions as sources, so what it then writes is stale, apart from that file if the changes were all its own.
 - A read is a repeat if the same job has read the file, and it hasn't been changed, saved or given a new source since. So a second job gets a record of its own, and a job that keeps reading a file and writing the same bytes back adds two records each time.
@@ -38,4 +42,13 @@
 - `needs_redoing` doesn't list a deleted intermediate file, though it may have to be made again first. `sources` shows it. If another file now has a deleted source's name, that file takes its place in the order.
 - The zeros that `write_at` pads a file with take blocks and memory like any other bytes.
 - A write or a rename needs room for its new records before it frees any that it replaces, so it can be refused on a disk that would just have fitted afterwards. It can reuse the blocks of contents that it cuts off, and a rename can reuse the records of the file's old name.
-- The disk is in memory, and there's no way to save it.
+
+## Images
+- Taking an image changes nothing, and works on a full disk. Two that are taken with no call between are the same bytes.
+- Running jobs count as finished in the image, and go on running in the original. The opened file system refuses every job that was started before the image was taken. One that the original starts afterwards belongs to the original alone.
+- An opened file system takes no more blocks than the original, so it may fill later. Ties in the order of redoing may differ.
+- It has the image's capacity, unless another is given. Any capacity of at least the blocks that were in use will do, and one that can't hold it is a full disk. A damaged image is bad whatever the capacity.
+- An image takes at most 1,000 bytes, plus 700 for each block in use. It holds nothing of removed or overwritten contents, or of names that are no longer kept. It does hold the names of deleted sources and of the jobs that read them, and how many jobs have been started.
+- Taking and opening take time roughly in proportion to the image's size.
+- Bytes that aren't an image, an image that's cut short, added to or altered in any one byte, and one in a later format are all refused as bad. Every later version must open format 1.
+- An image is also bad if it counts more than 2^55 jobs or generations, which no real history reaches. That leaves room to go on counting.
