@@ -15,6 +15,7 @@ import ./ancestry/roster { Roster }
 import ./ancestry/rules
 import ./ancestry/sources
 import ./ancestry/staleness
+import ./image/taking
 import ./storage/contents { Contents, blocks_for }
 import ./storage/disk
 import ./storage/names
@@ -453,6 +454,12 @@ pub fn FileSystem.usage(self) -> Usage {
     records: @store.record_count,
     recorded_files: @recorded_files,
   }
+}
+
+// The whole file system as bytes, for `FileSystem.open`. Running jobs count as finished in the
+// image, and go on running here.
+pub fn FileSystem.image(self) -> List<u8> {
+  taking.image_of(@store, @directory, @jobs_started).encode()
 }
 
 // The file that has a name, unless it's a deleted one.

@@ -14,19 +14,14 @@ const signature: u64 = 0x0065_6761_656e_696c
 const format_number: u32 = 1
 const header_size = 24
 
-// Half of what a Size holds, so that a forged count can't make a later call overflow.
-pub const max_count = 1 << 55
-
-pub type Count = Int where 0 <= it <= max_count
-
 // A generation by the number that people know it by.
-pub type Generation = Int where 1 <= it <= max_count
+pub type Generation = Size where it >= 1
 
 // Each entry comes after those that it leads to, and each file's writes are in the order that they
 // were made. A link is a position in one of the two lists.
 pub data Image {
   capacity: Capacity,
-  jobs_started: Count,
+  jobs_started: Size,
   files: List<SavedFile>,
   entries: List<SavedEntry>,
 } where every at, entry in entries { entry.has_links_within(files.size, at) }
