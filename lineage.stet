@@ -15,6 +15,8 @@ import ./ancestry/roster { Roster }
 import ./ancestry/rules
 import ./ancestry/sources
 import ./ancestry/staleness
+import ./image/format { Image }
+import ./image/opening
 import ./image/taking
 import ./storage/contents { Contents, blocks_for }
 import ./storage/disk
@@ -26,7 +28,7 @@ pub type Capacity = disk.Capacity
 
 pub type Source = sources.Source
 
-pub type Problem = missing(Text) | job_finished | disk_full
+pub type Problem = missing(Text) | job_finished | disk_full | bad_image
 
 Problem is Shown {
   fn text(self) -> Text {
@@ -34,6 +36,7 @@ Problem is Shown {
       :missing(name) => "there's no file named {name}"
       :job_finished => "the job has already finished"
       :disk_full => "the disk is full"
+      :bad_image => "the image is bad: it's damaged, in a later format, or not an image at all"
     }
   }
 }
@@ -90,6 +93,24 @@ pub fn FileSystem.new(capacity: Capacity = disk.max_blocks) -> FileSystem {
   store = Store.new(capacity)
   proof soundness.starting(store)
   FileSystem { store }
+}
+
+// Opens what `image` returned, as a new file system. It has the capacity that it had then, unless
+// another is given, and refuses every job that had been started as finished.
+pub fn FileSystem.open(image: [u8], capacity: Capacity? = none) -> FileSystem fails Problem {
+  saved = Image.decode(image) else fail :bad_image
+  (store, directory) = opening.rebuild(saved, capacity else saved.capacity) catch refusal {
+    // A real image always fits its own capacity.
+    fail if refusal is :disk_full and capacity is not none { :disk_full } else { :bad_image }
+  }
+
+  FileSystem {
+    store,
+    directory,
+    recorded_files: saved.files.size,
+    jobs_started: saved.jobs_started,
+    chains_started: u64(saved.files.size),
+  }
 }
 
 // Starts a job. Any number may be running at once, and they may have the same name.

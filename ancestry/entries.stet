@@ -139,7 +139,7 @@ pub fn unpin(edit store: Store, id: EntryId, edit forgotten: List<FileId>) {
   }
 }
 
-fn is_needed(entry: Entry) -> Bool {
+pub fn is_needed(entry: Entry) -> Bool {
   entry.pins > 0 or entry.later is not none or entry.first_dependent is not none
 }
 

@@ -1,6 +1,6 @@
 // Taking an image, and opening it again.
 import lineage { FileSystem }
-import ./helpers { derive, extend, measure }
+import ./helpers { extend, measure, source_names }
 
 fn run(edit files: FileSystem, name: Str, inputs: [Str], output: Str, bytes: Str) {
   job = files.start(name)
@@ -21,6 +21,119 @@ fn cave() -> FileSystem {
   files
 }
 
+fn reopen(edit files: FileSystem) { files = FileSystem.open(files.image()) }
+
+test "an old source can be corrected in the opened file system, which is independent" {
+  var original = cave()
+  original.remove("ratio")
+  original.rename("counts", "archive/counts")
+  var files = FileSystem.open(original.image())
+  expect files.names() == ["ages", "archive/counts", "calibration"]
+  expect files.needs_redoing().is_empty()
+  expect files.sources("ages").map(it => (it.name, it.is_deleted, it.job, it.distance)) == [
+    ("ratio", true, "date", 1),
+    ("calibration", false, "reduce", 2),
+    ("archive/counts", false, "reduce", 2),
+  ]
+  expect files.sources("ages").all(it => it.generation == 1 and not it.has_changed)
+
+  measure(edit files, "calibration", "1.02")
+  expect files.needs_redoing() == ["ages"] and original.needs_redoing().is_empty()
+  for name in files.names() { files.remove(name) }
+  expect files.usage().used_blocks == 0
+}
+
+test "a draft from before the image can be renamed over its source, as an update in place" {
+  var files = cave()
+  run(edit files, "correct", ["calibration"], "draft", "1.02")
+  reopen(edit files)
+  files.rename("draft", "calibration")
+  for _ in 0..2 {
+    expect files.needs_redoing() == ["ratio", "ages"]
+    expect not files.is_stale("calibration") and files.details("calibration").generation == 2
+    reopen(edit files)
+  }
+
+  appender = files.start("append")
+  files.append(appender, "calibration", "5")
+  files.finish(appender)
+  expect not files.is_stale("calibration")
+  reopen(edit files)
+  files.write_at(files.start("overwrite"), "calibration", 0, "2")
+  expect files.is_stale("calibration")
+}
+
+test "a deleted source still holds its name, and its records go with its last descendant" {
+  var files = cave()
+  files.remove("ratio")
+  reopen(edit files)
+  run(edit files, "reduce", ["calibration", "counts"], "ratio", "3")
+  expect files.needs_redoing() == ["ages"] and files.details("ratio").generation == 2
+  reopen(edit files)
+  run(edit files, "date", ["ratio"], "ages", "236")
+  expect files.needs_redoing().is_empty() and files.usage().recorded_files == 4
+}
+
+test "a running job is finished in the image, and goes on in the original" {
+  var original = cave()
+  measure(edit original, "field notes", "damp")
+  job = original.start("A")
+  original.save(job, "plot", original.read(job, "counts"))
+  _ = original.read(job, "field notes")
+  original.remove("field notes")
+
+  image = original.image()
+  var files = FileSystem.open(image)
+  expect files.usage().recorded_files == 5 and original.usage().recorded_files == 6
+  expect not image.contains("field notes") and source_names(files, "plot") == ["counts"]
+  for _ in 0..10 { expect files.start("new") != job }
+  expect files.save(job, "memo", "1") fails :job_finished
+  expect files.finish(job) fails :job_finished
+
+  original.save(job, "memo", "1")
+  expect original.sources("memo").map(it => (it.name, it.is_deleted))
+    == [("counts", false), ("field notes", true)]
+}
+
+test "a full disk opens as it is, or on a larger one" {
+  var full = FileSystem.new(20)
+  job = full.start("log")
+  block = "x".repeat(512)
+  loop {
+    full.append(job, "log", block) catch :disk_full { break }
+  }
+
+  image = full.image()
+  usage = FileSystem.open(image).usage()
+  expect usage.used_blocks + usage.free_blocks == 20
+
+  var larger = FileSystem.open(image, 1000)
+  expect larger.append(larger.start("log"), "log", block) succeeds
+  reopen(edit larger)
+  expect larger.usage().used_blocks + larger.usage().free_blocks == 1000
+
+  expect FileSystem.open(image, 1) fails :disk_full
+  expect FileSystem.open(FileSystem.new(0).image()).usage() == FileSystem.new(0).usage()
+}
+
+test "an image that's cut short, added to or altered in any one byte is refused" {
+  set_time_limit(120s)
+  image = cave().image()
+  for size in 0..image.size { expect FileSystem.open(image[..size]) fails :bad_image }
+  expect FileSystem.open(image + [0]) fails :bad_image
+  expect FileSystem.open("hello") fails :bad_image
+  expect FileSystem.open("hello", capacity: 0) fails :bad_image
+  for at in 0..image.size {
+    var altered = copy image
+    for flip in 1..256 {
+      altered[at] = image[at] ^ u8(flip)
+      expect FileSystem.open(altered) fails :bad_image
+    }
+  }
+
+  expect FileSystem.open(image).names() == cave().names()
+}
+
 test "an image holds nothing of removed or overwritten contents" {
   var files = cave()
   measure(edit files, "raw", "unpublished".repeat(1_000_000))
@@ -32,6 +145,10 @@ test "an image holds nothing of removed or overwritten contents" {
   image = files.image()
   expect image.size < 20_000 and image == files.image()
   expect not image.contains("unpublished") and not image.contains("wrong guess")
+
+  reopen(edit files)
+  expect files.sources("summary").map(it => (it.name, it.is_deleted)) == [("raw", true)]
+  expect files.needs_redoing() == ["ratio", "ages"]
 }
 
 test "an image holds no name that's been given up, or that's kept only for a running job" {
