@@ -28,6 +28,7 @@ type Step =
   | after_finishing(Call, Name)
   | rename(Name, Name)
   | remove(Name)
+  | reopen
 
 fn Payload.bytes(self) -> List<u8> {
   match self {
@@ -117,6 +118,27 @@ fn Pair.take_step(edit self, step: Step) {
     } else {
       expect @real.remove(name.text()) fails :missing(_)
     }
+    :reopen => @reopen()
+  }
+}
+
+// To the model, this is just finishing the running jobs.
+fn Pair.reopen(edit self) {
+  image = @real.image()
+  blocks = @real.usage().used_blocks
+  expect image.size <= 1000 + 700 * blocks and image == @real.image()
+
+  @real = FileSystem.open(image)
+  needed = @real.usage().used_blocks
+  expect needed <= blocks and @real.image() == image
+  expect FileSystem.open(image, needed).usage().free_blocks == 0
+  if needed > 0 { expect FileSystem.open(image, needed - 1) fails :disk_full }
+
+  for lane in 0..@lanes.size {
+    @model.jobs[@lanes[lane].1].is_running = false
+    @finished = @lanes[lane].0
+    @lanes[lane] = @start_job()
+    expect @real.finish(@finished) fails :job_finished
   }
 }
 
@@ -278,6 +300,35 @@ test "it agrees with the plain version through a day of corrections" (seed: Int,
 test "it agrees with the plain version on a disk that keeps filling" (seed: Int, blocks: u8) {
   set_time_limit(120s)
   expect_same_history(busy_day(seed), blocks % 24)
+}
+
+fn either_day(seed: Int) -> List<Step> {
+  if seed % 2 == 0 { busy_day(seed) } else { day_of_corrections(seed) }
+}
+
+test "it agrees with the plain version when it's reopened now and then" (seed: Int, blocks: u8) {
+  set_time_limit(120s)
+  var rng = random.new(seed), steps = either_day(seed)
+  for _ in 0..5 { steps.insert(rng.below(steps.size), :reopen) }
+  expect_same_history(steps, if blocks % 4 == 0 { blocks / 4 % 24 } else { 1000 })
+}
+
+// Reopening ends the jobs, so this does it on the side, where it doesn't cut the history short.
+// Only an overwrite shows whether a file is still known to have been updated in place.
+test "reopening between any two calls is the same as finishing the running jobs" (seed: Int) {
+  set_time_limit(120s)
+  var pair = Pair.new(FileSystem.new())
+  for step in either_day(seed) {
+    pair.take_step(step)
+    var opened = copy pair
+    opened.reopen()
+    opened.expect_agreement()
+    for name in Name.all {
+      at = opened.model.find(name.text()) else continue
+      opened.take_step(:write_at(0, name, :zero, :y))
+      expect opened.real.is_stale(name.text()) == opened.model.is_stale(at)
+    }
+  }
 }
 
 // The files that a step writes, renames or removes.
