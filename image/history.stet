@@ -1,8 +1,53 @@
-// Works out what an image leaves unsaid about its entries. Nothing here trusts the image to be a
-// real history.
+// Works out what an image leaves unsaid about its entries, and whether what it does say could all
+// be true. Nothing here trusts the image to be a real history.
 
 import graph { Graph }
 import ./format { Image, SavedEntry }
+
+// Half of what a Size holds, so that a forged count can't make a later call overflow.
+const max_count = 1 << 55
+
+// A rename adds one file's last generation to another's, so the limit is on their total. That only
+// goes up by one for each write.
+pub fn has_room_to_count(image: Image) -> Bool {
+  var total = 0
+  for file in image.files {
+    if file.state is not :replaced { total += file.generation }
+    if total > max_count { return false }
+  }
+
+  image.jobs_started <= max_count
+}
+
+// Staleness is worked out from the notes of what has changed, so they mustn't contradict the rest.
+pub fn has_possible_changes(image: Image) -> Bool {
+  changed = changed_inputs(image)
+
+  // For each file, the newest write that was read before a change.
+  var newest_changed = List.filled(image.files.size, -1)
+  for entry in image.entries {
+    if entry.access is :read(read) and read.has_changed and entry.origin is some(write) {
+      newest_changed[entry.file] = max(newest_changed[entry.file], write)
+    }
+  }
+
+  for at, entry in image.entries {
+    file = image.files[entry.file]
+    is_replaced = file.state is :replaced
+    is_possible = match entry.access {
+      :write(write) => changed[at] or not write.is_overtaken
+      :read(read) if read.heir is some(heir) => {
+        read.has_changed and is_replaced and image.files[heir].generation > file.generation
+      }
+      :read(read) => read.has_changed
+        or (not is_replaced and entry.origin is some(write) and write >= newest_changed[entry.file])
+    }
+
+    if not is_possible { return false }
+  }
+
+  true
+}
 
 // A height for each entry. All the writes in a generation are level, and every other link leads
 // down, unless it's part of a loop. So one pass shows that there's none, with no search at each

@@ -18,6 +18,7 @@ type Added = Map<EntryId, u32>
 
 // Returns the records and the directory. The files' chains of writes are numbered from 1.
 pub fn rebuild(image: Image, capacity: Capacity) -> (Store, Map<Text, FileId>) fails Refusal {
+  check(history.has_room_to_count(image) and history.has_possible_changes(image))
   var store = Store.new(capacity), files = List<FileId>(), directory = Map<Text, FileId>()
   for saved in image.files {
     id = add_file(edit store, saved, chain_number: u64(files.size + 1))
