@@ -26,6 +26,15 @@ fn remove_all(edit files: FileSystem) {
   check(files.usage().used_blocks == 0, "freeing")
 }
 
+// Takes an image and opens it, on the side.
+fn time_reopening(files: FileSystem, shape: Str) {
+  timed("{shape}: take an image, and open it", () => {
+    image = files.image()
+    check(image.size <= 1000 + 700 * files.usage().used_blocks, "the image's size")
+    check(FileSystem.open(image).usage().used_blocks <= files.usage().used_blocks, "blocks")
+  })
+}
+
 fn deep_chain(count: Size) {
   var files = FileSystem.new()
   last = "step {count}"
@@ -50,6 +59,27 @@ fn deep_chain(count: Size) {
   })
 
   timed("chain: remove every file", () => remove_all(edit files))
+  timed("chain: take as many images of the emptied disk", () => {
+    for _ in 0..count { check(files.image().size <= 1000, "the image's size") }
+  })
+}
+
+// A calibration is corrected long after a deep chain was made from it.
+fn reopened_chain(count: Size) {
+  var files = FileSystem.new()
+  for name in ["calibration", "counts"] { run_job(edit files, [], name, "1") }
+  run_job(edit files, ["calibration", "counts"], "ratio", "3")
+  run_job(edit files, ["ratio"], "ages", "236")
+  made = [Text("ratio"), "ages"] + List.filled_by(count, n => "step {n}")
+  for at in 2..made.size { run_job(edit files, [made[at - 1]], made[at], "1") }
+
+  start = Clock.monotonic()
+  timed("chain: take an image, and open it", () => { files = FileSystem.open(files.image()) })
+  check(Clock.monotonic() - start < 10s * count.ceil_div(300_000), "the time to reopen")
+
+  check(files.sources(made[count + 1]).size == count + 3, "sources")
+  run_job(edit files, [], "calibration", "1.02")
+  check(files.needs_redoing() == made, "redoing")
 }
 
 fn wide_fan(count: Size) {
@@ -69,6 +99,8 @@ fn wide_fan(count: Size) {
 
     check(files.details("calibration").generation == 1 and files.is_stale("age 0"), "no loop")
   })
+
+  time_reopening(files, "fan")
 }
 
 // One job reads and writes every file, and appends to a log that another job is watching.
@@ -90,6 +122,8 @@ fn one_batch(count: Size) {
   timed("batch: read them all again", () => {
     for n in 0..count { _ = files.read(job, "step {n}") }
   })
+
+  time_reopening(files, "batch")
 }
 
 // One job reads every sample, and then adds to each of them.
@@ -104,6 +138,8 @@ fn write_back(count: Size) {
       check(files.details("sample {n}").generation == 2, "a loop")
     }
   })
+
+  time_reopening(files, "write back")
 }
 
 fn corrections(count: Size) {
@@ -118,6 +154,8 @@ fn corrections(count: Size) {
     check(files.details("calibration").generation == count + 1, "generations")
     check(not files.is_stale("calibration"), "a correction")
   })
+
+  time_reopening(files, "correct")
 
   for n in 0..count { run_job(edit files, [], "sample {n}", "1") }
   timed("correct: replace each sample, with every job running", () => {
@@ -162,6 +200,8 @@ fn shared_log(count: Size) {
 
     check(files.details("ages").generation == 1, "no loop")
   })
+
+  time_reopening(files, "log")
 }
 
 fn large_file(count: Size) {
@@ -177,6 +217,8 @@ fn large_file(count: Size) {
       check(files.read_at(job, "spectrum", n * 1024, 1024) == chunk, "bytes")
     }
   })
+
+  time_reopening(files, "bytes")
 }
 
 fn main() -> u8 {
@@ -190,6 +232,7 @@ fn main() -> u8 {
   }
 
   deep_chain(count)
+  reopened_chain(count)
   wide_fan(count)
   one_batch(count)
   write_back(count)
