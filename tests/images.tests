@@ -193,3 +193,33 @@ test "an image takes under 700 bytes for each block in use, whatever the blocks 
   files.append(job, "log", ".")
   expect files.image().size <= 1000 + 700 * files.usage().used_blocks
 }
+
+// Labs have images like this one, so never make it again. Add another for each new format.
+const format_1: [u8] = embed "images/format-1.image"
+
+test "an image in format 1 still opens" {
+  var files = FileSystem.open(format_1)
+  reader = files.start("check")
+  expect files.names().map(name => (name, files.read(reader, name).utf8_lossy())) == [
+    ("Rising Star/spëctrum", "0123456789".repeat(60)),
+    ("ages", "236"),
+    ("calibration", "1.02"),
+    ("counts", "17"),
+    ("log", "abc"),
+  ]
+  expect files.names().map(name => files.details(name).generation) == [1, 1, 2, 1, 2]
+  expect files.sources("ages").map(it => (it.name, it.job, it.is_deleted, it.has_changed)) == [
+    ("ratio", "date", true, false),
+    ("calibration", "reduce", true, true),
+    ("counts", "reduce", false, false),
+  ]
+  usage = files.usage()
+  expect usage.used_blocks + usage.free_blocks == 100 and usage.recorded_files == 7
+
+  // A draft was renamed over the calibration, and an update of the log was overtaken.
+  expect files.needs_redoing().sorted() == ["ages", "log"]
+  files.write_at(files.start("overwrite"), "calibration", 0, "2")
+  expect files.is_stale("calibration")
+  measure(edit files, "ratio", "4")
+  expect files.details("ratio").generation == 2
+}
