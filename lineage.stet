@@ -15,7 +15,7 @@ import ./ancestry/roster { Roster }
 import ./ancestry/rules
 import ./ancestry/sources
 import ./ancestry/staleness
-import ./image/format { Image }
+import ./image/format { Image, is_intact }
 import ./image/opening
 import ./image/taking
 import ./storage/contents { Contents, blocks_for }
@@ -98,6 +98,8 @@ pub fn FileSystem.new(capacity: Capacity = disk.max_blocks) -> FileSystem {
 // Opens what `image` returned, as a new file system. It has the capacity that it had then, unless
 // another is given, and refuses every job that had been started as finished.
 pub fn FileSystem.open(image: [u8], capacity: Capacity? = none) -> FileSystem fails Problem {
+  claim if not is_intact(image) { fails :bad_image }
+
   saved = Image.decode(image) else fail :bad_image
   (store, directory) = opening.rebuild(saved, capacity else saved.capacity) catch refusal {
     // A real image always fits its own capacity.
@@ -480,6 +482,8 @@ pub fn FileSystem.usage(self) -> Usage {
 // The whole file system as bytes, for `FileSystem.open`. Running jobs count as finished in the
 // image, and go on running here.
 pub fn FileSystem.image(self) -> List<u8> {
+  claim is_intact(result)
+
   taking.image_of(@store, @directory, @jobs_started).encode()
 }
 

@@ -20,6 +20,11 @@ pub fn add(edit store: Store, draft: Entry, seen: ProofOnly<u64> = no_memo()) ->
   claim store.room() == (old store).room() - 1 and grew(old store, store)
   claim view(store).nodes[Int(result)] == entry_node(draft, old store.added.value)
   claim view(old store).nodes[Int(result)].role is :other
+  claim every other: u32 {
+    other == u32(result)
+      or view(store).nodes[other].is_entry() == view(old store).nodes[other].is_entry()
+  }
+
   claim view(store).seen == view(old store).seen.with_item_at(Int(result), seen)
   claim if draft.kind is :write { view(store).nodes[Int(draft.file)].latest == u32(result) }
   claim if draft.kind is :read {

@@ -47,6 +47,9 @@ pub fn note_change(edit store: Store, id: FileId, heir: FileId? = none) {
   claim store.room() == (old store).room()
   claim grew(old store, store) and has_same_pins(old store, store)
   claim view(store).nodes[Int(id)].latest == view(old store).nodes[Int(id)].latest
+  claim every other: u32 {
+    view(store).nodes[other].role == view(old store).nodes[other].role
+  }
 
   var next = store.get(id).first_watcher
   store.update(id, (edit file) => {

@@ -50,6 +50,8 @@ fn SavedEntry.has_links_within(self, file_count: Int, position: Int) -> Bool {
 }
 
 pub fn Image.encode(self) -> List<u8> {
+  claim is_intact(result) and Image.decode(result) == self
+
   var out = List.filled(header_size, u8(0))
   bytes.encode_to(self, edit out)
   seal(edit out)
@@ -57,12 +59,16 @@ pub fn Image.encode(self) -> List<u8> {
 }
 
 pub fn Image.decode(sealed: [u8]) -> Image? {
+  claim never panics
+  claim if not is_intact(sealed) { result is none }
+
   if is_intact(sealed) { bytes.try_decode<Image>(sealed[header_size..]) } else { none }
 }
 
 // Fills in the header, given the body that follows it.
 pub fn seal(edit sealed: [u8]) {
   require sealed.size >= header_size
+  claim is_intact(sealed) and sealed[header_size..] == (old sealed)[header_size..]
 
   sealed.store_le64(0, signature)
   sealed.store_le32(8, format_number)
@@ -70,10 +76,31 @@ pub fn seal(edit sealed: [u8]) {
   sealed.store_le32(20, crc.crc32(0, sealed[header_size..]))
 }
 
-fn is_intact(sealed: [u8]) -> Bool {
+pub fn is_intact(sealed: [u8]) -> Bool {
   sealed.size >= header_size
     and sealed.load_le64(0) == signature
     and sealed.load_le32(8) == format_number
     and sealed.load_le64(12) == u64(sealed.size - header_size)
     and sealed.load_le32(20) == crc.crc32(0, sealed[header_size..])
+}
+
+// An image that has been cut short or added to is never intact.
+pub proof fn other_size_shows(shorter: [u8], longer: [u8]) {
+  require shorter.size < longer.size, longer[..shorter.size] == shorter
+  claim not (is_intact(shorter) and is_intact(longer))
+}
+
+// Nor is one that has been altered in any one byte.
+pub proof fn altered_byte_shows(sealed: [u8], altered: [u8], at: Size) {
+  require is_intact(sealed), at < sealed.size, altered.size == sealed.size
+  require every i in 0..sealed.size { (altered[i] != sealed[i]) == (i == at) }
+  claim not is_intact(altered)
+
+  if at >= header_size {
+    body = sealed[header_size..]
+    prove altered[header_size..] == body.with_item_at(at - header_size, altered[at])
+    crc.crc32_shows_change(0, body, at - header_size, altered[at])
+  } else {
+    prove altered[header_size..] == sealed[header_size..]
+  }
 }

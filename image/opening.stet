@@ -1,13 +1,21 @@
 // Makes records from an image. Each entry is added as a job would add it, so its lists and its mark
 // of staleness are worked out afresh, and one that doesn't fit what came before is refused.
 
+part proofs/opening
+
 import ../ancestry/entries
 import ../ancestry/layout { Entry, EntryId, File, FileId }
+import ../ancestry/proofs/heights {
+  Heights, can_follow, has_empty_generation, is_above_its_links, leads_down,
+}
+import ../ancestry/proofs/links
+import ../ancestry/proofs/soundness { is_sound, spare_pins }
+import ../ancestry/proofs/view { Node, entry_node, view }
 import ../ancestry/staleness
 import ../storage/contents { Contents, blocks_for }
 import ../storage/disk { Capacity }
 import ../storage/names { NameId }
-import ../storage/records { Store, no_memo }
+import ../storage/records { Store, address_count }
 import ./format { Image, SavedEntry, SavedFile, SavedRead, SavedWrite }
 import ./history
 
@@ -18,19 +26,31 @@ type Added = Map<EntryId, u32>
 
 // Returns the records and the directory. The files' chains of writes are numbered from 1.
 pub fn rebuild(image: Image, capacity: Capacity) -> (Store, Map<Text, FileId>) fails Refusal {
+  // Whatever the image says, there's no loop, no missing source and no wrong mark.
+  claim if succeeds { is_sound(result.0) }
+
   check(history.has_room_to_count(image) and history.has_possible_changes(image))
   var store = Store.new(capacity), files = List<FileId>(), directory = Map<Text, FileId>()
+  proof soundness.starting(store)
   for saved in image.files {
+    invariant is_sound(store) and every node in view(store).nodes { not node.is_entry() }
+
     id = add_file(edit store, saved, chain_number: u64(files.size + 1))
     files.push(id)
     if saved.state is not :replaced { check(directory.put(saved.name, id) is none) }
   }
 
   added = add_entries(edit store, image, files)
-  for at, saved in image.files { finish_file(edit store, files[at], saved) }
+  for at, saved in image.files {
+    invariant is_sound(store)
+
+    finish_file(edit store, files[at], saved)
+  }
 
   // The jobs are over, and nothing may be left that no live file descends from.
   for id, _ in added {
+    invariant is_sound(store)
+
     entry = store.get(id)
     if entry.kind is :read and entry.pins > 0 { entries.drop_pin(edit store, id) }
     check(entries.is_needed(store.get(id)))
@@ -48,6 +68,9 @@ inline fn check_room(store: Store, records: Size, blocks: Int = 0) fails Refusal
 }
 
 fn add_file(edit store: Store, saved: SavedFile, chain_number: u64) -> FileId fails Refusal {
+  proved require is_sound(store)
+  claim if succeeds { keeps_entries(old store, store) }
+
   bytes: [u8] = if saved.state is :live(live) { live } else { [] }
   check_room(store, 1 + names.records_for(saved.name), blocks_for(bytes.size))
 
@@ -55,7 +78,10 @@ fn add_file(edit store: Store, saved: SavedFile, chain_number: u64) -> FileId fa
   store.resize(edit contents, bytes.size)
   store.write(contents, 0, bytes)
   name = names.add(edit store, saved.name)
+  proof soundness.changing_names(old store, store)
+  spec named = store
   id = store.add(File { name, contents, chain_number })
+  proof soundness.changing_file(named, store, id)
 
   // This one change stands for all that the file has had. A read came either before it or after.
   staleness.note_change(edit store, id)
@@ -63,45 +89,57 @@ fn add_file(edit store: Store, saved: SavedFile, chain_number: u64) -> FileId fa
 }
 
 fn add_entries(edit store: Store, image: Image, files: [FileId]) -> Added fails Refusal {
-  heights = history.heights(image) else fail :bad_image
+  proved require is_sound(store), every node in view(store).nodes { not node.is_entry() }
+  claim if succeeds { is_sound(store) }
+
+  levels = history.heights(image) else fail :bad_image
   in_place = history.updates_in_place(image)
   var added = Added()
   for at, saved in image.entries {
-    links = Links {
+    invariant is_sound(store) and leads_down(view(store).nodes, heights_in(added))
+
+    spec before = store
+    place = Place {
       file: files[saved.file],
       earlier: saved.earlier.map(position => added.key_at(position)),
       origin: saved.origin.map(position => added.key_at(position)),
     }
 
     draft = match saved.access {
-      :read(read) => draft_read(edit store, links, read, files)
-      :write(write) => draft_write(edit store, links, write, in_place[at])
+      :read(read) => draft_read(edit store, place, read, files)
+      :write(write) => draft_write(edit store, place, write, in_place[at])
     }
 
-    add_entry(edit store, edit added, draft, heights[at])
+    proof still_leading_down(before, store, heights_in(added))
+    add_entry(edit store, edit added, draft, levels[at])
   }
 
   added
 }
 
-data Links { file: FileId, earlier: EntryId?, origin: EntryId? }
+data Place { file: FileId, earlier: EntryId?, origin: EntryId? }
 
-fn draft_read(edit store: Store, links: Links, read: SavedRead, files: [FileId]) -> Entry
+fn draft_read(edit store: Store, place: Place, read: SavedRead, files: [FileId]) -> Entry
     fails Refusal {
-  write = store.get(links.origin else fail :bad_image)
-  check(write.kind is :write and write.file == links.file)
-  job = job_of(edit store, links.earlier, read)
-  if write.generation == store.get(links.file).generation {
-    store.update(links.file, (edit file) => { file.is_generation_read = true })
+  proved require is_sound(store)
+  claim if succeeds { keeps_entries(old store, store) and fits(store, result) }
+
+  write = store.get(place.origin else fail :bad_image)
+  check(write.kind is :write and write.file == place.file)
+  job = job_of(edit store, place.earlier, read)
+  if write.generation == store.get(place.file).generation {
+    spec named = store
+    store.update(place.file, (edit file) => { file.is_generation_read = true })
+    proof soundness.changing_file(named, store, place.file)
   }
 
   Entry {
     kind: :read,
-    file: links.file,
+    file: place.file,
     generation: write.generation,
     job,
-    earlier: links.earlier,
-    origin: links.origin,
+    earlier: place.earlier,
+    origin: place.origin,
     has_changed: read.has_changed,
     heir: read.heir.map(position => files[position]),
   }
@@ -109,6 +147,13 @@ fn draft_read(edit store: Store, links: Links, read: SavedRead, files: [FileId])
 
 // A job's first read stores its name. Any other has to follow the last so far, which has the pin.
 fn job_of(edit store: Store, earlier: EntryId?, read: SavedRead) -> NameId? fails Refusal {
+  proved require is_sound(store)
+  claim view(store) == view(old store)
+  claim if succeeds and earlier is some(id) {
+    node = view(store).nodes[Int(id)]
+    node.role is :read and node.later == 0 and spare_pins(store, u32(id)) >= 1
+  }
+
   if earlier is some(id) {
     before = store.get(id)
     check(before.kind is :read and before.pins > 0 and read.job is none)
@@ -120,30 +165,41 @@ fn job_of(edit store: Store, earlier: EntryId?, read: SavedRead) -> NameId? fail
   names.add(edit store, name)
 }
 
-fn draft_write(edit store: Store, links: Links, write: SavedWrite, is_in_place: Bool) -> Entry
+fn draft_write(edit store: Store, place: Place, write: SavedWrite, is_in_place: Bool) -> Entry
     fails Refusal {
-  if links.origin is some(origin) { check(store.get(origin).kind is :read) }
-  file = store.get(links.file)
-  if links.earlier is none {
+  proved require is_sound(store)
+  claim if succeeds { keeps_entries(old store, store) and fits(store, result) }
+
+  proof soundness.latest_write(store, place.file)
+  if place.origin is some(origin) { check(store.get(origin).kind is :read) }
+  file = store.get(place.file)
+  if place.earlier is none {
     check(write.generation > file.generation)
-    end_chain(edit store, links.file)
+    end_chain(edit store, place.file)
   } else {
-    check(links.earlier == file.latest)
+    check(place.earlier == file.latest)
   }
 
-  move_to_generation(edit store, links.file, write.generation)
+  move_to_generation(edit store, place.file, write.generation)
   Entry {
     kind: :write,
-    file: links.file,
+    file: place.file,
     generation: write.generation,
-    earlier: links.earlier,
-    origin: links.origin,
+    earlier: place.earlier,
+    origin: place.origin,
     is_in_place,
     is_overtaken: write.is_overtaken,
   }
 }
 
 fn add_entry(edit store: Store, edit added: Added, draft: Entry, height: u32) fails Refusal {
+  proved require is_sound(store),
+    fits(store, draft),
+    leads_down(view(store).nodes, heights_in(added))
+  claim if succeeds {
+    is_sound(store) and leads_down(view(store).nodes, heights_in(added))
+  }
+
   // Only a loop can leave a source as high as what was made from it.
   if draft.origin is some(origin) { check(added[origin] < height) }
   if draft.earlier is some(earlier) {
@@ -153,10 +209,21 @@ fn add_entry(edit store: Store, edit added: Added, draft: Entry, height: u32) fa
 
   check_room(store, 1)
   seen = store.get(draft.file).changes - u64(Int(draft.has_changed))
-  added[entries.add(edit store, draft, proof_only(seen))] = height
+  id = entries.add(edit store, draft, proof_only(seen))
+  added[id] = height
+  proof adding_height(
+    view(old store).nodes,
+    view(store).nodes,
+    heights_in(old added),
+    heights_in(added),
+    u32(id),
+  )
 }
 
 fn finish_file(edit store: Store, id: FileId, saved: SavedFile) fails Refusal {
+  proved require is_sound(store)
+  claim if succeeds { is_sound(store) }
+
   file = store.get(id)
   check(file.latest is not none)
   if saved.state is :live(_) { return check(file.generation == saved.generation) }
@@ -166,12 +233,32 @@ fn finish_file(edit store: Store, id: FileId, saved: SavedFile) fails Refusal {
 
 // This frees nothing, since the reads of the old chain may be yet to come.
 fn end_chain(edit store: Store, id: FileId) {
+  spec was = view(old store).nodes
+
+  proved require is_sound(store)
+  claim is_sound(store)
+  claim view(store).nodes == was.with_item_at(Int(id), Node { ..was[Int(id)], latest: 0 })
+
   write = store.get(id).latest else return
   store.update(id, (edit file) => { file.latest = none })
+  proof soundness.changing_file(old store, store, id)
   entries.drop_pin(edit store, write)
 }
 
 fn move_to_generation(edit store: Store, id: FileId, generation: Size) fails Refusal {
+  spec was = view(old store).nodes
+
+  proved require is_sound(store)
+  claim is_sound(store)
+  claim if succeeds {
+    now = view(store).nodes[Int(id)]
+    view(store).nodes == was.with_item_at(Int(id), now)
+      and now.role is :file
+      and now.continues(was[Int(id)])
+      and now.generation == generation
+      and now.latest == was[Int(id)].latest
+  }
+
   present = store.get(id).generation
   check(generation >= present)
   if generation == present { return }
@@ -179,4 +266,6 @@ fn move_to_generation(edit store: Store, id: FileId, generation: Size) fails Ref
     file.generation = generation
     file.is_generation_read = false
   })
+
+  proof soundness.changing_file(old store, store, id)
 }
