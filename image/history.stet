@@ -102,6 +102,7 @@ pub fn updates_in_place(image: Image) -> List<Bool> {
       continue
     }
 
+    // Only a forged image has the job's later read of the file ahead of this write.
     had_read = entry.origin is some(origin)
       and first_reads.get((jobs[origin], entry.file)) is some(first)
       and first <= origin

@@ -63,6 +63,42 @@ test "a draft from before the image can be renamed over its source, as an update
   expect files.is_stale("calibration")
 }
 
+test "a file is still known to be updated in place, though that changed no byte" {
+  var files = cave()
+  for input in ["calibration", "counts"] {
+    job = files.start("confirm")
+    _ = files.read(job, input)
+    files.write_at(job, "calibration", 0, "1.00")
+  }
+
+  reopen(edit files)
+  expect not files.is_stale("calibration")
+  files.write_at(files.start("overwrite"), "calibration", 0, "2")
+  expect files.is_stale("calibration")
+}
+
+test "a file that its job only read afterwards isn't taken for an update in place" {
+  var files = cave()
+  job = files.start("plot")
+  files.save(job, "table", files.read(job, "counts"))
+  files.save(job, "plot", files.read(job, "table"))
+  reopen(edit files)
+  files.write_at(files.start("overwrite"), "table", 0, "2")
+  expect files.needs_redoing() == ["plot"]
+}
+
+test "a job adds its sources again to an old file that another has saved meanwhile" {
+  var files = cave()
+  reopen(edit files)
+  measure(edit files, "standard", "1")
+  name = each("calibration", "counts", "ratio", "ages")
+  job = files.start("extend")
+  files.append(job, name, files.read(job, "standard"))
+  measure(edit files, name, "0")
+  files.append(job, name, "1")
+  expect source_names(files, name) == ["standard"]
+}
+
 test "a deleted source still holds its name, and its records go with its last descendant" {
   var files = cave()
   files.remove("ratio")
