@@ -51,4 +51,4 @@
 - An image takes at most 1,000 bytes, plus 700 for each block in use. It holds nothing of removed or overwritten contents, or of names that are no longer kept. It does hold the names of deleted sources and of the jobs that read them, and how many jobs have been started.
 - Taking and opening take time roughly in proportion to the image's size.
 - Bytes that aren't an image, an image that's cut short, added to or altered in any one byte, and one in a later format are all refused as bad. Every later version must open format 1.
-- An image is also bad if it counts more than 2^55 jobs or generations, which no real history reaches. That leaves room to go on counting.
+- An image is also bad if it counts more than 2^55 jobs, or that many generations in all, which no real history reaches. That leaves room to go on counting.

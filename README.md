@@ -1,5 +1,5 @@
 # lineage
-A simulated file system whose files know their sources. It watches what each job reads before it writes, and keeps that ancestry in the disk's blocks, beside the file records. When a measurement or a calibration is corrected, it can say which results are stale, and in what order to redo them. The disk is in memory, and lasts as long as the program.
+A simulated file system whose files know their sources. It watches what each job reads before it writes, and keeps that ancestry in the disk's blocks, beside the file records. When a measurement or a calibration is corrected, it can say which results are stale, and in what order to redo them. The disk is in memory, and an image of it can be stored and opened again.
 
 Add it to a Stet project with `stet add PATH/TO/THIS/FOLDER cave/lineage`.
 
@@ -33,6 +33,7 @@ demo/main.stet is a longer story. Build it with `stet build demo/main.stet -o tm
 | Call | What it does |
 |-|-|
 | `FileSystem.new(capacity)` | Makes an empty disk of that many 512-byte blocks. Leave it out for the largest, 256 GiB. Memory is taken only as the disk fills, so give a capacity if it could outgrow the machine's memory. |
+| `image()`, `FileSystem.open(image, capacity)` | Take an image of the file system, as bytes, and open one as a new file system. Leave the capacity out to keep the one that it had. |
 | `start(name)`, `finish(job)` | Start and end a job. Any number can be running. All that a job has read is a source of what it writes next, so use one job for each independent result. Use a job only with the file system that started it, which isn't checked. |
 | `read(job, name)`, `read_at(job, name, offset, size)` | Read a file, or part of one. When a job reads a file again, that adds no records unless the file was written in between. |
 | `save(job, name, bytes)` | Creates or replaces a file, and its sources too. This is how to redo a result. |
@@ -43,7 +44,39 @@ demo/main.stet is a longer story. Build it with `stet build demo/main.stet -o tm
 | `needs_redoing()` | Every stale file, each after the stale files that it was made from. Where files feed each other in a circle, each comes after those whose present contents it was made from. |
 | `names()`, `details(name)`, `usage()` | The files, one's size and generation, and how many blocks and records are in use. |
 
-A call fails with `:missing(name)`, `:job_finished` or `:disk_full`, and then changes nothing. A file starts a new generation at each `save`, and whenever writing more to it would make it its own ancestor. NOTES.md says what counts as a change.
+A call fails with `:missing(name)`, `:job_finished`, `:disk_full` or `:bad_image`, and then changes nothing. A file starts a new generation at each `save`, and whenever writing more to it would make it its own ancestor. NOTES.md says what counts as a change.
+
+## Keeping the disk
+Storing an image is up to you. This program, which is demo/keep.stet, dates a sample on its first run and stores the disk in a real file. The next run opens that, and corrects the calibration.
+
+```stet
+import io
+import cave/lineage { FileSystem }
+
+fn main() {
+  var files = FileSystem.open(io.read("cave.image")) catch io.Error { reason: :missing, .. } {
+    FileSystem.new()
+  }
+
+  entry = files.start("data entry")
+  if files.names().is_empty() {
+    files.save(entry, "calibration", "1.00")
+    dating = files.start("u-th date")
+    _ = files.read(dating, "calibration")
+    files.save(dating, "ages", "236 ka")
+  } else {
+    files.save(entry, "calibration", "1.02")
+  }
+
+  // Prints "To redo: " on the first run, and "To redo: ages" on the next.
+  Console.print("To redo: {files.needs_redoing().join(", ")}")
+  io.save("cave.image", files.image())
+}
+```
+
+The opened file system is independent of the original, and carries on as that would have once its running jobs had finished. It refuses those jobs, so start new ones. To move a full disk to a larger one, give a capacity: `FileSystem.open(image, 1000)`.
+
+An image takes at most 1,000 bytes, plus 700 for each block in use, and holds nothing of removed or overwritten contents. It does name the deleted sources that `sources` would list, and their jobs. One that's damaged, or in a later format, fails with `:bad_image`. The checksum isn't a signature: a forger can write another history, though only one that keeps the rules.
 
 ## Correcting a source
 A job can read a file and then write it, or remove it and write another under its name, or write a draft that's renamed over it. Each is an update in place: the corrected file stays fresh, and all else that was made from the old contents is stale. Other jobs can then append to it without reading it. Use one job for each correction, since a job's other outputs go stale too, even its other corrections.
@@ -59,10 +92,11 @@ Calls alone can't show what was meant in these cases:
 ## How it works
 - storage/ has the disk, the tree of blocks that holds a file's bytes, and the 64-byte records. The index of names, the notes of what each block and slot holds, and the running jobs with their roster are ordinary memory.
 - ancestry/ has the records' meaning. Start with layout.stet. A job's reads are stored once, however many files it writes. Staleness is marked when a file changes, and records are freed when their last descendant goes.
+- image/ has the format, in format.stet. An image holds the live files and what they descend from, but no marks of staleness. Opening it adds each entry again, as a job would.
 - ancestry/rules.stet states the main rules that are proved, and ancestry/proofs/ says why they hold. Start there with view.stet and soundness.stet. None of it is compiled.
 
 ## Speed
-bench/main.stet builds a million files in each of several awkward shapes. On one core it takes about 1.5 µs to run a job that reads one small file and writes another, and about a second to list a million sources or to order a million stale files. A million such files take about 1 GB.
+bench/main.stet builds a million files in each of several awkward shapes. On one core it takes about 1.5 µs to run a job that reads one small file and writes another, and about a second to list a million sources or to order a million stale files. A million such files take about 1 GB. Their image is about 60 MB, and it takes 3 to 5 s to take it and open it. Each of those calls briefly needs memory for two more copies of the files' contents.
 
 `is_stale` takes constant time. A write searches for a loop only if it adds sources to a generation that has been read. That's slow only when the job has a large ancestry that the file's recent writers don't share, and the generation has many descendants or writes, or was read by a job that went on to read many more files. For example, once a summary has read 20,000 results, one job that reads a new measurement for each and appends to it takes about 10 s, and twice as many take four times as long. Using one job for each result avoids that, and so does `save`.
 
@@ -78,6 +112,9 @@ The proofs cover any series of calls, by any number of jobs, on the bytes that a
 | 5. Deleted sources | A source's file record and entries are kept while any file or running job descends from them. | That its name is kept too, that it's never mistaken for a later file of that name, and that the records go with the last descendant. |
 | 6. Repeated reads | No read adds a record by itself. If a job reads a file again, with only its own reads in between, that changes neither the disk nor the job. | That it's still a repeat after other calls that leave the file alone, and the exact number of records after each call. |
 | 7. Bytes and refusals | A call that's refused changes nothing. | That a file gives back its bytes, and that a call is refused only when it doesn't fit. |
+| 8. Images | An image's bytes read back as the lists of files and entries that were put in it. | That those lists say all that matters, and so that the opened file system carries on as the original would. Also the image's size, what it leaves out, the capacity that it needs and the time that it takes. |
+| 9. Damage | An image that's cut short, added to or altered in any one byte is refused as bad, and so are bytes whose header doesn't say format 1. | That an undamaged image opens. |
+| 10. Forgery | Whatever bytes are opened, the file system has no loop and no missing source, and its marks of staleness follow from the image's notes of what has changed. So all that's proved above holds of it. This rests on checks that `open` makes on every call. Decoding the bytes never panics. | That the rest of `open` never panics or hangs, and that it refuses notes that contradict each other, such as a file that's stale with no changed source. |
 
 Two more things are proved of the storage:
 - A record reads back as it was stored, whatever is done to other records or to any file's contents. Putting a long name together from its records is only tested.
@@ -85,4 +122,4 @@ Two more things are proved of the storage:
 
 Some things are checked on every call, and panic if they're false. The proofs rely on these checks: that a record is of the kind that's asked for and hasn't been freed, and that a file's tree of blocks leads only to blocks of contents. Indexes and arithmetic that the compiler can't prove safe are checked at run time too.
 
-The tests compare generated histories with a plain version (tests/model.tests) after each step. They have three jobs running at once, partial reads, writes at offsets, finished jobs, long names and disks that keep filling. That covers the bytes, each listed source, the generations, staleness, the order of redoing and the number of records. tests/redo.tests corrects generated pipelines in each way and redoes them in the order given, tests/full_disk.tests tries writes and renames just below and at the room that they need, and test/large.sh runs the benchmark's checks on 300,000 files.
+The tests compare generated histories with a plain version (tests/model.tests) after each step. They have three jobs running at once, partial reads, writes at offsets, finished jobs, long names, disks that keep filling, and reopening between any two calls. That covers the bytes, each listed source, the generations, staleness, the order of redoing and the number of records. tests/redo.tests corrects generated pipelines in each way and redoes them in the order given, tests/full_disk.tests tries writes and renames just below and at the room that they need, tests/forged.tests opens images that were edited and given a new checksum, tests/images.tests opens one that's kept in format 1, test/two_runs.sh runs demo/keep.stet, and test/large.sh runs the benchmark's checks on 300,000 files.
