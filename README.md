@@ -96,7 +96,7 @@ Calls alone can't show what was meant in these cases:
 - ancestry/rules.stet states the main rules that are proved, and ancestry/proofs/ says why they hold. Start there with view.stet and soundness.stet. None of it is compiled.
 
 ## Speed
-bench/main.stet builds a million files in each of several awkward shapes. On one core it takes about 1.5 µs to run a job that reads one small file and writes another, and about a second to list a million sources or to order a million stale files. A million such files take about 1 GB. Their image is about 60 MB, and it takes 3 to 5 s to take it and open it. Each of those calls briefly needs memory for two more copies of the files' contents.
+bench/main.stet builds a million files in each of several awkward shapes. On one core it takes about 1.5 µs to run a job that reads one small file and writes another, and about a second to list a million sources or to order a million stale files. A million such files take about 1 GB. Their image is about 60 MB, and it takes 3 to 5 s to take it and open it. Each of those calls briefly needs memory for two more copies of the files' contents. Taking an image also glances at each deleted file that's kept only for a running job.
 
 `is_stale` takes constant time. A write searches for a loop only if it adds sources to a generation that has been read. That's slow only when the job has a large ancestry that the file's recent writers don't share, and the generation has many descendants or writes, or was read by a job that went on to read many more files. For example, once a summary has read 20,000 results, one job that reads a new measurement for each and appends to it takes about 10 s, and twice as many take four times as long. Using one job for each result avoids that, and so does `save`.
 

@@ -98,9 +98,6 @@ pub proof fn altered_byte_shows(sealed: [u8], altered: [u8], at: Size) {
 
   if at >= header_size {
     body = sealed[header_size..]
-    prove altered[header_size..] == body.with_item_at(at - header_size, altered[at])
     crc.crc32_shows_change(0, body, at - header_size, altered[at])
-  } else {
-    prove altered[header_size..] == sealed[header_size..]
   }
 }

@@ -33,19 +33,13 @@ pub fn rebuild(image: Image, capacity: Capacity) -> (Store, Map<Text, FileId>) f
   var store = Store.new(capacity), files = List<FileId>(), directory = Map<Text, FileId>()
   proof soundness.starting(store)
   for saved in image.files {
-    invariant is_sound(store) and every node in view(store).nodes { not node.is_entry() }
-
     id = add_file(edit store, saved, chain_number: u64(files.size + 1))
     files.push(id)
     if saved.state is not :replaced { check(directory.put(saved.name, id) is none) }
   }
 
   added = add_entries(edit store, image, files)
-  for at, saved in image.files {
-    invariant is_sound(store)
-
-    finish_file(edit store, files[at], saved)
-  }
+  for at, saved in image.files { finish_file(edit store, files[at], saved) }
 
   // The jobs are over, and nothing may be left that no live file descends from.
   for id, _ in added {
@@ -96,6 +90,7 @@ fn add_entries(edit store: Store, image: Image, files: [FileId]) -> Added fails 
   in_place = history.updates_in_place(image)
   var added = Added()
   for at, saved in image.entries {
+    // Every link so far leads down, so there's no loop.
     invariant is_sound(store) and leads_down(view(store).nodes, heights_in(added))
 
     spec before = store

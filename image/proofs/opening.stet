@@ -36,11 +36,6 @@ spec fn fits(store: Store, draft: Entry) -> Bool {
 proof fn still_leading_down(before: Store, after: Store, it: Heights) {
   require leads_down(view(before).nodes, it), keeps_entries(before, after)
   claim leads_down(view(after).nodes, it)
-
-  prove every id: u32 { is_above_its_links(view(after).nodes, it.of, id) } by {
-    prove is_above_its_links(view(before).nodes, it.of, id)
-    prove links.has_its_links(view(after).nodes, id)
-  }
 }
 
 // One entry has been added, at a height that fits its links.
@@ -54,8 +49,4 @@ proof fn adding_height(before: [Node], after: [Node], was: Heights, now: Heights
 
   require is_above_its_links(after, now.of, id)
   claim leads_down(after, now)
-
-  prove every other: u32 { is_above_its_links(after, now.of, other) } by {
-    prove is_above_its_links(before, was.of, other) and links.has_its_links(before, other)
-  }
 }
