@@ -5,9 +5,7 @@ part proofs/opening
 
 import ../ancestry/entries
 import ../ancestry/layout { Entry, EntryId, File, FileId }
-import ../ancestry/proofs/heights {
-  Heights, can_follow, has_empty_generation, is_above_its_links, leads_down,
-}
+import ../ancestry/proofs/heights { Heights, has_empty_generation, is_above_its_links, leads_down }
 import ../ancestry/proofs/links
 import ../ancestry/proofs/soundness { is_sound, spare_pins }
 import ../ancestry/proofs/view { Node, entry_node, view }
