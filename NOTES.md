@@ -1,7 +1,8 @@
 # Notes
 
 ## Open questions about the spec
-- **Should a forged image that tells a possible history be refused?** We say no, since that would take a secret key that the labs share. Someone who edits an image and mends its checksum can change its bytes, names and history, but it opens only if every rule below holds of it.
+- **Should a withdrawn result vanish even if a file that stays was made from it?** Say a report is made from "dose", and only afterwards is something from the sample appended to dose. Withdrawing the sample removes dose and not the report. The ticket asks that nothing of dose be left, but rules 1 and 5 need it as the report's source. We keep the rules, so dose stays as a deleted source: an image names it, and a new "dose" doesn't start at generation 1. The other way would be to withdraw the report too.
+- **Should withdrawing stop a running job that has read one of the files?** We say no. The job may still write, and by rule 1 what it writes has to name what it read, so those records stay, even the sample's. What it then writes isn't withdrawn, and the withdrawal doesn't make it stale. The other ways would be to finish the job, or to refuse the withdrawal.
 
 ## What must always hold
 1. A result's ancestry names exactly the files that were read on the way to it.
@@ -43,6 +44,13 @@
 - The zeros that `write_at` pads a file with take blocks and memory like any other bytes.
 - A write or a rename needs room for its new records before it frees any that it replaces, so it can be refused on a disk that would just have fitted afterwards. It can reuse the blocks of contents that it cuts off, and a rename can reuse the records of the file's old name.
 
+## Withdrawing
+- `made_from` lists another present file exactly when the given file is among its sources, direct or indirect, stale or not. Any generation counts, under any name that the file has had. A different file that once had its name doesn't, even one that it replaced as a correction.
+- `withdraw` removes just the file and those that are listed. Every other file keeps its bytes and its sources, and is as stale or as fresh as it was.
+- The withdrawn files' blocks and records are freed, an image doesn't mention them, and a new file under one of their names starts at generation 1.
+- The exception is one that a remaining file or a running job still descends from. It's then a deleted source like any other: it loses its contents, but holds its name and keeps the records that they descend from, until the last of them goes.
+- Both calls sort their names, work on a full disk, fail as missing unless a present file has the name, and take time at most roughly in proportion to what's on the disk. Asking changes nothing.
+
 ## Images
 - Taking an image changes nothing, and works on a full disk. Two that are taken with no call between are the same bytes.
 - Running jobs count as finished in the image, and go on running in the original. The opened file system refuses every job that was started before the image was taken. One that the original starts afterwards belongs to the original alone.
@@ -51,4 +59,5 @@
 - An image takes at most 1,000 bytes, plus 700 for each block in use. It holds nothing of removed or overwritten contents, or of names that are no longer kept. It does hold the names of deleted sources and of the jobs that read them, and how many jobs have been started.
 - Taking and opening take time roughly in proportion to the image's size.
 - Bytes that aren't an image, an image that's cut short, added to or altered in any one byte, and one in a later format are all refused as bad. Every later version must open format 1.
-- An image is also bad if it counts more than 2^55 jobs, or that many generations in all, which no real history reaches. That leaves room to go on counting.
+- An image has no signature. Someone who edits one and mends its checksum can change its bytes, names and history, and it opens if it tells a possible history.
+- An image is bad if it counts more than 2^55 jobs, or that many generations in all, which no real history reaches. That leaves room to go on counting.
