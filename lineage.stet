@@ -433,6 +433,19 @@ pub fn FileSystem.sources(self, name: Str) -> List<Source> fails Problem {
   sources.behind(@store, @latest_write(name))
 }
 
+// What was made from a file: the names, sorted, of the other files that have any generation of it
+// among their sources, direct or indirect.
+pub fn FileSystem.made_from(self, name: Str) -> List<Text> fails Problem {
+  source = @find(name)
+  var made = List<Text>(), known = Map<EntryId, Bool>()
+  for other, id in @directory {
+    write = @store.get(id).latest else continue
+    if id != source and sources.has_source(@store, write, source, edit known) { made.push(other) }
+  }
+
+  made.sorted()
+}
+
 // Whether any of a file's sources, direct or indirect, has changed since it was read. The one
 // exception is an update in place, where a job reads a file and then writes either that file or one
 // that takes its name.

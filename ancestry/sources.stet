@@ -1,8 +1,8 @@
-// Answers "where did this come from?"
+// Answers "where did this come from?" and "did it come from that?"
 
 import ../storage/names
 import ../storage/records { Store }
-import ./layout { Entry, EntryId }
+import ./layout { Entry, EntryId, FileId }
 
 // One job's reading of one file, on the way to a result.
 pub data Source {
@@ -81,3 +81,28 @@ fn describe(store: Store, found: Found) -> Source {
 }
 
 fn file_name(store: Store, entry: Entry) -> Text { names.text(store, store.get(entry.file).name) }
+
+// Whether an entry descends from a read of `source`. `known` keeps the answer for each entry on the
+// way, so asking about every file works out each entry just once.
+pub fn has_source(
+  store: Store,
+  start: EntryId,
+  source: FileId,
+  edit known: Map<EntryId, Bool>,
+) -> Bool {
+  var waiting: List<EntryId> = [start]
+  while waiting.pop() is some(id) {
+    entry = store.get(id)
+    if entry.earlier is some(earlier) and not known.has(earlier) {
+      waiting.extend([id, earlier])
+    } else if entry.origin is some(origin) and not known.has(origin) {
+      waiting.extend([id, origin])
+    } else {
+      known[id] = (entry.kind is :read and entry.file == source)
+        or (entry.earlier is some(earlier) and known[earlier])
+        or (entry.origin is some(origin) and known[origin])
+    }
+  }
+
+  known[start]
+}

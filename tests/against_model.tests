@@ -214,6 +214,7 @@ fn Pair.expect_agreement(self) {
     details = @real.details(file.name)
     expect details.size == file.bytes.size and details.generation == file.generation
     expect @real.is_stale(file.name) == @model.is_stale(at)
+    expect @real.made_from(file.name) == @model.made_from(at)
     @expect_same_sources(at)
   }
 }

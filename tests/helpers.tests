@@ -7,6 +7,14 @@ pub fn derive(edit files: FileSystem, output: Str, inputs: [Str]) {
   files.finish(job)
 }
 
+// Runs a job of this name, which reads its inputs and saves these bytes.
+pub fn run(edit files: FileSystem, name: Str, inputs: [Str], output: Str, bytes: Str) {
+  job = files.start(name)
+  for input in inputs { _ = files.read(job, input) }
+  files.save(job, output, bytes)
+  files.finish(job)
+}
+
 // Runs a job that saves a file without reading anything.
 pub fn measure(edit files: FileSystem, name: Str, bytes: Str) {
   job = files.start("measure")

@@ -1,13 +1,6 @@
 // Taking an image, and opening it again.
 import lineage { FileSystem }
-import ./helpers { extend, measure, source_names }
-
-fn run(edit files: FileSystem, name: Str, inputs: [Str], output: Str, bytes: Str) {
-  job = files.start(name)
-  for input in inputs { _ = files.read(job, input) }
-  files.save(job, output, bytes)
-  files.finish(job)
-}
+import ./helpers { extend, measure, run, source_names }
 
 // calibration and counts -> ratio -> ages
 fn cave() -> FileSystem {

@@ -234,6 +234,17 @@ pub fn Model.inputs_of(self, at: Int) -> Set<Int> {
   found
 }
 
+// The names of the other present files that have this one among their sources.
+pub fn Model.made_from(self, at: Int) -> List<Text> {
+  var made = List<Text>()
+  for other, file in @files {
+    reads = @ancestors(file.writes).keys().flat_map(write => @writes[write].reads)
+    if other != at and reads.any(read => @reads[read].file == at) { made.push(file.name) }
+  }
+
+  made.sorted()
+}
+
 pub fn Model.has_changed(self, read: Read) -> Bool {
   @files[read.file].changes.size > read.changes_seen
 }
