@@ -364,6 +364,15 @@ pub fn FileSystem.rename(edit self, from: Str, to: Str) fails Problem {
 // This makes nothing stale, until another file takes the name.
 pub fn FileSystem.remove(edit self, name: Str) fails Problem { @delete(@find(name)) }
 
+// Removes a file and all that `made_from` lists, and returns their names, sorted. As with `remove`,
+// one keeps its records while a remaining file or a running job descends from it.
+pub fn FileSystem.withdraw(edit self, name: Str) -> List<Text> fails Problem {
+  withdrawn = (@made_from(name) + [Text(name)]).sorted()
+  ids = withdrawn.map(each => @find(each))
+  for id in ids { @delete(id) }
+  withdrawn
+}
+
 fn FileSystem.delete(edit self, id: FileId) {
   claim shrank(old @store, @store)
 

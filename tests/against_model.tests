@@ -1,6 +1,7 @@
 // Takes the same steps in the file system and in a plain version, with three jobs running at once.
 import lineage { FileSystem, Job }
 import random
+import ./helpers { expect_clean_withdrawal }
 import ./model { Model }
 
 // There are few names and few bytes, so that steps often collide.
@@ -28,6 +29,7 @@ type Step =
   | after_finishing(Call, Name)
   | rename(Name, Name)
   | remove(Name)
+  | withdraw(Name)
   | reopen
 
 fn Payload.bytes(self) -> List<u8> {
@@ -117,6 +119,11 @@ fn Pair.take_step(edit self, step: Step) {
       @model.remove(at)
     } else {
       expect @real.remove(name.text()) fails :missing(_)
+    }
+    :withdraw(name) => if @model.find(name.text()) is some(at) {
+      expect @real.withdraw(name.text()) == @model.withdraw(at)
+    } else {
+      expect @real.withdraw(name.text()) fails :missing(_)
     }
     :reopen => @reopen()
   }
@@ -312,6 +319,24 @@ test "it agrees with the plain version when it's reopened now and then" (seed: I
   var rng = random.new(seed), steps = either_day(seed)
   for _ in 0..5 { steps.insert(rng.below(steps.size), :reopen) }
   expect_same_history(steps, if blocks % 4 == 0 { blocks / 4 % 24 } else { 1000 })
+}
+
+test "it agrees with the plain version when files are withdrawn" (seed: Int, blocks: u8) {
+  set_time_limit(120s)
+  var rng = random.new(seed), steps = either_day(seed)
+  for name in Name.all { steps.insert(rng.below(steps.size), :withdraw(name)) }
+  steps.insert(rng.below(steps.size), :reopen)
+  expect_same_history(steps, if blocks % 4 == 0 { blocks / 4 % 24 } else { 1000 }, rng.below(6))
+}
+
+// This goes by what a caller sees before and after, and not by the plain version.
+test "withdrawing takes every result of a file, and harms no other" (seed: Int) {
+  set_time_limit(120s)
+  var pair = Pair.new(FileSystem.new())
+  for step in either_day(seed) {
+    pair.take_step(step)
+    for name in pair.real.names() { expect_clean_withdrawal(pair.real, name) }
+  }
 }
 
 // Reopening ends the jobs, so this does it on the side, where it doesn't cut the history short.

@@ -2,7 +2,7 @@
 import lineage { FileSystem }
 import random { Rng }
 import ../image/format { Image, SavedFile, SavedRead, SavedWrite, State, seal }
-import ./helpers { dated_cave, derive, extend, measure }
+import ./helpers { dated_cave, derive, expect_clean_withdrawal, extend, measure }
 
 fn contents(files: FileSystem) -> Image { Image.decode(files.image()) else panic("it's an image") }
 
@@ -171,6 +171,7 @@ fn expect_rules(files: FileSystem) {
 fn expect_refused_or_sound(forged: [u8], edit rng: Rng) {
   var files = FileSystem.open(forged) catch :bad_image { return }
   expect_rules(files)
+  if rng.choice(files.names()) is some(name) { expect_clean_withdrawal(files, name) }
   work(edit files, edit rng)
   expect_rules(files)
   for name in files.names() { files.remove(name) }

@@ -1,4 +1,4 @@
-import lineage { FileSystem }
+import lineage { FileSystem, Source }
 
 // Runs a job that reads its inputs and saves them, joined, as its output.
 pub fn derive(edit files: FileSystem, output: Str, inputs: [Str]) {
@@ -42,4 +42,22 @@ pub fn dated_cave() -> FileSystem {
   derive(edit files, "ratios", ["counts", "calibration"])
   derive(edit files, "ages", ["ratios"])
   files
+}
+
+// Withdraws a sample from a copy, and compares that with the original.
+pub fn expect_clean_withdrawal(files: FileSystem, sample: Str) {
+  var before = copy files, after = copy files
+  withdrawn = after.withdraw(sample)
+  expect withdrawn == files.names().filter(name => {
+    name == sample or files.sources(name).any(it => it.name == sample and not it.is_deleted)
+  })
+
+  expect after.names() == files.names().filter(name => not withdrawn.has(name))
+  for name in after.names() {
+    expect after.read(after.start("check"), name) == before.read(before.start("check"), name)
+    expect after.is_stale(name) == files.is_stale(name)
+    expect after.sources(name) == files.sources(name).map(it => {
+      Source { ..it, is_deleted: it.is_deleted or withdrawn.has(it.name) }
+    })
+  }
 }

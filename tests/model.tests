@@ -175,6 +175,12 @@ pub fn Model.remove(edit self, at: Int) {
   @files[at].writes.clear()
 }
 
+pub fn Model.withdraw(edit self, at: Int) -> List<Text> {
+  names = @made_from(at) + [@files[at].name]
+  for file in names.filter_map(name => @find(name)) { @remove(file) }
+  names.sorted()
+}
+
 // Another file is taking this one's name.
 fn Model.displace(edit self, at: Int, takeover: Takeover) {
   @remove(at)

@@ -1,6 +1,6 @@
 // Finding what was made from a sample, and withdrawing it all.
 import lineage { Capacity, FileSystem }
-import ./helpers { derive, extend, measure, run }
+import ./helpers { derive, extend, measure, run, source_names }
 
 // calibration and counts -> ratio -> ages
 // calibration and quartz -> dose
@@ -18,13 +18,26 @@ fn cave(capacity: Capacity = 1000) -> FileSystem {
 }
 
 test "direct and indirect results are listed by name, and asking changes nothing" {
-  files = cave()
+  var files = cave()
   image = files.image()
   expect files.made_from("counts") == ["ages", "ratio"]
   expect files.made_from("calibration") == ["ages", "dose", "ratio"]
   expect files.made_from("ages").is_empty()
   expect files.made_from("nothing") fails :missing("nothing")
+  expect files.withdraw("nothing") fails :missing("nothing")
   expect files.image() == image
+}
+
+test "nothing is left of a withdrawn sample or its results" {
+  var files = cave()
+  expect files.withdraw("counts") == ["ages", "counts", "ratio"]
+  expect files.names() == ["calibration", "dose", "quartz"]
+  expect files.needs_redoing().is_empty() and files.usage().recorded_files == 3
+  expect not files.image().contains(each("counts", "ages", "reduce", "date"))
+
+  name = each("counts", "ratio", "ages")
+  measure(edit files, name, "20")
+  expect files.details(name).generation == 1
 }
 
 test "a sample is followed through a deleted result, a rename and an image" {
@@ -33,7 +46,10 @@ test "a sample is followed through a deleted result, a rename and an image" {
   files.rename("counts", "archive/counts")
   files = FileSystem.open(files.image())
   expect files.made_from("ratio") fails :missing("ratio")
+  expect files.withdraw("ratio") fails :missing("ratio")
   expect files.made_from("archive/counts") == ["ages"]
+  expect files.withdraw("archive/counts") == ["ages", "archive/counts"]
+  expect files.usage().recorded_files == 3
 }
 
 test "any generation of a sample counts, but a result that's made afresh doesn't" {
@@ -42,6 +58,8 @@ test "any generation of a sample counts, but a result that's made afresh doesn't
   expect files.made_from("counts") == ["ages", "ratio"]
   measure(edit files, "ages", "240")
   expect files.made_from("counts") == ["ratio"]
+  expect files.withdraw("counts") == ["counts", "ratio"]
+  expect files.read(files.start("check"), "ages") == "240" and files.usage().recorded_files == 4
 }
 
 test "what a job wrote before it read the sample is clean, and what it appended to isn't" {
@@ -52,6 +70,9 @@ test "what a job wrote before it read the sample is clean, and what it appended 
   files.finish(job)
   extend(edit files, "dose", ["ages"])
   expect files.made_from("counts") == ["ages", "dose", "memo", "ratio"]
+  _ = files.withdraw("counts")
+  expect files.names() == ["calibration", "plot", "quartz"]
+  expect source_names(files, "plot") == ["quartz"] and files.usage().recorded_files == 3
 }
 
 test "a different file that once had the name doesn't count" {
@@ -61,4 +82,70 @@ test "a different file that once had the name doesn't count" {
   expect files.made_from("counts").is_empty()
   derive(edit files, "check", ["counts"])
   expect files.made_from("counts") == ["check"]
+}
+
+test "withdrawing works on a full disk, and frees every block" {
+  var files = cave(20)
+  job = files.start("fill")
+  files.save(job, "quartz", "68")
+  loop {
+    files.append(job, "log", "x".repeat(512)) catch :disk_full { break }
+  }
+
+  files.finish(job)
+  expect files.usage().free_blocks == 0
+
+  expect files.withdraw("counts") == ["ages", "counts", "ratio"]
+  expect files.needs_redoing() == ["dose"]
+  for name in ["calibration", "quartz", "log"] { _ = files.withdraw(name) }
+  expect files.usage().used_blocks == 0
+}
+
+test "a withdrawn result stays as a deleted source of what was made from it while it was clean" {
+  var files = cave()
+  derive(edit files, "report", ["dose"])
+  is_changed = each(false, true)
+  if is_changed {
+    extend(edit files, "dose", ["ages"])
+  } else {
+    run(edit files, "confirm", ["ages"], "dose", "5")
+  }
+
+  expect files.withdraw("counts") == ["ages", "counts", "dose", "ratio"]
+  if each(false, true) { files = FileSystem.open(files.image()) }
+  expect files.is_stale("report") == is_changed and files.usage().recorded_files == 4
+  expect files.sources("report").map(it => (it.name, it.is_deleted))
+    == [("dose", true), ("calibration", false), ("quartz", false)]
+  expect not files.image().contains(each("counts", "ages", "extend", "confirm"))
+
+  var reused = copy files
+  measure(edit reused, "dose", "6")
+  expect reused.is_stale("report")
+  expect reused.details("dose").generation == if is_changed { 2 } else { 3 }
+
+  files.remove("report")
+  expect files.usage().recorded_files == 2
+}
+
+test "what a running job writes after a withdrawal still names the sample that it read" {
+  var files = cave()
+  job = files.start("slow")
+  counts = files.read(job, "counts")
+  expect files.withdraw("counts") == ["ages", "counts", "ratio"]
+  files.save(job, "late", counts)
+  files.finish(job)
+  expect files.sources("late").map(it => (it.name, it.is_deleted)) == [("counts", true)]
+  expect files.withdraw("late") == ["late"] and files.usage().recorded_files == 3
+}
+
+test "the records that only a running job kept are in no image, and go when it finishes" {
+  var files = cave()
+  job = files.start("slow")
+  ages = files.read(job, "ages")
+  if each(false, true) { files.save(job, "draft", ages) }
+  _ = files.withdraw("counts")
+  expect files.names() == ["calibration", "dose", "quartz"] and files.usage().recorded_files == 6
+  expect not files.image().contains(each("counts", "ages", "draft", "slow"))
+  files.finish(job)
+  expect files.usage().recorded_files == 3
 }
