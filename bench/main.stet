@@ -35,6 +35,22 @@ fn time_reopening(files: FileSystem, shape: Str) {
   })
 }
 
+// Asks what was made from a sample, and then withdraws it.
+fn time_withdrawal(edit files: FileSystem, shape: Str, sample: Str, results: Size) {
+  limit = 10s * max(results / 300_000, 1)
+  start = Clock.monotonic()
+  timed("{shape}: list what was made from {sample}", () => {
+    check(files.made_from(sample).size == results, "what was made")
+  })
+
+  listed = Clock.monotonic()
+  timed("{shape}: withdraw it", () => {
+    check(files.withdraw(sample).size == results + 1, "what was withdrawn")
+  })
+
+  check(listed - start < limit and Clock.monotonic() - listed < limit, "the time to withdraw")
+}
+
 fn deep_chain(count: Size) {
   var files = FileSystem.new()
   last = "step {count}"
@@ -82,6 +98,19 @@ fn reopened_chain(count: Size) {
   check(files.needs_redoing() == made, "redoing")
 }
 
+// A deep chain was made from a sample that proves to be contaminated.
+fn contaminated_chain(count: Size) {
+  var files = FileSystem.new()
+  for name in ["calibration", "counts", "quartz"] { run_job(edit files, [], name, "1") }
+  run_job(edit files, ["calibration", "counts"], "ratio", "3")
+  run_job(edit files, ["calibration", "quartz"], "dose", "5")
+  made = [Text("ratio"), "ages"] + List.filled_by(count, n => "step {n}")
+  for at in 1..made.size { run_job(edit files, [made[at - 1]], made[at], "1") }
+
+  time_withdrawal(edit files, "chain", "counts", results: count + 2)
+  check(files.usage().recorded_files == 3, "freeing")
+}
+
 fn wide_fan(count: Size) {
   var files = FileSystem.new()
   timed("fan: make each file from one calibration", () => {
@@ -101,6 +130,7 @@ fn wide_fan(count: Size) {
   })
 
   time_reopening(files, "fan")
+  time_withdrawal(edit files, "fan", "calibration", results: count)
 }
 
 // One job reads and writes every file, and appends to a log that another job is watching.
@@ -124,6 +154,7 @@ fn one_batch(count: Size) {
   })
 
   time_reopening(files, "batch")
+  time_withdrawal(edit files, "batch", "step 0", results: count + 1)
 }
 
 // One job reads every sample, and then adds to each of them.
@@ -140,6 +171,7 @@ fn write_back(count: Size) {
   })
 
   time_reopening(files, "write back")
+  time_withdrawal(edit files, "write back", "sample 0", results: count - 1)
 }
 
 fn corrections(count: Size) {
@@ -233,6 +265,7 @@ fn main() -> u8 {
 
   deep_chain(count)
   reopened_chain(count)
+  contaminated_chain(count)
   wide_fan(count)
   one_batch(count)
   write_back(count)
