@@ -445,6 +445,11 @@ pub fn FileSystem.sources(self, name: Str) -> List<Source> fails Problem {
 // What was made from a file: the names, sorted, of the other files that have any generation of it
 // among their sources, direct or indirect.
 pub fn FileSystem.made_from(self, name: Str) -> List<Text> fails Problem {
+  claim if @is_present(name) { succeeds and result.is_sorted() } else { fails :missing(_) }
+  claim if succeeds {
+    every other: Text { result.has(other) == @is_result_of(other, name) }
+  }
+
   source = @find(name)
   var made = List<Text>(), known = Map<EntryId, Bool>()
   for other, id in @directory {
@@ -453,6 +458,22 @@ pub fn FileSystem.made_from(self, name: Str) -> List<Text> fails Problem {
   }
 
   made.sorted()
+}
+
+// The last write to the file that has a name, unless it's a deleted one.
+spec fn FileSystem.write_named(self, name: Str) -> EntryId? {
+  id = @directory.get(name) else return none
+  @store.find(id)?.latest
+}
+
+spec fn FileSystem.is_present(self, name: Str) -> Bool { @write_named(name) is not none }
+
+// A present file has another among its sources.
+spec fn FileSystem.is_result_of(self, name: Str, sample: Str) -> Bool {
+  @write_named(name) is some(write)
+    and @directory.get(sample) is some(source)
+    and @directory.get(name) != source
+    and rules.is_made_from(@store, write, source)
 }
 
 // Whether any of a file's sources, direct or indirect, has changed since it was read. The one

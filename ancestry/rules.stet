@@ -63,6 +63,20 @@ pub proof fn has_no_loop(store: Store, trail: [EntryId]) {
   trail_never_returns(store, trail)
 }
 
+// Whether an entry is a read of this file, or descends from one. This goes through the whole
+// ancestry, and looks at no names or generations.
+pub spec fn is_made_from(store: Store, id: EntryId, source: FileId) -> Bool {
+  require is_sound(store)
+  decreases store.serial(id)
+
+  prove has_its_links(view(store).nodes, u32(id))
+
+  entry = store.find(id) else return false
+  (entry.kind is :read and entry.file == source)
+    or (entry.earlier is some(earlier) and is_made_from(store, earlier, source))
+    or (entry.origin is some(origin) and is_made_from(store, origin, source))
+}
+
 // A read's memo is how many times its file had changed when the job read it.
 pub spec fn has_changed_since(store: Store, read: EntryId) -> Bool {
   store.find(read) is some(entry)

@@ -3,6 +3,8 @@
 import ../storage/names
 import ../storage/records { Store }
 import ./layout { Entry, EntryId, FileId }
+import ./proofs/soundness { is_sound }
+import ./rules { is_made_from }
 
 // One job's reading of one file, on the way to a result.
 pub data Source {
@@ -90,8 +92,13 @@ pub fn has_source(
   source: FileId,
   edit known: Map<EntryId, Bool>,
 ) -> Bool {
+  proved require is_sound(store), are_right(known, store, source)
+  claim result == is_made_from(store, start, source) and are_right(known, store, source)
+
   var waiting: List<EntryId> = [start]
   while waiting.pop() is some(id) {
+    invariant are_right(known, store, source)
+
     entry = store.get(id)
     if entry.earlier is some(earlier) and not known.has(earlier) {
       waiting.extend([id, earlier])
@@ -105,4 +112,10 @@ pub fn has_source(
   }
 
   known[start]
+}
+
+pub spec fn are_right(known: Map<EntryId, Bool>, store: Store, source: FileId) -> Bool {
+  require is_sound(store)
+
+  every id, answer in known { answer == is_made_from(store, id, source) }
 }
