@@ -6,9 +6,10 @@
 pub module
 
 import ./ancestry/entries { are_unused }
+import ./ancestry/freshness { Freshness }
 import ./ancestry/jobs { RunningJob, are_running, loose_pins, still_running }
 import ./ancestry/layout { EntryId, File, FileId }
-import ./ancestry/proofs/soundness { grew, is_sound, shrank }
+import ./ancestry/proofs/soundness { grew, has_deleted, has_same_files, is_sound, shrank }
 import ./ancestry/proofs/view { view }
 import ./ancestry/redo
 import ./ancestry/roster { Roster }
@@ -367,14 +368,50 @@ pub fn FileSystem.remove(edit self, name: Str) fails Problem { @delete(@find(nam
 // Removes a file and all that `made_from` lists, and returns their names, sorted. As with `remove`,
 // one keeps its records while a remaining file or a running job descends from it.
 pub fn FileSystem.withdraw(edit self, name: Str) -> List<Text> fails Problem {
+  claim if (old self).is_present(name) {
+    succeeds and result.is_sorted()
+  } else {
+    fails :missing(_)
+  }
+
+  claim if succeeds {
+    every other: Text {
+      result.has(other) == (other == name or (old self).is_result_of(other, name))
+    }
+  }
+
+  // The files that it names are gone, and each other is still there, as stale or fresh as it was.
+  claim if succeeds {
+    every other in result { not @is_present(other) }
+  }
+
+  claim if succeeds {
+    every other, id in old @directory {
+      (any each in result { (old @directory).get(each) == id })
+        or @freshness_of(other) == (old self).freshness_of(other)
+    }
+  } by {
+    soundness.latest_write(@store, id)
+  }
+
   withdrawn = (@made_from(name) + [Text(name)]).sorted()
+  prove every each in withdrawn { @is_present(each) }
   ids = withdrawn.map(each => @find(each))
-  for id in ids { @delete(id) }
+  prove ids.size == withdrawn.size
+    and every at, each in withdrawn { @directory.get(each) == ids[at] }
+  for done, id in ids {
+    invariant shrank(old @store, @store) and has_deleted(old @store, @store, ids[..done])
+    invariant keeps_names(old @directory, @directory, @store)
+
+    @delete(id)
+  }
+
   withdrawn
 }
 
 fn FileSystem.delete(edit self, id: FileId) {
   claim shrank(old @store, @store)
+  claim has_deleted(old @store, @store, [id]) and keeps_names(old @directory, @directory, @store)
 
   var file = @store.get(id)
   write = file.latest.take() else return
@@ -382,12 +419,24 @@ fn FileSystem.delete(edit self, id: FileId) {
   @store.put(id, file)
   proof soundness.changing_file(old @store, @store, id)
   proof still_running(@running, old @store, @store)
+  prove has_deleted(old @store, @store, [id])
   @let_go(write)
+}
+
+// Each name leads where it did, except that a deleted file's may have been dropped.
+spec fn keeps_names(before: Map<Text, FileId>, after: Map<Text, FileId>, store: Store) -> Bool {
+  every name: Text {
+    after.get(name) == before.get(name)
+      or (not after.has(name)
+        and before.get(name) is some(id)
+        and view(store).nodes[Int(id)].latest == 0)
+  }
 }
 
 fn FileSystem.let_go(edit self, write: EntryId) {
   proved require loose_pins(@running, @store, u32(write)) >= 1
   claim shrank(old @store, @store)
+  claim has_same_files(old @store, @store) and keeps_names(old @directory, @directory, @store)
 
   var forgotten = List<FileId>()
   entries.unpin(edit @store, write, edit forgotten)
@@ -399,14 +448,18 @@ fn FileSystem.let_go(edit self, write: EntryId) {
 fn FileSystem.forget(edit self, ids: [FileId]) {
   proved require are_unused(@store, ids)
   claim shrank(old @store, @store)
+  claim has_same_files(old @store, @store) and keeps_names(old @directory, @directory, @store)
 
   for id in ids {
     invariant shrank(old @store, @store)
       and are_running(@running, @store)
       and are_unused(@store, ids)
+    invariant has_same_files(old @store, @store) and keeps_names(old @directory, @directory, @store)
 
     spec before = @store
+    proof soundness.latest_write(@store, id)
     stored_name = @store.get(id).name
+    prove view(@store).nodes[Int(id)].latest == 0
     name = names.text(@store, stored_name)
     if @directory.get(name) == id { @directory.swap_remove(name) }
     names.remove(edit @store, stored_name)
@@ -415,6 +468,7 @@ fn FileSystem.forget(edit self, ids: [FileId]) {
     @store.remove(id)
     proof soundness.changing_file(unnamed, @store, id)
     proof still_running(@running, before, @store)
+    prove has_same_files(before, @store)
     @recorded_files -= 1
     for job in @roster.jobs(id) { @running[job].forget_output(id) }
     @roster.forget(id)
@@ -467,6 +521,12 @@ spec fn FileSystem.write_named(self, name: Str) -> EntryId? {
 }
 
 spec fn FileSystem.is_present(self, name: Str) -> Bool { @write_named(name) is not none }
+
+// The mark that `is_stale` goes by, or none if no present file has the name.
+spec fn FileSystem.freshness_of(self, name: Str) -> Freshness? {
+  write = @write_named(name) else return none
+  view(@store).marks[Int(write)].freshness
+}
 
 // A present file has another among its sources.
 spec fn FileSystem.is_result_of(self, name: Str, sample: Str) -> Bool {

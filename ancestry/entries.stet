@@ -5,7 +5,9 @@ import ../storage/records { Store, no_memo }
 import ./layout { Entry, EntryId, FileId, Neighbors }
 import ./proofs/links
 import ./proofs/lists { joined, left }
-import ./proofs/soundness { can_add, grew, has_same_pins, is_sound, shrank, spare_pins }
+import ./proofs/soundness {
+  can_add, grew, has_same_files, has_same_pins, is_sound, shrank, spare_pins,
+}
 import ./proofs/view { Mark, View, address, entry_node, sibling_of, view, watcher_of }
 import ./staleness
 
@@ -119,6 +121,7 @@ pub spec fn are_unused(store: Store, files: [FileId]) -> Bool {
 pub fn unpin(edit store: Store, id: EntryId, edit forgotten: List<FileId>) {
   proved require is_sound(store), spare_pins(store, u32(id)) >= 1, are_unused(store, forgotten)
   claim shrank(old store, store) and are_unused(store, forgotten)
+  claim has_same_files(old store, store)
   claim every other: u32 {
     spare_pins(store, other) == spare_pins(old store, other) - Int(other == u32(id))
   }
@@ -129,6 +132,7 @@ pub fn unpin(edit store: Store, id: EntryId, edit forgotten: List<FileId>) {
   var unneeded: List<EntryId> = [id]
   while unneeded.pop() is some(next) {
     invariant shrank(old store, store) and are_unused(store, forgotten)
+    invariant has_same_files(old store, store)
     invariant every other in unneeded { is_unneeded(store, other) }
 
     entry = store.get(next)
@@ -156,6 +160,7 @@ spec fn is_unneeded(store: Store, id: EntryId) -> Bool {
 fn remove(edit store: Store, id: EntryId, entry: Entry) {
   proved require is_sound(store), store.find(id) == entry, is_unneeded(store, id)
   claim shrank(old store, store) and has_same_pins(old store, store)
+  claim has_same_files(old store, store)
   claim every other: EntryId {
     if is_unneeded(old store, other) { is_unneeded(store, other) }
   }

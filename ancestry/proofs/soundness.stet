@@ -35,6 +35,26 @@ pub spec fn shrank(before: Store, after: Store) -> Bool {
   is_sound(after) and has_shrunk(view(before).nodes, view(after).nodes)
 }
 
+// No file has been written or deleted, and no entry that's left has become stale or fresh.
+pub spec fn has_same_files(before: Store, after: Store) -> Bool {
+  (was, now) = (view(before), view(after))
+  every id: u32 {
+    now.nodes[id].latest == was.nodes[id].latest
+      and if now.nodes[id].is_entry() { now.marks[id] == was.marks[id] }
+  }
+}
+
+// The same, except that these files have been deleted.
+pub spec fn has_deleted(before: Store, after: Store, files: [FileId]) -> Bool {
+  (was, now) = (view(before), view(after))
+  (every id: FileId {
+    now.nodes[Int(id)].latest == if files.has(id) { 0 } else { was.nodes[Int(id)].latest }
+  })
+    and every id: u32 {
+      if now.nodes[id].is_entry() { now.marks[id] == was.marks[id] }
+    }
+}
+
 pub spec fn has_same_pins(before: Store, after: Store) -> Bool {
   every id: u32 { spare_pins(after, id) == spare_pins(before, id) }
 }
