@@ -40,6 +40,8 @@ demo/main.stet is a longer story. Build it with `stet build demo/main.stet -o tm
 | `append(job, name, bytes)`, `write_at(job, name, offset, bytes)` | Add to a file or overwrite part of it, creating it if need be. It keeps its sources, and gains the job's. |
 | `rename(from, to)`, `remove(name)` | Ancestry follows a renamed file, and leads through a deleted one. A file that takes another's name replaces it, and has its generations numbered on from that one's. |
 | `sources(name)` | Where a result came from, nearest first: each source's name and generation, the job that read it, and whether it has since been changed or deleted. |
+| `made_from(name)` | What was made from a file: the other present files, sorted by name, that have any generation of it among their sources, direct or indirect, stale or not. |
+| `withdraw(name)` | Removes a file and all that `made_from` lists, and returns their names, sorted. It works on a full disk. |
 | `is_stale(name)` | Whether some source, direct or indirect, has changed since it was read. A file that's corrected as below isn't made stale by that correction. |
 | `needs_redoing()` | Every stale file, each after the stale files that it was made from. Where files feed each other in a circle, each comes after those whose present contents it was made from. |
 | `names()`, `details(name)`, `usage()` | The files, one's size and generation, and how many blocks and records are in use. |
@@ -89,6 +91,42 @@ Calls alone can't show what was meant in these cases:
 | Using one scratch name for every sample makes the earlier samples' results stale, even if the file is removed in between. | Give each sample's scratch file its own name. It can still be removed afterwards. |
 | A result that's stored inside its own source isn't made stale by rows that are appended later, or by a job that reads the file and corrects it. | Save the result in a file of its own. |
 
+## Withdrawing a sample
+When a sample proves to be contaminated, `withdraw` removes its measurements and every result that was made from them. That can't be undone, so ask `made_from` first.
+
+```stet
+import cave/lineage { FileSystem }
+
+fn main() {
+  var files = FileSystem.new()
+  entry = files.start("data entry")
+  files.save(entry, "calibration", "1.00")
+  files.save(entry, "counts", "17")
+  files.finish(entry)
+
+  dating = files.start("u-th date")
+  _ = files.read(dating, "calibration")
+  _ = files.read(dating, "counts")
+  files.save(dating, "ages", "236 ka")
+  files.finish(dating)
+
+  Console.print(files.made_from("counts").join(", "))  // Prints "ages".
+  Console.print(files.withdraw("counts").join(", "))  // Prints "ages, counts".
+  Console.print(files.names().join(", "))  // Prints "calibration".
+}
+```
+
+The withdrawn files' blocks and records are freed, an image doesn't mention them, and a new "counts" starts at generation 1. Every other file keeps its bytes, and is as stale or as fresh as it was.
+
+Ancestry is never broken, though, so in two cases a withdrawn file stays as a deleted source. Its contents are gone, but it holds its name, so a new file under that name carries on its generations and counts as a change to it.
+
+| Case | What's kept | To be rid of it |
+|-|-|-|
+| A file that stays was made from a withdrawn result, before anything from the sample reached that result. | The result's name and earlier ancestry, in images too, but nothing of the sample. | Remove or redo the file that stays. |
+| A running job has read a withdrawn file. | The records of what it read, even the sample's. An image leaves them out, unless the job writes again. What it writes then isn't withdrawn or made stale, and lists them as deleted sources. | Finish the job, preferably before you withdraw. |
+
+Both calls follow the file and not its name. If the sample was corrected by renaming a draft over it, or by removing it and saving another, the other results of the old file aren't listed or withdrawn. They're stale, so `needs_redoing` lists them.
+
 ## How it works
 - storage/ has the disk, the tree of blocks that holds a file's bytes, and the 64-byte records. The index of names, the notes of what each block and slot holds, and the running jobs with their roster are ordinary memory.
 - ancestry/ has the records' meaning. Start with layout.stet. A job's reads are stored once, however many files it writes. Staleness is marked when a file changes, and records are freed when their last descendant goes.
@@ -97,6 +135,8 @@ Calls alone can't show what was meant in these cases:
 
 ## Speed
 bench/main.stet builds a million files in each of several awkward shapes. On one core it takes about 1.5 µs to run a job that reads one small file and writes another, and about a second to list a million sources or to order a million stale files. A million such files take about 1 GB. Their image is about 60 MB, and it takes 3 to 5 s to take it and open it. Each of those calls briefly needs memory for two more copies of the files' contents. Taking an image also glances at each deleted file that's kept only for a running job.
+
+`made_from` and `withdraw` go once through the ancestry of every file on the disk, however few they find. Listing a million results takes about a second, and withdrawing them about two.
 
 `is_stale` takes constant time. A write searches for a loop only if it adds sources to a generation that has been read. That's slow only when the job has a large ancestry that the file's recent writers don't share, and the generation has many descendants or writes, or was read by a job that went on to read many more files. For example, once a summary has read 20,000 results, one job that reads a new measurement for each and appends to it takes about 10 s, and twice as many take four times as long. Using one job for each result avoids that, and so does `save`.
 
@@ -116,10 +156,16 @@ The proofs cover any series of calls, by any number of jobs, on the bytes that a
 | 9. Damage | An image that's cut short, added to or altered in any one byte is refused as bad, and so are bytes whose header doesn't say format 1. | That an undamaged image opens. |
 | 10. Forgery | Whatever bytes are opened, the file system has no loop and no missing source, and its marks of staleness follow from the image's notes of what has changed. So all that's proved above holds of it. This rests on checks that `open` makes on every call. Decoding the bytes never panics. | That the rest of `open` never panics or hangs, and that it refuses notes that contradict each other, such as a file that's stale with no changed source. |
 
+Of withdrawing, it's proved that:
+- `made_from` lists another present file exactly when the given file is among its recorded sources, direct or indirect. `withdraw` returns just those names and the file's own. Both are sorted, and each call fails exactly when no present file has the name, so never for lack of room.
+- The files that those names lead to are gone afterwards. Every other file is still there, as stale or as fresh as it was.
+
+It's only tested that no name is listed twice, that the other files keep their bytes, and that nothing is left of the withdrawn ones.
+
 Two more things are proved of the storage:
 - A record reads back as it was stored, whatever is done to other records or to any file's contents. Putting a long name together from its records is only tested.
 - The room that a write or a rename checks for is enough for all that follows, so it never finds the disk full halfway through.
 
 Some things are checked on every call, and panic if they're false. The proofs rely on these checks: that a record is of the kind that's asked for and hasn't been freed, and that a file's tree of blocks leads only to blocks of contents. Indexes and arithmetic that the compiler can't prove safe are checked at run time too.
 
-The tests compare generated histories with a plain version (tests/model.tests) after each step. They have three jobs running at once, partial reads, writes at offsets, finished jobs, long names, disks that keep filling, and reopening between any two calls. That covers the bytes, each listed source, the generations, staleness, the order of redoing and the number of records. tests/redo.tests corrects generated pipelines in each way and redoes them in the order given, tests/full_disk.tests tries writes and renames just below and at the room that they need, tests/forged.tests opens images that were edited and given a new checksum, tests/images.tests opens one that's kept in format 1, test/two_runs.sh runs demo/keep.stet, and test/large.sh runs the benchmark's checks on 300,000 files.
+The tests compare generated histories with a plain version (tests/model.tests) after each step. They have three jobs running at once, partial reads, writes at offsets, finished jobs, long names, withdrawals, disks that keep filling, and reopening between any two calls. That covers the bytes, each listed source, what was made from each file, the generations, staleness, the order of redoing and the number of records. tests/redo.tests corrects generated pipelines in each way and redoes them in the order given, tests/full_disk.tests tries writes and renames just below and at the room that they need, tests/forged.tests opens images that were edited and given a new checksum, tests/images.tests opens one that's kept in format 1, test/two_runs.sh runs demo/keep.stet, and test/large.sh runs the benchmark's checks on 300,000 files.
