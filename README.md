@@ -141,26 +141,30 @@ bench/main.stet builds a million files in each of several awkward shapes. On one
 `is_stale` takes constant time. A write searches for a loop only if it adds sources to a generation that has been read. That's slow only when the job has a large ancestry that the file's recent writers don't share, and the generation has many descendants or writes, or was read by a job that went on to read many more files. For example, once a summary has read 20,000 results, one job that reads a new measurement for each and appends to it takes about 10 s, and twice as many take four times as long. Using one job for each result avoids that, and so does `save`.
 
 ## What's proved, and what's tested
-The proofs cover any series of calls, by any number of jobs, on the bytes that are really on the disk. They're about calls that end. That no call panics or runs for ever is only tested. The numbers are those of the rules in NOTES.md.
+The proofs cover any series of calls, by any number of jobs, on the bytes that are really on the disk. They're about calls that end. That no call panics or runs for ever is only tested.
+
+The proofs go by the sources that are *recorded*. That those are all of a file's real sources (rule 1) is only partly proved, and that each name leads to the right file is only tested. So it isn't proved that every result of a changed calibration is called stale, or that every result of a sample is withdrawn.
+
+The numbers are those of the rules in NOTES.md.
 
 | Rule | Proved | Only tested |
 |-|-|-|
-| 1. Exact ancestry | Reading any part of a file, even no bytes, is noted by the job. Recording a write stores an entry for each read in the job's notes and no other, and links the file to them. | That each job's notes last until it finishes and are kept apart from other jobs', that those reads also reach the job's later writes, that `save` drops the old sources, and the list that `sources` makes. |
+| 1. Exact ancestry | A job notes each file that it reads, even if it reads no bytes. Recording a write adds each read that its job has noted to the file's sources, and no other. | That each job's notes last until it finishes and are kept apart from other jobs', that those reads also reach the job's later writes, that `append` and `write_at` keep a file's old sources and `save` drops them, and the list that `sources` makes. |
 | 2. No loop | No generation of a file is among its own recorded sources, however indirect. | That a new generation starts only when it has to. |
-| 3. Staleness | `is_stale` is true exactly when a recorded source, direct or indirect, has had a change counted since it was read. For a file that was updated in place, it goes by two notes: each read's, of which file has taken its source's name, and each write's, of whether the update has been overtaken. | Which calls count as a change, both notes, and `needs_redoing`. So it's only tested that a corrected source is fresh, and that a replaced source's other results are stale. |
-| 4. Renaming | No call changes what a kept read or write was made from. A rename to a name that no file holds, not even a deleted one that's remembered, makes nothing stale or fresh. | The rest of a rename onto another file, such as that `sources` lists the same reads after it, the generation numbers that are shown after any rename, and that each name leads to the right file. |
+| 3. Staleness | `is_stale` is true exactly when a recorded source, direct or indirect, has had a change counted since it was read, unless the rules for updates in place overrule that. | Which calls count as a change, that those rules overrule it only when they should, and `needs_redoing`. So it's only tested that a corrected source is fresh, and that a replaced source's other results are stale. |
+| 4. Renaming | No call changes what a kept read or write was made from. A rename to a name that no file holds, not even a deleted one that's remembered, makes nothing stale or fresh. | The rest of a rename onto another file, such as that `sources` lists the same reads after it, and the generation numbers that are shown after any rename. |
 | 5. Deleted sources | A source's file record and entries are kept while any file or running job descends from them. | That its name is kept too, that it's never mistaken for a later file of that name, and that the records go with the last descendant. |
 | 6. Repeated reads | No read adds a record by itself. If a job reads a file again, with only its own reads in between, that changes neither the disk nor the job. | That it's still a repeat after other calls that leave the file alone, and the exact number of records after each call. |
 | 7. Bytes and refusals | A call that's refused changes nothing. | That a file gives back its bytes, and that a call is refused only when it doesn't fit. |
-| 8. Images | An image's bytes read back as the lists of files and entries that were put in it. | That those lists say all that matters, and so that the opened file system carries on as the original would. Also the image's size, what it leaves out, the capacity that it needs and the time that it takes. |
+| 8. Images | An image's bytes read back as the lists of files and entries that were put in it. | That those lists say all that matters, and that `open` copies them faithfully. So it's only tested that the opened file system has the same files, sources and stale results, and carries on as the original would. Also the image's size, what it leaves out, the capacity that it needs and the time that it takes. |
 | 9. Damage | An image that's cut short, added to or altered in any one byte is refused as bad, and so are bytes whose header doesn't say format 1. | That an undamaged image opens. |
-| 10. Forgery | Whatever bytes are opened, the file system has no loop and no missing source, and its marks of staleness follow from the image's notes of what has changed. So all that's proved above holds of it. This rests on checks that `open` makes on every call. Decoding the bytes never panics. | That the rest of `open` never panics or hangs, and that it refuses notes that contradict each other, such as a file that's stale with no changed source. |
+| 10. Forgery | Whatever bytes are opened, the file system has no loop and no missing source, and all else that's proved here holds of it. This rests on checks that `open` makes on every call. Decoding the bytes never panics. | That the rest of `open` never panics or hangs, and that it refuses an image that contradicts itself, such as one with a stale file that has no changed source. |
 
 Of withdrawing, it's proved that:
 - `made_from` lists another present file exactly when the given file is among its recorded sources, direct or indirect. `withdraw` returns just those names and the file's own. Both are sorted, and each call fails exactly when no present file has the name, so never for lack of room.
-- The files that those names lead to are gone afterwards. Every other file is still there, as stale or as fresh as it was.
+- Afterwards no present file has any of those names. Every other file is still there, as stale or as fresh as it was.
 
-It's only tested that no name is listed twice, that the other files keep their bytes, and that nothing is left of the withdrawn ones.
+It's only tested that the withdrawn files' blocks and records are freed and that an image doesn't mention them, apart from the two cases under "Withdrawing a sample". It's also only tested that no name is listed twice, and that the other files keep their bytes.
 
 Two more things are proved of the storage:
 - A record reads back as it was stored, whatever is done to other records or to any file's contents. Putting a long name together from its records is only tested.
