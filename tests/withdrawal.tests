@@ -84,6 +84,66 @@ test "a different file that once had the name doesn't count" {
   expect files.made_from("counts") == ["check"]
 }
 
+// A job reads counts and saves a draft, which is renamed to counts.
+fn correct(edit files: FileSystem) {
+  run(edit files, "correct", ["counts"], "draft", "18")
+  files.rename("draft", "counts")
+}
+
+fn expect_nothing_of_counts(files: FileSystem) {
+  image = files.image()
+  for text in ["counts", "ages", "reduce"] { expect not image.contains(text) }
+
+  var later = copy files
+  measure(edit later, "counts", "20")
+  expect later.details("counts").generation == 1
+}
+
+test "a sample that was corrected by a draft takes its old results with it" {
+  var files = cave()
+  correct(edit files)
+  expect files.made_from("counts") == ["ages", "ratio"]
+  expect files.withdraw("counts") == ["ages", "counts", "ratio"]
+  expect files.names() == ["calibration", "dose", "quartz"] and files.usage().recorded_files == 3
+  expect_nothing_of_counts(files)
+}
+
+test "a sample is followed back through two corrections, a rename and an image" {
+  var files = cave()
+  correct(edit files)
+  derive(edit files, "check", ["counts"])
+  job = files.start("recount")
+  _ = files.read(job, "counts")
+  files.remove("counts")
+  files.save(job, "counts", "19")
+  files.finish(job)
+  files.rename("counts", "archive/counts")
+  files = FileSystem.open(files.image())
+
+  expect files.made_from("counts") fails :missing("counts")
+  expect files.withdraw("counts") fails :missing("counts")
+  expect files.made_from("archive/counts") == ["ages", "check", "ratio"]
+  expect files.withdraw("archive/counts") == ["ages", "archive/counts", "check", "ratio"]
+  expect files.usage().recorded_files == 3
+}
+
+test "a draft whose job didn't read the old file is a different file" {
+  var files = cave()
+  measure(edit files, "draft", "18")
+  files.rename("draft", "counts")
+  expect files.made_from("counts").is_empty()
+  expect files.withdraw("counts") == ["counts"]
+  expect files.needs_redoing() == ["ratio", "ages"]
+}
+
+test "a draft whose job didn't read the old file's last contents is a different file" {
+  var files = cave()
+  run(edit files, "correct", ["counts"], "draft", "18")
+  measure(edit files, "counts", "19")
+  files.rename("draft", "counts")
+  expect files.made_from("counts").is_empty()
+}
+
 test "withdrawing works on a full disk, and frees every block" {
   var files = cave(20)
   job = files.start("fill")
