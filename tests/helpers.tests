@@ -48,9 +48,16 @@ pub fn dated_cave() -> FileSystem {
 pub fn expect_clean_withdrawal(files: FileSystem, sample: Str) {
   var before = copy files, after = copy files
   withdrawn = after.withdraw(sample)
-  expect withdrawn == files.names().filter(name => {
-    name == sample or files.sources(name).any(it => it.name == sample and not it.is_deleted)
-  })
+  made = files.made_from(sample)
+  expect withdrawn == files.names().filter(name => name == sample or made.has(name))
+  for name in files.names().filter(name => name != sample) {
+    sources = files.sources(name)
+    has_sample = sources.any(it => it.name == sample and not it.is_deleted)
+
+    // `sources` doesn't say which file replaced a deleted one, so that's left to the plain version.
+    has_replaced = sources.any(it => it.is_deleted and it.has_changed)
+    expect made.has(name) == has_sample or (made.has(name) and has_replaced)
+  }
 
   expect after.names() == files.names().filter(name => not withdrawn.has(name))
   for name in after.names() {

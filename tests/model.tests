@@ -240,12 +240,29 @@ pub fn Model.inputs_of(self, at: Int) -> Set<Int> {
   found
 }
 
+// A file, each that it replaced by an update in place that a present file descends from, and so on.
+fn Model.one_with(self, at: Int) -> Set<Int> {
+  writes = @ancestors(@files.flat_map(file => file.writes)).keys().map(write => @writes[write])
+  var found = Set.of([at]), done = 0
+  while done < found.size {
+    heir = found.key_at(done)
+    for read in writes.filter(write => write.file == heir).flat_map(write => write.reads) {
+      if @update_start(@reads[read], heir) is not none { found.add(@reads[read].file) }
+    }
+
+    done += 1
+  }
+
+  found
+}
+
 // The names of the other present files that have this one among their sources.
 pub fn Model.made_from(self, at: Int) -> List<Text> {
+  sample = @one_with(at)
   var made = List<Text>()
   for other, file in @files {
     reads = @ancestors(file.writes).keys().flat_map(write => @writes[write].reads)
-    if other != at and reads.any(read => @reads[read].file == at) { made.push(file.name) }
+    if other != at and reads.any(read => sample.has(@reads[read].file)) { made.push(file.name) }
   }
 
   made.sorted()

@@ -1,5 +1,6 @@
 // Finding what was made from a sample, and withdrawing it all.
 import lineage { Capacity, FileSystem }
+import random
 import ./helpers { derive, extend, measure, run, source_names }
 
 // calibration and counts -> ratio -> ages
@@ -142,6 +143,104 @@ test "a draft whose job didn't read the old file's last contents is a different 
   measure(edit files, "counts", "19")
   files.rename("draft", "counts")
   expect files.made_from("counts").is_empty()
+}
+
+test "a correction counts for as long as a present file descends from it" {
+  var files = cave()
+  correct(edit files)
+  derive(edit files, "check", ["counts"])
+  measure(edit files, "counts", "19")
+  expect files.made_from("counts") == ["ages", "check", "ratio"]
+  _ = files.read(files.start("slow"), "check")
+  files.remove("check")
+  expect files.made_from("counts").is_empty()
+}
+
+test "each of a job's corrections counts, though all but the first are stale" {
+  var files = cave()
+  job = files.start("correct both")
+  for name in ["quartz", "counts"] {
+    files.save(job, "draft", files.read(job, name))
+    files.rename("draft", name)
+  }
+
+  if each(false, true) { files = FileSystem.open(files.image()) }
+  expect files.is_stale("counts") and files.made_from("counts") == ["ages", "ratio"]
+}
+
+test "a job that first writes a file after it took its source's name hasn't corrected that" {
+  var files = cave()
+  late = files.start("late")
+  for name in ["counts", "quartz"] { _ = files.read(late, name) }
+  if each(false, true) { files.save(late, "scratch", "its reads are now on the disk") }
+  measure(edit files, "draft", "18")
+  files.rename("draft", "counts")
+  files.save(late, "counts", "19")
+  expect files.made_from("counts").is_empty()
+
+  // It's in time for the next name that the file takes.
+  files.rename("counts", "quartz")
+  if each(false, true) { files = FileSystem.open(files.image()) }
+  expect not files.made_from("quartz").has("ratio") and files.made_from("quartz").has("dose")
+}
+
+test "a file that takes over a removed correction's record doesn't count as the sample" {
+  var files = cave()
+  job = files.start("correct")
+  files.save(job, "draft", files.read(job, "counts"))
+  files.rename("draft", "counts")
+  files.remove("counts")
+
+  // Each of these may get the address that was freed.
+  others = List.filled_by(4, n => "other {n}")
+  for name in others {
+    measure(edit files, name, "1")
+    files.save(job, name, "2")
+  }
+
+  if each(false, true) { files = FileSystem.open(files.image()) }
+  expect others.all(name => files.made_from(name).is_empty())
+}
+
+type Correction = straight | by_draft | by_early_draft | by_removing
+
+fn Correction.make(self, edit files: FileSystem, name: Str, bytes: Str) {
+  job = files.start("correct")
+  if self is :by_early_draft { files.save(job, "draft", "") }
+  _ = files.read(job, name)
+  if self is :by_draft { files.save(job, "draft", bytes) }
+  if self is :by_draft | :by_early_draft { files.rename("draft", name) }
+  if self is :by_removing { files.remove(name) }
+  if self is not :by_draft { files.save(job, name, bytes) }
+  files.finish(job)
+}
+
+test "how files were corrected makes no difference to what's withdrawn" (seed: Int) {
+  var rng = random.new(seed), files = cave(), saved_straight = cave()
+  for step in 0..20 {
+    names = files.names()
+    (name, other) = (names[rng.below(names.size)], names[rng.below(names.size)])
+    match rng.below(6) {
+      0..=2 => {
+        Correction.all[rng.below(4)].make(edit files, name, "correction {step}")
+        Correction.straight.make(edit saved_straight, name, "correction {step}")
+      }
+      3 => {
+        run(edit files, "derive", [name, other], "result {step}", "1")
+        run(edit saved_straight, "derive", [name, other], "result {step}", "1")
+      }
+      4 => {
+        files.rename(name, "moved {step}")
+        saved_straight.rename(name, "moved {step}")
+      }
+      else => files = FileSystem.open(files.image())
+    }
+  }
+
+  for name in files.names() {
+    var after = copy files, expected = copy saved_straight
+    expect after.withdraw(name) == expected.withdraw(name)
+  }
 }
 
 test "withdrawing works on a full disk, and frees every block" {
