@@ -3,6 +3,7 @@
 ## Open questions about the spec
 - **Should a withdrawn result vanish even if a file that stays was made from it?** Say a report is made from "dose", and only afterwards is something from the sample appended to dose. Withdrawing the sample removes dose and not the report. The ticket asks that nothing of dose be left, but rules 1 and 5 need it as the report's source. We keep the rules, so dose stays as a deleted source: an image names it, and a new "dose" doesn't start at generation 1. The other way would be to withdraw the report too.
 - **Should withdrawing stop a running job that has read one of the files?** We say no. The job may still write, and by rule 1 what it writes has to name what it read, so those records stay, even the sample's. What it then writes isn't withdrawn, and the withdrawal doesn't make it stale. The other ways would be to finish the job, or to refuse the withdrawal.
+- **In an image from before corrections were followed, should a job that came too late count as correcting?** Say a job reads counts, another's file takes that name, and only then does the first job write it. That's no correction, but those older images record it just as they do a stale one. We take it for one, so `made_from` also lists the old file's results. The other way would leave the results of some real corrections behind.
 
 ## What must always hold
 1. A result's ancestry names exactly the files that were read on the way to it.
@@ -45,7 +46,9 @@
 - A write or a rename needs room for its new records before it frees any that it replaces, so it can be refused on a disk that would just have fitted afterwards. It can reuse the blocks of contents that it cuts off, and a rename can reuse the records of the file's old name.
 
 ## Withdrawing
-- `made_from` lists another present file exactly when the given file is among its sources, direct or indirect, stale or not. Any generation counts, under any name that the file has had. A different file that once had its name doesn't, even one that it replaced as a correction.
+- `made_from` lists another present file exactly when the given file is among its sources, direct or indirect, stale or not. Any generation counts, under any name that the file has had.
+- A file counts as one with each file that it replaced by an update in place, and so on backward, even if that update is stale. Any other file that once had its name is a different file.
+- That takes a write to the new file, in some present file's ancestry, by a job that had read the old file's last contents. A job that first writes the new file after it has taken the name is too late.
 - `withdraw` removes just the file and those that are listed. Every other file keeps its bytes and its sources, and is as stale or as fresh as it was.
 - The withdrawn files' blocks and records are freed, an image doesn't mention them, and a new file under one of their names starts at generation 1.
 - The exception is one that a remaining file or a running job still descends from. It's then a deleted source like any other: it loses its contents, but holds its name and keeps the records that they descend from, until the last of them goes.

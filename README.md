@@ -125,7 +125,13 @@ Ancestry is never broken, though, so in two cases a withdrawn file stays as a de
 | A file that stays was made from a withdrawn result, before anything from the sample reached that result. | The result's name and earlier ancestry, in images too, but nothing of the sample. | Remove or redo the file that stays. |
 | A running job has read a withdrawn file. | The records of what it read, even the sample's. An image leaves them out, unless the job writes again. What it writes then isn't withdrawn or made stale, and lists them as deleted sources. | Finish the job, preferably before you withdraw. |
 
-Both calls follow the file and not its name. If the sample was corrected by renaming a draft over it, or by removing it and saving another, the other results of the old file aren't listed or withdrawn. They're stale, so `needs_redoing` lists them.
+Both calls follow the file and not its name. They treat it as one with each file that it replaced by an update in place, and so on backward, however it's been renamed since. So a sample that was corrected by renaming a draft over it, or by removing it and saving another, takes the old file's results with it. That has limits:
+- The correcting job must have read the old file's last contents. Reading a copy of them, or an earlier version, isn't enough.
+- That job must have written the new file by the time that it took the name, and at some time after the read.
+- The correction must still be in some present file's ancestry. It's forgotten if the sample is then saved by a job that hasn't read it, unless a present file was made from the corrected contents.
+- Any other file that once had the name is a different file.
+
+Beyond those limits the old file's results aren't listed or withdrawn. If another file took its name they're stale, so `needs_redoing` lists them.
 
 ## How it works
 - storage/ has the disk, the tree of blocks that holds a file's bytes, and the 64-byte records. The index of names, the notes of what each block and slot holds, and the running jobs with their roster are ordinary memory.

@@ -5,6 +5,7 @@
 
 pub module
 
+import ./ancestry/corrections
 import ./ancestry/entries { are_unused }
 import ./ancestry/freshness { Freshness }
 import ./ancestry/jobs { RunningJob, are_running, loose_pins, still_running }
@@ -235,7 +236,7 @@ fn FileSystem.set_contents(edit self, id: FileId, contents: Contents) {
 }
 
 fn FileSystem.note_output(edit self, job: Job, id: FileId) {
-  @running[job.number].note_output(id)
+  @running[job.number].note_output(edit @store, id)
   @roster.note_use(job.number, id)
 }
 
@@ -497,7 +498,8 @@ pub fn FileSystem.sources(self, name: Str) -> List<Source> fails Problem {
 }
 
 // What was made from a file: the names, sorted, of the other files that have any generation of it
-// among their sources, direct or indirect.
+// among their sources, direct or indirect. It counts as one with each file that it replaced by an
+// update in place, and so on backward, so long as a present file descends from that update.
 pub fn FileSystem.made_from(self, name: Str) -> List<Text> fails Problem {
   claim if @is_present(name) { succeeds and result.is_sorted() } else { fails :missing(_) }
   claim if succeeds {
@@ -505,13 +507,19 @@ pub fn FileSystem.made_from(self, name: Str) -> List<Text> fails Problem {
   }
 
   source = @find(name)
+  sample = @one_with(source)
   var made = List<Text>(), known = Map<EntryId, Bool>()
   for other, id in @directory {
     write = @store.get(id).latest else continue
-    if id != source and sources.has_source(@store, write, source, edit known) { made.push(other) }
+    if id != source and sources.has_source(@store, write, sample, edit known) { made.push(other) }
   }
 
   made.sorted()
+}
+
+// A file, and those that count as one with it.
+fn FileSystem.one_with(self, id: FileId) -> Set<FileId> {
+  corrections.one_with(@store, id, @directory.filter_map((_, file) => @store.get(file).latest))
 }
 
 // The last write to the file that has a name, unless it's a deleted one.
@@ -533,7 +541,7 @@ spec fn FileSystem.is_result_of(self, name: Str, sample: Str) -> Bool {
   @write_named(name) is some(write)
     and @directory.get(sample) is some(source)
     and @directory.get(name) != source
-    and rules.is_made_from(@store, write, source)
+    and rules.is_made_from(@store, write, @one_with(source))
 }
 
 // Whether any of a file's sources, direct or indirect, has changed since it was read. The one

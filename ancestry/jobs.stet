@@ -18,8 +18,14 @@ import ./staleness
 data Reading { file: FileId, write: EntryId, changes: u64 }
 
 // `expected_changes` is what the file's count of changes would be if no other job had changed it
-// since this one first read it. `heir` is the file that has taken its name, if any has.
-data Input { latest: Reading, expected_changes: u64, heir: FileId? = none }
+// since this one first read it. `heir` is the file that has taken its name, as in an Entry, and
+// `recorded` has the entries for the job's reads of it.
+data Input {
+  latest: Reading,
+  expected_changes: u64,
+  heir: FileId? = none,
+  recorded: List<EntryId> = [],
+}
 
 data Output {
   // The chain of writes that the job last added to, and the read that it linked there.
@@ -43,6 +49,9 @@ pub type RunningJob {
   // Each file that the job has read.
   inputs: Map<FileId, Input> = Map(),
   has_replaced_input: Bool = false,
+
+  // The inputs that have an heir, by the heir's address.
+  replaced_by: Map<FileId, List<FileId>> = Map(),
 
   // Each file that the job has written, for as long as that has a record.
   outputs: Map<FileId, Output> = Map(),
@@ -101,7 +110,21 @@ pub fn RunningJob.note_change(edit self, edit store: Store, id: FileId) {
   }
 }
 
-pub fn RunningJob.note_output(edit self, id: FileId) { _ = @outputs.get_or_insert(id, Output {}) }
+// A job's first write to a file comes too late to correct an input that the file has replaced, or
+// that an earlier file at its address has.
+pub fn RunningJob.note_output(edit self, edit store: Store, id: FileId) {
+  proved require is_sound(store)
+  claim is_sound(store) and store.room() == (old store).room()
+  claim view(store) == View { ..view(old store), marks: view(store).marks }
+
+  if @outputs.has(id) { return }
+  @outputs[id] = Output {}
+  for file in @replaced_by.swap_remove(id) else return {
+    edit input = @inputs[file]
+    input.heir = none
+    for read in input.recorded { staleness.drop_heir(edit store, read) }
+  }
+}
 
 // A file's record has been freed, so its address may go to another.
 pub fn RunningJob.forget_output(edit self, id: FileId) { @outputs.swap_remove(id) }
@@ -115,6 +138,7 @@ pub fn RunningJob.files(self) -> List<FileId> { @inputs.keys() + @outputs.keys()
 pub fn RunningJob.note_replaced(edit self, store: Store, id: FileId, heir: FileId) {
   edit input = @inputs.get(id) else return
   input.heir = heir
+  @replaced_by.get_or_insert(heir, []).push(id)
   if not @has_replaced_input and edit @outputs.get(heir) is some(output) {
     output.expected_changes = store.get(heir).changes
   }
@@ -267,7 +291,9 @@ fn RunningJob.record_reads(edit self, edit store: Store) {
 
     prove reading.fits(view(store).nodes)
     spec was = view(store)
-    @last_read = entries.add(edit store, entry, proof_only(reading.changes))
+    id = entries.add(edit store, entry, proof_only(reading.changes))
+    @last_read = id
+    @inputs[reading.file].recorded.push(id)
 
     // From here on it's the entry that keeps the write.
     entries.drop_pin(edit store, reading.write)

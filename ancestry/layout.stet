@@ -93,7 +93,8 @@ pub data Entry {
   watchers: Neighbors = Neighbors {},
 
   // For a read, the file that has taken this one's name, if nothing else has changed it since. The
-  // heir's record may since have been freed, so this is only ever compared.
+  // heir's record may since have been freed, so this is only ever compared. It's dropped if the job
+  // first writes that address afterwards, so any write to the heir from this read is a correction.
   heir: FileId? = none,
 
   // For a write, whether it or an earlier one in its chain was by a job that had read this file, or

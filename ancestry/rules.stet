@@ -63,18 +63,18 @@ pub proof fn has_no_loop(store: Store, trail: [EntryId]) {
   trail_never_returns(store, trail)
 }
 
-// Whether an entry is a read of this file, or descends from one. This goes through the whole
-// ancestry, and looks at no names or generations.
-pub spec fn is_made_from(store: Store, id: EntryId, source: FileId) -> Bool {
+// Whether an entry is a read of one of these files, or descends from one. This goes through the
+// whole ancestry, and looks at no names or generations.
+pub spec fn is_made_from(store: Store, id: EntryId, sample: Set<FileId>) -> Bool {
   require is_sound(store)
   decreases store.serial(id)
 
   prove has_its_links(view(store).nodes, u32(id))
 
   entry = store.find(id) else return false
-  (entry.kind is :read and entry.file == source)
-    or (entry.earlier is some(earlier) and is_made_from(store, earlier, source))
-    or (entry.origin is some(origin) and is_made_from(store, origin, source))
+  (entry.kind is :read and sample.has(entry.file))
+    or (entry.earlier is some(earlier) and is_made_from(store, earlier, sample))
+    or (entry.origin is some(origin) and is_made_from(store, origin, sample))
 }
 
 // A read's memo is how many times its file had changed when the job read it.

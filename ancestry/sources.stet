@@ -84,20 +84,20 @@ fn describe(store: Store, found: Found) -> Source {
 
 fn file_name(store: Store, entry: Entry) -> Text { names.text(store, store.get(entry.file).name) }
 
-// Whether an entry descends from a read of `source`. `known` keeps the answer for each entry on the
-// way, so asking about every file works out each entry just once.
+// Whether an entry descends from a read of any file in `sample`. `known` keeps the answer for each
+// entry on the way, so asking about every file works out each entry just once.
 pub fn has_source(
   store: Store,
   start: EntryId,
-  source: FileId,
+  sample: Set<FileId>,
   edit known: Map<EntryId, Bool>,
 ) -> Bool {
-  proved require is_sound(store), are_right(known, store, source)
-  claim result == is_made_from(store, start, source) and are_right(known, store, source)
+  proved require is_sound(store), are_right(known, store, sample)
+  claim result == is_made_from(store, start, sample) and are_right(known, store, sample)
 
   var waiting: List<EntryId> = [start]
   while waiting.pop() is some(id) {
-    invariant are_right(known, store, source)
+    invariant are_right(known, store, sample)
 
     entry = store.get(id)
     if entry.earlier is some(earlier) and not known.has(earlier) {
@@ -105,7 +105,7 @@ pub fn has_source(
     } else if entry.origin is some(origin) and not known.has(origin) {
       waiting.extend([id, origin])
     } else {
-      known[id] = (entry.kind is :read and entry.file == source)
+      known[id] = (entry.kind is :read and sample.has(entry.file))
         or (entry.earlier is some(earlier) and known[earlier])
         or (entry.origin is some(origin) and known[origin])
     }
@@ -114,8 +114,8 @@ pub fn has_source(
   known[start]
 }
 
-pub spec fn are_right(known: Map<EntryId, Bool>, store: Store, source: FileId) -> Bool {
+pub spec fn are_right(known: Map<EntryId, Bool>, store: Store, sample: Set<FileId>) -> Bool {
   require is_sound(store)
 
-  every id, answer in known { answer == is_made_from(store, id, source) }
+  every id, answer in known { answer == is_made_from(store, id, sample) }
 }

@@ -87,6 +87,19 @@ pub fn note_change(edit store: Store, id: FileId, heir: FileId? = none) {
   proof soundness.counting_change(old store, store, id)
 }
 
+// A read's job has come too late to update its heir in place, so the change spoils that as well.
+pub fn drop_heir(edit store: Store, read: EntryId) {
+  proved require is_sound(store)
+  claim is_sound(store) and store.room() == (old store).room()
+  claim view(store) == View { ..view(old store), marks: view(store).marks }
+
+  entry = store.get(read)
+  if entry.kind is :write or not entry.has_changed { return }
+  var work: List<(EntryId, Freshness)> = [(read, Freshness.of_change(entry.file, none))]
+  mark_changed(edit store, read, none)
+  spread(edit store, edit work)
+}
+
 fn mark_changed(edit store: Store, read: EntryId, heir: FileId?) {
   spec was = view(old store)
   spec at = Int(read)
