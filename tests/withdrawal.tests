@@ -286,25 +286,30 @@ test "a withdrawn result stays as a deleted source of what was made from it whil
   expect files.usage().recorded_files == 2
 }
 
-test "what a running job writes after a withdrawal still names the sample that it read" {
+test "withdrawing finishes the jobs that have read from the sample, and listing finishes none" {
   var files = cave()
-  job = files.start("slow")
-  counts = files.read(job, "counts")
-  expect files.withdraw("counts") == ["ages", "counts", "ratio"]
-  files.save(job, "late", counts)
-  files.finish(job)
-  expect files.sources("late").map(it => (it.name, it.is_deleted)) == [("counts", true)]
-  expect files.withdraw("late") == ["late"] and files.usage().recorded_files == 3
+  (a, b, c) = (files.start("A"), files.start("B"), files.start("C"))
+  _ = files.read(a, "ages")
+  _ = files.read(b, "calibration")
+  _ = files.read(c, "ratio")
+  files.remove("ratio")
+  expect files.made_from("counts") == ["ages"] and files.read(a, "quartz") == "67"
+
+  expect files.withdraw("counts") == ["ages", "counts"] and files.usage().recorded_files == 3
+  for job in [a, c] { expect files.save(job, "late", "236") fails :job_finished }
+  expect files.finish(a) fails :job_finished
+  files.save(b, "memo", "1")
+  expect not files.is_stale("memo")
+  expect_nothing_of_counts(files)
 }
 
-test "the records that only a running job kept are in no image, and go when it finishes" {
+test "a job is finished however it came by the sample, and its records go at once" {
   var files = cave()
   job = files.start("slow")
-  ages = files.read(job, "ages")
-  if each(false, true) { files.save(job, "draft", ages) }
+  bytes = files.read(job, each("counts", "ages"))
+  if each(false, true) { files.save(job, "scratch", bytes) }
+  if each(false, true) { correct(edit files) }
   _ = files.withdraw("counts")
-  expect files.names() == ["calibration", "dose", "quartz"] and files.usage().recorded_files == 6
-  expect not files.image().contains(each("counts", "ages", "draft", "slow"))
-  files.finish(job)
-  expect files.usage().recorded_files == 3
+  expect files.names() == ["calibration", "dose", "quartz"] and files.usage().recorded_files == 3
+  expect files.save(job, "late", bytes) fails :job_finished
 }
