@@ -122,6 +122,7 @@ fn Pair.take_step(edit self, step: Step) {
     }
     :withdraw(name) => if @model.find(name.text()) is some(at) {
       expect @real.withdraw(name.text()) == @model.withdraw(at)
+      @replace_finished_jobs()
     } else {
       expect @real.withdraw(name.text()) fails :missing(_)
     }
@@ -141,8 +142,13 @@ fn Pair.reopen(edit self) {
   expect FileSystem.open(image, needed).usage().free_blocks == 0
   if needed > 0 { expect FileSystem.open(image, needed - 1) fails :disk_full }
 
+  for (_, job) in @lanes { @model.jobs[job].is_running = false }
+  @replace_finished_jobs()
+}
+
+fn Pair.replace_finished_jobs(edit self) {
   for lane in 0..@lanes.size {
-    @model.jobs[@lanes[lane].1].is_running = false
+    if @model.jobs[@lanes[lane].1].is_running { continue }
     @finished = @lanes[lane].0
     @lanes[lane] = @start_job()
     expect @real.finish(@finished) fails :job_finished
@@ -336,6 +342,35 @@ test "withdrawing takes every result of a file, and harms no other" (seed: Int) 
   for step in either_day(seed) {
     pair.take_step(step)
     for name in pair.real.names() { expect_clean_withdrawal(pair.real, name) }
+  }
+}
+
+fn has_finished(edit files: FileSystem, job: Job) -> Bool {
+  files.finish(job) catch :job_finished { return true }
+  false
+}
+
+// This goes by what each job would have made if it had saved just before the withdrawal.
+test "withdrawing finishes each job that would write from the sample, and no clean one" (
+  seed: Int,
+) {
+  set_time_limit(120s)
+  var pair = Pair.new(FileSystem.new())
+  for step in either_day(seed) {
+    pair.take_step(step)
+    for name in pair.real.names() {
+      var after = copy pair.real
+      _ = after.withdraw(name)
+      for (job, _) in pair.lanes {
+        var sooner = copy pair.real
+        sooner.save(job, "late", "1")
+        was_finished = has_finished(edit after, job)
+        if not sooner.made_from(name).has("late") { expect not was_finished }
+        if sooner.sources("late").any(it => it.name == name and not it.is_deleted) {
+          expect was_finished
+        }
+      }
+    }
   }
 }
 

@@ -177,6 +177,11 @@ pub fn Model.remove(edit self, at: Int) {
 
 pub fn Model.withdraw(edit self, at: Int) -> List<Text> {
   names = @made_from(at) + [@files[at].name]
+  sample = @one_with(at)
+  for job in 0..@jobs.size {
+    if @leads_to(@jobs[job].reads, sample) { @jobs[job].is_running = false }
+  }
+
   for file in names.filter_map(name => @find(name)) { @remove(file) }
   names.sorted()
 }
@@ -254,6 +259,12 @@ fn Model.one_with(self, at: Int) -> Set<Int> {
   }
 
   found
+}
+
+// Whether a write from these reads would have any of these files among its sources.
+fn Model.leads_to(self, reads: [Int], files: Set<Int>) -> Bool {
+  @ancestors(reads.flat_map(read => @reads[read].writes))
+    .any((write, _) => files.has(@writes[write].file))
 }
 
 // The names of the other present files that have this one among their sources.
