@@ -1,8 +1,6 @@
 # Notes
 
 ## Open questions about the spec
-- **Should a withdrawn result vanish even if a file that stays was made from it?** Say a report is made from "dose", and only afterwards is something from the sample appended to dose. Withdrawing the sample removes dose and not the report. The ticket asks that nothing of dose be left, but rules 1 and 5 need it as the report's source. We keep the rules, so dose stays as a deleted source: an image names it, and a new "dose" doesn't start at generation 1. The other way would be to withdraw the report too.
-- **Should withdrawing stop a running job that has read one of the files?** We say no. The job may still write, and by rule 1 what it writes has to name what it read, so those records stay, even the sample's. What it then writes isn't withdrawn, and the withdrawal doesn't make it stale. The other ways would be to finish the job, or to refuse the withdrawal.
 - **In an image from before corrections were followed, should a job that came too late count as correcting?** Say a job reads counts, another's file takes that name, and only then does the first job write it. That's no correction, but those older images record it just as they do a stale one. We take it for one, so `made_from` also lists the old file's results. The other way would leave the results of some real corrections behind.
 
 ## What must always hold
@@ -16,6 +14,8 @@
 8. Taking an image and opening it, between any two calls, is the same as finishing the running jobs there.
 9. A damaged image is refused, and never gives a wrong answer.
 10. Every rule holds of an opened file system, even if its image was forged.
+11. After a withdrawal, no file has the sample among its sources, and nor has anything that a job writes later. That includes the files that count as one with it.
+12. Withdrawing removes just the given file and those that were listed. Every other file keeps its bytes and its sources, and is as stale or as fresh as it was.
 
 ## Updates in place
 - When a job reads a file and then writes that same file, its own writes don't make that file stale. They do make the job's other outputs stale.
@@ -49,9 +49,9 @@
 - `made_from` lists another present file exactly when the given file is among its sources, direct or indirect, stale or not. Any generation counts, under any name that the file has had.
 - A file counts as one with each file that it replaced by an update in place, and so on backward, even if that update is stale. Any other file that once had its name is a different file.
 - That takes a write to the new file, in some present file's ancestry, by a job that had read the old file's last contents. A job that first writes the new file after it has taken the name is too late.
-- `withdraw` removes just the file and those that are listed. Every other file keeps its bytes and its sources, and is as stale or as fresh as it was.
+- `withdraw` finishes each running job whose next write would have had the sample among its sources, even through a removed file. Other jobs go on, even one that wrote a withdrawn file.
 - The withdrawn files' blocks and records are freed, an image doesn't mention them, and a new file under one of their names starts at generation 1.
-- The exception is one that a remaining file or a running job still descends from. It's then a deleted source like any other: it loses its contents, but holds its name and keeps the records that they descend from, until the last of them goes.
+- The exception is a result whose earlier, clean contents a remaining file or a running job still descends from. It's then a deleted source like any other: it loses its contents, but holds its name and keeps the records that they descend from, until the last of them goes.
 - Both calls sort their names, work on a full disk, fail as missing unless a present file has the name, and take time at most roughly in proportion to what's on the disk. Asking changes nothing.
 
 ## Images

@@ -366,8 +366,9 @@ pub fn FileSystem.rename(edit self, from: Str, to: Str) fails Problem {
 // This makes nothing stale, until another file takes the name.
 pub fn FileSystem.remove(edit self, name: Str) fails Problem { @delete(@find(name)) }
 
-// Removes a file and all that `made_from` lists, and returns their names, sorted. As with `remove`,
-// one keeps its records while a remaining file or a running job descends from it.
+// Removes a file and all that `made_from` lists, and returns their names, sorted. It also finishes
+// each job whose next write would have been listed. As with `remove`, a result keeps its records
+// while a remaining file or a running job descends from its earlier, clean contents.
 pub fn FileSystem.withdraw(edit self, name: Str) -> List<Text> fails Problem {
   claim if (old self).is_present(name) {
     succeeds and result.is_sorted()
@@ -395,7 +396,11 @@ pub fn FileSystem.withdraw(edit self, name: Str) -> List<Text> fails Problem {
     soundness.latest_write(@store, id)
   }
 
-  withdrawn = (@made_from(name) + [Text(name)]).sorted()
+  source = @find(name)
+  sample = @one_with(source)
+  var known = Map<EntryId, Bool>()
+  withdrawn = (@results_of(source, sample, edit known) + [Text(name)]).sorted()
+  jobs = @jobs_using(sample, edit known)
   prove every each in withdrawn { @is_present(each) }
   ids = withdrawn.map(each => @find(each))
   prove ids.size == withdrawn.size
@@ -407,6 +412,7 @@ pub fn FileSystem.withdraw(edit self, name: Str) -> List<Text> fails Problem {
     @delete(id)
   }
 
+  for job in jobs { @finish(job) }
   withdrawn
 }
 
@@ -507,14 +513,34 @@ pub fn FileSystem.made_from(self, name: Str) -> List<Text> fails Problem {
   }
 
   source = @find(name)
-  sample = @one_with(source)
-  var made = List<Text>(), known = Map<EntryId, Bool>()
+  var known = Map<EntryId, Bool>()
+  @results_of(source, @one_with(source), edit known).sorted()
+}
+
+// The present files, apart from `source`, that have any file in `sample` among their sources.
+fn FileSystem.results_of(
+  self,
+  source: FileId,
+  sample: Set<FileId>,
+  edit known: Map<EntryId, Bool>,
+) -> List<Text> {
+  var made = List<Text>()
   for other, id in @directory {
     write = @store.get(id).latest else continue
     if id != source and sources.has_source(@store, write, sample, edit known) { made.push(other) }
   }
 
-  made.sorted()
+  made
+}
+
+// The running jobs whose next write would have any file in `sample` among its sources.
+fn FileSystem.jobs_using(self, sample: Set<FileId>, edit known: Map<EntryId, Bool>) -> List<Job> {
+  var using = List<Job>()
+  for number, job in @running {
+    if job.has_source(@store, sample, edit known) { using.push(Job { number }) }
+  }
+
+  using
 }
 
 // A file, and those that count as one with it.

@@ -12,6 +12,8 @@ import ./proofs/heights { can_follow, has_empty_generation }
 import ./proofs/links { has_grown, has_same_writes }
 import ./proofs/soundness { grew, has_same_pins, is_sound, shrank, spare_pins }
 import ./proofs/view { Node, View, address, view }
+import ./rules
+import ./sources { are_right }
 import ./staleness
 
 // A file as a job found it.
@@ -131,6 +133,25 @@ pub fn RunningJob.forget_output(edit self, id: FileId) { @outputs.swap_remove(id
 
 // The files that the job has read or written.
 pub fn RunningJob.files(self) -> List<FileId> { @inputs.keys() + @outputs.keys() }
+
+// Whether the job's next write would have any file in `sample` among its sources.
+pub fn RunningJob.has_source(
+  self,
+  store: Store,
+  sample: Set<FileId>,
+  edit known: Map<EntryId, Bool>,
+) -> Bool {
+  proved require is_sound(store), are_right(known, store, sample)
+  claim result == @is_made_from(store, sample) and are_right(known, store, sample)
+
+  for reading in @pending {
+    if sample.has(reading.file) or sources.has_source(store, reading.write, sample, edit known) {
+      return true
+    }
+  }
+
+  @last_read is some(read) and sources.has_source(store, read, sample, edit known)
+}
 
 // An heir has taken a file's name. If this job has read the one and written the other, it's now
 // updating the heir in place. That's settled by the first input that it loses, since whatever else

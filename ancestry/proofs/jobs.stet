@@ -95,6 +95,16 @@ pub spec fn RunningJob.has_read(self, store: Store, id: FileId) -> Bool {
   @inputs.get(id) is some(input) and input.latest == reading_of(store, id)
 }
 
+// The job has read one of these files, or something that was made from one.
+pub spec fn RunningJob.is_made_from(self, store: Store, sample: Set<FileId>) -> Bool {
+  require is_sound(store)
+
+  (@last_read is some(read) and rules.is_made_from(store, read, sample))
+    or any reading in @pending {
+      sample.has(reading.file) or rules.is_made_from(store, reading.write, sample)
+    }
+}
+
 pub spec fn RunningJob.has_recorded_all(self) -> Bool { @pending.is_empty() }
 
 // Going back from `last` to `first`, a chain has an entry for each of these reads, and no other.
