@@ -46,8 +46,7 @@ test "a sample is followed through a deleted result, a rename and an image" {
   files.remove("ratio")
   files.rename("counts", "archive/counts")
   files = FileSystem.open(files.image())
-  expect files.made_from("ratio") fails :missing("ratio")
-  expect files.withdraw("ratio") fails :missing("ratio")
+  expect files.made_from("ratio") == ["ages"]
   expect files.made_from("archive/counts") == ["ages"]
   expect files.withdraw("archive/counts") == ["ages", "archive/counts"]
   expect files.usage().recorded_files == 3
@@ -312,4 +311,43 @@ test "a job is finished however it came by the sample, and its records go at onc
   _ = files.withdraw("counts")
   expect files.names() == ["calibration", "dose", "quartz"] and files.usage().recorded_files == 3
   expect files.save(job, "late", bytes) fails :job_finished
+}
+
+test "a sample that was removed can still be withdrawn, once" {
+  var files = cave()
+  if each(false, true) {
+    correct(edit files)
+    derive(edit files, "ages", ["ratio", "counts"])
+  }
+
+  files.remove("counts")
+  if each(false, true) { files = FileSystem.open(files.image()) }
+  expect files.made_from("counts") == ["ages", "ratio"]
+  expect files.withdraw("counts") == ["ages", "ratio"]
+  expect files.names() == ["calibration", "dose", "quartz"] and files.usage().recorded_files == 3
+  expect files.made_from("counts") fails :missing("counts")
+  expect files.withdraw("counts") fails :missing("counts")
+}
+
+test "a withdrawn result that stayed as a deleted source can be withdrawn in turn" {
+  var files = cave()
+  derive(edit files, "report", ["dose"])
+  job = files.start("A")
+  _ = files.read(job, "dose")
+  extend(edit files, "dose", ["ages"])
+  expect files.withdraw("counts") == ["ages", "counts", "dose", "ratio"]
+  files.save(job, "memo", "1")
+  files.finish(job)
+  expect files.made_from("dose") == ["memo", "report"]
+  expect files.withdraw("dose") == ["memo", "report"] and files.usage().recorded_files == 2
+}
+
+test "withdrawing a deleted source that only a job has read removes no file, and finishes the job" {
+  var files = cave()
+  job = files.start("slow")
+  _ = files.read(job, "ages")
+  files.remove("ages")
+  expect files.made_from("ages").is_empty() and files.withdraw("ages").is_empty()
+  expect files.finish(job) fails :job_finished
+  expect files.withdraw("ages") fails :missing("ages")
 }
