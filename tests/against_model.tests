@@ -120,7 +120,7 @@ fn Pair.take_step(edit self, step: Step) {
     } else {
       expect @real.remove(name.text()) fails :missing(_)
     }
-    :withdraw(name) => if @model.find(name.text()) is some(at) {
+    :withdraw(name) => if @model.holder(name.text()) is some(at) {
       expect @real.withdraw(name.text()) == @model.withdraw(at)
       @replace_finished_jobs()
     } else {
@@ -227,8 +227,15 @@ fn Pair.expect_agreement(self) {
     details = @real.details(file.name)
     expect details.size == file.bytes.size and details.generation == file.generation
     expect @real.is_stale(file.name) == @model.is_stale(at)
-    expect @real.made_from(file.name) == @model.made_from(at)
     @expect_same_sources(at)
+  }
+
+  for name in Name.all.map(it => it.text()) {
+    if @model.holder(name) is some(at) {
+      expect @real.made_from(name) == @model.made_from(at)
+    } else {
+      expect @real.made_from(name) fails :missing(_)
+    }
   }
 }
 
@@ -342,6 +349,27 @@ test "withdrawing takes every result of a file, and harms no other" (seed: Int) 
   for step in either_day(seed) {
     pair.take_step(step)
     for name in pair.real.names() { expect_clean_withdrawal(pair.real, name) }
+  }
+}
+
+test "removing a sample first lets none of its results escape a withdrawal" (seed: Int) {
+  set_time_limit(120s)
+  var pair = Pair.new(FileSystem.new())
+  for step in busy_day(seed) {
+    pair.take_step(step)
+    for name in pair.real.names() {
+      var removed = copy pair.real
+      removed.remove(name)
+      made = removed.names().filter(other => {
+        pair.real.sources(other).any(it => it.name == name and not it.is_deleted)
+      })
+
+      if made.is_empty() { continue }
+      withdrawn = removed.withdraw(name)
+      expect made.all(it => withdrawn.has(it))
+      expect withdrawn.all(it => pair.real.made_from(name).has(it))
+      expect removed.withdraw(name) fails :missing(_)
+    }
   }
 }
 

@@ -67,7 +67,7 @@ pub fn Model.find(self, name: Str) -> Int? {
 }
 
 // The file that has a name, or that last had it and is still remembered.
-fn Model.holder(self, name: Str) -> Int? {
+pub fn Model.holder(self, name: Str) -> Int? {
   kept = @kept_files()
   kept.keys()
     .first_where(at => @files[at].name == name and @files[at].takeover is none)
@@ -176,7 +176,8 @@ pub fn Model.remove(edit self, at: Int) {
 }
 
 pub fn Model.withdraw(edit self, at: Int) -> List<Text> {
-  names = @made_from(at) + [@files[at].name]
+  var names = @made_from(at)
+  if not @files[at].is_deleted { names.push(@files[at].name) }
   sample = @one_with(at)
   for job in 0..@jobs.size {
     if @leads_to(@jobs[job].reads, sample) { @jobs[job].is_running = false }
