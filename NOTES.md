@@ -49,10 +49,11 @@
 - `made_from` lists another present file exactly when the given file is among its sources, direct or indirect, stale or not. Any generation counts, under any name that the file has had.
 - A file counts as one with each file that it replaced by an update in place, and so on backward, even if that update is stale. Any other file that once had its name is a different file.
 - That takes a write to the new file, in some present file's ancestry, by a job that had read the old file's last contents. A job that first writes the new file after it has taken the name is too late.
+- `withdraw` returns only the present files that it removes, which for a deleted source may be none.
 - `withdraw` finishes each running job whose next write would have had the sample among its sources, even through a removed file. Other jobs go on, even one that wrote a withdrawn file.
 - The withdrawn files' blocks and records are freed, an image doesn't mention them, and a new file under one of their names starts at generation 1.
 - The exception is a result whose earlier, clean contents a remaining file or a running job still descends from. It's then a deleted source like any other: it loses its contents, but holds its name and keeps the records that they descend from, until the last of them goes.
-- Both calls sort their names, work on a full disk, fail as missing unless a present file has the name, and take time at most roughly in proportion to what's on the disk. Asking changes nothing.
+- Both calls sort their names, work on a full disk, fail as missing only if no file, present or deleted, holds the name, and take time at most roughly in proportion to what's on the disk. Asking changes nothing.
 
 ## Images
 - Taking an image changes nothing, and works on a full disk. Two that are taken with no call between are the same bytes.

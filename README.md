@@ -40,8 +40,8 @@ demo/main.stet is a longer story. Build it with `stet build demo/main.stet -o tm
 | `append(job, name, bytes)`, `write_at(job, name, offset, bytes)` | Add to a file or overwrite part of it, creating it if need be. It keeps its sources, and gains the job's. |
 | `rename(from, to)`, `remove(name)` | Ancestry follows a renamed file, and leads through a deleted one. A file that takes another's name replaces it, and has its generations numbered on from that one's. |
 | `sources(name)` | Where a result came from, nearest first: each source's name and generation, the job that read it, and whether it has since been changed or deleted. |
-| `made_from(name)` | What was made from a file: the other present files, sorted by name, that have any generation of it among their sources, direct or indirect, stale or not. |
-| `withdraw(name)` | Removes a file and all that `made_from` lists, and returns their names, sorted. It finishes each job whose next write would have been listed, and works on a full disk. |
+| `made_from(name)` | What was made from a file, or from a deleted source that holds the name: the other present files, sorted by name, that have any generation of it among their sources, direct or indirect, stale or not. |
+| `withdraw(name)` | Removes a file and all that `made_from` lists, and returns the names that it removed, sorted. It finishes each job that has read from the file, however indirectly, and works on a full disk. |
 | `is_stale(name)` | Whether some source, direct or indirect, has changed since it was read. A file that's corrected as below isn't made stale by that correction. |
 | `needs_redoing()` | Every stale file, each after the stale files that it was made from. Where files feed each other in a circle, each comes after those whose present contents it was made from. |
 | `names()`, `details(name)`, `usage()` | The files, one's size and generation, and how many blocks and records are in use. |
@@ -118,19 +118,21 @@ fn main() {
 
 The withdrawn files' blocks and records are freed, an image doesn't mention them, and a new "counts" starts at generation 1. Every other file keeps its bytes, and is as stale or as fresh as it was.
 
+A sample that has been removed can still be withdrawn, for as long as it holds its name as a deleted source. Only the present files are then returned, and there may be none. Both calls fail as missing only if no file, present or deleted, holds the name.
+
 A running job is finished if its next write would have had the sample among its sources, even through a file that has since been removed. Its later calls fail with `:job_finished`, and so does `finish`. Other jobs go on, and `made_from` finishes none.
 
 Ancestry is never broken, though, so in two cases a withdrawn result stays as a deleted source. Its contents are gone, but it holds its name, so a new file under that name carries on its generations and counts as a change to it.
 
 | Case | What's kept | To be rid of it |
 |-|-|-|
-| A file that stays was made from a withdrawn result, before anything from the sample reached that result. | The result's name and earlier ancestry, in images too, but nothing of the sample. | Remove or redo the file that stays. |
-| A running job read a withdrawn result, or something made from it, before anything from the sample reached that result. | The same, but an image leaves it out unless the job writes again. | Finish the job. |
+| A file that stays was made from a withdrawn result, before anything from the sample reached that result. | The result's name and earlier ancestry, in images too, but nothing of the sample. | Remove or redo the file that stays, or withdraw the result too. |
+| A running job read a withdrawn result, or something made from it, before anything from the sample reached that result. | The same, but an image leaves it out unless the job writes again. | Finish the job, or withdraw the result too. |
 
 Both calls follow the file and not its name. They treat it as one with each file that it replaced by an update in place, and so on backward, however it's been renamed since. So a sample that was corrected by renaming a draft over it, or by removing it and saving another, takes the old file's results with it. That has limits:
 - The correcting job must have read the old file's last contents. Reading a copy of them, or an earlier version, isn't enough.
 - That job must have written the new file by the time that it took the name, and at some time after the read.
-- The correction must still be in some present file's ancestry. It's forgotten if the sample is then saved by a job that hasn't read it, unless a present file was made from the corrected contents.
+- The correction must still be in some present file's ancestry. It's forgotten if the sample is then saved by a job that hasn't read it, or is removed, unless a present file was made from the corrected contents.
 - Any other file that once had the name is a different file.
 
 Beyond those limits the old file's results aren't listed or withdrawn. If another file took its name they're stale, so `needs_redoing` lists them.

@@ -366,19 +366,17 @@ pub fn FileSystem.rename(edit self, from: Str, to: Str) fails Problem {
 // This makes nothing stale, until another file takes the name.
 pub fn FileSystem.remove(edit self, name: Str) fails Problem { @delete(@find(name)) }
 
-// Removes a file and all that `made_from` lists, and returns their names, sorted. It also finishes
-// each job whose next write would have been listed. As with `remove`, a result keeps its records
-// while a remaining file or a running job descends from its earlier, clean contents.
+// Removes a file, unless it's a deleted source, and all that `made_from` lists, and returns their
+// names, sorted. It also finishes each job whose next write would have had the file among its
+// sources. As with `remove`, a result keeps its records while a remaining file or a running job
+// descends from its earlier, clean contents.
 pub fn FileSystem.withdraw(edit self, name: Str) -> List<Text> fails Problem {
-  claim if (old self).is_present(name) {
-    succeeds and result.is_sorted()
-  } else {
-    fails :missing(_)
-  }
+  claim if (old @directory).has(name) { succeeds and result.is_sorted() } else { fails :missing(_) }
 
   claim if succeeds {
     every other: Text {
-      result.has(other) == (other == name or (old self).is_result_of(other, name))
+      result.has(other)
+        == ((other == name and (old self).is_present(name)) or (old self).is_result_of(other, name))
     }
   }
 
@@ -396,10 +394,12 @@ pub fn FileSystem.withdraw(edit self, name: Str) -> List<Text> fails Problem {
     soundness.latest_write(@store, id)
   }
 
-  source = @find(name)
+  source = @holder(name)
   sample = @one_with(source)
   var known = Map<EntryId, Bool>()
-  withdrawn = (@results_of(source, sample, edit known) + [Text(name)]).sorted()
+  var withdrawn = @results_of(source, sample, edit known)
+  if not @store.get(source).is_deleted() { withdrawn.push(name) }
+  withdrawn.sort()
   jobs = @jobs_using(sample, edit known)
   prove every each in withdrawn { @is_present(each) }
   ids = withdrawn.map(each => @find(each))
@@ -503,16 +503,17 @@ pub fn FileSystem.sources(self, name: Str) -> List<Source> fails Problem {
   sources.behind(@store, @latest_write(name))
 }
 
-// What was made from a file: the names, sorted, of the other files that have any generation of it
-// among their sources, direct or indirect. It counts as one with each file that it replaced by an
-// update in place, and so on backward, so long as a present file descends from that update.
+// What was made from a file, or from a deleted source that still holds its name: the names, sorted,
+// of the other files that have any generation of it among their sources, direct or indirect. It
+// counts as one with each file that it replaced by an update in place, and so on backward, so long
+// as a present file descends from that update.
 pub fn FileSystem.made_from(self, name: Str) -> List<Text> fails Problem {
-  claim if @is_present(name) { succeeds and result.is_sorted() } else { fails :missing(_) }
+  claim if @directory.has(name) { succeeds and result.is_sorted() } else { fails :missing(_) }
   claim if succeeds {
     every other: Text { result.has(other) == @is_result_of(other, name) }
   }
 
-  source = @find(name)
+  source = @holder(name)
   var known = Map<EntryId, Bool>()
   @results_of(source, @one_with(source), edit known).sorted()
 }
@@ -634,7 +635,11 @@ fn FileSystem.find(self, name: Str) -> FileId fails Problem {
   @look_up(name) else fail :missing(name)
 }
 
+// The file that holds a name, even if it's a deleted one.
+fn FileSystem.holder(self, name: Str) -> FileId fails Problem {
+  @directory.get(name) else fail :missing(name)
+}
+
 fn FileSystem.latest_write(self, name: Str) -> EntryId fails Problem {
-  id = @directory.get(name) else fail :missing(name)
-  @store.get(id).latest else fail :missing(name)
+  @store.get(@holder(name)).latest else fail :missing(name)
 }
