@@ -67,4 +67,27 @@ fn gather_into_table(count: Size) {
   check(files.details("table").generation == 2, "a loop")
 }
 
-fn main() { gather_into_table(160_000) }
+fn calibrate(edit files: FileSystem, count: Size) {
+  save(edit files, [], numbered("standard", count))
+  save(edit files, numbered("standard", count), ["calibration"])
+}
+
+fn annotate_each_age(count: Size) {
+  var files = FileSystem.new()
+  calibrate(edit files, count)
+  date_batch(edit files, ["calibration"], count)
+  save(edit files, numbered("age", count), ["summary"])
+  time_steps("append to each age from its own wide calibration", in_order(count), 10s, n => {
+    append(edit files, "calibration", "age {n}")
+  })
+
+  check(numbered("age", count).all(age => files.details(age).generation == 1), "no loop")
+  check(files.needs_redoing() == ["summary"], "redoing")
+  append(edit files, "summary", "age 0")
+  check(files.details("age 0").generation == 2, "a loop")
+}
+
+fn main() {
+  annotate_each_age(60_000)
+  gather_into_table(160_000)
+}
