@@ -3,10 +3,11 @@
 
 import ./contents { Contents, blocks_for }
 import ./disk { Block, Capacity, Disk, block_size, max_blocks }
+import ./ranks { Ranks }
 
 pub const record_size = 64
 pub const address_count = 1 << 32
-const slots_per_block = block_size / record_size
+pub const slots_per_block = block_size / record_size
 
 // The kind of record that's in a slot.
 pub type Tag = vacant | name | file | entry
@@ -70,6 +71,7 @@ pub type Store {
   roomy: Set<Block> = Set(),
   pub readonly record_blocks: Size = 0,
   pub readonly record_count: Size = 0,
+  pub readonly ranks: Ranks = Ranks.new(),
 
   // There's a slot for every address.
   pub readonly slots: ProofOnly<List<Slot>> =
@@ -199,6 +201,13 @@ pub inline fn Store.update<R: Record>(edit self, id: Id<R>, change: fn(edit R)) 
   var record = @get(id)
   change(edit record)
   @put(id, record)
+}
+
+pub fn Store.set_rank<R>(edit self, id: Id<R>, rank: Int) {
+  claim @room() == (old self).room()
+  claim @ranks.all() == (old @ranks).all().with_item_at(Int(id), rank)
+
+  @ranks.set(id, rank)
 }
 
 pub fn no_memo() -> ProofOnly<u64> { proof_only(0) }
