@@ -14,10 +14,15 @@ import ./staleness
 // Stores an entry, and links it from its `earlier` and its `origin`. It starts with one pin, and
 // takes over the pin that was on the end of its chain. A write becomes its file's latest. For
 // a read, `seen` tells the proofs how many times the file had changed when it was read.
-pub fn add(edit store: Store, draft: Entry, seen: ProofOnly<u64> = no_memo()) -> EntryId {
+pub fn add(
+  edit store: Store,
+  draft: Entry,
+  rank: Int,
+  seen: ProofOnly<u64> = no_memo(),
+) -> EntryId {
   proved require store.room() >= 1,
     is_sound(store),
-    can_add(store, draft, seen),
+    can_add(store, draft, rank, seen),
     draft.freshness is :fresh
   claim store.room() == (old store).room() - 1 and grew(old store, store)
   claim view(store).nodes[Int(result)] == entry_node(draft, old store.added.value)
@@ -59,7 +64,8 @@ pub fn add(edit store: Store, draft: Entry, seen: ProofOnly<u64> = no_memo()) ->
     u32(id),
   )
   if entry.kind is :write { count_write(edit store, entry.file, id) }
-  proof soundness.adding(old store, store, id, entry, seen)
+  store.set_rank(id, rank)
+  proof soundness.adding(old store, store, id, entry, rank, seen)
   id
 }
 

@@ -8,7 +8,7 @@ import ../storage/records { Store, address_count }
 import ./entries { are_unused }
 import ./layout { Entry, EntryId, FileId }
 import ./loops
-import ./proofs/heights { can_follow, has_empty_generation }
+import ./proofs/heights { has_empty_generation }
 import ./proofs/links { has_grown, has_same_writes }
 import ./proofs/soundness { grew, has_same_pins, is_sound, shrank, spare_pins }
 import ./proofs/view { Node, View, address, view }
@@ -224,9 +224,13 @@ pub fn RunningJob.record_write(edit self, edit store: Store, id: FileId, is_over
   @record_reads(edit store)
   spec with_reads = store
   proof soundness.latest_write(store, id)
-  if @would_loop(store, id) {
+  latest = store.get(id).latest
+  if @last_read is some(read)
+      and latest is some(write)
+      and not loops.rank_below(edit store, read, write) {
+    spec searched = store
     store.update(id, (edit it) => it.start_generation())
-    proof soundness.changing_file(with_reads, store, id)
+    proof soundness.changing_file(searched, store, id)
   }
 
   file = store.get(id)
@@ -241,33 +245,11 @@ pub fn RunningJob.record_write(edit self, edit store: Store, id: FileId, is_over
     is_overtaken: @is_overtaken(store, id, is_overwrite),
   }
 
-  _ = entries.add(edit store, entry)
+  _ = entries.add(edit store, entry, loops.rank_for(store, entry))
   proof chain_stays(view(with_reads), view(store), old @pending, first, address(@last_read))
   edit output = @outputs.get_or_insert(id, Output {})
   output.chain_number = file.chain_number
   output.linked = @last_read
-}
-
-fn RunningJob.would_loop(self, store: Store, id: FileId) -> Bool {
-  spec nodes = view(store).nodes
-  spec latest = nodes[Int(id)].latest
-  spec has_written = latest != 0 and nodes[latest].generation == nodes[Int(id)].generation
-
-  proved require @can_use(store)
-  claim if has_written and @last_read is some(read) {
-    result or can_follow(nodes, u32(read), latest)
-  }
-
-  file = store.get(id)
-  proof soundness.latest_write(store, id)
-  proof if has_written and not file.is_generation_read and @last_read is some(read) {
-    heights.unread(nodes, u32(read), latest)
-  }
-
-  file.is_generation_read
-    and @last_read is some(read)
-    and file.latest is some(write)
-    and loops.descends_from(store, read, write)
 }
 
 fn RunningJob.record_reads(edit self, edit store: Store) {
@@ -312,7 +294,7 @@ fn RunningJob.record_reads(edit self, edit store: Store) {
 
     prove reading.fits(view(store).nodes)
     spec was = view(store)
-    id = entries.add(edit store, entry, proof_only(reading.changes))
+    id = entries.add(edit store, entry, loops.rank_for(store, entry), proof_only(reading.changes))
     @last_read = id
     @inputs[reading.file].recorded.push(id)
 

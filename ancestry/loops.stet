@@ -3,162 +3,121 @@
 // Entries can't form a loop, but people see files and generations, and to them all the writes in a
 // generation are one thing. So a search that reaches one of those writes goes on from all of them.
 //
-// The answer can be found by going up through the job's sources, or down through the generation's
-// descendants, and either side may be huge. So both are tried on a small budget, which grows until
-// one of them finishes.
+// Each entry has a rank. None ranks below what it descends from, and a generation's writes all rank
+// the same. So a read that ranks below a generation can't descend from it, and most writes need no
+// search. Otherwise either the read's sources are lowered, or the generation's descendants are
+// raised, and if there's a loop then looking for those finds it. Either side may be huge, so both
+// are tried on a small budget, which grows until one of them finishes. Whichever does, all that
+// both had found is now out of the way of a search between the same two.
 
 part proofs/loops
 
 import ../storage/records { Store, address_count }
 import ./layout { Entry, EntryId }
-import ./proofs/heights {
-  Heights, can_follow, continues_generation, is_above_its_links, is_layered, is_upper_at,
-  leads_down, lifting,
-}
+import ./proofs/heights { continues_generation }
 import ./proofs/links { has_its_links, is_linked }
 import ./proofs/lists { is_ahead }
+import ./proofs/order { is_ranked, is_ranked_at }
 import ./proofs/soundness { is_sound }
 import ./proofs/view { Node, View, address, view }
 
+const first_budget: Size = 8
+
+// The longer that a search takes, the further apart it leaves the two sides. Otherwise ever deeper
+// results would have the same large side moved a little at each append.
+const margin_per_step = 1024
+
 type Outcome = reached | exhausted | over_budget
 
-// Whether `read`, or an earlier read in its chain, descends from the generation that `write` is in.
-// That has to be its file's newest generation, and `read` has to end its chain.
-pub fn descends_from(store: Store, read: EntryId, write: EntryId) -> Bool {
-  proved require is_sound(store),
-    view(store).nodes[Int(read)].role is :read,
-    is_newest(store, write)
-  claim result or can_follow(view(store).nodes, u32(read), u32(write))
+// The rank for a new entry. A job's reads aren't spread out, so it only counts the generations on
+// the way. If a write is to continue a generation, its origin has to rank below that already.
+pub fn rank_for(store: Store, draft: Entry) -> Int {
+  of_earlier = draft.earlier.map(id => store.ranks.get(id))
+  origin = draft.origin else return of_earlier else 0
+  least = store.ranks.get(origin) + Int(draft.kind is :write)
+  max(least, of_earlier else least)
+}
 
-  var budget: Size = 8
+// Ranks `read` below the generation that `write` is in. Returns false, and changes nothing, if it
+// or an earlier read in its chain descends from that generation. `read` has to end its chain.
+pub fn rank_below(edit store: Store, read: EntryId, write: EntryId) -> Bool {
+  proved require is_sound(store)
+  claim is_sound(store) and store.room() == (old store).room()
+  claim view(store) == View { ..view(old store), ranks: view(store).ranks }
+  claim if result { view(store).ranks[Int(read)] < view(store).ranks[Int(write)] }
+
+  if store.ranks.get(read) < store.ranks.get(write) { return true }
+  var budget = first_budget
   loop {
-    var outcome = search_sources(store, read, write, budget)
-    if outcome is :over_budget { outcome = search_descendants(store, read, write, budget) }
-    if outcome is not :over_budget { return outcome is :reached }
+    margin = 1 + margin_per_step * (budget - first_budget)
+    var rank = store.ranks.get(write) - margin, found = Set.of([read])
+    var outcome = search_sources(store, write, rank, budget, edit found)
+    if outcome is :over_budget {
+      rank = store.ranks.get(read) + margin
+      found = Set.of([write])
+      outcome = search_descendants(store, read, rank, budget, edit found)
+    }
+
+    if outcome is :exhausted { set_ranks(edit store, found, rank) }
+    if outcome is not :over_budget { return outcome is :exhausted }
     budget *= 4
   }
 }
 
-fn search_sources(store: Store, read: EntryId, write: EntryId, budget: Size) -> Outcome {
-  proved require is_sound(store),
-    view(store).nodes[Int(read)].role is :read,
-    is_newest(store, write)
-  claim if result is :exhausted { can_follow(view(store).nodes, u32(read), u32(write)) }
+fn set_ranks(edit store: Store, ids: Set<EntryId>, rank: Int) {
+  claim store.room() == (old store).room()
+  claim view(store) == View { ..view(old store), ranks: moved(view(old store).ranks, ids, rank) }
 
-  // What the generation descends from can't also descend from it, so the search needn't go past any
-  // of that. Jobs that add to the same file tend to share most of their ancestry.
-  var visited = Set<EntryId>()
-  _ = climb(store, write, budget, edit visited, _ => false)
-
-  spec behind = visited
-  goal = store.get(write)
-  outcome = climb(store, read, budget, edit visited, entry => {
-    entry.file == goal.file and entry.generation == goal.generation
-  })
-
-  proof if outcome is :exhausted {
-    sources_are_clear(view(store).nodes, behind, visited, u32(read), u32(write))
-  }
-
-  outcome
+  for id in ids { store.set_rank(id, rank) }
 }
 
-// Searches what `start` descends from, breadth first, leaving out what has been visited already.
-fn climb(
+// Adds what `found` descends from and ranks above `floor`, breadth first, unless that reaches the
+// write's generation.
+fn search_sources(
   store: Store,
-  start: EntryId,
+  write: EntryId,
+  floor: Int,
   budget: Size,
-  edit visited: Set<EntryId>,
-  is_goal: fn(Entry) -> Bool,
+  edit found: Set<EntryId>,
 ) -> Outcome {
-  spec nodes = view(store).nodes
-
-  proved require is_sound(store)
-  claim visited.has(start)
-  claim every id in visited {
-    (old visited).has(id) or is_behind(nodes, u32(id), u32(start))
-  }
-
-  claim if result is :exhausted {
-    every id in visited {
-      (old visited).has(id)
-        or (was_climbed(nodes, visited, u32(id))
-          and store.find(id) is some(entry)
-          and not is_goal(entry))
-    }
-  }
-
-  first = visited.size
-  visited.add(start)
-  for at in first..first + budget {
-    invariant at <= visited.size and visited.has(start)
-    invariant every i in 0..visited.size {
-      id = visited.key_at(i)
-      if i < first { (old visited).has(id) } else { is_behind(nodes, u32(id), u32(start)) }
-    }
-
-    invariant every i in first..at {
-      id = visited.key_at(i)
-      was_climbed(nodes, visited, u32(id)) and store.find(id) is some(entry) and not is_goal(entry)
-    }
-
-    if at == visited.size { return :exhausted }
-    entry = store.get(visited.key_at(at))
-    if is_goal(entry) { return :reached }
-    proof staying_behind(nodes, u32(visited.key_at(at)), u32(start))
+  goal = store.get(write)
+  for at in 0..budget {
+    if at == found.size { return :exhausted }
+    entry = store.get(found.key_at(at))
+    if entry.file == goal.file and entry.generation == goal.generation { return :reached }
     for next in [entry.earlier, entry.origin, in_same_generation(store, entry, entry.later)] {
-      if next is some(id) { visited.add(id) }
+      if next is some(id) and store.ranks.get(id) > floor { found.add(id) }
     }
   }
 
   :over_budget
 }
 
-fn search_descendants(store: Store, read: EntryId, write: EntryId, budget: Size) -> Outcome {
-  proved require is_sound(store)
-  claim if result is :exhausted { can_follow(view(store).nodes, u32(read), u32(write)) }
-
+// Adds what descends from `found` and ranks below `ceiling`, unless that reaches the read.
+fn search_descendants(
+  store: Store,
+  read: EntryId,
+  ceiling: Int,
+  budget: Size,
+  edit found: Set<EntryId>,
+) -> Outcome {
   // Reaching any of the job's reads is enough, and only they share this record of its name.
   job = store.get(read).job
-  var visited = Set.of([write])
+  var dependents = 0
   for at in 0..budget {
-    invariant every i in 0..at {
-      visited.key_at(i) != read and was_descended(view(store), visited, u32(visited.key_at(i)))
-    }
-
-    proof if at == visited.size { descendants_are_clear(store, visited, u32(read), u32(write)) }
-    if at == visited.size { return :exhausted }
-    spec here = u32(visited.key_at(at))
-    spec before = visited
-    spec siblings = view(store).siblings
-    entry = store.get(visited.key_at(at))
+    if at == found.size { return :exhausted }
+    entry = store.get(found.key_at(at))
     if entry.job == job { return :reached }
     for next in [entry.later, in_same_generation(store, entry, entry.earlier)] {
-      if next is some(id) { visited.add(id) }
+      if next is some(id) and store.ranks.get(id) < ceiling { found.add(id) }
     }
 
     var next_dependent = entry.first_dependent
-    spec found = visited
-    prove extends(found, before)
-    proof lists.starting_walk(siblings, here)
     while next_dependent is some(id) {
-      invariant extends(visited, found)
-      invariant next_dependent is none or siblings[address(next_dependent)].owner == here
-      invariant every other: u32 {
-        if siblings[other].owner == here {
-          holds(visited, other) or is_ahead(siblings, address(next_dependent), other)
-        }
-      }
-
-      proof lists.walking(siblings, u32(id))
-      if visited.size > budget { return :over_budget }
-      visited.add(id)
+      if dependents == budget { return :over_budget }
+      dependents += 1
+      if store.ranks.get(id) < ceiling { found.add(id) }
       next_dependent = store.get(id).siblings.next
-    }
-
-    prove extends(visited, before) and was_descended(view(store), visited, here)
-    prove every id: u32 {
-      if was_descended(view(store), before, id) { was_descended(view(store), visited, id) }
     }
   }
 

@@ -17,14 +17,65 @@ test "the two searches agree" (seed: Int) {
 
     for file in files {
       write = latest(store, file)
-      expected = search_sources(store, read, write, 1000)
-      expect expected != :over_budget and search_descendants(store, read, write, 1000) == expected
+      expected: Bool? = is_behind(store, write, read)
+      expect up(store, read, write, 1000) == expected and down(store, read, write, 1000) == expected
 
       budget = rng.below(12)
-      expect [expected, :over_budget].has(search_sources(store, read, write, budget))
-      expect [expected, :over_budget].has(search_descendants(store, read, write, budget))
+      expect [expected, none].has(up(store, read, write, budget))
+      expect [expected, none].has(down(store, read, write, budget))
     }
   }
+}
+
+// Jobs mostly write near to what they read, so the ancestry is deep and each side is often moved.
+test "a generation starts just when there would be a loop, however ranks have moved" (seed: Int) {
+  set_time_limit(120s)
+  var rng = random.new(seed), store = Store.new(1000)
+  files = make_files(edit store, 40)
+  var jobs = List.filled_by(3, _ => RunningJob.new("extend"))
+  for _ in 0..120 {
+    edit job = jobs[rng.below(3)]
+    if rng.below(3) > 0 { job = RunningJob.new("extend") }
+    input = rng.below(40)
+    output = files[(input + rng.below(8) + 39) % 40]
+    job.note_read(edit store, files[input])
+
+    (before, write) = (store.get(output).generation, latest(store, output))
+    job.record_write(edit store, output, is_overwrite: true)
+    read = store.get(latest(store, output)).origin else panic("the job read a file")
+    expect store.get(output).generation == before + Int(is_behind(store, write, read))
+  }
+}
+
+// Whether a read descends from a write's generation, by a plain search that looks at no ranks.
+fn is_behind(store: Store, write: EntryId, read: EntryId) -> Bool {
+  var found = Set.of([read]), done = 0
+  while done < found.size {
+    entry = store.get(found.key_at(done))
+    found.extend([entry.earlier, entry.origin].filter_map(id => id))
+    if entry.kind is :write and entry.later is some(later) {
+      if store.get(later).generation == entry.generation { found.add(later) }
+    }
+
+    done += 1
+  }
+
+  found.has(write)
+}
+
+// These two say whether a search found a loop, or return none if it ran over its budget.
+fn up(store: Store, read: EntryId, write: EntryId, budget: Size) -> Bool? {
+  var found = Set.of([read])
+  search_sources(store, write, store.ranks.get(write) - 1, budget, edit found).has_loop()
+}
+
+fn down(store: Store, read: EntryId, write: EntryId, budget: Size) -> Bool? {
+  var found = Set.of([write])
+  search_descendants(store, read, store.ranks.get(read) + 1, budget, edit found).has_loop()
+}
+
+fn Outcome.has_loop(self) -> Bool? {
+  if self is :over_budget { none } else { self is :reached }
 }
 
 test "a short loop is found on a small budget, however much else the job has read" (seed: Int) {
@@ -46,7 +97,7 @@ test "a short loop is found on a small budget, however much else the job has rea
   read = store.get(latest(store, files[199])).origin else panic("the job read a file")
 
   // The search meets the first write, a read and two writes for each step, and the job's read.
-  expect search_descendants(store, read, latest(store, files[0]), 3 * steps + 2) == :reached
+  expect down(store, read, latest(store, files[0]), 3 * steps + 2) == true
 }
 
 fn make_files(edit store: Store, count: Size) -> List<FileId> {

@@ -1,11 +1,9 @@
 // Makes records from an image. Each entry is added as a job would add it, so its lists and its mark
 // of staleness are worked out afresh, and one that doesn't fit what came before is refused.
 
-part proofs/opening
-
 import ../ancestry/entries
 import ../ancestry/layout { Entry, EntryId, File, FileId }
-import ../ancestry/proofs/heights { Heights, has_empty_generation, is_above_its_links, leads_down }
+import ../ancestry/proofs/heights { has_empty_generation }
 import ../ancestry/proofs/links
 import ../ancestry/proofs/soundness { is_sound, spare_pins }
 import ../ancestry/proofs/view { Node, entry_node, view }
@@ -13,14 +11,11 @@ import ../ancestry/staleness
 import ../storage/contents { Contents, blocks_for }
 import ../storage/disk { Capacity }
 import ../storage/names { NameId }
-import ../storage/records { Store, address_count }
+import ../storage/records { Store }
 import ./format { Image, SavedEntry, SavedFile, SavedRead, SavedWrite }
 import ./history
 
 pub type Refusal = bad_image | disk_full
-
-// The entries that have been added, in the image's order, each with its height.
-type Added = Map<EntryId, u32>
 
 // Returns the records and the directory. The files' chains of writes are numbered from 1.
 pub fn rebuild(image: Image, capacity: Capacity) -> (Store, Map<Text, FileId>) fails Refusal {
@@ -40,7 +35,7 @@ pub fn rebuild(image: Image, capacity: Capacity) -> (Store, Map<Text, FileId>) f
   for at, saved in image.files { finish_file(edit store, files[at], saved) }
 
   // The jobs are over, and nothing may be left that no live file descends from.
-  for id, _ in added {
+  for id in added {
     invariant is_sound(store)
 
     entry = store.get(id)
@@ -61,7 +56,7 @@ inline fn check_room(store: Store, records: Size, blocks: Int = 0) fails Refusal
 
 fn add_file(edit store: Store, saved: SavedFile, chain_number: u64) -> FileId fails Refusal {
   proved require is_sound(store)
-  claim if succeeds { keeps_entries(old store, store) }
+  claim if succeeds { is_sound(store) }
 
   bytes: [u8] = if saved.state is :live(live) { live } else { [] }
   check_room(store, 1 + names.records_for(saved.name), blocks_for(bytes.size))
@@ -80,22 +75,20 @@ fn add_file(edit store: Store, saved: SavedFile, chain_number: u64) -> FileId fa
   id
 }
 
-fn add_entries(edit store: Store, image: Image, files: [FileId]) -> Added fails Refusal {
-  proved require is_sound(store), every node in view(store).nodes { not node.is_entry() }
+fn add_entries(edit store: Store, image: Image, files: [FileId]) -> List<EntryId> fails Refusal {
+  proved require is_sound(store)
   claim if succeeds { is_sound(store) }
 
   levels = history.heights(image) else fail :bad_image
   in_place = history.updates_in_place(image)
-  var added = Added()
+  var added = List<EntryId>()
   for at, saved in image.entries {
-    // Every link so far leads down, so there's no loop.
-    invariant is_sound(store) and leads_down(view(store).nodes, heights_in(added))
+    invariant is_sound(store)
 
-    spec before = store
     place = Place {
       file: files[saved.file],
-      earlier: saved.earlier.map(position => added.key_at(position)),
-      origin: saved.origin.map(position => added.key_at(position)),
+      earlier: saved.earlier.map(position => added[position]),
+      origin: saved.origin.map(position => added[position]),
     }
 
     draft = match saved.access {
@@ -103,8 +96,7 @@ fn add_entries(edit store: Store, image: Image, files: [FileId]) -> Added fails 
       :write(write) => draft_write(edit store, place, write, in_place[at])
     }
 
-    proof still_leading_down(before, store, heights_in(added))
-    add_entry(edit store, edit added, draft, levels[at])
+    added.push(add_entry(edit store, draft, levels[at]))
   }
 
   added
@@ -112,10 +104,25 @@ fn add_entries(edit store: Store, image: Image, files: [FileId]) -> Added fails 
 
 data Place { file: FileId, earlier: EntryId?, origin: EntryId? }
 
+// The draft can be added, so long as it makes no loop and says truly whether it has changed.
+spec fn fits(store: Store, draft: Entry) -> Bool {
+  nodes = view(store).nodes
+  links.can_add(nodes, entry_node(draft, 0))
+    and draft.freshness is :fresh
+    and draft.first_dependent is none
+    and draft.siblings.previous is none
+    and draft.watchers.previous is none
+    and match (draft.kind, draft.earlier) {
+      (:read, some(earlier)) => spare_pins(store, u32(earlier)) >= 1
+      (:write, none) => has_empty_generation(nodes, u32(draft.file))
+      else => true
+    }
+}
+
 fn draft_read(edit store: Store, place: Place, read: SavedRead, files: [FileId]) -> Entry
     fails Refusal {
   proved require is_sound(store)
-  claim if succeeds { keeps_entries(old store, store) and fits(store, result) }
+  claim if succeeds { is_sound(store) and fits(store, result) }
 
   write = store.get(place.origin else fail :bad_image)
   check(write.kind is :write and write.file == place.file)
@@ -161,7 +168,7 @@ fn job_of(edit store: Store, earlier: EntryId?, read: SavedRead) -> NameId? fail
 fn draft_write(edit store: Store, place: Place, write: SavedWrite, is_in_place: Bool) -> Entry
     fails Refusal {
   proved require is_sound(store)
-  claim if succeeds { keeps_entries(old store, store) and fits(store, result) }
+  claim if succeeds { is_sound(store) and fits(store, result) }
 
   proof soundness.latest_write(store, place.file)
   if place.origin is some(origin) { check(store.get(origin).kind is :read) }
@@ -185,32 +192,22 @@ fn draft_write(edit store: Store, place: Place, write: SavedWrite, is_in_place: 
   }
 }
 
-fn add_entry(edit store: Store, edit added: Added, draft: Entry, height: u32) fails Refusal {
-  proved require is_sound(store),
-    fits(store, draft),
-    leads_down(view(store).nodes, heights_in(added))
-  claim if succeeds {
-    is_sound(store) and leads_down(view(store).nodes, heights_in(added))
-  }
+// The entry's height becomes its rank.
+fn add_entry(edit store: Store, draft: Entry, height: Int) -> EntryId fails Refusal {
+  proved require is_sound(store), fits(store, draft)
+  claim if succeeds { is_sound(store) }
 
   // Only a loop can leave a source as high as what was made from it.
-  if draft.origin is some(origin) { check(added[origin] < height) }
+  if draft.origin is some(origin) { check(store.ranks.get(origin) < height) }
   if draft.earlier is some(earlier) {
     is_level = draft.kind is :write and store.get(earlier).generation == draft.generation
-    check(if is_level { added[earlier] == height } else { added[earlier] < height })
+    rank = store.ranks.get(earlier)
+    check(if is_level { rank == height } else { rank < height })
   }
 
   check_room(store, 1)
   seen = store.get(draft.file).changes - u64(Int(draft.has_changed))
-  id = entries.add(edit store, draft, proof_only(seen))
-  added[id] = height
-  proof adding_height(
-    view(old store).nodes,
-    view(store).nodes,
-    heights_in(old added),
-    heights_in(added),
-    u32(id),
-  )
+  entries.add(edit store, draft, height, proof_only(seen))
 }
 
 fn finish_file(edit store: Store, id: FileId, saved: SavedFile) fails Refusal {

@@ -187,24 +187,6 @@ pub proof fn lifting(nodes: [Node], upper: [Bool], read: u32, write: u32) {
   }
 }
 
-// Nothing descends from a generation that nobody has read.
-pub proof fn unread(nodes: [Node], read: u32, write: u32) {
-  require nodes.size == address_count, is_linked(nodes), is_layered(nodes)
-
-  spec file = nodes[nodes[write].file]
-
-  require nodes[read].role is :read, nodes[write].role is :write
-  require nodes[write].generation == file.generation, not file.is_generation_read
-
-  claim can_follow(nodes, read, write)
-
-  upper = nodes.map(it => it.shares_generation(nodes[write]))
-
-  // The generation alone is an upper part, since no read leads to it.
-  prove every id: u32 { is_upper_at(nodes, upper, id) }
-  lifting(nodes, upper, read, write)
-}
-
 // Two writes in a generation both lead back, on the level, to its one first write.
 pub proof fn generation_is_level(nodes: [Node], heights: Heights, a: u32, b: u32) {
   require leads_down(nodes, heights), is_linked(nodes), has_unbroken_generations(nodes)

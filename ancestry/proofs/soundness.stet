@@ -4,10 +4,11 @@ import ../../storage/names
 import ../../storage/records { Store }
 import ../layout { Entry, EntryId, FileId }
 import ./changes { is_watched, watches_rightly }
-import ./heights { is_layered, makes_no_loop }
+import ./heights { has_empty_generation, is_layered }
 import ./links { can_become, has_grown, has_shrunk, is_linked, is_pinned }
 import ./lists { is_listed }
 import ./marks { due, is_marked }
+import ./order { can_rank, is_ranked }
 import ./view { Mark, Node, View, address, entry_node, mark_of, sibling_of, view, watcher_of }
 
 pub spec fn is_sound(store: Store) -> Bool {
@@ -16,6 +17,7 @@ pub spec fn is_sound(store: Store) -> Bool {
     and is_pinned(it.nodes, it.pins)
     and is_listed(it.siblings)
     and is_layered(it.nodes)
+    and is_ranked(it.nodes, it.ranks)
     and is_listed(it.watchers)
     and is_watched(it.nodes, it.watchers, it.seen)
     and is_marked(it.nodes, it.marks)
@@ -60,9 +62,12 @@ pub spec fn has_same_pins(before: Store, after: Store) -> Bool {
 }
 
 // The draft leads to records that fit it, makes no loop, and says truly whether it has changed.
-pub spec fn can_add(store: Store, draft: Entry, seen: u64) -> Bool {
+pub spec fn can_add(store: Store, draft: Entry, rank: Int, seen: u64) -> Bool {
   links.can_add(view(store).nodes, entry_node(draft, 0))
-    and makes_no_loop(view(store).nodes, entry_node(draft, 0))
+    and can_rank(view(store).nodes, view(store).ranks, entry_node(draft, 0), rank)
+    and (draft.kind is :read
+      or draft.earlier is not none
+      or has_empty_generation(view(store).nodes, u32(draft.file)))
     and draft.first_dependent is none
     and draft.siblings.previous is none
     and draft.watchers.previous is none
@@ -80,11 +85,19 @@ pub spec fn with_unlinked(was: View, id: u32, entry: Entry, serial: Int, seen: u
     siblings: was.siblings.with_item_at(id, sibling_of(entry, serial)),
     watchers: was.watchers.with_item_at(id, watcher_of(entry, serial)),
     marks: was.marks.with_item_at(id, mark_of(entry)),
+    ranks: was.ranks,
     seen: was.seen.with_item_at(id, seen),
   }
 }
 
-pub spec fn with_entry(was: View, id: u32, entry: Entry, serial: Int, seen: u64) -> View {
+pub spec fn with_entry(
+  was: View,
+  id: u32,
+  entry: Entry,
+  serial: Int,
+  rank: Int,
+  seen: u64,
+) -> View {
   node = entry_node(entry, serial)
   View {
     nodes: links.with_entry(was.nodes, id, node),
@@ -92,6 +105,7 @@ pub spec fn with_entry(was: View, id: u32, entry: Entry, serial: Int, seen: u64)
     siblings: lists.with_member(was.siblings, id, sibling_of(entry, serial)),
     watchers: lists.with_member(was.watchers, id, watcher_of(entry, serial)),
     marks: was.marks.with_item_at(id, mark_of(entry)),
+    ranks: was.ranks.with_item_at(id, rank),
     seen: was.seen.with_item_at(id, seen),
   }
 }
@@ -103,12 +117,13 @@ pub spec fn without_entry(was: View, id: u32) -> View {
     siblings: lists.without_member(was.siblings, id),
     watchers: lists.without_member(was.watchers, id),
     marks: was.marks.with_item_at(id, Mark {}),
+    ranks: was.ranks,
     seen: was.seen.with_item_at(id, 0),
   }
 }
 
-pub proof fn adding(before: Store, after: Store, id: EntryId, entry: Entry, seen: u64) {
-  require is_sound(before), can_add(before, entry, seen), before.slots[Int(id)].tag is :vacant
+pub proof fn adding(before: Store, after: Store, id: EntryId, entry: Entry, rank: Int, seen: u64) {
+  require is_sound(before), can_add(before, entry, rank, seen), before.slots[Int(id)].tag is :vacant
   require if entry.origin is some(origin) {
     entry.siblings.next == before.find(origin)?.first_dependent
   }
@@ -118,7 +133,7 @@ pub proof fn adding(before: Store, after: Store, id: EntryId, entry: Entry, seen
   }
 
   require entry.freshness == due(view(before).marks, entry_node(entry, 0), mark_of(entry).own)
-  require view(after) == with_entry(view(before), u32(id), entry, before.added.value, seen)
+  require view(after) == with_entry(view(before), u32(id), entry, before.added.value, rank, seen)
   claim grew(before, after)
   claim every other: u32 {
     spare_pins(after, other) - spare_pins(before, other)
@@ -133,7 +148,15 @@ pub proof fn adding(before: Store, after: Store, id: EntryId, entry: Entry, seen
   node = entry_node(entry, before.added.value)
   links.adding(was.nodes, u32(id), node)
   links.adding_pins(was.nodes, was.pins, u32(id), node)
+  if node.role is :write
+      and node.origin != 0
+      and node.earlier != 0
+      and node.shares_generation(was.nodes[node.earlier]) {
+    order.following(was.nodes, was.ranks, node.origin, node.earlier)
+  }
+
   heights.adding(was.nodes, u32(id), node)
+  order.adding(was.nodes, was.ranks, u32(id), node, rank)
   lists.joining(was.siblings, u32(id), sibling_of(entry, before.added.value))
   lists.joining(was.watchers, u32(id), watcher_of(entry, before.added.value))
   now = view(after)
@@ -164,6 +187,7 @@ pub proof fn removing(before: Store, after: Store, id: EntryId) {
   links.removing_pins(was.nodes, was.pins, u32(id))
   links.removing(was.nodes, u32(id))
   heights.keeping(was.nodes, view(after).nodes)
+  order.keeping(was.nodes, view(after).nodes, was.ranks)
   lists.leaving(was.siblings, u32(id))
   lists.leaving(was.watchers, u32(id))
   now = view(after)
@@ -177,7 +201,7 @@ pub proof fn removing(before: Store, after: Store, id: EntryId) {
 }
 
 pub proof fn changing_names(before: Store, after: Store) {
-  require names.differs_in_names(before, after)
+  require names.differs_in_names(before, after), after.ranks.all() == before.ranks.all()
   claim view(after) == view(before)
 }
 
@@ -193,6 +217,7 @@ pub proof fn changing_file(before: Store, after: Store, id: FileId) {
   }
 
   require after.slots == before.slots.with_item_at(Int(id), after.slots[Int(id)])
+  require after.ranks.all() == before.ranks.all()
 
   claim if now.role is :file { grew(before, after) } else { shrank(before, after) }
   claim every other: u32 {
@@ -223,6 +248,7 @@ pub proof fn changing_file(before: Store, after: Store, id: FileId) {
 
   links.changing_file(view(before).nodes, u32(id), now)
   heights.keeping(view(before).nodes, view(after).nodes)
+  order.keeping(it.nodes, view(after).nodes, it.ranks)
   marks.keeping(it.nodes, it.marks, view(after).nodes, u32(id), it.marks[Int(id)])
   links.changing_file_pins(view(before).nodes, view(before).pins, u32(id), now)
 }
@@ -270,6 +296,7 @@ pub proof fn counting_change(before: Store, after: Store, id: FileId) {
   links.changing_file(was.nodes, u32(id), now.nodes[Int(id)])
   links.changing_file_pins(was.nodes, was.pins, u32(id), now.nodes[Int(id)])
   heights.keeping(was.nodes, now.nodes)
+  order.keeping(was.nodes, now.nodes, was.ranks)
   lists.emptying(was.watchers, u32(id))
   prove every x: u32 {
     watches_rightly(now.nodes, now.nodes[x], now.watchers[x].owner, now.seen[x])
@@ -280,6 +307,7 @@ pub proof fn counting_change(before: Store, after: Store, id: FileId) {
 pub proof fn repinning(before: Store, after: Store, id: EntryId, change: Int) {
   require is_sound(before)
   require after.slots == before.slots.with_item_at(Int(id), after.slots[Int(id)])
+  require after.ranks.all() == before.ranks.all()
   require after.serial(id) == before.serial(id), after.memo(id) == before.memo(id)
   require before.find(id) is some(was)
     and after.find(id) is some(now)

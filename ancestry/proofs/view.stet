@@ -59,6 +59,7 @@ pub spec data View {
   siblings: List<Member>,
   watchers: List<Member>,
   marks: List<Mark>,
+  ranks: List<Int>,
 
   // For each read, how many times its file had changed when it was read.
   seen: List<Int>,
@@ -68,6 +69,7 @@ pub spec data View {
     siblings.size == address_count,
     watchers.size == address_count,
     marks.size == address_count,
+    ranks.size == address_count,
     seen.size == address_count
 
 pub spec fn view(store: Store) -> View {
@@ -81,6 +83,7 @@ pub spec fn view(store: Store) -> View {
     } else {
       Mark {}
     }),
+    ranks: store.ranks.all(),
     seen: store.slots.map(slot => if slot.tag is :entry { Int(slot.memo) } else { 0 }),
   }
 }
