@@ -12,8 +12,9 @@
 
 part proofs/loops
 
+import ../storage/names { NameId }
 import ../storage/records { Store, address_count }
-import ./layout { Entry, EntryId }
+import ./layout { Entry, EntryId, FileId }
 import ./proofs/heights { continues_generation }
 import ./proofs/links { has_its_links, is_linked }
 import ./proofs/lists { is_ahead }
@@ -28,6 +29,13 @@ const first_budget: Size = 8
 const margin_per_step = 1024
 
 type Outcome = reached | exhausted | over_budget
+
+// The writes of one generation, or the reads of one job, which alone share that record of its name.
+type Group = writes(FileId, Size) | reads(NameId?)
+
+fn Group.of(entry: Entry) -> Group {
+  if entry.kind is :write { :writes(entry.file, entry.generation) } else { :reads(entry.job) }
+}
 
 // The rank for a new entry. A job's reads aren't spread out, so it only counts the generations on
 // the way. If a write is to continue a generation, its origin has to rank below that already.
@@ -53,9 +61,10 @@ pub fn rank_below(edit store: Store, read: EntryId, write: EntryId) -> Bool {
     var rank = store.ranks.get(write) - margin, found = Set.of([read])
     var outcome = search_sources(store, write, rank, budget, edit found)
     if outcome is :over_budget {
+      goals = groups_behind(store, read, found)
       rank = store.ranks.get(read) + margin
       found = Set.of([write])
-      outcome = search_descendants(store, read, rank, budget, edit found)
+      outcome = search_descendants(store, goals, rank, budget, edit found)
     }
 
     if outcome is :exhausted { set_ranks(edit store, found, rank) }
@@ -80,11 +89,11 @@ fn search_sources(
   budget: Size,
   edit found: Set<EntryId>,
 ) -> Outcome {
-  goal = store.get(write)
+  goal = Group.of(store.get(write))
   for at in 0..budget {
     if at == found.size { return :exhausted }
     entry = store.get(found.key_at(at))
-    if entry.file == goal.file and entry.generation == goal.generation { return :reached }
+    if Group.of(entry) == goal { return :reached }
     for next in [entry.earlier, entry.origin, in_same_generation(store, entry, entry.later)] {
       if next is some(id) and store.ranks.get(id) > floor { found.add(id) }
     }
@@ -93,21 +102,31 @@ fn search_sources(
   :over_budget
 }
 
-// Adds what descends from `found` and ranks below `ceiling`, unless that reaches the read.
+// The groups that a read descends from all of, going by these sources of it. Reaching any part of
+// one shows a loop, with no need to go along it.
+fn groups_behind(store: Store, read: EntryId, sources: Set<EntryId>) -> Set<Group> {
+  var groups = Set.of([Group.of(store.get(read))])
+  for id in sources {
+    entry = store.get(id)
+    if entry.kind is :write or entry.later is none { groups.add(Group.of(entry)) }
+  }
+
+  groups
+}
+
+// Adds what descends from `found` and ranks below `ceiling`, unless that reaches one of the goals.
 fn search_descendants(
   store: Store,
-  read: EntryId,
+  goals: Set<Group>,
   ceiling: Int,
   budget: Size,
   edit found: Set<EntryId>,
 ) -> Outcome {
-  // Reaching any of the job's reads is enough, and only they share this record of its name.
-  job = store.get(read).job
   var dependents = 0
   for at in 0..budget {
     if at == found.size { return :exhausted }
     entry = store.get(found.key_at(at))
-    if entry.job == job { return :reached }
+    if goals.has(Group.of(entry)) { return :reached }
     for next in [entry.later, in_same_generation(store, entry, entry.earlier)] {
       if next is some(id) and store.ranks.get(id) < ceiling { found.add(id) }
     }

@@ -23,6 +23,7 @@ test "the two searches agree" (seed: Int) {
       budget = rng.below(12)
       expect [expected, none].has(up(store, read, write, budget))
       expect [expected, none].has(down(store, read, write, budget))
+      expect down(store, read, write, 1000, climbed: budget) == expected
     }
   }
 }
@@ -69,9 +70,11 @@ fn up(store: Store, read: EntryId, write: EntryId, budget: Size) -> Bool? {
   search_sources(store, write, store.ranks.get(write) - 1, budget, edit found).has_loop()
 }
 
-fn down(store: Store, read: EntryId, write: EntryId, budget: Size) -> Bool? {
-  var found = Set.of([write])
-  search_descendants(store, read, store.ranks.get(read) + 1, budget, edit found).has_loop()
+fn down(store: Store, read: EntryId, write: EntryId, budget: Size, climbed: Size = 0) -> Bool? {
+  var sources = Set.of([read]), found = Set.of([write])
+  _ = search_sources(store, write, store.ranks.get(write) - 1, climbed, edit sources)
+  goals = groups_behind(store, read, sources)
+  search_descendants(store, goals, store.ranks.get(read) + 1, budget, edit found).has_loop()
 }
 
 fn Outcome.has_loop(self) -> Bool? {
