@@ -280,7 +280,7 @@ fn FileSystem.start_chain(edit self, job: Job, id: FileId) {
   @store.update(id, (edit file) => {
     file.latest = none
     file.chain_number = chain_number
-    file.start_generation()
+    file.generation += 1
   })
 
   proof soundness.changing_file(old @store, @store, id)

@@ -92,9 +92,6 @@ pub fn RunningJob.note_read(edit self, edit store: Store, id: FileId) {
 
   proof soundness.latest_write(store, id)
   entries.pin(edit store, write)
-  spec pinned = store
-  store.update(id, (edit it) => { it.is_generation_read = true })
-  proof soundness.changing_file(pinned, store, id)
   @pending.push(reading)
 }
 
@@ -229,7 +226,7 @@ pub fn RunningJob.record_write(edit self, edit store: Store, id: FileId, is_over
       and latest is some(write)
       and not loops.rank_below(edit store, read, write) {
     spec searched = store
-    store.update(id, (edit it) => it.start_generation())
+    store.update(id, (edit it) => { it.generation += 1 })
     proof soundness.changing_file(searched, store, id)
   }
 

@@ -36,9 +36,8 @@ pub data File {
   // Tells this chain of writes from every other, even those of a file that had the same address.
   chain_number: u64 = 0,
 
-  // The generation that's being written, counting from 1, and whether any job has read it.
+  // The generation that's being written, counting from 1.
   generation: Size = 0,
-  is_generation_read: Bool = false,
 
   // How many generations there were in the files whose names this one has taken. It's added to each
   // number that people see, so that a rename needn't touch the entries.
@@ -47,11 +46,6 @@ pub data File {
   // How many times the bytes have changed, and the list of reads that came after the last change.
   changes: u64 = 0,
   first_watcher: EntryId? = none,
-}
-
-pub fn File.start_generation(edit self) {
-  @generation += 1
-  @is_generation_read = false
 }
 
 // The number that people know one of this file's generations by.
@@ -119,7 +113,6 @@ pub File is Record {
       write_count: bytes.load_le32(20),
       chain_number: bytes.load_le64(24),
       generation: Size(bytes.load_le64(32)),
-      is_generation_read: bytes[40] != 0,
       first_watcher: load_id(bytes, 44),
       changes: bytes.load_le64(48),
       inherited_generations: Size(bytes.load_le64(56)),
@@ -134,7 +127,6 @@ pub File is Record {
     bytes.store_le32(20, @write_count)
     bytes.store_le64(24, @chain_number)
     bytes.store_le64(32, u64(@generation))
-    bytes[40] = u8(Int(@is_generation_read))
     store_id(edit bytes, 44, @first_watcher)
     bytes.store_le64(48, @changes)
     bytes.store_le64(56, u64(@inherited_generations))

@@ -127,12 +127,6 @@ fn draft_read(edit store: Store, place: Place, read: SavedRead, files: [FileId])
   write = store.get(place.origin else fail :bad_image)
   check(write.kind is :write and write.file == place.file)
   job = job_of(edit store, place.earlier, read)
-  if write.generation == store.get(place.file).generation {
-    spec named = store
-    store.update(place.file, (edit file) => { file.is_generation_read = true })
-    proof soundness.changing_file(named, store, place.file)
-  }
-
   Entry {
     kind: :read,
     file: place.file,
@@ -252,10 +246,6 @@ fn move_to_generation(edit store: Store, id: FileId, generation: Size) fails Ref
   present = store.get(id).generation
   check(generation >= present)
   if generation == present { return }
-  store.update(id, (edit file) => {
-    file.generation = generation
-    file.is_generation_read = false
-  })
-
+  store.update(id, (edit file) => { file.generation = generation })
   proof soundness.changing_file(old store, store, id)
 }

@@ -20,7 +20,7 @@ spec fn Reading.fits(self, nodes: [Node]) -> Bool {
   write.role is :write
     and write.file == u32(@file)
     and file.role is :file
-    and file.knows_was_read(write.generation)
+    and write.generation <= file.generation
     and @changes <= file.changes
 }
 

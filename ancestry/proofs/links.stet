@@ -33,14 +33,11 @@ pub spec fn can_link(nodes: [Node], it: Node) -> Bool {
   (file, earlier, origin) = (nodes[it.file], nodes[it.earlier], nodes[it.origin])
   file.role is :file
     and (it.earlier == 0 or earlier.role == it.role)
+    and it.generation <= file.generation
     and if it.role is :read {
-      file.knows_was_read(it.generation)
-        and origin.role is :write
-        and origin.file == it.file
-        and origin.generation == it.generation
+      origin.role is :write and origin.file == it.file and origin.generation == it.generation
     } else {
-      it.generation <= file.generation
-        and (it.origin == 0 or origin.role is :read)
+      (it.origin == 0 or origin.role is :read)
         and (it.earlier == 0 or (earlier.file == it.file and earlier.generation <= it.generation))
     }
 }

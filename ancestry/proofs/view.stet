@@ -23,7 +23,6 @@ pub spec data Node {
   // These are for a file.
   latest: u32 = 0,
   write_count: Int = 0,
-  is_generation_read: Bool = false,
   changes: Int = 0,
 }
 
@@ -36,18 +35,10 @@ pub spec fn Node.shares_generation(self, other: Node) -> Bool {
     and @generation == other.generation
 }
 
-// For a file: this generation is over, or else the file says that it has been read.
-pub spec fn Node.knows_was_read(self, generation: Int) -> Bool {
-  generation < @generation or (generation == @generation and @is_generation_read)
-}
-
 // This is the same record at a later time. What an entry descends from never changes.
 pub spec fn Node.continues(self, was: Node) -> Bool {
   if @role is not :file { return self == Node { ..was, later: @later } }
-  was.role is :file
-    and @changes >= was.changes
-    and @generation >= was.generation
-    and (not was.is_generation_read or @knows_was_read(was.generation))
+  was.role is :file and @changes >= was.changes and @generation >= was.generation
 }
 
 // An entry's freshness, and what that would be if nothing behind it had changed.
@@ -110,7 +101,6 @@ pub spec fn file_node(file: File) -> Node {
     generation: file.generation,
     latest: address(file.latest),
     write_count: file.write_count,
-    is_generation_read: file.is_generation_read,
     changes: file.changes,
   }
 }
