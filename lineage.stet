@@ -11,11 +11,11 @@ import ./ancestry/freshness { Freshness }
 import ./ancestry/jobs { RunningJob, are_running, loose_pins, still_running }
 import ./ancestry/layout { EntryId, File, FileId }
 import ./ancestry/proofs/soundness { grew, has_deleted, has_same_files, is_sound, shrank }
-import ./ancestry/proofs/view { view }
+import ./ancestry/proofs/view { View, view }
 import ./ancestry/redo
 import ./ancestry/roster { Roster }
 import ./ancestry/rules
-import ./ancestry/sources
+import ./ancestry/sources { are_right }
 import ./ancestry/staleness
 import ./image/format { Image, is_intact }
 import ./image/opening
@@ -127,6 +127,12 @@ pub fn FileSystem.start(edit self, name: Str) -> Job {
 
 // Ends a job. Until then, the records of all that it has read are kept, in case it writes again.
 pub fn FileSystem.finish(edit self, job: Job) fails Problem {
+  claim succeeds == (old @running).has(job.number) and shrank(old @store, @store)
+  claim has_same_files(old @store, @store) and keeps_names(old @directory, @directory, @store)
+  claim every number: Int {
+    @running.has(number) == ((old @running).has(number) and number != job.number)
+  }
+
   running = @running.swap_remove(job.number) else fail :job_finished
   @roster.finish(job.number, () => running.files())
   var forgotten = List<FileId>()
@@ -236,6 +242,11 @@ fn FileSystem.set_contents(edit self, id: FileId, contents: Contents) {
 }
 
 fn FileSystem.note_output(edit self, job: Job, id: FileId) {
+  claim view(@store) == View { ..view(old @store), marks: view(@store).marks }
+  claim @store.room() == (old @store).room()
+  claim if (old self).has_room_for(job) { @has_room_for(job) }
+  claim if (old self).has_recorded_all(job) { @has_recorded_all(job) }
+
   @running[job.number].note_output(edit @store, id)
   @roster.note_use(job.number, id)
 }
@@ -372,26 +383,25 @@ pub fn FileSystem.remove(edit self, name: Str) fails Problem { @delete(@find(nam
 // descends from its earlier, clean contents.
 pub fn FileSystem.withdraw(edit self, name: Str) -> List<Text> fails Problem {
   claim if (old @directory).has(name) { succeeds and result.is_sorted() } else { fails :missing(_) }
-
   claim if succeeds {
+    source = (old @directory)[name]
+    sample = (old self).one_with(source)
     every other: Text {
       result.has(other)
-        == ((other == name and (old self).is_present(name)) or (old self).is_result_of(other, name))
+        == ((other == name and (old self).is_present(name))
+          or (old self).is_result_of(other, source, sample))
     }
   }
 
   // The files that it names are gone, and each other is still there, as stale or fresh as it was.
-  claim if succeeds {
-    every other in result { not @is_present(other) }
-  }
+  claim if succeeds { @has_removed(old self, result) }
 
+  // A job goes on just if nothing that it has read is the sample, or was made from it.
   claim if succeeds {
-    every other, id in old @directory {
-      (any each in result { (old @directory).get(each) == id })
-        or @freshness_of(other) == (old self).freshness_of(other)
+    sample = (old self).one_with((old @directory)[name])
+    every number, job in old @running {
+      @running.has(number) == not job.is_made_from(old @store, sample)
     }
-  } by {
-    soundness.latest_write(@store, id)
   }
 
   source = @holder(name)
@@ -400,24 +410,61 @@ pub fn FileSystem.withdraw(edit self, name: Str) -> List<Text> fails Problem {
   var withdrawn = @results_of(source, sample, edit known)
   if not @store.get(source).is_deleted() { withdrawn.push(name) }
   withdrawn.sort()
-  jobs = @jobs_using(sample, edit known)
-  prove every each in withdrawn { @is_present(each) }
-  ids = withdrawn.map(each => @find(each))
-  prove ids.size == withdrawn.size
-    and every at, each in withdrawn { @directory.get(each) == ids[at] }
+  @remove_all(withdrawn, @jobs_using(sample, edit known))
+  withdrawn
+}
+
+// Deletes these files, and finishes these jobs.
+fn FileSystem.remove_all(edit self, files: [Text], jobs: Set<Int>) fails Problem {
+  proved require every each in files { @is_present(each) }
+  proved require every number in jobs { @running.has(number) }
+  claim succeeds and shrank(old @store, @store) and @has_removed(old self, files)
+  claim every number: Int {
+    @running.has(number) == ((old @running).has(number) and not jobs.has(number))
+  }
+
+  ids = files.map(each => @find(each))
+  prove ids.size == files.size and every at, each in files { @directory.get(each) == ids[at] }
   for done, id in ids {
     invariant shrank(old @store, @store) and has_deleted(old @store, @store, ids[..done])
     invariant keeps_names(old @directory, @directory, @store)
+      and has_same_jobs(old @running, @running)
 
     @delete(id)
   }
 
-  for job in jobs { @finish(job) }
-  withdrawn
+  for number in jobs {
+    invariant shrank(old @store, @store) and has_deleted(old @store, @store, ids)
+    invariant keeps_names(old @directory, @directory, @store)
+    invariant every other: Int {
+      @running.has(other)
+        == ((old @running).has(other) and (_rest.has(other) or not jobs.has(other)))
+    }
+
+    @finish(Job { number })
+  }
+
+  prove every other, id in old @directory {
+    ids.has(id) or @freshness_of(other) == (old self).freshness_of(other)
+  } by {
+    soundness.latest_write(@store, id)
+  }
+}
+
+// These files are gone, and each other is still there, as stale or as fresh as it was.
+spec fn FileSystem.has_removed(self, before: FileSystem, files: [Text]) -> Bool {
+  (every each in files { not @is_present(each) }) and every other, id in before.directory {
+    (any each in files { before.directory.get(each) == id })
+      or @freshness_of(other) == before.freshness_of(other)
+  }
+}
+
+spec fn has_same_jobs(before: Map<Int, RunningJob>, after: Map<Int, RunningJob>) -> Bool {
+  every number: Int { after.has(number) == before.has(number) }
 }
 
 fn FileSystem.delete(edit self, id: FileId) {
-  claim shrank(old @store, @store)
+  claim shrank(old @store, @store) and has_same_jobs(old @running, @running)
   claim has_deleted(old @store, @store, [id]) and keeps_names(old @directory, @directory, @store)
 
   var file = @store.get(id)
@@ -442,7 +489,7 @@ spec fn keeps_names(before: Map<Text, FileId>, after: Map<Text, FileId>, store: 
 
 fn FileSystem.let_go(edit self, write: EntryId) {
   proved require loose_pins(@running, @store, u32(write)) >= 1
-  claim shrank(old @store, @store)
+  claim shrank(old @store, @store) and has_same_jobs(old @running, @running)
   claim has_same_files(old @store, @store) and keeps_names(old @directory, @directory, @store)
 
   var forgotten = List<FileId>()
@@ -454,7 +501,7 @@ fn FileSystem.let_go(edit self, write: EntryId) {
 // Frees the records of deleted files that nothing descends from any more.
 fn FileSystem.forget(edit self, ids: [FileId]) {
   proved require are_unused(@store, ids)
-  claim shrank(old @store, @store)
+  claim shrank(old @store, @store) and has_same_jobs(old @running, @running)
   claim has_same_files(old @store, @store) and keeps_names(old @directory, @directory, @store)
 
   for id in ids {
@@ -462,6 +509,7 @@ fn FileSystem.forget(edit self, ids: [FileId]) {
       and are_running(@running, @store)
       and are_unused(@store, ids)
     invariant has_same_files(old @store, @store) and keeps_names(old @directory, @directory, @store)
+    invariant has_same_jobs(old @running, @running)
 
     spec before = @store
     proof soundness.latest_write(@store, id)
@@ -510,7 +558,10 @@ pub fn FileSystem.sources(self, name: Str) -> List<Source> fails Problem {
 pub fn FileSystem.made_from(self, name: Str) -> List<Text> fails Problem {
   claim if @directory.has(name) { succeeds and result.is_sorted() } else { fails :missing(_) }
   claim if succeeds {
-    every other: Text { result.has(other) == @is_result_of(other, name) }
+    source = @directory[name]
+    every other: Text {
+      result.has(other) == @is_result_of(other, source, @one_with(source))
+    }
   }
 
   source = @holder(name)
@@ -525,6 +576,10 @@ fn FileSystem.results_of(
   sample: Set<FileId>,
   edit known: Map<EntryId, Bool>,
 ) -> List<Text> {
+  proved require are_right(known, @store, sample)
+  claim are_right(known, @store, sample)
+  claim every other: Text { result.has(other) == @is_result_of(other, source, sample) }
+
   var made = List<Text>()
   for other, id in @directory {
     write = @store.get(id).latest else continue
@@ -535,10 +590,15 @@ fn FileSystem.results_of(
 }
 
 // The running jobs whose next write would have any file in `sample` among its sources.
-fn FileSystem.jobs_using(self, sample: Set<FileId>, edit known: Map<EntryId, Bool>) -> List<Job> {
-  var using = List<Job>()
+fn FileSystem.jobs_using(self, sample: Set<FileId>, edit known: Map<EntryId, Bool>) -> Set<Int> {
+  proved require are_right(known, @store, sample)
+  claim every number: Int {
+    result.has(number) == (@running.get(number) is some(job) and job.is_made_from(@store, sample))
+  }
+
+  var using = Set<Int>()
   for number, job in @running {
-    if job.has_source(@store, sample, edit known) { using.push(Job { number }) }
+    if job.has_source(@store, sample, edit known) { using.add(number) }
   }
 
   using
@@ -546,6 +606,8 @@ fn FileSystem.jobs_using(self, sample: Set<FileId>, edit known: Map<EntryId, Boo
 
 // A file, and those that count as one with it.
 fn FileSystem.one_with(self, id: FileId) -> Set<FileId> {
+  claim result.has(id)
+
   corrections.one_with(@store, id, @directory.filter_map((_, file) => @store.get(file).latest))
 }
 
@@ -563,12 +625,11 @@ spec fn FileSystem.freshness_of(self, name: Str) -> Freshness? {
   view(@store).marks[Int(write)].freshness
 }
 
-// A present file has another among its sources.
-spec fn FileSystem.is_result_of(self, name: Str, sample: Str) -> Bool {
+// A present file, other than `source`, has a file in `sample` among its sources.
+spec fn FileSystem.is_result_of(self, name: Str, source: FileId, sample: Set<FileId>) -> Bool {
   @write_named(name) is some(write)
-    and @directory.get(sample) is some(source)
     and @directory.get(name) != source
-    and rules.is_made_from(@store, write, @one_with(source))
+    and rules.is_made_from(@store, write, sample)
 }
 
 // Whether any of a file's sources, direct or indirect, has changed since it was read. The one

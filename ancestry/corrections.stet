@@ -11,7 +11,8 @@ import ./layout { EntryId, FileId }
 // A file, each that it replaced by an update in place, and so on backward. Only the updates that
 // the `present` writes descend from count.
 pub fn one_with(store: Store, file: FileId, present: [EntryId]) -> Set<FileId> {
-  claim result.has(file)
+  // Nothing else counts unless a read of it says that one of these took its name.
+  claim result.has(file) and are_replaced(store, file, result)
 
   var found = Set.of([file])
 
@@ -22,6 +23,10 @@ pub fn one_with(store: Store, file: FileId, present: [EntryId]) -> Set<FileId> {
   var reads = Map<FileId, List<Size>>(), last_used = Map<(FileId, NameId?), Int>()
   order = oldest_first(store, present)
   for at in 0..order.size {
+    invariant every heir, positions in reads {
+      every each in positions { each < at and store.find(order.key_at(each))?.heir == heir }
+    }
+
     entry = store.get(order.key_at(at))
     if entry.heir is some(heir) { reads.get_or_insert(heir, []).push(at) }
     if entry.kind is :write and reads.has(entry.file) and entry.origin is some(read) {
@@ -32,15 +37,31 @@ pub fn one_with(store: Store, file: FileId, present: [EntryId]) -> Set<FileId> {
 
   var done = 0
   while done < found.size {
+    invariant found.has(file) and are_replaced(store, file, found)
+
     heir = found.key_at(done)
     done += 1
     for at in reads.get(heir) else continue {
+      invariant found.has(file) and found.has(heir) and are_replaced(store, file, found)
+
       read = store.get(order.key_at(at))
+      prove read.heir == heir
       if last_used.get((heir, read.job)) is some(last) and at <= last { found.add(read.file) }
     }
   }
 
   found
+}
+
+spec fn are_replaced(store: Store, file: FileId, files: Set<FileId>) -> Bool {
+  every other in files {
+    other == file or any id: EntryId {
+      store.find(id) is some(read)
+        and read.file == other
+        and read.heir is some(heir)
+        and files.has(heir)
+    }
+  }
 }
 
 // These entries and all that they descend from, each after those that it leads to.

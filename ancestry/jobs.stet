@@ -10,7 +10,7 @@ import ./layout { Entry, EntryId, FileId }
 import ./loops
 import ./proofs/heights { has_empty_generation }
 import ./proofs/links { has_grown, has_same_writes }
-import ./proofs/soundness { grew, has_same_pins, is_sound, shrank, spare_pins }
+import ./proofs/soundness { grew, has_same_files, has_same_pins, is_sound, shrank, spare_pins }
 import ./proofs/view { Node, View, address, view }
 import ./rules
 import ./sources { are_right }
@@ -119,9 +119,17 @@ pub fn RunningJob.note_output(edit self, edit store: Store, id: FileId) {
   if @outputs.has(id) { return }
   @outputs[id] = Output {}
   for file in @replaced_by.swap_remove(id) else return {
+    invariant is_sound(store) and store.room() == (old store).room()
+    invariant view(store) == View { ..view(old store), marks: view(store).marks }
+
     edit input = @inputs[file]
     input.heir = none
-    for read in input.recorded { staleness.drop_heir(edit store, read) }
+    for read in input.recorded {
+      invariant is_sound(store) and store.room() == (old store).room()
+      invariant view(store) == View { ..view(old store), marks: view(store).marks }
+
+      staleness.drop_heir(edit store, read)
+    }
   }
 }
 
@@ -142,6 +150,8 @@ pub fn RunningJob.has_source(
   claim result == @is_made_from(store, sample) and are_right(known, store, sample)
 
   for reading in @pending {
+    invariant are_right(known, store, sample)
+
     if sample.has(reading.file) or sources.has_source(store, reading.write, sample, edit known) {
       return true
     }
@@ -306,12 +316,14 @@ fn RunningJob.record_reads(edit self, edit store: Store) {
 pub fn RunningJob.finish(take self, edit store: Store, edit forgotten: List<FileId>) {
   proved require @can_use(store), are_unused(store, forgotten)
   claim shrank(old store, store) and are_unused(store, forgotten)
+  claim has_same_files(old store, store)
   claim every id: u32 {
     spare_pins(store, id) == spare_pins(old store, id) - @pins_on(id)
   }
 
   for done, reading in @pending {
     invariant shrank(old store, store) and are_unused(store, forgotten)
+    invariant has_same_files(old store, store)
     invariant every id: u32 {
       spare_pins(store, id) - pins_of(@last_read, @pending[done..], id)
         == spare_pins(old store, id) - @pins_on(id)

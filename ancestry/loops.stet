@@ -13,14 +13,14 @@
 part proofs/loops
 
 import ../storage/names { NameId }
-import ../storage/records { Store, address_count }
+import ../storage/records { Store }
 import ./layout { Entry, EntryId, FileId }
 import ./proofs/heights { continues_generation }
-import ./proofs/links { has_its_links, is_linked }
+import ./proofs/links { has_its_links }
 import ./proofs/lists { is_ahead }
 import ./proofs/order { is_ranked, is_ranked_at }
 import ./proofs/soundness { is_sound }
-import ./proofs/view { Node, View, address, view }
+import ./proofs/view { View, address, entry_node, view }
 
 const first_budget: Size = 8
 
@@ -57,14 +57,24 @@ pub fn rank_below(edit store: Store, read: EntryId, write: EntryId) -> Bool {
   if store.ranks.get(read) < store.ranks.get(write) { return true }
   var budget = first_budget
   loop {
+    invariant identical(store, old store) and budget >= first_budget
+
     margin = 1 + margin_per_step * (budget - first_budget)
     var rank = store.ranks.get(write) - margin, found = Set.of([read])
     var outcome = search_sources(store, write, rank, budget, edit found)
     if outcome is :over_budget {
-      goals = groups_behind(store, read, found)
+      goals = groups_behind(store, found)
       rank = store.ranks.get(read) + margin
       found = Set.of([write])
-      outcome = search_descendants(store, goals, rank, budget, edit found)
+      outcome = search_descendants(store, read, goals, rank, budget, edit found)
+    }
+
+    prove if outcome is :exhausted {
+      if found.has(read) {
+        not found.has(write) and rank < view(store).ranks[Int(write)]
+      } else {
+        found.has(write) and rank > view(store).ranks[Int(read)]
+      }
     }
 
     if outcome is :exhausted { set_ranks(edit store, found, rank) }
@@ -74,10 +84,22 @@ pub fn rank_below(edit store: Store, read: EntryId, write: EntryId) -> Bool {
 }
 
 fn set_ranks(edit store: Store, ids: Set<EntryId>, rank: Int) {
-  claim store.room() == (old store).room()
-  claim view(store) == View { ..view(old store), ranks: moved(view(old store).ranks, ids, rank) }
+  proved require is_sound(store),
+    can_lower(view(store), ids, rank) or can_raise(view(store), ids, rank)
+  claim is_sound(store) and store.room() == (old store).room()
+  claim has_moved(view(old store), view(store), ids, rank)
 
-  for id in ids { store.set_rank(id, rank) }
+  for id in ids {
+    invariant store.room() == (old store).room()
+    invariant every other: u32 {
+      is_done = holds(ids, other) and not _rest.has(EntryId(other))
+      view(store).ranks[other] == if is_done { rank } else { view(old store).ranks[other] }
+    }
+
+    store.set_rank(id, rank)
+  }
+
+  proof moving(old store, store, ids, rank)
 }
 
 // Adds what `found` descends from and ranks above `floor`, breadth first, unless that reaches the
@@ -89,8 +111,20 @@ fn search_sources(
   budget: Size,
   edit found: Set<EntryId>,
 ) -> Outcome {
+  spec it = view(store)
+
+  proved require every id in found { it.ranks[Int(id)] > floor }
+  claim extends(found, old found)
+  claim if result is :exhausted { can_lower(it, found, floor) and not found.has(write) }
+
   goal = Group.of(store.get(write))
   for at in 0..budget {
+    invariant at <= found.size and extends(found, old found)
+    invariant every id in found { it.ranks[Int(id)] > floor }
+    invariant every i in 0..at {
+      found.key_at(i) != write and was_climbed(it, found, floor, u32(found.key_at(i)))
+    }
+
     if at == found.size { return :exhausted }
     entry = store.get(found.key_at(at))
     if Group.of(entry) == goal { return :reached }
@@ -102,10 +136,10 @@ fn search_sources(
   :over_budget
 }
 
-// The groups that a read descends from all of, going by these sources of it. Reaching any part of
-// one shows a loop, with no need to go along it.
-fn groups_behind(store: Store, read: EntryId, sources: Set<EntryId>) -> Set<Group> {
-  var groups = Set.of([Group.of(store.get(read))])
+// The groups that a read descends from all of, going by these sources of it, itself included.
+// Reaching any part of one shows a loop, with no need to go along it.
+fn groups_behind(store: Store, sources: Set<EntryId>) -> Set<Group> {
+  var groups = Set<Group>()
   for id in sources {
     entry = store.get(id)
     if entry.kind is :write or entry.later is none { groups.add(Group.of(entry)) }
@@ -114,33 +148,87 @@ fn groups_behind(store: Store, read: EntryId, sources: Set<EntryId>) -> Set<Grou
   groups
 }
 
-// Adds what descends from `found` and ranks below `ceiling`, unless that reaches one of the goals.
+// Adds what descends from `found` and ranks below `ceiling`, unless that reaches the read or a
+// goal.
 fn search_descendants(
   store: Store,
+  read: EntryId,
   goals: Set<Group>,
   ceiling: Int,
   budget: Size,
   edit found: Set<EntryId>,
 ) -> Outcome {
-  var dependents = 0
+  spec it = view(store)
+
+  proved require is_sound(store), every id in found { it.ranks[Int(id)] < ceiling }
+  claim extends(found, old found)
+  claim if result is :exhausted { can_raise(it, found, ceiling) and not found.has(read) }
+
+  var allowance = budget
   for at in 0..budget {
-    if at == found.size { return :exhausted }
-    entry = store.get(found.key_at(at))
-    if goals.has(Group.of(entry)) { return :reached }
-    for next in [entry.later, in_same_generation(store, entry, entry.earlier)] {
-      if next is some(id) and store.ranks.get(id) < ceiling { found.add(id) }
+    invariant at <= found.size and extends(found, old found)
+    invariant every id in found { it.ranks[Int(id)] < ceiling }
+    invariant every i in 0..at {
+      found.key_at(i) != read and was_descended(it, found, ceiling, u32(found.key_at(i)))
     }
 
-    var next_dependent = entry.first_dependent
-    while next_dependent is some(id) {
-      if dependents == budget { return :over_budget }
-      dependents += 1
-      if store.ranks.get(id) < ceiling { found.add(id) }
-      next_dependent = store.get(id).siblings.next
+    if at == found.size { return :exhausted }
+    spec before = found
+    id = found.key_at(at)
+    if id == read or goals.has(Group.of(store.get(id))) { return :reached }
+    if not descend(store, id, ceiling, edit allowance, edit found) { return :over_budget }
+    prove every other: u32 {
+      if was_descended(it, before, ceiling, other) { was_descended(it, found, ceiling, other) }
     }
   }
 
   :over_budget
+}
+
+// Adds each entry that's one step down from this one and ranks below `ceiling`. Returns false if it
+// has more dependents than are left in the allowance.
+fn descend(
+  store: Store,
+  id: EntryId,
+  ceiling: Int,
+  edit allowance: Size,
+  edit found: Set<EntryId>,
+) -> Bool {
+  spec it = view(store)
+
+  proved require is_sound(store), every other in found { it.ranks[Int(other)] < ceiling }
+  claim extends(found, old found) and every other in found { it.ranks[Int(other)] < ceiling }
+  claim if result { was_descended(it, found, ceiling, u32(id)) }
+
+  entry = store.get(id)
+  prove it.nodes[Int(id)] == entry_node(entry, store.serial(id))
+    and has_its_links(it.nodes, u32(id))
+  for next in [entry.later, in_same_generation(store, entry, entry.earlier)] {
+    if next is some(other) and store.ranks.get(other) < ceiling { found.add(other) }
+  }
+
+  spec with_neighbors = found
+  prove extends(found, old found) and has_neighbors(it, found, ceiling, u32(id))
+  proof lists.starting_walk(it.siblings, u32(id))
+  var next = entry.first_dependent
+  while next is some(dependent) {
+    invariant extends(found, with_neighbors)
+    invariant every other in found { it.ranks[Int(other)] < ceiling }
+    invariant next is none or it.siblings[address(next)].owner == u32(id)
+    invariant every other: u32 {
+      if it.siblings[other].owner == u32(id) and it.ranks[other] < ceiling {
+        holds(found, other) or is_ahead(it.siblings, address(next), other)
+      }
+    }
+
+    proof lists.walking(it.siblings, u32(dependent))
+    if allowance == 0 { return false }
+    allowance -= 1
+    if store.ranks.get(dependent) < ceiling { found.add(dependent) }
+    next = store.get(dependent).siblings.next
+  }
+
+  true
 }
 
 // Returns an entry's neighbor in its chain, if the two are writes in the same generation.

@@ -73,8 +73,8 @@ fn up(store: Store, read: EntryId, write: EntryId, budget: Size) -> Bool? {
 fn down(store: Store, read: EntryId, write: EntryId, budget: Size, climbed: Size = 0) -> Bool? {
   var sources = Set.of([read]), found = Set.of([write])
   _ = search_sources(store, write, store.ranks.get(write) - 1, climbed, edit sources)
-  goals = groups_behind(store, read, sources)
-  search_descendants(store, goals, store.ranks.get(read) + 1, budget, edit found).has_loop()
+  goals = groups_behind(store, sources)
+  search_descendants(store, read, goals, store.ranks.get(read) + 1, budget, edit found).has_loop()
 }
 
 fn Outcome.has_loop(self) -> Bool? {

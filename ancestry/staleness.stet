@@ -95,7 +95,9 @@ pub fn drop_heir(edit store: Store, read: EntryId) {
 
   entry = store.get(read)
   if entry.kind is :write or not entry.has_changed { return }
-  var work: List<(EntryId, Freshness)> = [(read, Freshness.of_change(entry.file, none))]
+  cause = Freshness.of_change(entry.file, none)
+  proof marks.unsettling(view(store).nodes, view(store).marks, read, cause)
+  var work: List<(EntryId, Freshness)> = [(read, cause)]
   mark_changed(edit store, read, none)
   spread(edit store, edit work)
 }

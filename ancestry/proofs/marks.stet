@@ -105,8 +105,7 @@ pub spec fn is_settling(nodes: [Node], marks: [Mark], work: [(EntryId, Freshness
 
 pub proof fn unsettling(nodes: [Node], marks: [Mark], read: EntryId, cause: Freshness) {
   require nodes.size == address_count, marks.size == address_count, is_marked(nodes, marks)
-  require nodes[Int(read)].role is :read,
-    marks[Int(read)].own is :fresh or marks[Int(read)].own == cause
+  require nodes[Int(read)].role is :read, covers(cause, marks[Int(read)].own)
 
   spec after = marks.with_item_at(Int(read), Mark { ..marks[Int(read)], own: cause })
 

@@ -47,6 +47,23 @@ spec fn never_returns(store: Store, trail: [EntryId], i: Int) -> Bool {
         }
 }
 
+proof fn step_never_returns(store: Store, heights: Heights, trail: [EntryId], i: Int) {
+  require is_sound(store), leads_down(view(store).nodes, heights), is_trail(store, trail)
+  require 0 <= i < trail.size, trail.size >= 2
+  claim never_returns(store, trail, i)
+
+  nodes = view(store).nodes
+  last = trail.size - 1
+  trail_leads_down(store, heights, trail, 0, last)
+  if i > 0 { trail_leads_down(store, heights, trail, 0, i) }
+  if i < last { trail_leads_down(store, heights, trail, i, last) }
+  prove is_above_its_links(nodes, heights.of, u32(trail[i]))
+  origin = nodes[Int(trail[i])].origin
+  if nodes[origin].shares_generation(nodes[Int(trail[0])]) {
+    generation_is_level(nodes, heights, origin, u32(trail[0]))
+  }
+}
+
 proof fn trail_never_returns(store: Store, trail: [EntryId]) {
   require is_sound(store), is_trail(store, trail), trail.size >= 2
   claim every i in 0..trail.size {
@@ -54,19 +71,13 @@ proof fn trail_never_returns(store: Store, trail: [EntryId]) {
   }
 
   nodes = view(store).nodes
-  last = trail.size - 1
   prove every heights: Heights {
     if leads_down(nodes, heights) {
       every i in 0..trail.size { never_returns(store, trail, i) }
     }
   } by {
-    trail_leads_down(store, heights, trail, 0, last)
     prove every i in 0..trail.size { never_returns(store, trail, i) } by {
-      if i < last { trail_leads_down(store, heights, trail, i, last) }
-      origin = nodes[Int(trail[i])].origin
-      if nodes[origin].shares_generation(nodes[Int(trail[0])]) {
-        generation_is_level(nodes, heights, origin, u32(trail[0]))
-      }
+      step_never_returns(store, heights, trail, i)
     }
   }
 }
