@@ -37,8 +37,6 @@ pub fn one_with(store: Store, file: FileId, present: [EntryId]) -> Set<FileId> {
 
   var done = 0
   while done < found.size {
-    invariant found.has(file) and are_replaced(store, file, found)
-
     heir = found.key_at(done)
     done += 1
     for at in reads.get(heir) else continue {

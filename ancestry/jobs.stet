@@ -120,12 +120,10 @@ pub fn RunningJob.note_output(edit self, edit store: Store, id: FileId) {
   @outputs[id] = Output {}
   for file in @replaced_by.swap_remove(id) else return {
     invariant is_sound(store) and store.room() == (old store).room()
-    invariant view(store) == View { ..view(old store), marks: view(store).marks }
 
     edit input = @inputs[file]
     input.heir = none
     for read in input.recorded {
-      invariant is_sound(store) and store.room() == (old store).room()
       invariant view(store) == View { ..view(old store), marks: view(store).marks }
 
       staleness.drop_heir(edit store, read)
@@ -150,8 +148,6 @@ pub fn RunningJob.has_source(
   claim result == @is_made_from(store, sample) and are_right(known, store, sample)
 
   for reading in @pending {
-    invariant are_right(known, store, sample)
-
     if sample.has(reading.file) or sources.has_source(store, reading.write, sample, edit known) {
       return true
     }

@@ -69,6 +69,7 @@ pub fn rank_below(edit store: Store, read: EntryId, write: EntryId) -> Bool {
       outcome = search_descendants(store, read, goals, rank, budget, edit found)
     }
 
+    // Just one of the two has been found, and its new rank is on the right side of the other's.
     prove if outcome is :exhausted {
       if found.has(read) {
         not found.has(write) and rank < view(store).ranks[Int(write)]
@@ -166,8 +167,6 @@ fn search_descendants(
 
   var allowance = budget
   for at in 0..budget {
-    invariant at <= found.size and extends(found, old found)
-    invariant every id in found { it.ranks[Int(id)] < ceiling }
     invariant every i in 0..at {
       found.key_at(i) != read and was_descended(it, found, ceiling, u32(found.key_at(i)))
     }

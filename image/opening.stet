@@ -83,8 +83,6 @@ fn add_entries(edit store: Store, image: Image, files: [FileId]) -> List<EntryId
   in_place = history.updates_in_place(image)
   var added = List<EntryId>()
   for at, saved in image.entries {
-    invariant is_sound(store)
-
     place = Place {
       file: files[saved.file],
       earlier: saved.earlier.map(position => added[position]),

@@ -132,7 +132,6 @@ pub proof fn adding(nodes: [Node], id: u32, it: Node) {
   }
 
   prove has_unbroken_generations(nodes)
-  prove has_its_links(nodes, it.earlier)
   prove every x: u32 {
     if it.shares_generation(nodes[x]) { continues_generation(after, id) }
   }

@@ -192,9 +192,6 @@ pub proof fn changing_file(nodes: [Node], id: u32, now: Node) {
   spec after = nodes.with_item_at(id, now)
 
   claim is_linked(after)
-
-  prove has_its_writes(nodes, id)
-  prove every x: u32 { has_its_links(after, x) }
 }
 
 pub proof fn adding_pins(nodes: [Node], pins: [Int], id: u32, it: Node) {

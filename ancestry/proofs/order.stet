@@ -3,8 +3,8 @@
 // new link won't make one.
 
 import ../../storage/records { address_count }
-import ./heights { can_follow, continues_generation, is_layered, is_upper_at, lifting }
-import ./links { can_add, has_its_links, is_linked, with_entry }
+import ./heights { can_follow, continues_generation, is_layered, lifting }
+import ./links { can_add, is_linked, with_entry }
 import ./view { Node }
 
 pub spec fn is_ranked(nodes: [Node], ranks: [Int]) -> Bool {
@@ -40,9 +40,7 @@ pub proof fn following(nodes: [Node], ranks: [Int], read: u32, write: u32) {
   require is_layered(nodes), is_ranked(nodes, ranks), ranks[read] < ranks[write]
   claim can_follow(nodes, read, write)
 
-  upper = ranks.map(rank => rank >= ranks[write])
-  prove every id: u32 { is_upper_at(nodes, upper, id) } by { prove is_ranked_at(nodes, ranks, id) }
-  lifting(nodes, upper, read, write)
+  lifting(nodes, ranks.map(rank => rank >= ranks[write]), read, write)
 }
 
 pub proof fn adding(nodes: [Node], ranks: [Int], id: u32, it: Node, rank: Int) {
@@ -54,10 +52,6 @@ pub proof fn adding(nodes: [Node], ranks: [Int], id: u32, it: Node, rank: Int) {
   spec ranked = ranks.with_item_at(id, rank)
 
   claim is_ranked(after, ranked)
-
-  prove every x: u32 { is_ranked_at(after, ranked, x) } by {
-    prove is_ranked_at(nodes, ranks, x) and has_its_links(nodes, x)
-  }
 }
 
 // No entry has been added.
@@ -69,8 +63,4 @@ pub proof fn keeping(before: [Node], after: [Node], ranks: [Int]) {
   }
 
   claim is_ranked(after, ranks)
-
-  prove every id: u32 { is_ranked_at(after, ranks, id) } by {
-    prove is_ranked_at(before, ranks, id) and has_its_links(after, id)
-  }
 }
