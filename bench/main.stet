@@ -205,6 +205,23 @@ fn corrections(count: Size) {
   })
 }
 
+// One job corrects a sample over and over, and a job that's still running reads each version.
+fn recounted_sample(count: Size) {
+  var files = FileSystem.new()
+  run_job(edit files, [], "counts", "1")
+  run_job(edit files, ["counts"], "ages", "236")
+  job = files.start("recount")
+  readers = List.filled_by(count, _ => files.start("read"))
+  for reader in readers {
+    files.save(job, "draft", files.read(job, "counts"))
+    files.rename("draft", "counts")
+    _ = files.read(reader, "counts")
+  }
+
+  time_withdrawal(edit files, "recount", "counts", results: 1)
+  check(files.usage().used_blocks == 0, "finishing the jobs")
+}
+
 // Two pipelines share a log, which is read as it grows.
 fn shared_log(count: Size) {
   var files = FileSystem.new()
@@ -270,6 +287,7 @@ fn main() -> u8 {
   one_batch(count)
   write_back(count)
   corrections(count)
+  recounted_sample(count)
   large_file(count)
   shared_log(count)
   0

@@ -247,6 +247,7 @@ test "an image in format 1 still opens" {
 
   // A draft was renamed over the calibration, and an update of the log was overtaken.
   expect files.needs_redoing().sorted() == ["ages", "log"]
+  expect files.made_from("calibration") == ["ages"] and files.made_from("ratio") == ["ages"]
   files.write_at(files.start("overwrite"), "calibration", 0, "2")
   expect files.is_stale("calibration")
   measure(edit files, "ratio", "4")
