@@ -181,6 +181,21 @@ fn Shape.time_appends(self, count: Size) {
   })
 }
 
+// Each append closes a loop, through the first of the job's many reads.
+fn feed_back_summary(count: Size) {
+  var files = FileSystem.new()
+  calibrate(edit files, 1)
+  date_batch(edit files, [], count)
+  save(edit files, numbered("age", count), ["summary"])
+  job = files.start("rescale")
+  for input in ["calibration", "summary"] { _ = files.read(job, input) }
+  time_steps("append to each age from the summary and its counts", in_order(count), 10s, n => {
+    files.append(job, "age {n}", files.read(job, "counts {n}"))
+  })
+
+  check(numbered("age", count).all(age => files.details(age).generation == 2), "loops")
+}
+
 fn main() -> u8 {
   shapes = match Env.args() {
     [] => 100
@@ -195,5 +210,6 @@ fn main() -> u8 {
   for _ in 0..shapes { Shape.draw(edit rng).time_appends(30_000) }
   gather_into_table(160_000)
   annotate_each_age(60_000)
+  feed_back_summary(60_000)
   0
 }
