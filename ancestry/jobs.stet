@@ -230,7 +230,7 @@ pub fn RunningJob.record_write(edit self, edit store: Store, id: FileId, is_over
   latest = store.get(id).latest
   if @last_read is some(read)
       and latest is some(write)
-      and not loops.rank_below(edit store, read, write) {
+      and not loops.rank_below(edit store, @first_read(), read, write) {
     spec searched = store
     store.update(id, (edit it) => { it.generation += 1 })
     proof soundness.changing_file(searched, store, id)
@@ -254,6 +254,8 @@ pub fn RunningJob.record_write(edit self, edit store: Store, id: FileId, is_over
   output.chain_number = file.chain_number
   output.linked = @last_read
 }
+
+fn RunningJob.first_read(self) -> EntryId { @inputs.value_at(0).recorded[0] }
 
 fn RunningJob.record_reads(edit self, edit store: Store) {
   spec first = address(old @last_read)

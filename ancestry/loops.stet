@@ -47,8 +47,9 @@ pub fn rank_for(store: Store, draft: Entry) -> Int {
 }
 
 // Ranks `read` below the generation that `write` is in. Returns false, and changes nothing, if it
-// or an earlier read in its chain descends from that generation. `read` has to end its chain.
-pub fn rank_below(edit store: Store, read: EntryId, write: EntryId) -> Bool {
+// or an earlier read in its chain descends from that generation. `read` has to end its chain, and
+// `first` to begin it.
+pub fn rank_below(edit store: Store, first: EntryId, read: EntryId, write: EntryId) -> Bool {
   proved require is_sound(store)
   claim is_sound(store) and store.room() == (old store).room()
   claim view(store) == View { ..view(old store), ranks: view(store).ranks }
@@ -61,7 +62,10 @@ pub fn rank_below(edit store: Store, read: EntryId, write: EntryId) -> Bool {
 
     margin = 1 + margin_per_step * (budget - first_budget)
     var rank = store.ranks.get(write) - margin, found = Set.of([read])
-    var outcome = search_sources(store, write, rank, budget, edit found)
+
+    // A job often starts by reading what all its work depends on, so it's searched from both ends.
+    if store.ranks.get(first) > rank { found.add(first) }
+    var outcome = search_sources(store, read, write, rank, budget, edit found)
     if outcome is :over_budget {
       goals = groups_behind(store, found)
       rank = store.ranks.get(read) + margin
@@ -103,10 +107,11 @@ fn set_ranks(edit store: Store, ids: Set<EntryId>, rank: Int) {
   proof moving(old store, store, ids, rank)
 }
 
-// Adds what `found` descends from and ranks above `floor`, breadth first, unless that reaches the
-// write's generation.
+// Adds to `found` what the read descends from and ranks above `floor`, breadth first, unless that
+// reaches the write's generation.
 fn search_sources(
   store: Store,
+  read: EntryId,
   write: EntryId,
   floor: Int,
   budget: Size,
@@ -118,7 +123,7 @@ fn search_sources(
   claim extends(found, old found)
   claim if result is :exhausted { can_lower(it, found, floor) and not found.has(write) }
 
-  goal = Group.of(store.get(write))
+  (job, goal) = (store.get(read).job, Group.of(store.get(write)))
   for at in 0..budget {
     invariant at <= found.size and extends(found, old found)
     invariant every id in found { it.ranks[Int(id)] > floor }
@@ -129,7 +134,9 @@ fn search_sources(
     if at == found.size { return :exhausted }
     entry = store.get(found.key_at(at))
     if Group.of(entry) == goal { return :reached }
-    for next in [entry.earlier, entry.origin, in_same_generation(store, entry, entry.later)] {
+    is_own_read = entry.kind is :read and entry.job == job
+    later = if is_own_read { entry.later } else { in_same_generation(store, entry, entry.later) }
+    for next in [entry.earlier, entry.origin, later] {
       if next is some(id) and store.ranks.get(id) > floor { found.add(id) }
     }
   }

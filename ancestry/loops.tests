@@ -67,12 +67,12 @@ fn is_behind(store: Store, write: EntryId, read: EntryId) -> Bool {
 // These two say whether a search found a loop, or return none if it ran over its budget.
 fn up(store: Store, read: EntryId, write: EntryId, budget: Size) -> Bool? {
   var found = Set.of([read])
-  search_sources(store, write, store.ranks.get(write) - 1, budget, edit found).has_loop()
+  search_sources(store, read, write, store.ranks.get(write) - 1, budget, edit found).has_loop()
 }
 
 fn down(store: Store, read: EntryId, write: EntryId, budget: Size, climbed: Size = 0) -> Bool? {
   var sources = Set.of([read]), found = Set.of([write])
-  _ = search_sources(store, write, store.ranks.get(write) - 1, climbed, edit sources)
+  _ = search_sources(store, read, write, store.ranks.get(write) - 1, climbed, edit sources)
   goals = groups_behind(store, sources)
   search_descendants(store, read, goals, store.ranks.get(read) + 1, budget, edit found).has_loop()
 }
