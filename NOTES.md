@@ -1,6 +1,7 @@
 # Notes
 
 ## Open questions about the spec
+- **Should a correction count if its job wrote nothing to the file after reading the old one?** Say a job saves a draft, then reads counts, and the draft is renamed to counts. That read is no source of the new file, and may have left no record, so we say that the correction isn't in any file's ancestry until the job writes the file again.
 - **In an image from before corrections were followed, should a job that came too late count as correcting?** Say a job reads counts, another's file takes that name, and only then does the first job write it. That's no correction, but those older images record it just as they do a stale one. We take it for one, so `made_from` also lists the old file's results. The other way would leave the results of some real corrections behind.
 
 ## What must always hold
@@ -54,6 +55,9 @@
 - The withdrawn files' blocks and records are freed, an image doesn't mention them, and a new file under one of their names starts at generation 1.
 - The exception is a result whose earlier, clean contents a remaining file or a running job still descends from. It's then a deleted source like any other: it loses its contents, but holds its name and keeps the records that they descend from, until the last of them goes.
 - Both calls sort their names, work on a full disk, fail as missing only if no file, present or deleted, holds the name, and take time at most roughly in proportion to what's on the disk. Asking changes nothing.
+
+## Appends
+- A file from which little or nothing has been made stays quick to append to, whichever jobs append and in whatever order. README.md has the exception, and the other appends that can be slow.
 
 ## Images
 - Taking an image changes nothing, and works on a full disk. Two that are taken with no call between are the same bytes.

@@ -133,22 +133,29 @@ Both calls follow the file and not its name. They treat it as one with each file
 - The correcting job must have read the old file's last contents. Reading a copy of them, or an earlier version, isn't enough.
 - That job must have written the new file by the time that it took the name, and at some time after the read.
 - The correction must still be in some present file's ancestry. It's forgotten if the sample is then saved by a job that hasn't read it, or is removed, unless a present file was made from the corrected contents.
-- Any other file that once had the name is a different file.
+- Any other file that once had the name is a different file. But an image from an earlier version of this package doesn't record that a job wrote the new file too late, so there that counts as a correction.
 
 Beyond those limits the old file's results aren't listed or withdrawn. If another file took its name they're stale, so `needs_redoing` lists them.
 
 ## How it works
-- storage/ has the disk, the tree of blocks that holds a file's bytes, and the 64-byte records. The index of names, the notes of what each block and slot holds, and the running jobs with their roster are ordinary memory.
-- ancestry/ has the records' meaning. Start with layout.stet. A job's reads are stored once, however many files it writes. Staleness is marked when a file changes, and records are freed when their last descendant goes.
+- storage/ has the disk, the tree of blocks that holds a file's bytes, and the 64-byte records. The index of names, the notes of what each block and slot holds, the entries' ranks, and the running jobs with their roster are ordinary memory.
+- ancestry/ has the records' meaning. Start with layout.stet. A job's reads are stored once, however many files it writes. Staleness is marked when a file changes, and records are freed when their last descendant goes. loops.stet explains the ranks.
 - image/ has the format, in format.stet. An image holds the live files and what they descend from, but no marks of staleness. Opening it adds each entry again, as a job would.
 - ancestry/rules.stet states the main rules that are proved, and ancestry/proofs/ says why they hold. Start there with view.stet and soundness.stet. None of it is compiled.
 
 ## Speed
 bench/main.stet builds a million files in each of several awkward shapes. On one core it takes about 1.5 µs to run a job that reads one small file and writes another, and about a second to list a million sources or to order a million stale files. A million such files take about 1 GB. Their image is about 60 MB, and it takes 3 to 5 s to take it and open it. Each of those calls briefly needs memory for two more copies of the files' contents. Taking an image also glances at each deleted file that's kept only for a running job.
 
-`made_from` and `withdraw` go once through the ancestry of every file on the disk, however few they find. Listing a million results takes about a second, and withdrawing them about two.
+`made_from` and `withdraw` go through the ancestry of every file on the disk, however few they find, and go twice if the sample is past its first generation. `withdraw` also goes through what each running job has read. Listing a million results takes one or two seconds, and withdrawing them two to four.
 
-`is_stale` takes constant time. A write searches for a loop only if it adds sources to a generation that has been read. That's slow only when the job has a large ancestry that the file's recent writers don't share, and the generation has many descendants or writes, or was read by a job that went on to read many more files. For example, once a summary has read 20,000 results, one job that reads a new measurement for each and appends to it takes about 10 s, and twice as many take four times as long. Using one job for each result avoids that, and so does `save`.
+`is_stale` takes constant time, and `save` never searches for a loop. An `append` or `write_at` that adds sources may have to. That takes time in proportion to the smaller of two sides: the job's ancestry, or the generation's writes and all that descends from them, which includes whatever its readers went on to read. A search that finds no loop leaves the entries ranked, so that it needn't be repeated. So a table or a log from which little has been made stays quick to append to, whichever jobs append and in whatever order. So do the results of a batch, when they're appended to from their calibration, from new measurements or from their own summary. bench/appends.stet times such shapes, which take 2 to 10 µs an append.
+
+Appends are still slow when they go to many different files, both sides are large for each, and either of these holds. Twice as many files then take three or four times as long.
+
+| What's slow | For example |
+|-|-|
+| Each append closes a loop that's a long way round from both ends. | Appending the last of a chain of 10,000 results to each of the others takes about 12 s. So does appending to each of a summary's 10,000 results, from one job that read the summary in the middle of 20,000 other files. A job that reads the summary among its first or last few files is quick. |
+| The appends keep linking large parts of the ancestry in new ways, so the ranks don't settle. | 200,000 appends among 40,000 files, each to a file from a random one of the 19 before it, take about 8 s. 60,000 between random pairs of 20,000 files, some of which close loops, take about 6 s. |
 
 ## What's proved, and what's tested
 The proofs cover any series of calls, by any number of jobs, on the bytes that are really on the disk. They're about calls that end. That no call panics or runs for ever is only tested.
@@ -170,11 +177,13 @@ The numbers are those of the rules in NOTES.md.
 | 9. Damage | An image that's cut short, added to or altered in any one byte is refused as bad, and so are bytes whose header doesn't say format 1. | That an undamaged image opens. |
 | 10. Forgery | Whatever bytes are opened, the file system has no loop and no missing source, and all else that's proved here holds of it. This rests on checks that `open` makes on every call. Decoding the bytes never panics. | That the rest of `open` never panics or hangs, and that it refuses an image that contradicts itself, such as one with a stale file that has no changed source. |
 
-Of withdrawing, it's proved that:
-- `made_from` lists another present file exactly when the given file is among its recorded sources, direct or indirect. `withdraw` returns just those names and the file's own. Both are sorted, and each call fails exactly when no present file has the name, so never for lack of room.
+Of withdrawing (rules 11 and 12), it's proved that:
+- `made_from` lists another present file exactly when its recorded sources, direct or indirect, include the given file or one that was found to count as one with it. `withdraw` returns just those names, and the file's own if it's present. Both are sorted, and each call fails exactly when no file, present or deleted, holds the name, so never for lack of room.
+- A file is only found to count as one with it if it's recorded as having lost its name to one of those files.
 - Afterwards no present file has any of those names. Every other file is still there, as stale or as fresh as it was.
+- A running job is finished exactly when it has noted a read of one of those files, or of anything that has one among its recorded sources.
 
-It's only tested that the withdrawn files' blocks and records are freed and that an image doesn't mention them, apart from the two cases under "Withdrawing a sample". It's also only tested that no name is listed twice, and that the other files keep their bytes.
+It's only tested that every file that was replaced by an update in place is found, and none that was replaced in another way. The same goes for nothing that's written later having the sample among its sources. It's only tested too that the withdrawn files' blocks and records are freed and an image doesn't mention them, apart from the two cases under "Withdrawing a sample", that no name is listed twice, and that the other files keep their bytes.
 
 Two more things are proved of the storage:
 - A record reads back as it was stored, whatever is done to other records or to any file's contents. Putting a long name together from its records is only tested.
@@ -182,4 +191,4 @@ Two more things are proved of the storage:
 
 Some things are checked on every call, and panic if they're false. The proofs rely on these checks: that a record is of the kind that's asked for and hasn't been freed, and that a file's tree of blocks leads only to blocks of contents. Indexes and arithmetic that the compiler can't prove safe are checked at run time too.
 
-The tests compare generated histories with a plain version (tests/model.tests) after each step. They have three jobs running at once, partial reads, writes at offsets, finished jobs, long names, withdrawals, disks that keep filling, and reopening between any two calls. That covers the bytes, each listed source, what was made from each file, the generations, staleness, the order of redoing and the number of records. tests/redo.tests corrects generated pipelines in each way and redoes them in the order given, tests/full_disk.tests tries writes and renames just below and at the room that they need, tests/forged.tests opens images that were edited and given a new checksum, tests/images.tests opens one that's kept in format 1, test/two_runs.sh runs demo/keep.stet, and test/large.sh runs the benchmark's checks on 300,000 files.
+The tests compare generated histories with a plain version (tests/model.tests) after each step. They have three jobs running at once, partial reads, writes at offsets, finished jobs, long names, withdrawals, disks that keep filling, and reopening between any two calls. That covers the bytes, each listed source, what was made from each file, the jobs that a withdrawal finishes, the generations, staleness, the order of redoing and the number of records. tests/redo.tests corrects generated pipelines in each way and redoes them in the order given, tests/withdrawal.tests withdraws from such pipelines, ancestry/loops.tests compares each new generation with a plain search, tests/full_disk.tests tries writes and renames just below and at the room that they need, tests/forged.tests opens images that were edited and given a new checksum, tests/images.tests opens one that's kept in format 1, test/two_runs.sh runs demo/keep.stet, test/appends.sh times appends in a hundred drawn shapes, and test/large.sh runs the benchmark's checks on 300,000 files.
