@@ -2,7 +2,7 @@
 
 ## Open questions about the spec
 - **Should a correction count if its job wrote nothing to the file after reading the old one?** Say a job saves a draft, then reads counts, and the draft is renamed to counts. That read is no source of the new file, and may have left no record, so we say that the correction isn't in any file's ancestry until the job writes the file again.
-- **In an image from before corrections were followed, should a job that came too late count as correcting?** Say a job reads counts, another's file takes that name, and only then does the first job write it. That's no correction, but those older images record it just as they do a stale one. We take it for one, so `made_from` also lists the old file's results. The other way would leave the results of some real corrections behind.
+- **In an image from before corrections were followed, should a job that came too late count as correcting?** Say a job reads counts, another's file takes that name, and only then does the first job write it. That's no correction, but those older images record it just as they do a stale one. We take it for one, so `made_from` also lists the old file's results. Rarely, the same happens if the job wrote an unrelated file after that new one had been removed. The other way would leave the results of some real corrections behind.
 
 ## What must always hold
 1. A result's ancestry names exactly the files that were read on the way to it.
