@@ -90,6 +90,9 @@ Calls alone can't show what was meant in these cases:
 | Renaming a calibration to "calibration.old" and saving a new one makes nothing stale, since the results' ancestry follows the old file. | Keep a backup by copying it, and then correct the original. The copy is listed as stale, like all that was made from the old contents. |
 | Using one scratch name for every sample makes the earlier samples' results stale, even if the file is removed in between. | Give each sample's scratch file its own name. It can still be removed afterwards. |
 | A result that's stored inside its own source isn't made stale by rows that are appended later, or by a job that reads the file and corrects it. | Save the result in a file of its own. |
+| A result that's worked out from `names` or `details`, or from a file's being missing, doesn't have that file as a source. | Read the file too. Keep an empty file in place of a missing one. |
+| A write that changes nothing still gives the file its job's sources, so a withdrawal can take a calibration. | Write a calibration only from a job that has read no sample. |
+| A deleted source holds its name only until another file takes it. If that file is renamed away, or is removed before anything is made from it, the next one starts at generation 1 again. | Tell the two apart by `is_deleted`. |
 
 ## Withdrawing a sample
 When a sample proves to be contaminated, `withdraw` removes its measurements and every result that was made from them. That can't be undone, so ask `made_from` first.
@@ -133,7 +136,7 @@ Both calls follow the file and not its name. They treat it as one with each file
 - The correcting job must have read the old file's last contents. Reading a copy of them, or an earlier version, isn't enough.
 - That job must have written the new file by the time that it took the name, and at some time after the read.
 - The correction must still be in some present file's ancestry. It's forgotten if the sample is then saved by a job that hasn't read it, or is removed, unless a present file was made from the corrected contents.
-- Any other file that once had the name is a different file. But an image from an earlier version of this package doesn't record that a job wrote the new file too late, so there that counts as a correction.
+- Any other file that once had the name is a different file. But an image from an earlier version of this package doesn't record that a job wrote the new file too late, so there that counts as a correction. Rarely, so does its writing an unrelated file after the new one was removed.
 
 Beyond those limits the old file's results aren't listed or withdrawn. If another file took its name they're stale, so `needs_redoing` lists them.
 
