@@ -1,6 +1,6 @@
 // The ways of correcting a source that leave it fresh, and where each stops.
 import lineage { FileSystem }
-import ./helpers { derive, extend, measure }
+import ./helpers { append_unread, cited, derive, extend, measure, stale, write_unread }
 
 // calibration and counts -> ages
 fn cave() -> FileSystem {
@@ -22,21 +22,6 @@ fn revise(edit files: FileSystem, input: Str, output: Str, bytes: Str) {
   files.save(job, output, bytes)
   files.finish(job)
 }
-
-// These two run a job that has read nothing.
-fn append_unread(edit files: FileSystem, name: Str, bytes: Str) {
-  job = files.start("add")
-  files.append(job, name, bytes)
-  files.finish(job)
-}
-
-fn write_unread(edit files: FileSystem, name: Str, offset: Size, bytes: Str) {
-  job = files.start("patch")
-  files.write_at(job, name, offset, bytes)
-  files.finish(job)
-}
-
-fn stale(files: FileSystem) -> List<Text> { files.needs_redoing().sorted() }
 
 test "rows can be added to counts that were mended in place" {
   var files = cave()
@@ -72,11 +57,6 @@ test "an added row still overtakes a job that read the file before it" {
 }
 
 fn generation(files: FileSystem, name: Str) -> Int { files.details(name).generation }
-
-// Each source's name and generation, and whether it's deleted and has changed.
-fn cited(files: FileSystem, name: Str) -> List<(Text, Int, Bool, Bool)> {
-  files.sources(name).map(it => (it.name, Int(it.generation), it.is_deleted, it.has_changed))
-}
 
 test "a draft's generations go on from the file that it replaces, even in earlier reads" {
   var files = cave()

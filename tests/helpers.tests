@@ -1,4 +1,4 @@
-import lineage { FileSystem, Source }
+import lineage { Capacity, FileSystem, Source }
 
 // Runs a job that reads its inputs and saves them, joined, as its output.
 pub fn derive(edit files: FileSystem, output: Str, inputs: [Str]) {
@@ -42,6 +42,51 @@ pub fn dated_cave() -> FileSystem {
   derive(edit files, "ratios", ["counts", "calibration"])
   derive(edit files, "ages", ["ratios"])
   files
+}
+
+// calibration and counts -> ratio -> ages
+// calibration and quartz -> dose
+pub fn cave(capacity: Capacity = 1000) -> FileSystem {
+  var files = FileSystem.new(capacity)
+  entry = files.start("entry")
+  files.save(entry, "calibration", "1.00")
+  files.save(entry, "counts", "17")
+  files.save(entry, "quartz", "67")
+  files.finish(entry)
+  date(edit files)
+  run(edit files, "osl", ["calibration", "quartz"], "dose", "5")
+  files
+}
+
+// Runs the jobs that make the ratio and the ages.
+pub fn date(edit files: FileSystem) {
+  run(edit files, "reduce", ["calibration", "counts"], "ratio", "3")
+  run(edit files, "date", ["ratio"], "ages", "236")
+}
+
+// The stale files, sorted. Both ways of asking have to agree.
+pub fn stale(files: FileSystem) -> List<Text> {
+  names = files.names().filter(name => files.is_stale(name))
+  expect files.needs_redoing().sorted() == names
+  names
+}
+
+// Each source's name and generation, and whether it's deleted and has changed.
+pub fn cited(files: FileSystem, name: Str) -> List<(Text, Int, Bool, Bool)> {
+  files.sources(name).map(it => (it.name, Int(it.generation), it.is_deleted, it.has_changed))
+}
+
+// These two run a job that has read nothing.
+pub fn append_unread(edit files: FileSystem, name: Str, bytes: Str) {
+  job = files.start("add")
+  files.append(job, name, bytes)
+  files.finish(job)
+}
+
+pub fn write_unread(edit files: FileSystem, name: Str, offset: Size, bytes: Str) {
+  job = files.start("patch")
+  files.write_at(job, name, offset, bytes)
+  files.finish(job)
 }
 
 // Withdraws a sample from a copy, and compares that with the original.

@@ -1,8 +1,6 @@
 // What a change makes stale.
 import lineage { FileSystem }
-import ./helpers { dated_cave, derive, extend, measure }
-
-fn stale(files: FileSystem) -> List<Text> { files.names().filter(name => files.is_stale(name)) }
+import ./helpers { dated_cave, derive, extend, measure, stale }
 
 test "a corrected calibration makes results stale until each is redone" {
   var files = dated_cave()

@@ -1,22 +1,7 @@
 // Finding what was made from a sample, and withdrawing it all.
-import lineage { Capacity, FileSystem }
+import lineage { FileSystem }
 import random
-import ./helpers { derive, extend, measure, run, source_names }
-
-// calibration and counts -> ratio -> ages
-// calibration and quartz -> dose
-fn cave(capacity: Capacity = 1000) -> FileSystem {
-  var files = FileSystem.new(capacity)
-  entry = files.start("entry")
-  files.save(entry, "calibration", "1.00")
-  files.save(entry, "counts", "17")
-  files.save(entry, "quartz", "67")
-  files.finish(entry)
-  run(edit files, "reduce", ["calibration", "counts"], "ratio", "3")
-  run(edit files, "date", ["ratio"], "ages", "236")
-  run(edit files, "osl", ["calibration", "quartz"], "dose", "5")
-  files
-}
+import ./helpers { cave, derive, extend, measure, run, source_names }
 
 test "direct and indirect results are listed by name, and asking changes nothing" {
   var files = cave()
@@ -350,4 +335,28 @@ test "withdrawing a deleted source that only a job has read removes no file, and
   expect files.made_from("ages").is_empty() and files.withdraw("ages").is_empty()
   expect files.finish(job) fails :job_finished
   expect files.withdraw("ages") fails :missing("ages")
+}
+
+test "a job that only wrote the sample goes on, and starts a new file" {
+  var files = cave()
+  job = files.start("A")
+  files.save(job, "counts", "18")
+  expect files.withdraw("counts") == ["ages", "counts", "ratio"]
+
+  files.append(job, "counts", "19")
+  expect files.details("counts").generation == 1 and files.sources("counts").is_empty()
+  expect files.read(job, "counts") == "19"
+}
+
+test "a name can be empty, and two spellings of one letter are different names" {
+  var files = cave()
+  (composed, decomposed) = ("\u{e9}", "e\u{301}")
+  entry = files.start("entry")
+  for name in ["", composed, decomposed] { files.save(entry, name, "1") }
+  files.finish(entry)
+  extend(edit files, composed, [""])
+
+  files = FileSystem.open(files.image())
+  expect files.withdraw("") == ["", composed]
+  expect files.names().has(decomposed)
 }
