@@ -5,7 +5,7 @@
 
 pub module
 
-import ./ancestry/corrections
+import ./ancestry/predecessors
 import ./ancestry/entries { are_unused }
 import ./ancestry/freshness { Freshness }
 import ./ancestry/jobs { RunningJob, are_running, loose_pins, still_running }
@@ -608,7 +608,7 @@ fn FileSystem.jobs_using(self, sample: Set<FileId>, edit known: Map<EntryId, Boo
 fn FileSystem.one_with(self, id: FileId) -> Set<FileId> {
   claim result.has(id)
 
-  corrections.one_with(@store, id, @directory.filter_map((_, file) => @store.get(file).latest))
+  predecessors.one_with(@store, id, @directory.filter_map((_, file) => @store.get(file).latest))
 }
 
 // The last write to the file that has a name, unless it's a deleted one.

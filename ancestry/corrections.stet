@@ -1,80 +1,112 @@
-// Answers "which files has this one replaced, as a correction of them?"
+// Decides what's an update in place, and when one is out of date.
 //
-// A correction is a write whose job had read the file's predecessor, and that read names the file
-// as its heir. Links only lead from a write to its reads, and many writes may share those, so this
-// puts the entries in order and compares their positions.
+// A job can begin to update a file in place in two ways:
+// - It reads the file.
+// - The file, as an heir, takes the name of one that the job has read. The job must have written
+//   the heir by then, and have seen the old file's last contents.
+//
+// The job's writes to that file are then in place. One is overtaken, and so stale, if another job
+// has changed the file since the update began. A job that hasn't read the file overtakes the update
+// by overwriting it.
+//
+// The verdicts are stored in the entries, as a read's `heir` and a write's `is_in_place` and
+// `is_overtaken`. freshness.stet goes by those. When a name is taken after the entries were added,
+// staleness.stet fills in the first two as it marks them.
 
-import ../storage/names { NameId }
 import ../storage/records { Store }
+import ./footprint { Footprint, Reading }
 import ./layout { EntryId, FileId }
 
-// A file, each that it replaced by an update in place, and so on backward. Only the updates that
-// the `present` writes descend from count.
-pub fn one_with(store: Store, file: FileId, present: [EntryId]) -> Set<FileId> {
-  // Nothing else counts unless a read of it says that one of these took its name.
-  claim result.has(file) and are_replaced(store, file, result)
+// What a job can still update. The first input to lose its name settles that, since whatever else
+// the job writes is out of date from then on.
+type Scope = any_input | only(Update) | nothing
 
-  var found = Set.of([file])
+// An update of an heir, and how many changes other jobs had made to it when it took the name.
+data Update { heir: FileId, changes_by_others: u64 }
 
-  // Taking another file's name would have raised the number.
-  if store.get(file).number_of(store.get(file).generation) == 1 { return found }
+// What the rule remembers about one running job, beyond its footprint.
+pub type Corrections {
+  scope: Scope = :any_input,
 
-  // The reads that name each heir, and the last read that went into an heir from each job.
-  var reads = Map<FileId, List<Size>>(), last_used = Map<(FileId, NameId?), Int>()
-  order = oldest_first(store, present)
-  for at in 0..order.size {
-    invariant every heir, positions in reads {
-      every each in positions { each < at and store.find(order.key_at(each))?.heir == heir }
-    }
-
-    entry = store.get(order.key_at(at))
-    if entry.heir is some(heir) { reads.get_or_insert(heir, []).push(at) }
-    if entry.kind is :write and reads.has(entry.file) and entry.origin is some(read) {
-      edit last = last_used.get_or_insert((entry.file, store.get(read).job), 0)
-      last = max(last, order.position(read) else panic("a write's origin is in the order"))
-    }
-  }
-
-  var done = 0
-  while done < found.size {
-    heir = found.key_at(done)
-    done += 1
-    for at in reads.get(heir) else continue {
-      invariant found.has(file) and found.has(heir) and are_replaced(store, file, found)
-
-      read = store.get(order.key_at(at))
-      prove read.heir == heir
-      if last_used.get((heir, read.job)) is some(last) and at <= last { found.add(read.file) }
-    }
-  }
-
-  found
+  // The inputs that have an heir, by the heir's address.
+  replaced_by: Map<FileId, List<FileId>> = Map(),
 }
 
-spec fn are_replaced(store: Store, file: FileId, files: Set<FileId>) -> Bool {
-  every other in files {
-    other == file or any id: EntryId {
-      store.find(id) is some(read)
-        and read.file == other
-        and read.heir is some(heir)
-        and files.has(heir)
-    }
+pub fn Corrections.new() -> Corrections { Corrections {} }
+
+// An heir has taken a file's name.
+pub fn Corrections.note_replaced(
+  edit self,
+  edit job: Footprint,
+  store: Store,
+  id: FileId,
+  heir: FileId,
+) {
+  edit input = job.inputs.get(id) else return
+  input.heir = heir
+  @replaced_by.get_or_insert(heir, []).push(id)
+  if @scope is not :any_input { return }
+  @scope = if job.outputs.has(heir) {
+    :only(Update { heir, changes_by_others: job.changes_by_others(store, heir) })
+  } else {
+    :nothing
   }
 }
 
-// These entries and all that they descend from, each after those that it leads to.
-fn oldest_first(store: Store, starts: [EntryId]) -> Map<EntryId, ()> {
-  var order = Map<EntryId, ()>(), waiting = copy starts
-  while waiting.pop() is some(id) {
-    entry = store.get(id)
-    if entry.earlier is some(earlier) and not order.has(earlier) {
-      waiting.extend([id, earlier])
-    } else if entry.origin is some(origin) and not order.has(origin) {
-      waiting.extend([id, origin])
-    } else {
-      order[id] = ()
-    }
+// A job's first write to a file comes too late to correct an input that the file has replaced, or
+// that an earlier file at its address has. Returns the reads that must no longer name it as heir.
+pub fn Corrections.note_first_write(edit self, edit job: Footprint, id: FileId) -> List<EntryId> {
+  var reads = List<EntryId>()
+  for file in @replaced_by.swap_remove(id) else return [] {
+    edit input = job.inputs[file]
+    input.heir = none
+    reads.extend(input.recorded)
   }
 
-  order
+  reads
+}
+
+// A file's record has been freed, so its address may go to another.
+pub fn Corrections.forget(edit self, id: FileId) {
+  if @scope is :only(update) and update.heir == id { @scope = :nothing }
+}
+
+// A read only has an heir if the loss of its name is the file's one change since.
+pub fn heir_of(job: Footprint, store: Store, reading: Reading) -> FileId? {
+  changes_since = store.get(reading.file).changes - reading.changes
+  if changes_since == 1 { job.inputs[reading.file].heir } else { none }
+}
+
+// Whether a file will have been updated in place once the job writes it. A job that has lost an
+// input can only write its heir in place, but this makes no difference to a write that's overtaken.
+pub fn Corrections.is_in_place(self, job: Footprint, store: Store, id: FileId) -> Bool {
+  job.inputs.has(id) or @scope is not :any_input or was_updated_in_place(store, id)
+}
+
+// Whether a write would leave an update in place out of date, be that this job's or an earlier
+// one's. Adding past the end isn't an overwrite, as it leaves the earlier job's source as it was.
+pub fn Corrections.is_overtaken(
+  self,
+  job: Footprint,
+  store: Store,
+  id: FileId,
+  is_overwrite: Bool,
+) -> Bool {
+  match @scope {
+    :any_input if job.inputs.has(id) => has_missed_change(job, store, id)
+    :any_input => is_overwrite and was_updated_in_place(store, id)
+    :only(update) => update.heir != id
+      or update.changes_by_others != job.changes_by_others(store, id)
+      or has_missed_change(job, store, id)
+    :nothing => true
+  }
+}
+
+// Whether the job has read a file, and another job has changed it since the first of those reads.
+fn has_missed_change(job: Footprint, store: Store, id: FileId) -> Bool {
+  job.inputs.get(id) is some(input) and input.changes_by_others != job.changes_by_others(store, id)
+}
+
+fn was_updated_in_place(store: Store, id: FileId) -> Bool {
+  store.get(id).latest is some(write) and store.get(write).is_in_place
 }

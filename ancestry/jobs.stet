@@ -1,11 +1,14 @@
 // Watches a running job. Its reads are only remembered in memory until it next writes, so a read
-// never takes room on the disk, and a job that writes nothing leaves no records.
+// never takes room on the disk, and a job that writes nothing leaves no records. Whether a
+// write is an update in place is for corrections.stet to say.
 
 part proofs/jobs
 
 import ../storage/names { NameId }
 import ../storage/records { Store, address_count }
+import ./corrections { Corrections }
 import ./entries { are_unused }
+import ./footprint { Footprint, Input, Output, Reading }
 import ./layout { Entry, EntryId, FileId }
 import ./loops
 import ./proofs/heights { has_empty_generation }
@@ -16,47 +19,17 @@ import ./rules
 import ./sources { are_right }
 import ./staleness
 
-// A file as a job found it.
-data Reading { file: FileId, write: EntryId, changes: u64 }
-
-// `expected_changes` is what the file's count of changes would be if no other job had changed it
-// since this one first read it. `heir` is the file that has taken its name, as in an Entry, and
-// `recorded` has the entries for the job's reads of it.
-data Input {
-  latest: Reading,
-  expected_changes: u64,
-  heir: FileId? = none,
-  recorded: List<EntryId> = [],
-}
-
-data Output {
-  // The chain of writes that the job last added to, and the read that it linked there.
-  chain_number: u64 = 0,
-  linked: EntryId? = none,
-
-  // If this is the job's correction of an input, what its count of changes would be if no other job
-  // had changed it since it took that input's name.
-  expected_changes: u64? = none,
-}
-
 pub type RunningJob {
   name: Text,
 
   // The reads that have no entries yet. Each pins the write that it saw.
   pending: List<Reading> = [],
 
-  // The end of the job's chain of reads, which it pins.
+  // The two ends of the job's chain of reads. It pins the last.
+  first_read: EntryId? = none,
   last_read: EntryId? = none,
-
-  // Each file that the job has read.
-  inputs: Map<FileId, Input> = Map(),
-  has_replaced_input: Bool = false,
-
-  // The inputs that have an heir, by the heir's address.
-  replaced_by: Map<FileId, List<FileId>> = Map(),
-
-  // Each file that the job has written, for as long as that has a record.
-  outputs: Map<FileId, Output> = Map(),
+  footprint: Footprint = Footprint {},
+  corrections: Corrections = Corrections.new(),
 }
 
 pub fn RunningJob.new(name: Str) -> RunningJob {
@@ -83,11 +56,12 @@ pub fn RunningJob.note_read(edit self, edit store: Store, id: FileId) {
   file = store.get(id)
   write = file.latest else panic("a deleted file can't be read")
   reading = Reading { file: id, write, changes: file.changes }
-  if edit @inputs.get(id) is some(input) {
+  if edit @footprint.inputs.get(id) is some(input) {
     if input.latest == reading { return }
     input.latest = reading
   } else {
-    @inputs[id] = Input { latest: reading, expected_changes: file.changes }
+    changes_by_others = @footprint.changes_by_others(store, id)
+    @footprint.inputs[id] = Input { latest: reading, changes_by_others }
   }
 
   proof soundness.latest_write(store, id)
@@ -103,39 +77,38 @@ pub fn RunningJob.note_change(edit self, edit store: Store, id: FileId) {
     and @records_for_write() == (old self).records_for_write()
 
   staleness.note_change(edit store, id)
-  if edit @inputs.get(id) is some(input) { input.expected_changes += 1 }
-  if edit @outputs.get(id) is some(output) and output.expected_changes is some(count) {
-    output.expected_changes = count + 1
-  }
+  @footprint.outputs[id].own_changes += 1
 }
 
-// A job's first write to a file comes too late to correct an input that the file has replaced, or
-// that an earlier file at its address has.
+// This has to come before the rest of each write is noted.
 pub fn RunningJob.note_output(edit self, edit store: Store, id: FileId) {
   proved require is_sound(store)
   claim is_sound(store) and store.room() == (old store).room()
   claim view(store) == View { ..view(old store), marks: view(store).marks }
 
-  if @outputs.has(id) { return }
-  @outputs[id] = Output {}
-  for file in @replaced_by.swap_remove(id) else return {
+  if @footprint.outputs.has(id) { return }
+  @footprint.outputs[id] = Output {}
+  for read in @corrections.note_first_write(edit @footprint, id) {
     invariant is_sound(store) and store.room() == (old store).room()
+    invariant view(store) == View { ..view(old store), marks: view(store).marks }
 
-    edit input = @inputs[file]
-    input.heir = none
-    for read in input.recorded {
-      invariant view(store) == View { ..view(old store), marks: view(store).marks }
-
-      staleness.drop_heir(edit store, read)
-    }
+    staleness.drop_heir(edit store, read)
   }
 }
 
+// An heir has taken a file's name.
+pub fn RunningJob.note_replaced(edit self, store: Store, id: FileId, heir: FileId) {
+  @corrections.note_replaced(edit @footprint, store, id, heir)
+}
+
 // A file's record has been freed, so its address may go to another.
-pub fn RunningJob.forget_output(edit self, id: FileId) { @outputs.swap_remove(id) }
+pub fn RunningJob.forget_output(edit self, id: FileId) {
+  @footprint.outputs.swap_remove(id)
+  @corrections.forget(id)
+}
 
 // The files that the job has read or written.
-pub fn RunningJob.files(self) -> List<FileId> { @inputs.keys() + @outputs.keys() }
+pub fn RunningJob.files(self) -> List<FileId> { @footprint.files() }
 
 // Whether the job's next write would have any file in `sample` among its sources.
 pub fn RunningJob.has_source(
@@ -156,49 +129,18 @@ pub fn RunningJob.has_source(
   @last_read is some(read) and sources.has_source(store, read, sample, edit known)
 }
 
-// An heir has taken a file's name. If this job has read the one and written the other, it's now
-// updating the heir in place. That's settled by the first input that it loses, since whatever else
-// it writes is out of date from then on.
-pub fn RunningJob.note_replaced(edit self, store: Store, id: FileId, heir: FileId) {
-  edit input = @inputs.get(id) else return
-  input.heir = heir
-  @replaced_by.get_or_insert(heir, []).push(id)
-  if not @has_replaced_input and edit @outputs.get(heir) is some(output) {
-    output.expected_changes = store.get(heir).changes
-  }
-
-  @has_replaced_input = true
-}
-
-// Whether a write would leave an update in place out of date. If this job has read the file, that's
-// its own update, when another job has changed the file since. If it hasn't, that's an earlier
-// job's, whose source this one is overwriting. Adding past the end leaves that source as it was.
-//
-// A job that has lost an input can only go on with its correction of it, on the same terms.
-fn RunningJob.is_overtaken(self, store: Store, id: FileId, is_overwrite: Bool) -> Bool {
-  changes = store.get(id).changes
-  if @has_replaced_input and @outputs.get(id)?.expected_changes != changes { return true }
-  match @inputs.get(id) {
-    some(input) => input.expected_changes != changes
-    none => is_overwrite and not @has_replaced_input and was_updated_in_place(store, id)
-  }
-}
-
-fn was_updated_in_place(store: Store, id: FileId) -> Bool {
-  store.get(id).latest is some(write) and store.get(write).is_in_place
-}
-
 // Whether adding to a file would tell its ancestry something that it doesn't say already.
 pub fn RunningJob.has_news_for(self, store: Store, id: FileId, is_overwrite: Bool) -> Bool {
   proved require is_sound(store)
 
   file = store.get(id)
   write = file.latest else return true
-  output = @outputs.get(id)
+  output = @footprint.outputs.get(id)
   linked = if output?.chain_number == file.chain_number { output?.linked } else { none }
   not @pending.is_empty()
     or linked != @last_read
-    or (@is_overtaken(store, id, is_overwrite) and not staleness.is_stale(store, write))
+    or (@corrections.is_overtaken(@footprint, store, id, is_overwrite)
+      and not staleness.is_stale(store, write))
 }
 
 // How many records `record_write` would add.
@@ -228,12 +170,13 @@ pub fn RunningJob.record_write(edit self, edit store: Store, id: FileId, is_over
   spec with_reads = store
   proof soundness.latest_write(store, id)
   latest = store.get(id).latest
-  if @last_read is some(read)
-      and latest is some(write)
-      and not loops.rank_below(edit store, @first_read(), read, write) {
-    spec searched = store
-    store.update(id, (edit it) => { it.generation += 1 })
-    proof soundness.changing_file(searched, store, id)
+  if @last_read is some(read) and latest is some(write) {
+    first_read = @first_read else panic("a chain with an end has a start")
+    if not loops.rank_below(edit store, first_read, read, write) {
+      spec searched = store
+      store.update(id, (edit it) => { it.generation += 1 })
+      proof soundness.changing_file(searched, store, id)
+    }
   }
 
   file = store.get(id)
@@ -244,18 +187,16 @@ pub fn RunningJob.record_write(edit self, edit store: Store, id: FileId, is_over
     generation: file.generation,
     earlier: file.latest,
     origin: @last_read,
-    is_in_place: @inputs.has(id) or @has_replaced_input or was_updated_in_place(store, id),
-    is_overtaken: @is_overtaken(store, id, is_overwrite),
+    is_in_place: @corrections.is_in_place(@footprint, store, id),
+    is_overtaken: @corrections.is_overtaken(@footprint, store, id, is_overwrite),
   }
 
   _ = entries.add(edit store, entry, loops.rank_for(store, entry))
   proof chain_stays(view(with_reads), view(store), old @pending, first, address(@last_read))
-  edit output = @outputs.get_or_insert(id, Output {})
+  edit output = @footprint.outputs.get_or_insert(id, Output {})
   output.chain_number = file.chain_number
   output.linked = @last_read
 }
-
-fn RunningJob.first_read(self) -> EntryId { @inputs.value_at(0).recorded[0] }
 
 fn RunningJob.record_reads(edit self, edit store: Store) {
   spec first = address(old @last_read)
@@ -285,7 +226,6 @@ fn RunningJob.record_reads(edit self, edit store: Store) {
     invariant store.room() - (@pending.size - done)
       == (old store).room() - (old self).records_for_write() + 1
 
-    changes_since = store.get(reading.file).changes - reading.changes
     entry = Entry {
       kind: :read,
       file: reading.file,
@@ -293,15 +233,16 @@ fn RunningJob.record_reads(edit self, edit store: Store) {
       job,
       earlier: @last_read,
       origin: reading.write,
-      has_changed: changes_since > 0,
-      heir: if changes_since == 1 { @inputs[reading.file].heir } else { none },
+      has_changed: store.get(reading.file).changes > reading.changes,
+      heir: corrections.heir_of(@footprint, store, reading),
     }
 
-    prove reading.fits(view(store).nodes)
+    prove reading_fits(reading, view(store).nodes)
     spec was = view(store)
     id = entries.add(edit store, entry, loops.rank_for(store, entry), proof_only(reading.changes))
+    @first_read = @first_read else id
     @last_read = id
-    @inputs[reading.file].recorded.push(id)
+    @footprint.inputs[reading.file].recorded.push(id)
 
     // From here on it's the entry that keeps the write.
     entries.drop_pin(edit store, reading.write)

@@ -13,22 +13,22 @@ spec fn pins_of(last_read: EntryId?, pending: [Reading], id: u32) -> Int {
   Int(id != 0 and address(last_read) == id) + pending.count(reading => u32(reading.write) == id)
 }
 
-spec fn Reading.fits(self, nodes: [Node]) -> Bool {
+spec fn reading_fits(reading: Reading, nodes: [Node]) -> Bool {
   require nodes.size == address_count
 
-  (write, file) = (nodes[Int(@write)], nodes[Int(@file)])
+  (write, file) = (nodes[Int(reading.write)], nodes[Int(reading.file)])
   write.role is :write
-    and write.file == u32(@file)
+    and write.file == u32(reading.file)
     and file.role is :file
     and write.generation <= file.generation
-    and @changes <= file.changes
+    and reading.changes <= file.changes
 }
 
 // The entries that a job remembers are what it takes them for.
 pub spec fn RunningJob.fits(self, nodes: [Node]) -> Bool {
   nodes.size == address_count
     and (@last_read is none or nodes[address(@last_read)].role is :read)
-    and every reading in @pending { reading.fits(nodes) }
+    and every reading in @pending { reading_fits(reading, nodes) }
 }
 
 pub spec fn RunningJob.can_use(self, store: Store) -> Bool {
@@ -77,7 +77,7 @@ proof fn still_fits(job: RunningJob, before: Store, after: Store) {
   require every id: u32 { job.pins_on(id) <= spare_pins(after, id) }
   claim job.fits(view(after).nodes)
 
-  prove every reading in job.pending { reading.fits(view(after).nodes) } by {
+  prove every reading in job.pending { reading_fits(reading, view(after).nodes) } by {
     prove job.pins_on(u32(reading.write)) >= 1
     soundness.pinned_entry(after, u32(reading.write))
   }
@@ -92,7 +92,7 @@ spec fn reading_of(store: Store, id: FileId) -> Reading? {
 
 // The last time that the job read this file, it was just as it is now.
 pub spec fn RunningJob.has_read(self, store: Store, id: FileId) -> Bool {
-  @inputs.get(id) is some(input) and input.latest == reading_of(store, id)
+  @footprint.inputs.get(id) is some(input) and input.latest == reading_of(store, id)
 }
 
 // The job has read one of these files, or something that was made from one.
