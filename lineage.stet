@@ -2,14 +2,19 @@
 //
 // Files are read and written by jobs. Whatever a job has read becomes a source of each file that it
 // writes afterwards. A call that fails changes nothing.
+//
+// This file has every public call. Their private steps, and the terms of their claims, are in
+// steps/.
 
 pub module
 
-import ./ancestry/predecessors
+part steps/deleting, steps/lookup, steps/terms, steps/withdrawing, steps/writing
+
 import ./ancestry/entries { are_unused }
 import ./ancestry/freshness { Freshness }
 import ./ancestry/jobs { RunningJob, are_running, loose_pins, still_running }
 import ./ancestry/layout { EntryId, File, FileId }
+import ./ancestry/predecessors
 import ./ancestry/proofs/soundness { grew, has_deleted, has_same_files, is_sound, shrank }
 import ./ancestry/proofs/view { View, view }
 import ./ancestry/redo
@@ -87,9 +92,6 @@ pub type FileSystem {
   // No call, not even a rename or a removal, changes what a kept entry was made from.
   claim every pub method { rules.keeps_ancestry(old @store, @store) }
 
-// Where a write puts its bytes.
-type Placement = whole | end | at(Size)
-
 // A disk takes memory only as it fills. The default is the largest that can be addressed, 256 GiB.
 pub fn FileSystem.new(capacity: Capacity = disk.max_blocks) -> FileSystem {
   store = Store.new(capacity)
@@ -115,6 +117,14 @@ pub fn FileSystem.open(image: [u8], capacity: Capacity? = none) -> FileSystem fa
     jobs_started: saved.jobs_started,
     chains_started: u64(saved.files.size),
   }
+}
+
+// The whole file system as bytes, for `FileSystem.open`. Running jobs count as finished in the
+// image, and go on running here.
+pub fn FileSystem.image(self) -> List<u8> {
+  claim is_intact(result)
+
+  taking.image_of(@store, @directory, @jobs_started).encode()
 }
 
 // Starts a job. Any number may be running at once, and they may have the same name.
@@ -172,13 +182,6 @@ pub fn FileSystem.read_at(edit self, job: Job, name: Str, offset: Size, size: Si
   contents.read(@store.disk, start, min(size, contents.size - start))
 }
 
-// A job has read a file, and nothing has been written to it since.
-spec fn FileSystem.has_read(self, job: Job, name: Str) -> Bool {
-  @running.get(job.number) is some(reader)
-    and @directory.get(name) is some(id)
-    and reader.has_read(@store, id)
-}
-
 // Creates a file, or replaces all that it holds. Its sources are then just what this job has read.
 pub fn FileSystem.save(edit self, job: Job, name: Str, bytes: [u8]) fails Problem {
   @write(job, name, :whole, bytes)
@@ -194,153 +197,6 @@ pub fn FileSystem.append(edit self, job: Job, name: Str, bytes: [u8]) fails Prob
 pub fn FileSystem.write_at(edit self, job: Job, name: Str, offset: Size, bytes: [u8])
     fails Problem {
   @write(job, name, :at(offset), bytes)
-}
-
-fn FileSystem.write(edit self, job: Job, name: Str, placement: Placement, bytes: [u8]) {
-  claim if fails { identical(self, old self) }
-  claim rules.keeps_ancestry(old @store, @store)
-  claim if succeeds { @has_recorded_all(job) }
-
-  writer = @running.get(job.number) else fail Problem.job_finished
-  known = @look_up(name)
-  var contents = if known is some(id) { @store.get(id).contents } else { Contents {} }
-  (offset, size) = placement.offset_and_size(contents.size, bytes.size)
-  is_new = known is none
-  is_change = is_new or size != contents.size or not contents.holds(@store.disk, offset, bytes)
-  starts_over = is_new or placement is :whole
-  is_overwrite =
-    is_change and not starts_over and contents.is_altered_by(@store.disk, offset, bytes)
-  needs_entry = starts_over or (known is some(id) and writer.has_news_for(@store, id, is_overwrite))
-
-  var records = if needs_entry { writer.records_for_write() } else { 0 }
-  if is_new { records += 1 + names.records_for(name) }
-  blocks = blocks_for(size) - blocks_for(contents.size)
-  if not @store.has_room(records, blocks) { fail Problem.disk_full }
-
-  // The contents go first, since the records may need the blocks that they give up.
-  @store.resize(edit contents, size)
-  @store.write(contents, offset, bytes)
-  displaced = if is_new { @directory.get(name).map(id => id) } else { none }
-  id = known else @create(name)
-  @set_contents(id, contents)
-  @note_output(job, id)
-
-  // If a deleted source had the name, it keeps its own records.
-  if displaced is some(source) { @displace(source, id) }
-  if is_change { @note_change(job, id) }
-  if starts_over {
-    @start_chain(job, id)
-  } else if needs_entry {
-    @record_write(job, id, is_overwrite)
-  }
-}
-
-fn FileSystem.set_contents(edit self, id: FileId, contents: Contents) {
-  claim view(@store) == view(old @store) and @store.room() == (old @store).room()
-
-  @store.update(id, (edit file) => { file.contents = contents })
-}
-
-fn FileSystem.note_output(edit self, job: Job, id: FileId) {
-  claim view(@store) == View { ..view(old @store), marks: view(@store).marks }
-  claim @store.room() == (old @store).room()
-  claim if (old self).has_room_for(job) { @has_room_for(job) }
-  claim if (old self).has_recorded_all(job) { @has_recorded_all(job) }
-
-  @running[job.number].note_output(edit @store, id)
-  @roster.note_use(job.number, id)
-}
-
-fn FileSystem.note_change(edit self, job: Job, id: FileId) {
-  claim grew(old @store, @store)
-  claim if (old self).has_room_for(job) { @has_room_for(job) }
-  claim if (old self).has_recorded_all(job) { @has_recorded_all(job) }
-  claim view(@store).nodes[Int(id)].latest == view(old @store).nodes[Int(id)].latest
-
-  @running[job.number].note_change(edit @store, id)
-}
-
-// A running job has room for the records of its next write.
-spec fn FileSystem.has_room_for(self, job: Job) -> Bool {
-  @running.get(job.number) is some(writer) and @store.room() >= writer.records_for_write()
-}
-
-// Each of a job's reads has its entry.
-spec fn FileSystem.has_recorded_all(self, job: Job) -> Bool {
-  @running.get(job.number) is some(writer) and writer.has_recorded_all()
-}
-
-fn FileSystem.record_write(edit self, job: Job, id: FileId, is_overwrite: Bool) {
-  proved require @has_room_for(job), jobs.can_write(@store, id)
-  claim grew(old @store, @store) and @has_recorded_all(job)
-  claim every other: u32 {
-    loose_pins(@running, @store, other) == loose_pins(old @running, old @store, other)
-  }
-
-  @running[job.number].record_write(edit @store, id, is_overwrite)
-}
-
-// Records a write that owes nothing to what the file held before.
-fn FileSystem.start_chain(edit self, job: Job, id: FileId) {
-  proved require @has_room_for(job)
-  claim rules.keeps_ancestry(old @store, @store) and @has_recorded_all(job)
-
-  replaced = @store.get(id).latest
-  @chains_started += 1
-  chain_number = @chains_started
-  @store.update(id, (edit file) => {
-    file.latest = none
-    file.chain_number = chain_number
-    file.generation += 1
-  })
-
-  proof soundness.changing_file(old @store, @store, id)
-  proof still_running(@running, old @store, @store)
-
-  // The old chain is let go last, or the file would be forgotten along with it.
-  @record_write(job, id, is_overwrite: false)
-  if replaced is some(write) { @let_go(write) }
-}
-
-// Returns where a write of `count` bytes begins, and the size of the file after it.
-fn Placement.offset_and_size(self, old_size: Size, count: Size) -> (Size, Size) {
-  offset = match self {
-    :whole => return (0, count)
-    :end => old_size
-    :at(chosen) => chosen
-  }
-
-  (offset, max(old_size, Size.of(offset + count) else fail Problem.disk_full))
-}
-
-fn FileSystem.create(edit self, name: Str) -> FileId {
-  proved require @store.room() >= 1 + names.records_for(name)
-  claim @store.room() == (old @store).room() - 1 - names.records_for(name)
-  claim grew(old @store, @store)
-
-  stored_name = names.add(edit @store, name)
-  proof soundness.changing_names(old @store, @store)
-  spec named = @store
-  id = @store.add(File { name: stored_name })
-  proof soundness.changing_file(named, @store, id)
-  proof still_running(@running, old @store, @store)
-  @directory[name] = id
-  @recorded_files += 1
-  id
-}
-
-// A file is losing its name to another, its heir, which counts as a change. The heir's generations
-// go on from its last, so that the two can be told apart.
-fn FileSystem.displace(edit self, id: FileId, heir: FileId) {
-  claim grew(old @store, @store) and @store.room() == (old @store).room()
-
-  file = @store.get(id)
-  last = file.number_of(file.generation)
-  @store.update(heir, (edit it) => { it.inherited_generations += last })
-  prove view(@store) == view(old @store)
-  staleness.note_change(edit @store, id, heir)
-  proof still_running(@running, old @store, @store)
-  for job in @roster.jobs(id) { @running[job].note_replaced(@store, id, heir) }
 }
 
 // Gives a file another name. Any file that had that name is deleted, and counts as changed. The
@@ -377,6 +233,83 @@ pub fn FileSystem.rename(edit self, from: Str, to: Str) fails Problem {
 // This makes nothing stale, until another file takes the name.
 pub fn FileSystem.remove(edit self, name: Str) fails Problem { @delete(@find(name)) }
 
+// The names of all files, sorted.
+pub fn FileSystem.names(self) -> List<Text> {
+  var live = List<Text>()
+  for name, id in @directory {
+    if not @store.get(id).is_deleted() { live.push(name) }
+  }
+
+  live.sorted()
+}
+
+pub fn FileSystem.details(self, name: Str) -> Details fails Problem {
+  file = @store.get(@find(name))
+  Details { size: file.contents.size, generation: file.number_of(file.generation) }
+}
+
+pub fn FileSystem.usage(self) -> Usage {
+  Usage {
+    used_blocks: @store.disk.used_blocks,
+    free_blocks: @store.disk.free_blocks(),
+    records: @store.record_count,
+    recorded_files: @recorded_files,
+  }
+}
+
+// Where a file came from: its sources, direct and indirect, nearest first. A source is listed once
+// for each job that read it, and again if a job read it both before and after it was written.
+pub fn FileSystem.sources(self, name: Str) -> List<Source> fails Problem {
+  sources.behind(@store, @latest_write(name))
+}
+
+// Whether any of a file's sources, direct or indirect, has changed since it was read. The one
+// exception is an update in place, where a job reads a file and then writes either that file or one
+// that takes its name.
+pub fn FileSystem.is_stale(self, name: Str) -> Bool fails Problem {
+  // The answer is that of a plain walk through the file's whole ancestry.
+  claim if @directory.get(name) is some(id) and @store.find(id)?.latest is some(write) {
+    succeeds and result == rules.spoils(@store, write, id)
+  } else {
+    fails :missing(_)
+  }
+
+  proof if @directory.get(name) is some(id) { soundness.latest_write(@store, id) }
+  staleness.is_stale(@store, @latest_write(name))
+}
+
+// What needs redoing: every stale file, each after the stale files that it was made from. Where
+// files feed each other in a circle, each comes after those whose present contents it was made
+// from.
+pub fn FileSystem.needs_redoing(self) -> List<Text> {
+  var stale = List<(Str, EntryId)>()
+  for name, id in @directory {
+    write = @store.get(id).latest else continue
+    if staleness.is_stale(@store, write) { stale.push((name, write)) }
+  }
+
+  order = redo.order(@store, stale.map(file => file.1), id => @present_write(id))
+  order.map(at => Text(stale[at].0))
+}
+
+// What was made from a file, or from a deleted source that still holds its name: the names, sorted,
+// of the other files that have any generation of it among their sources, direct or indirect. It
+// counts as one with each file that it replaced by an update in place, and so on backward, so long
+// as a present file descends from that update.
+pub fn FileSystem.made_from(self, name: Str) -> List<Text> fails Problem {
+  claim if @directory.has(name) { succeeds and result.is_sorted() } else { fails :missing(_) }
+  claim if succeeds {
+    source = @directory[name]
+    every other: Text {
+      result.has(other) == @is_result_of(other, source, @one_with(source))
+    }
+  }
+
+  source = @holder(name)
+  var known = Map<EntryId, Bool>()
+  @results_of(source, @one_with(source), edit known).sorted()
+}
+
 // Removes a file, unless it's a deleted source, and all that `made_from` lists, and returns their
 // names, sorted. It also finishes each job whose next write would have had the file among its
 // sources. As with `remove`, a result keeps its records while a remaining file or a running job
@@ -412,295 +345,4 @@ pub fn FileSystem.withdraw(edit self, name: Str) -> List<Text> fails Problem {
   withdrawn.sort()
   @remove_all(withdrawn, @jobs_using(sample, edit known))
   withdrawn
-}
-
-// Deletes these files, and finishes these jobs.
-fn FileSystem.remove_all(edit self, files: [Text], jobs: Set<Int>) fails Problem {
-  proved require every each in files { @is_present(each) }
-  proved require every number in jobs { @running.has(number) }
-  claim succeeds and shrank(old @store, @store) and @has_removed(old self, files)
-  claim every number: Int {
-    @running.has(number) == ((old @running).has(number) and not jobs.has(number))
-  }
-
-  ids = files.map(each => @find(each))
-  prove ids.size == files.size and every at, each in files { @directory.get(each) == ids[at] }
-  for done, id in ids {
-    invariant shrank(old @store, @store) and has_deleted(old @store, @store, ids[..done])
-    invariant keeps_names(old @directory, @directory, @store)
-      and has_same_jobs(old @running, @running)
-
-    @delete(id)
-  }
-
-  for number in jobs {
-    invariant shrank(old @store, @store) and has_deleted(old @store, @store, ids)
-    invariant keeps_names(old @directory, @directory, @store)
-    invariant every other: Int {
-      @running.has(other)
-        == ((old @running).has(other) and (_rest.has(other) or not jobs.has(other)))
-    }
-
-    @finish(Job { number })
-  }
-
-  prove every other, id in old @directory {
-    ids.has(id) or @freshness_of(other) == (old self).freshness_of(other)
-  } by {
-    soundness.latest_write(@store, id)
-  }
-}
-
-// These files are gone, and each other is still there, as stale or as fresh as it was.
-spec fn FileSystem.has_removed(self, before: FileSystem, files: [Text]) -> Bool {
-  (every each in files { not @is_present(each) }) and every other, id in before.directory {
-    (any each in files { before.directory.get(each) == id })
-      or @freshness_of(other) == before.freshness_of(other)
-  }
-}
-
-spec fn has_same_jobs(before: Map<Int, RunningJob>, after: Map<Int, RunningJob>) -> Bool {
-  every number: Int { after.has(number) == before.has(number) }
-}
-
-fn FileSystem.delete(edit self, id: FileId) {
-  claim shrank(old @store, @store) and has_same_jobs(old @running, @running)
-  claim has_deleted(old @store, @store, [id]) and keeps_names(old @directory, @directory, @store)
-
-  var file = @store.get(id)
-  write = file.latest.take() else return
-  @store.resize(edit file.contents, 0)
-  @store.put(id, file)
-  proof soundness.changing_file(old @store, @store, id)
-  proof still_running(@running, old @store, @store)
-  prove has_deleted(old @store, @store, [id])
-  @let_go(write)
-}
-
-// Each name leads where it did, except that a deleted file's may have been dropped.
-spec fn keeps_names(before: Map<Text, FileId>, after: Map<Text, FileId>, store: Store) -> Bool {
-  every name: Text {
-    after.get(name) == before.get(name)
-      or (not after.has(name)
-        and before.get(name) is some(id)
-        and view(store).nodes[Int(id)].latest == 0)
-  }
-}
-
-fn FileSystem.let_go(edit self, write: EntryId) {
-  proved require loose_pins(@running, @store, u32(write)) >= 1
-  claim shrank(old @store, @store) and has_same_jobs(old @running, @running)
-  claim has_same_files(old @store, @store) and keeps_names(old @directory, @directory, @store)
-
-  var forgotten = List<FileId>()
-  entries.unpin(edit @store, write, edit forgotten)
-  proof still_running(@running, old @store, @store)
-  @forget(forgotten)
-}
-
-// Frees the records of deleted files that nothing descends from any more.
-fn FileSystem.forget(edit self, ids: [FileId]) {
-  proved require are_unused(@store, ids)
-  claim shrank(old @store, @store) and has_same_jobs(old @running, @running)
-  claim has_same_files(old @store, @store) and keeps_names(old @directory, @directory, @store)
-
-  for id in ids {
-    invariant shrank(old @store, @store)
-      and are_running(@running, @store)
-      and are_unused(@store, ids)
-    invariant has_same_files(old @store, @store) and keeps_names(old @directory, @directory, @store)
-    invariant has_same_jobs(old @running, @running)
-
-    spec before = @store
-    proof soundness.latest_write(@store, id)
-    stored_name = @store.get(id).name
-    prove view(@store).nodes[Int(id)].latest == 0
-    name = names.text(@store, stored_name)
-    if @directory.get(name) == id { @directory.swap_remove(name) }
-    names.remove(edit @store, stored_name)
-    proof soundness.changing_names(before, @store)
-    spec unnamed = @store
-    @store.remove(id)
-    proof soundness.changing_file(unnamed, @store, id)
-    proof still_running(@running, before, @store)
-    prove has_same_files(before, @store)
-    @recorded_files -= 1
-    for job in @roster.jobs(id) { @running[job].forget_output(id) }
-    @roster.forget(id)
-  }
-}
-
-// The names of all files, sorted.
-pub fn FileSystem.names(self) -> List<Text> {
-  var live = List<Text>()
-  for name, id in @directory {
-    if not @store.get(id).is_deleted() { live.push(name) }
-  }
-
-  live.sorted()
-}
-
-pub fn FileSystem.details(self, name: Str) -> Details fails Problem {
-  file = @store.get(@find(name))
-  Details { size: file.contents.size, generation: file.number_of(file.generation) }
-}
-
-// Where a file came from: its sources, direct and indirect, nearest first. A source is listed once
-// for each job that read it, and again if a job read it both before and after it was written.
-pub fn FileSystem.sources(self, name: Str) -> List<Source> fails Problem {
-  sources.behind(@store, @latest_write(name))
-}
-
-// What was made from a file, or from a deleted source that still holds its name: the names, sorted,
-// of the other files that have any generation of it among their sources, direct or indirect. It
-// counts as one with each file that it replaced by an update in place, and so on backward, so long
-// as a present file descends from that update.
-pub fn FileSystem.made_from(self, name: Str) -> List<Text> fails Problem {
-  claim if @directory.has(name) { succeeds and result.is_sorted() } else { fails :missing(_) }
-  claim if succeeds {
-    source = @directory[name]
-    every other: Text {
-      result.has(other) == @is_result_of(other, source, @one_with(source))
-    }
-  }
-
-  source = @holder(name)
-  var known = Map<EntryId, Bool>()
-  @results_of(source, @one_with(source), edit known).sorted()
-}
-
-// The present files, apart from `source`, that have any file in `sample` among their sources.
-fn FileSystem.results_of(
-  self,
-  source: FileId,
-  sample: Set<FileId>,
-  edit known: Map<EntryId, Bool>,
-) -> List<Text> {
-  proved require are_right(known, @store, sample)
-  claim are_right(known, @store, sample)
-  claim every other: Text { result.has(other) == @is_result_of(other, source, sample) }
-
-  var made = List<Text>()
-  for other, id in @directory {
-    write = @store.get(id).latest else continue
-    if id != source and sources.has_source(@store, write, sample, edit known) { made.push(other) }
-  }
-
-  made
-}
-
-// The running jobs whose next write would have any file in `sample` among its sources.
-fn FileSystem.jobs_using(self, sample: Set<FileId>, edit known: Map<EntryId, Bool>) -> Set<Int> {
-  proved require are_right(known, @store, sample)
-  claim every number: Int {
-    result.has(number) == (@running.get(number) is some(job) and job.is_made_from(@store, sample))
-  }
-
-  var using = Set<Int>()
-  for number, job in @running {
-    if job.has_source(@store, sample, edit known) { using.add(number) }
-  }
-
-  using
-}
-
-// A file, and those that count as one with it.
-fn FileSystem.one_with(self, id: FileId) -> Set<FileId> {
-  claim result.has(id)
-
-  predecessors.one_with(@store, id, @directory.filter_map((_, file) => @store.get(file).latest))
-}
-
-// The last write to the file that has a name, unless it's a deleted one.
-spec fn FileSystem.write_named(self, name: Str) -> EntryId? {
-  id = @directory.get(name) else return none
-  @store.find(id)?.latest
-}
-
-spec fn FileSystem.is_present(self, name: Str) -> Bool { @write_named(name) is not none }
-
-// The mark that `is_stale` goes by, or none if no present file has the name.
-spec fn FileSystem.freshness_of(self, name: Str) -> Freshness? {
-  write = @write_named(name) else return none
-  view(@store).marks[Int(write)].freshness
-}
-
-// A present file, other than `source`, has a file in `sample` among its sources.
-spec fn FileSystem.is_result_of(self, name: Str, source: FileId, sample: Set<FileId>) -> Bool {
-  @write_named(name) is some(write)
-    and @directory.get(name) != source
-    and rules.is_made_from(@store, write, sample)
-}
-
-// Whether any of a file's sources, direct or indirect, has changed since it was read. The one
-// exception is an update in place, where a job reads a file and then writes either that file or one
-// that takes its name.
-pub fn FileSystem.is_stale(self, name: Str) -> Bool fails Problem {
-  // The answer is that of a plain walk through the file's whole ancestry.
-  claim if @directory.get(name) is some(id) and @store.find(id)?.latest is some(write) {
-    succeeds and result == rules.spoils(@store, write, id)
-  } else {
-    fails :missing(_)
-  }
-
-  proof if @directory.get(name) is some(id) { soundness.latest_write(@store, id) }
-  staleness.is_stale(@store, @latest_write(name))
-}
-
-// What needs redoing: every stale file, each after the stale files that it was made from. Where
-// files feed each other in a circle, each comes after those whose present contents it was made
-// from.
-pub fn FileSystem.needs_redoing(self) -> List<Text> {
-  var stale = List<(Str, EntryId)>()
-  for name, id in @directory {
-    write = @store.get(id).latest else continue
-    if staleness.is_stale(@store, write) { stale.push((name, write)) }
-  }
-
-  order = redo.order(@store, stale.map(file => file.1), id => @present_write(id))
-  order.map(at => Text(stale[at].0))
-}
-
-// The latest write of a file or, if it has been deleted, of the one that now has its name.
-fn FileSystem.present_write(self, id: FileId) -> EntryId? {
-  file = @store.get(id)
-  if not file.is_deleted() { return file.latest }
-  successor = try @directory.get(names.text(@store, file.name))
-  @store.get(successor).latest
-}
-
-pub fn FileSystem.usage(self) -> Usage {
-  Usage {
-    used_blocks: @store.disk.used_blocks,
-    free_blocks: @store.disk.free_blocks(),
-    records: @store.record_count,
-    recorded_files: @recorded_files,
-  }
-}
-
-// The whole file system as bytes, for `FileSystem.open`. Running jobs count as finished in the
-// image, and go on running here.
-pub fn FileSystem.image(self) -> List<u8> {
-  claim is_intact(result)
-
-  taking.image_of(@store, @directory, @jobs_started).encode()
-}
-
-// The file that has a name, unless it's a deleted one.
-fn FileSystem.look_up(self, name: Str) -> FileId? {
-  id = try @directory.get(name)
-  if @store.get(id).is_deleted() { none } else { id }
-}
-
-fn FileSystem.find(self, name: Str) -> FileId fails Problem {
-  @look_up(name) else fail :missing(name)
-}
-
-// The file that holds a name, even if it's a deleted one.
-fn FileSystem.holder(self, name: Str) -> FileId fails Problem {
-  @directory.get(name) else fail :missing(name)
-}
-
-fn FileSystem.latest_write(self, name: Str) -> EntryId fails Problem {
-  @store.get(@holder(name)).latest else fail :missing(name)
 }
