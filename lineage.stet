@@ -28,7 +28,7 @@ import ./image/taking
 import ./storage/contents { Contents, blocks_for }
 import ./storage/disk
 import ./storage/names
-import ./storage/records { Store }
+import ./storage/records { Store, slots_per_block }
 
 // The size of a disk, in blocks of 512 bytes.
 pub type Capacity = disk.Capacity
@@ -174,7 +174,7 @@ pub fn FileSystem.read_at(edit self, job: Job, name: Str, offset: Size, size: Si
   }
 
   if not @running.has(job.number) { fail :job_finished }
-  id = @find(name)
+  id = @present_file(name)
   @running[job.number].note_read(edit @store, id)
   @roster.note_use(job.number, id)
   contents = @store.get(id).contents
@@ -207,7 +207,7 @@ pub fn FileSystem.rename(edit self, from: Str, to: Str) fails Problem {
   // Onto a new name, it changes nothing in any ancestry, and makes nothing stale or fresh.
   claim if not (old @directory).has(to) { view(@store) == view(old @store) }
 
-  id = @find(from)
+  id = @present_file(from)
   if from == to { return }
   old_name = @store.get(id).name
   more_records = names.records_for(to) - names.records_in(@store, old_name)
@@ -231,7 +231,7 @@ pub fn FileSystem.rename(edit self, from: Str, to: Str) fails Problem {
 
 // Deletes a file and frees its contents. Its records stay while anything made from it survives.
 // This makes nothing stale, until another file takes the name.
-pub fn FileSystem.remove(edit self, name: Str) fails Problem { @delete(@find(name)) }
+pub fn FileSystem.remove(edit self, name: Str) fails Problem { @delete(@present_file(name)) }
 
 // The names of all files, sorted.
 pub fn FileSystem.names(self) -> List<Text> {
@@ -244,7 +244,7 @@ pub fn FileSystem.names(self) -> List<Text> {
 }
 
 pub fn FileSystem.details(self, name: Str) -> Details fails Problem {
-  file = @store.get(@find(name))
+  file = @store.get(@present_file(name))
   Details { size: file.contents.size, generation: file.number_of(file.generation) }
 }
 
@@ -305,7 +305,7 @@ pub fn FileSystem.made_from(self, name: Str) -> List<Text> fails Problem {
     }
   }
 
-  source = @holder(name)
+  source = @present_or_deleted_file(name)
   var known = Map<EntryId, Bool>()
   @results_of(source, @one_with(source), edit known).sorted()
 }
@@ -337,7 +337,7 @@ pub fn FileSystem.withdraw(edit self, name: Str) -> List<Text> fails Problem {
     }
   }
 
-  source = @holder(name)
+  source = @present_or_deleted_file(name)
   sample = @one_with(source)
   var known = Map<EntryId, Bool>()
   var withdrawn = @results_of(source, sample, edit known)

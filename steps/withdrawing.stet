@@ -53,7 +53,7 @@ fn FileSystem.remove_all(edit self, files: [Text], jobs: Set<Int>) fails Problem
     @running.has(number) == ((old @running).has(number) and not jobs.has(number))
   }
 
-  ids = files.map(each => @find(each))
+  ids = files.map(each => @present_file(each))
   prove ids.size == files.size and every at, each in files { @directory.get(each) == ids[at] }
   for done, id in ids {
     invariant shrank(old @store, @store) and has_deleted(old @store, @store, ids[..done])

@@ -5,6 +5,75 @@ part of lineage
 // Where a write puts its bytes.
 type Placement = whole | end | at(Size)
 
+// What has the name that's written to. A new file is created unless that's a present one.
+type Target = present(FileId) | deleted(FileId) | unused
+
+// What a write does to a file's bytes. An overwrite alters one that's there, and keeps the rest.
+type Effect = same_bytes | overwrite | other_change
+
+// What a write adds to the ancestry.
+type Recording = new_chain | next_in_chain | nothing
+
+// All that's decided about a write before anything is changed.
+data Plan {
+  target: Target,
+  contents: Contents,
+  offset: Size,
+  new_size: Size,
+  effect: Effect,
+  recording: Recording,
+}
+
+fn FileSystem.write(edit self, job: Job, name: Str, placement: Placement, bytes: [u8]) {
+  claim if fails { identical(self, old self) }
+  claim rules.keeps_ancestry(old @store, @store)
+  claim if succeeds { @has_recorded_all(job) }
+
+  writer = @running.get(job.number) else fail Problem.job_finished
+  plan = @plan_write(writer, name, placement, bytes)
+  records = plan.records_for_file(name) + plan.records_for_ancestry(writer)
+  if not @store.has_room(records, plan.blocks()) { fail Problem.disk_full }
+
+  // The contents go first, since the records may need the blocks that they give up.
+  id = @store_bytes(plan, name, bytes)
+  @record_plan(job, id, plan)
+}
+
+fn FileSystem.plan_write(
+  self,
+  writer: RunningJob,
+  name: Str,
+  placement: Placement,
+  bytes: [u8],
+) -> Plan fails Problem {
+  target = @target_named(name)
+  contents = if target is :present(id) { @store.get(id).contents } else { Contents {} }
+  (offset, new_size) = placement.offset_and_size(contents.size, bytes.size)
+  effect: Effect = if target is not :present(_) {
+    :other_change
+  } else if new_size == contents.size and contents.holds(@store.disk, offset, bytes) {
+    :same_bytes
+  } else if placement is not :whole and contents.is_altered_by(@store.disk, offset, bytes) {
+    :overwrite
+  } else {
+    :other_change
+  }
+
+  recording: Recording = match target {
+    :present(id) if placement is not :whole => {
+      if writer.has_news_for(@store, id, effect is :overwrite) { :next_in_chain } else { :nothing }
+    }
+    else => :new_chain
+  }
+
+  Plan { target, contents, offset, new_size, effect, recording }
+}
+
+fn FileSystem.target_named(self, name: Str) -> Target {
+  id = @directory.get(name) else return :unused
+  if @store.get(id).is_deleted() { :deleted(id) } else { :present(id) }
+}
+
 // Returns where a write of `count` bytes begins, and the size of the file after it.
 fn Placement.offset_and_size(self, old_size: Size, count: Size) -> (Size, Size) {
   offset = match self {
@@ -16,42 +85,53 @@ fn Placement.offset_and_size(self, old_size: Size, count: Size) -> (Size, Size) 
   (offset, max(old_size, Size.of(offset + count) else fail Problem.disk_full))
 }
 
-fn FileSystem.write(edit self, job: Job, name: Str, placement: Placement, bytes: [u8]) {
-  claim if fails { identical(self, old self) }
-  claim rules.keeps_ancestry(old @store, @store)
-  claim if succeeds { @has_recorded_all(job) }
+fn Plan.records_for_file(self, name: Str) -> Int {
+  if @target is :present(_) { 0 } else { 1 + names.records_for(name) }
+}
 
-  writer = @running.get(job.number) else fail Problem.job_finished
-  known = @look_up(name)
-  var contents = if known is some(id) { @store.get(id).contents } else { Contents {} }
-  (offset, size) = placement.offset_and_size(contents.size, bytes.size)
-  is_new = known is none
-  is_change = is_new or size != contents.size or not contents.holds(@store.disk, offset, bytes)
-  starts_over = is_new or placement is :whole
-  is_overwrite =
-    is_change and not starts_over and contents.is_altered_by(@store.disk, offset, bytes)
-  needs_entry = starts_over or (known is some(id) and writer.has_news_for(@store, id, is_overwrite))
+fn Plan.records_for_ancestry(self, writer: RunningJob) -> Int {
+  if @recording is :nothing { 0 } else { writer.records_for_write() }
+}
 
-  var records = if needs_entry { writer.records_for_write() } else { 0 }
-  if is_new { records += 1 + names.records_for(name) }
-  blocks = blocks_for(size) - blocks_for(contents.size)
-  if not @store.has_room(records, blocks) { fail Problem.disk_full }
+// How many more blocks of contents the file takes, which is negative if it shrinks.
+fn Plan.blocks(self) -> Int { blocks_for(@new_size) - blocks_for(@contents.size) }
 
-  // The contents go first, since the records may need the blocks that they give up.
-  @store.resize(edit contents, size)
-  @store.write(contents, offset, bytes)
-  displaced = if is_new { @directory.get(name).map(id => id) } else { none }
-  id = known else @create(name)
+// Stores the new contents, in a new file if need be, and returns the file.
+fn FileSystem.store_bytes(edit self, plan: Plan, name: Str, bytes: [u8]) -> FileId {
+  spec for_file = plan.records_for_file(name)
+
+  proved require @store.has_room(for_file, plan.blocks())
+  claim @store.room() == (old @store).room() - for_file - plan.blocks() * slots_per_block
+  claim grew(old @store, @store)
+
+  var contents = plan.contents
+  @store.resize(edit contents, plan.new_size)
+  @store.write(contents, plan.offset, bytes)
+  id = if plan.target is :present(present) { present } else { @create(name) }
   @set_contents(id, contents)
+  id
+}
+
+// Tells the ancestry what the write has done.
+fn FileSystem.record_plan(edit self, job: Job, id: FileId, plan: Plan) {
+  proved require match plan.recording {
+    :new_chain => @has_room_for(job)
+    :next_in_chain =>
+      @has_room_for(job) and plan.target is :present(_) and view(@store).nodes[Int(id)].latest != 0
+    :nothing => @has_recorded_all(job)
+  }
+
+  claim rules.keeps_ancestry(old @store, @store) and @has_recorded_all(job)
+
   @note_output(job, id)
 
   // If a deleted source had the name, it keeps its own records.
-  if displaced is some(source) { @displace(source, id) }
-  if is_change { @note_change(job, id) }
-  if starts_over {
-    @start_chain(job, id)
-  } else if needs_entry {
-    @record_write(job, id, is_overwrite)
+  if plan.target is :deleted(source) { @displace(source, id) }
+  if plan.effect is not :same_bytes { @note_change(job, id) }
+  match plan.recording {
+    :new_chain => @start_chain(job, id)
+    :next_in_chain => @record_write(job, id, plan.effect is :overwrite)
+    :nothing => {}
   }
 }
 
