@@ -137,8 +137,7 @@ pub fn FileSystem.start(edit self, name: Str) -> Job {
 
 // Ends a job. Until then, the records of all that it has read are kept, in case it writes again.
 pub fn FileSystem.finish(edit self, job: Job) fails Problem {
-  claim succeeds == (old @running).has(job.number) and shrank(old @store, @store)
-  claim has_same_files(old @store, @store) and keeps_names(old @directory, @directory, @store)
+  claim succeeds == (old @running).has(job.number) and @has_only_freed(old self)
   claim every number: Int {
     @running.has(number) == ((old @running).has(number) and number != job.number)
   }
@@ -306,8 +305,8 @@ pub fn FileSystem.made_from(self, name: Str) -> List<Text> fails Problem {
   }
 
   source = @present_or_deleted_file(name)
-  var known = Map<EntryId, Bool>()
-  @results_of(source, @one_with(source), edit known).sorted()
+  var answers = Map<EntryId, Bool>()
+  @results_of(source, @one_with(source), edit answers).sorted()
 }
 
 // Removes a file, unless it's a deleted source, and all that `made_from` lists, and returns their
@@ -339,10 +338,13 @@ pub fn FileSystem.withdraw(edit self, name: Str) -> List<Text> fails Problem {
 
   source = @present_or_deleted_file(name)
   sample = @one_with(source)
-  var known = Map<EntryId, Bool>()
-  var withdrawn = @results_of(source, sample, edit known)
+  var answers = Map<EntryId, Bool>()
+  var withdrawn = @results_of(source, sample, edit answers)
   if not @store.get(source).is_deleted() { withdrawn.push(name) }
   withdrawn.sort()
-  @remove_all(withdrawn, @jobs_using(sample, edit known))
+  tainted_jobs = @jobs_using(sample, edit answers)
+
+  @remove_all(withdrawn)
+  @finish_all(tainted_jobs)
   withdrawn
 }

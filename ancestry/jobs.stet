@@ -115,18 +115,18 @@ pub fn RunningJob.has_source(
   self,
   store: Store,
   sample: Set<FileId>,
-  edit known: Map<EntryId, Bool>,
+  edit answers: Map<EntryId, Bool>,
 ) -> Bool {
-  proved require is_sound(store), are_right(known, store, sample)
-  claim result == @is_made_from(store, sample) and are_right(known, store, sample)
+  proved require is_sound(store), are_right(answers, store, sample)
+  claim result == @is_made_from(store, sample) and are_right(answers, store, sample)
 
   for reading in @pending {
-    if sample.has(reading.file) or sources.has_source(store, reading.write, sample, edit known) {
+    if sample.has(reading.file) or sources.has_source(store, reading.write, sample, edit answers) {
       return true
     }
   }
 
-  @last_read is some(read) and sources.has_source(store, read, sample, edit known)
+  @last_read is some(read) and sources.has_source(store, read, sample, edit answers)
 }
 
 // Whether adding to a file would tell its ancestry something that it doesn't say already.

@@ -84,38 +84,38 @@ fn describe(store: Store, found: Found) -> Source {
 
 fn file_name(store: Store, entry: Entry) -> Text { names.text(store, store.get(entry.file).name) }
 
-// Whether an entry descends from a read of any file in `sample`. `known` keeps the answer for each
-// entry on the way, so asking about every file works out each entry just once.
+// Whether an entry descends from a read of any file in `sample`. `answers` keeps the answer for
+// each entry on the way, so asking about every file works out each entry just once.
 pub fn has_source(
   store: Store,
   start: EntryId,
   sample: Set<FileId>,
-  edit known: Map<EntryId, Bool>,
+  edit answers: Map<EntryId, Bool>,
 ) -> Bool {
-  proved require is_sound(store), are_right(known, store, sample)
-  claim result == is_made_from(store, start, sample) and are_right(known, store, sample)
+  proved require is_sound(store), are_right(answers, store, sample)
+  claim result == is_made_from(store, start, sample) and are_right(answers, store, sample)
 
   var waiting: List<EntryId> = [start]
   while waiting.pop() is some(id) {
-    invariant are_right(known, store, sample)
+    invariant are_right(answers, store, sample)
 
     entry = store.get(id)
-    if entry.earlier is some(earlier) and not known.has(earlier) {
+    if entry.earlier is some(earlier) and not answers.has(earlier) {
       waiting.extend([id, earlier])
-    } else if entry.origin is some(origin) and not known.has(origin) {
+    } else if entry.origin is some(origin) and not answers.has(origin) {
       waiting.extend([id, origin])
     } else {
-      known[id] = (entry.kind is :read and sample.has(entry.file))
-        or (entry.earlier is some(earlier) and known[earlier])
-        or (entry.origin is some(origin) and known[origin])
+      answers[id] = (entry.kind is :read and sample.has(entry.file))
+        or (entry.earlier is some(earlier) and answers[earlier])
+        or (entry.origin is some(origin) and answers[origin])
     }
   }
 
-  known[start]
+  answers[start]
 }
 
-pub spec fn are_right(known: Map<EntryId, Bool>, store: Store, sample: Set<FileId>) -> Bool {
+pub spec fn are_right(answers: Map<EntryId, Bool>, store: Store, sample: Set<FileId>) -> Bool {
   require is_sound(store)
 
-  every id, answer in known { answer == is_made_from(store, id, sample) }
+  every id, answer in answers { answer == is_made_from(store, id, sample) }
 }

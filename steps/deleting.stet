@@ -3,8 +3,7 @@
 part of lineage
 
 fn FileSystem.delete(edit self, id: FileId) {
-  claim shrank(old @store, @store) and has_same_jobs(old @running, @running)
-  claim has_deleted(old @store, @store, [id]) and keeps_names(old @directory, @directory, @store)
+  claim @has_only_deleted(old self, [id]) and @has_same_jobs(old self)
 
   var file = @store.get(id)
   write = file.latest.take() else return
@@ -18,8 +17,7 @@ fn FileSystem.delete(edit self, id: FileId) {
 
 fn FileSystem.let_go(edit self, write: EntryId) {
   proved require loose_pins(@running, @store, u32(write)) >= 1
-  claim shrank(old @store, @store) and has_same_jobs(old @running, @running)
-  claim has_same_files(old @store, @store) and keeps_names(old @directory, @directory, @store)
+  claim @has_only_freed(old self) and @has_same_jobs(old self)
 
   var forgotten = List<FileId>()
   entries.unpin(edit @store, write, edit forgotten)
@@ -30,15 +28,11 @@ fn FileSystem.let_go(edit self, write: EntryId) {
 // Frees the records of deleted files that nothing descends from any more.
 fn FileSystem.forget(edit self, ids: [FileId]) {
   proved require are_unused(@store, ids)
-  claim shrank(old @store, @store) and has_same_jobs(old @running, @running)
-  claim has_same_files(old @store, @store) and keeps_names(old @directory, @directory, @store)
+  claim @has_only_freed(old self) and @has_same_jobs(old self)
 
   for id in ids {
-    invariant shrank(old @store, @store)
-      and are_running(@running, @store)
-      and are_unused(@store, ids)
-    invariant has_same_files(old @store, @store) and keeps_names(old @directory, @directory, @store)
-    invariant has_same_jobs(old @running, @running)
+    invariant @has_only_freed(old self) and @has_same_jobs(old self)
+    invariant are_running(@running, @store) and are_unused(@store, ids)
 
     spec before = @store
     proof soundness.latest_write(@store, id)

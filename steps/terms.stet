@@ -48,8 +48,22 @@ spec fn FileSystem.has_removed(self, before: FileSystem, files: [Text]) -> Bool 
   }
 }
 
-spec fn has_same_jobs(before: Map<Int, RunningJob>, after: Map<Int, RunningJob>) -> Bool {
-  every number: Int { after.has(number) == before.has(number) }
+// Records may have been freed, but no file has been written, deleted or made stale or fresh.
+spec fn FileSystem.has_only_freed(self, before: FileSystem) -> Bool {
+  shrank(before.store, @store)
+    and has_same_files(before.store, @store)
+    and keeps_names(before.directory, @directory, @store)
+}
+
+// The same, except that these files have been deleted.
+spec fn FileSystem.has_only_deleted(self, before: FileSystem, ids: [FileId]) -> Bool {
+  shrank(before.store, @store)
+    and has_deleted(before.store, @store, ids)
+    and keeps_names(before.directory, @directory, @store)
+}
+
+spec fn FileSystem.has_same_jobs(self, before: FileSystem) -> Bool {
+  every number: Int { @running.has(number) == before.running.has(number) }
 }
 
 // Each name leads where it did, except that a deleted file's may have been dropped.
