@@ -1,19 +1,8 @@
 // The ways of correcting a source that leave it fresh, and where each stops.
 import lineage { FileSystem }
-import ./helpers { append_unread, cited, derive, extend, measure, stale, write_unread }
-
-// calibration and counts -> ages
-fn cave() -> FileSystem {
-  var files = FileSystem.new()
-  job = files.start("data entry")
-  files.save(job, "calibration", "1.00")
-  files.save(job, "counts", "17")
-  files.finish(job)
-  redo_ages(edit files)
-  files
+import ./helpers {
+  append_unread, cave, cited, derive, extend, make_results, measure, stale, write_unread,
 }
-
-fn redo_ages(edit files: FileSystem) { derive(edit files, "ages", ["calibration", "counts"]) }
 
 // Runs a job that reads one file and saves another, or the same one.
 fn revise(edit files: FileSystem, input: Str, output: Str, bytes: Str) {
@@ -27,14 +16,14 @@ test "rows can be added to counts that were mended in place" {
   var files = cave()
   revise(edit files, "counts", "counts", "71")
   append_unread(edit files, "counts", ",18")
-  expect stale(files) == ["ages"]
-  redo_ages(edit files)
+  expect stale(files) == ["ages", "ratio"]
+  make_results(edit files)
   expect stale(files) == []
 
   write_unread(edit files, "counts", 5, ",19")
-  expect stale(files) == ["ages"]
+  expect stale(files) == ["ages", "ratio"]
   write_unread(edit files, "counts", 0, "72")
-  expect stale(files) == ["ages", "counts"]
+  expect stale(files) == ["ages", "counts", "ratio"]
 }
 
 test "a write across the end spoils an update only if it alters a byte that was there" {
@@ -51,9 +40,9 @@ test "an added row still overtakes a job that read the file before it" {
   _ = files.read(job, "counts")
   if each(true, false) { files.save(job, "counts", "71") }
   append_unread(edit files, "counts", ",18")
-  expect stale(files) == ["ages"]
+  expect stale(files) == ["ages", "ratio"]
   files.write_at(job, "counts", 0, "72")
-  expect stale(files) == ["ages", "counts"]
+  expect stale(files) == ["ages", "counts", "ratio"]
 }
 
 fn generation(files: FileSystem, name: Str) -> Int { files.details(name).generation }
@@ -88,12 +77,12 @@ test "a draft that replaces its source is fresh, but its job's other outputs are
   files.finish(job)
   derive(edit files, "preview", ["draft"])
   files.rename("draft", "calibration")
-  expect stale(files) == ["ages", "memo"] and generation(files, "calibration") == 2
+  expect stale(files) == ["ages", "dose", "memo", "ratio"] and generation(files, "calibration") == 2
   expect cited(files, "preview")
     == [("calibration", 2, false, false), ("calibration", 1, true, true)]
   expect files.sources("preview").map(it => it.distance) == [1, 2]
 
-  redo_ages(edit files)
+  make_results(edit files)
   expect stale(files) == ["memo"]
 }
 
@@ -105,8 +94,8 @@ test "a job can read a file, remove it and write another under its name" {
   files.save(job, "calibration", "1.0")
   files.append(job, "calibration", "2")
   files.finish(job)
-  expect stale(files) == ["ages"] and generation(files, "calibration") == 2
-  redo_ages(edit files)
+  expect stale(files) == ["ages", "dose", "ratio"] and generation(files, "calibration") == 2
+  make_results(edit files)
   expect stale(files) == []
 }
 
@@ -115,13 +104,13 @@ test "a draft can be revised before it replaces its source, and be replaced in t
   revise(edit files, "calibration", "draft", "1.00")
   revise(edit files, "draft", "draft", "1.02")
   files.rename("draft", "calibration")
-  expect stale(files) == ["ages"] and generation(files, "calibration") == 3
+  expect stale(files) == ["ages", "dose", "ratio"] and generation(files, "calibration") == 3
   expect cited(files, "calibration")
     == [("calibration", 2, false, true), ("calibration", 1, true, true)]
 
   correct(edit files)
   expect generation(files, "calibration") == 4
-  redo_ages(edit files)
+  make_results(edit files)
   expect stale(files) == []
 }
 
@@ -130,14 +119,14 @@ test "a correction is stale if its source had changed in another way" {
   revise(edit files, "calibration", "draft", "1.02")
   measure(edit files, "calibration", "1.01")
   files.rename("draft", "calibration")
-  expect stale(files) == ["ages", "calibration"]
+  expect stale(files) == ["ages", "calibration", "dose", "ratio"]
 }
 
 test "a correction is stale if it came from its source through a second file" {
   var files = cave()
-  revise(edit files, "ages", "draft", "1.02")
+  revise(edit files, each("ratio", "ages"), "draft", "1.02")
   files.rename("draft", "calibration")
-  expect stale(files) == ["ages", "calibration"]
+  expect stale(files) == ["ages", "calibration", "dose", "ratio"]
 }
 
 test "any other job that read the old file makes the new one stale by writing to it" {
@@ -199,7 +188,8 @@ test "moving a source aside and saving a new one makes nothing stale" {
   files.rename("calibration", "calibration.old")
   measure(edit files, "calibration", "1.02")
   expect stale(files) == []
-  expect cited(files, "ages") == [("calibration.old", 1, false, false), ("counts", 1, false, false)]
+  expect cited(files, "ratio")
+    == [("calibration.old", 1, false, false), ("counts", 1, false, false)]
 }
 
 test "the correcting job may go on writing, until another job changes the new file" {
@@ -218,10 +208,10 @@ test "the correcting job may go on writing, until another job changes the new fi
   files.write_at(job, "calibration", 0, "2")
   files.save(job, "calibration", "1.03")
   append_unread(edit files, "calibration", "5")
-  expect stale(files) == ["ages"]
+  expect stale(files) == ["ages", "dose", "ratio"]
 
   files.append(job, "calibration", "7")
-  expect stale(files) == ["ages", "calibration"]
+  expect stale(files) == ["ages", "calibration", "dose", "ratio"]
 }
 
 test "a source that was once saved back unchanged can still be corrected" {
@@ -230,7 +220,7 @@ test "a source that was once saved back unchanged can still be corrected" {
   files.save(job, "calibration", files.read(job, "calibration"))
   files.finish(job)
   correct(edit files)
-  expect stale(files) == ["ages"]
+  expect stale(files) == ["ages", "dose", "ratio"]
 }
 
 test "a file that takes over a removed correction's record isn't taken for it" {
@@ -256,7 +246,7 @@ test "a backup that's copied leaves the calibration's results stale when it's co
   var files = cave()
   derive(edit files, "calibration.old", ["calibration"])
   measure(edit files, "calibration", "1.02")
-  expect stale(files) == ["ages", "calibration.old"]
+  expect stale(files) == ["ages", "calibration.old", "dose", "ratio"]
 }
 
 test "one scratch name for every sample makes earlier results stale, and a name for each doesn't" {
@@ -277,5 +267,5 @@ test "added rows make a result stale only if it's kept apart from its source" {
   revise(edit files, "counts", "counts", "17,total 17")
   revise(edit files, "counts", "total", "17")
   append_unread(edit files, "counts", ",18")
-  expect stale(files) == ["ages", "total"]
+  expect stale(files) == ["ages", "ratio", "total"]
 }

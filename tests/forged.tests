@@ -2,7 +2,7 @@
 import lineage { FileSystem }
 import random { Rng }
 import ../image/format { Image, SavedFile, SavedRead, SavedWrite, State, seal }
-import ./helpers { dated_cave, derive, expect_clean_withdrawal, extend, measure }
+import ./helpers { cave, derive, expect_clean_withdrawal, extend, measure }
 
 fn contents(files: FileSystem) -> Image { Image.decode(files.image()) else panic("it's an image") }
 
@@ -33,7 +33,7 @@ fn edit_writes(edit image: Image, name: Str, change: fn(edit SavedWrite)) {
 }
 
 test "a generation that's among its own sources is refused" {
-  var files = dated_cave()
+  var files = cave()
   extend(edit files, "counts", [each("counts", "ages")])
   var image = contents(files)
   expect open(image).details("counts").generation == 2
@@ -45,7 +45,7 @@ test "a generation that's among its own sources is refused" {
 }
 
 test "a file with no writes, or one that nothing descends from, is refused" {
-  var image = contents(dated_cave())
+  var image = contents(cave())
   if each(false, true) {
     image.files.push(SavedFile { name: "extra", generation: 1, state: :deleted })
   } else {
@@ -56,19 +56,19 @@ test "a file with no writes, or one that nothing descends from, is refused" {
 }
 
 test "a file can't be stale with no source that has changed" {
-  var image = contents(dated_cave())
+  var image = contents(cave())
   edit_writes(edit image, each("counts", "ages"), (edit write) => { write.is_overtaken = true })
   expect open(image) fails :bad_image
 }
 
 test "a source that has been replaced can't be unchanged" {
-  var image = contents(dated_cave())
+  var image = contents(cave())
   image.files[file_named(image, "counts")].state = :replaced
   expect open(image) fails :bad_image
 }
 
 test "a source can't have changed since a later read, and not since an earlier one" {
-  var files = dated_cave()
+  var files = cave()
   measure(edit files, "counts", "18")
   derive(edit files, "plot", ["counts"])
   measure(edit files, "counts", "19")
@@ -82,29 +82,30 @@ test "a source can't have changed since a later read, and not since an earlier o
 }
 
 test "a result can't pass for the correction of a source whose name it can't have taken" {
-  var files = dated_cave()
+  var files = cave()
   is_replaced = each(false, true)
   if is_replaced {
     files.remove("counts")
   } else {
-    for _ in 0..2 { derive(edit files, "ratios", ["counts"]) }
+    for _ in 0..2 { derive(edit files, "ratio", ["counts"]) }
   }
 
   measure(edit files, "counts", "18")
   var image = contents(files)
-  ratios = file_named(image, "ratios")
-  edit_reads(edit image, "counts", (edit read) => { read.heir = ratios })
+  ratio = file_named(image, "ratio")
+  edit_reads(edit image, "counts", (edit read) => { read.heir = ratio })
   expect open(image) fails :bad_image
 }
 
 test "counts that leave no room to go on are refused, and the largest that do can go on" {
-  var image = contents(dated_cave())
+  var image = contents(cave())
   excess = each(0, 1)
   if each(false, true) {
     image.jobs_started = (1 << 55) + excess
   } else {
+    // The other four files have one generation each.
     for name in ["ages", "counts"] {
-      generation = (1 << 54) - 1 + excess
+      generation = (1 << 54) - 2 + excess
       image.files[file_named(image, name)].generation = generation
       edit_writes(edit image, name, (edit write) => { write.generation = generation })
     }
@@ -121,7 +122,7 @@ test "counts that leave no room to go on are refused, and the largest that do ca
 }
 
 test "an image that doesn't fit its own capacity is bad" {
-  expect open(Image { ..contents(dated_cave()), capacity: 1 }) fails :bad_image
+  expect open(Image { ..contents(cave()), capacity: 1 }) fails :bad_image
 }
 
 // Makes calls of every kind from two jobs at once, and then finishes those.

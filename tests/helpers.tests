@@ -34,32 +34,26 @@ pub fn extend(edit files: FileSystem, output: Str, inputs: [Str]) {
   files.finish(job)
 }
 
-// counts and calibration -> ratios -> ages
-pub fn dated_cave() -> FileSystem {
-  var files = FileSystem.new()
-  measure(edit files, "counts", "17")
-  measure(edit files, "calibration", "1.02")
-  derive(edit files, "ratios", ["counts", "calibration"])
-  derive(edit files, "ages", ["ratios"])
-  files
-}
-
 // calibration and counts -> ratio -> ages
 // calibration and quartz -> dose
-pub fn cave(capacity: Capacity = 1000) -> FileSystem {
+pub fn cave(capacity: Capacity = 100_000) -> FileSystem {
   var files = FileSystem.new(capacity)
   entry = files.start("entry")
   files.save(entry, "calibration", "1.00")
   files.save(entry, "counts", "17")
   files.save(entry, "quartz", "67")
   files.finish(entry)
-  date(edit files)
-  run(edit files, "osl", ["calibration", "quartz"], "dose", "5")
+  make_results(edit files)
   files
 }
 
-// Runs the jobs that make the ratio and the ages.
-pub fn date(edit files: FileSystem) {
+// Runs each of the cave's three jobs.
+pub fn make_results(edit files: FileSystem) {
+  make_ages(edit files)
+  run(edit files, "osl", ["calibration", "quartz"], "dose", "5")
+}
+
+pub fn make_ages(edit files: FileSystem) {
   run(edit files, "reduce", ["calibration", "counts"], "ratio", "3")
   run(edit files, "date", ["ratio"], "ages", "236")
 }

@@ -1,18 +1,6 @@
 // Taking an image, and opening it again.
 import lineage { FileSystem }
-import ./helpers { extend, measure, run, source_names }
-
-// calibration and counts -> ratio -> ages
-fn cave() -> FileSystem {
-  var files = FileSystem.new()
-  entry = files.start("entry")
-  files.save(entry, "calibration", "1.00")
-  files.save(entry, "counts", "17")
-  files.finish(entry)
-  run(edit files, "reduce", ["calibration", "counts"], "ratio", "3")
-  run(edit files, "date", ["ratio"], "ages", "236")
-  files
-}
+import ./helpers { cave, extend, measure, run, source_names, stale }
 
 fn reopen(edit files: FileSystem) { files = FileSystem.open(files.image()) }
 
@@ -21,7 +9,7 @@ test "an old source can be corrected in the opened file system, which is indepen
   original.remove("ratio")
   original.rename("counts", "archive/counts")
   var files = FileSystem.open(original.image())
-  expect files.names() == ["ages", "archive/counts", "calibration"]
+  expect files.names() == ["ages", "archive/counts", "calibration", "dose", "quartz"]
   expect files.needs_redoing().is_empty()
   expect files.sources("ages").map(it => (it.name, it.is_deleted, it.job, it.distance)) == [
     ("ratio", true, "date", 1),
@@ -31,7 +19,7 @@ test "an old source can be corrected in the opened file system, which is indepen
   expect files.sources("ages").all(it => it.generation == 1 and not it.has_changed)
 
   measure(edit files, "calibration", "1.02")
-  expect files.needs_redoing() == ["ages"] and original.needs_redoing().is_empty()
+  expect stale(files) == ["ages", "dose"] and original.needs_redoing().is_empty()
   for name in files.names() { files.remove(name) }
   expect files.usage().used_blocks == 0
 }
@@ -42,7 +30,8 @@ test "a draft from before the image can be renamed over its source, as an update
   reopen(edit files)
   files.rename("draft", "calibration")
   for _ in 0..2 {
-    expect files.needs_redoing() == ["ratio", "ages"]
+    expect stale(files) == ["ages", "dose", "ratio"]
+    expect files.needs_redoing().filter(name => name != "dose") == ["ratio", "ages"]
     expect not files.is_stale("calibration") and files.details("calibration").generation == 2
     reopen(edit files)
   }
@@ -84,7 +73,7 @@ test "a job adds its sources again to an old file that another has saved meanwhi
   var files = cave()
   reopen(edit files)
   measure(edit files, "standard", "1")
-  name = each("calibration", "counts", "ratio", "ages")
+  name = each(cave().names())
   job = files.start("extend")
   files.append(job, name, files.read(job, "standard"))
   measure(edit files, name, "0")
@@ -100,7 +89,7 @@ test "a deleted source still holds its name, and its records go with its last de
   expect files.needs_redoing() == ["ages"] and files.details("ratio").generation == 2
   reopen(edit files)
   run(edit files, "date", ["ratio"], "ages", "236")
-  expect files.needs_redoing().is_empty() and files.usage().recorded_files == 4
+  expect files.needs_redoing().is_empty() and files.usage().recorded_files == 6
 }
 
 test "a running job is finished in the image, and goes on in the original" {
@@ -113,7 +102,7 @@ test "a running job is finished in the image, and goes on in the original" {
 
   image = original.image()
   var files = FileSystem.open(image)
-  expect files.usage().recorded_files == 5 and original.usage().recorded_files == 6
+  expect files.usage().recorded_files == 7 and original.usage().recorded_files == 8
   expect not image.contains("field notes") and source_names(files, "plot") == ["counts"]
   for _ in 0..10 { expect files.start("new") != job }
   expect files.save(job, "memo", "1") fails :job_finished

@@ -1,5 +1,7 @@
 // Limits that README.md gives, each with what it says to do instead.
-import ./helpers { append_unread, cave, cited, date, extend, measure, run, stale, write_unread }
+import ./helpers {
+  append_unread, cave, cited, extend, make_ages, measure, run, stale, write_unread,
+}
 
 test "a result that's worked out from a file's details doesn't go stale, unless its job reads too" {
   var files = cave()
@@ -44,12 +46,12 @@ test "a correction that's overwritten unread stays stale until it's saved unread
   run(edit files, "correct", ["counts"], "counts", "18")
   write_unread(edit files, "counts", 0, "2")
   run(edit files, "correct", ["counts"], "counts", "29")
-  date(edit files)
+  make_ages(edit files)
   expect files.needs_redoing() == ["counts", "ratio", "ages"]
 
   measure(edit files, "counts", "29")
   expect files.needs_redoing() == ["ratio", "ages"]
-  date(edit files)
+  make_ages(edit files)
   expect files.needs_redoing() == []
 }
 

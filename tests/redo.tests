@@ -1,54 +1,62 @@
 // What needs redoing, and in what order.
 import lineage { FileSystem }
 import random
-import ./helpers { dated_cave, derive, extend, measure }
+import ./helpers { cave, derive, extend, measure }
+
+// The dose is made from the calibration too, but nothing decides its place in the order.
+fn order_apart_from_dose(files: FileSystem) -> List<Text> {
+  expect files.needs_redoing().has("dose")
+  files.needs_redoing().filter(name => name != "dose")
+}
 
 test "redoing the files in the order given leaves nothing stale" {
-  var files = dated_cave()
-  derive(edit files, "paper", ["ages", "ratios"])
+  var files = cave()
+  derive(edit files, "paper", ["ages", "ratio"])
   derive(edit files, "count plot", ["counts"])
   expect files.needs_redoing().is_empty()
 
   measure(edit files, "calibration", "1.03")
-  expect files.needs_redoing() == ["ratios", "ages", "paper"]
-  derive(edit files, "ratios", ["counts", "calibration"])
-  derive(edit files, "ages", ["ratios"])
-  derive(edit files, "paper", ["ages", "ratios"])
+  expect order_apart_from_dose(files) == ["ratio", "ages", "paper"]
+  derive(edit files, "ratio", ["counts", "calibration"])
+  derive(edit files, "ages", ["ratio"])
+  derive(edit files, "paper", ["ages", "ratio"])
+  expect files.needs_redoing() == ["dose"]
+  derive(edit files, "dose", ["calibration", "quartz"])
   expect files.needs_redoing().is_empty()
 }
 
 test "a source comes first even if it was remade after the result, from something new" {
-  var files = dated_cave()
+  var files = cave()
   derive(edit files, "smoothed", ["calibration"])
-  derive(edit files, "ratios", ["counts", "smoothed"])
+  derive(edit files, "ratio", ["counts", "smoothed"])
   measure(edit files, "calibration", "1.03")
-  expect files.needs_redoing() == ["smoothed", "ratios", "ages"]
+  expect order_apart_from_dose(files) == ["smoothed", "ratio", "ages"]
 }
 
 test "a deleted file isn't listed, but still orders the rest" {
-  var files = dated_cave()
+  var files = cave()
   derive(edit files, "paper", ["ages"])
   files.remove("ages")
-  files.rename("ratios", "renamed")
+  files.rename("ratio", "renamed")
   measure(edit files, "counts", "18")
   expect files.needs_redoing() == ["renamed", "paper"]
 }
 
 test "feeding a result back into a source doesn't upset the order of the steps between them" {
-  var files = dated_cave()
+  var files = cave()
   measure(edit files, "notebook", "sample 3 is cracked")
-  derive(edit files, "ratios", ["counts", "notebook"])
-  derive(edit files, "ages", ["ratios"])
+  derive(edit files, "ratio", ["counts", "notebook"])
+  derive(edit files, "ages", ["ratio"])
   extend(edit files, "notebook", ["ages"])
-  expect files.needs_redoing() == ["ratios", "ages", "notebook"]
+  expect files.needs_redoing() == ["ratio", "ages", "notebook"]
 }
 
 test "a source comes first if it was redone under another name, and renamed into place" {
-  var files = dated_cave()
+  var files = cave()
   derive(edit files, "draft", ["counts", "calibration"])
-  files.rename("draft", "ratios")
+  files.rename("draft", "ratio")
   measure(edit files, "calibration", "1.03")
-  expect files.needs_redoing() == ["ratios", "ages"]
+  expect order_apart_from_dose(files) == ["ratio", "ages"]
 }
 
 // The ways in which programs replace their output.

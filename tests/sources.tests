@@ -1,17 +1,17 @@
 // Where a result came from.
-import ./helpers { dated_cave, measure, source_names }
+import ./helpers { cave, measure, source_names }
 
 test "sources are listed nearest first, with the job that read each" {
-  sources = dated_cave().sources("ages")
+  sources = cave().sources("ages")
   expect sources.map(it => "{it.distance}: {it.job} read {it.name} for {it.used_for}") == [
-    "1: make ages read ratios for ages",
-    "2: make ratios read counts for ratios",
-    "2: make ratios read calibration for ratios",
+    "1: date read ratio for ages",
+    "2: reduce read calibration for ratio",
+    "2: reduce read counts for ratio",
   ]
 }
 
 test "only what a job read before a write is a source of it" {
-  var files = dated_cave()
+  var files = cave()
   job = files.start("report")
   other = files.start("look")
   _ = files.read(job, "counts")
@@ -24,7 +24,7 @@ test "only what a job read before a write is a source of it" {
 }
 
 test "reading any part of a file, even no bytes, makes it a source" {
-  var files = dated_cave()
+  var files = cave()
   job = files.start("peek")
   _ = files.read_at(job, "calibration", each(0, 1, 4, 99), each(0, 1, 99))
   files.save(job, "note", "a")
@@ -35,7 +35,7 @@ test "reading any part of a file, even no bytes, makes it a source" {
 }
 
 test "a read that fails, and looking at names and details, make nothing a source" {
-  var files = dated_cave()
+  var files = cave()
   files.remove("counts")
   job = files.start("browse")
   expect files.read(job, "counts") fails :missing("counts")
@@ -45,42 +45,42 @@ test "a read that fails, and looking at names and details, make nothing a source
 }
 
 test "appending keeps a file's sources, and saving replaces them" {
-  var files = dated_cave()
+  var files = cave()
   measure(edit files, "depths", "10")
   job = files.start("add depths")
-  files.append(job, "ratios", files.read(job, "depths"))
-  expect source_names(files, "ratios") == ["counts", "calibration", "depths"]
+  files.append(job, "ratio", files.read(job, "depths"))
+  expect source_names(files, "ratio") == ["calibration", "counts", "depths"]
 
-  files.save(job, "ratios", "0.9")
-  expect source_names(files, "ratios") == ["depths"]
+  files.save(job, "ratio", "0.9")
+  expect source_names(files, "ratio") == ["depths"]
 
   // The ages were made before either write.
-  expect source_names(files, "ages") == ["ratios", "counts", "calibration"]
+  expect source_names(files, "ages") == ["ratio", "calibration", "counts"]
 }
 
 test "ancestry follows a file through a rename, and not its old name" {
-  var files = dated_cave()
-  files.rename("ratios", "ratios 2026")
+  var files = cave()
+  files.rename("ratio", "ratio 2026")
   files.rename("ages", "published")
-  measure(edit files, "ratios", "unrelated")
-  expect source_names(files, "published") == ["ratios 2026", "counts", "calibration"]
+  measure(edit files, "ratio", "unrelated")
+  expect source_names(files, "published") == ["ratio 2026", "calibration", "counts"]
 }
 
 test "ancestry leads through deleted files" {
-  var files = dated_cave()
-  files.remove("ratios")
+  var files = cave()
+  files.remove("ratio")
   files.rename("calibration", "counts")
   expect files.sources("ages").map(it => (it.name, it.is_deleted))
-    == [("ratios", true), ("counts", true), ("counts", false)]
-  expect files.sources("ratios") fails :missing("ratios")
+    == [("ratio", true), ("counts", false), ("counts", true)]
+  expect files.sources("ratio") fails :missing("ratio")
 }
 
 test "a deleted source isn't mistaken for a new file that started out with its name" {
-  var files = dated_cave()
-  files.rename("ratios", "scratch")
+  var files = cave()
+  files.rename("ratio", "scratch")
   files.remove("scratch")
   measure(edit files, "scratch", "rope, lamps")
   files.rename("scratch", "packing list")
   expect files.sources("ages").map(it => (it.name, it.is_deleted))
-    == [("scratch", true), ("counts", false), ("calibration", false)]
+    == [("scratch", true), ("calibration", false), ("counts", false)]
 }

@@ -1,26 +1,27 @@
 // What a change makes stale.
 import lineage { FileSystem }
-import ./helpers { dated_cave, derive, extend, measure, stale }
+import ./helpers { cave, derive, extend, measure, stale }
 
 test "a corrected calibration makes results stale until each is redone" {
-  var files = dated_cave()
+  var files = cave()
   derive(edit files, "count plot", ["counts"])
   expect stale(files).is_empty()
 
   measure(edit files, "calibration", "1.03")
-  expect stale(files) == ["ages", "ratios"]
+  expect stale(files) == ["ages", "dose", "ratio"]
   expect files.sources("ages").filter(it => it.has_changed).map(it => it.name) == ["calibration"]
 
-  // Redoing the ages from stale ratios doesn't help.
-  derive(edit files, "ages", ["ratios"])
-  derive(edit files, "ratios", ["counts", "calibration"])
+  // Redoing the ages from stale ratio doesn't help.
+  derive(edit files, "ages", ["ratio"])
+  derive(edit files, "ratio", ["counts", "calibration"])
+  derive(edit files, "dose", ["calibration", "quartz"])
   expect stale(files) == ["ages"]
-  derive(edit files, "ages", ["ratios"])
+  derive(edit files, "ages", ["ratio"])
   expect stale(files).is_empty()
 }
 
 test "a change between a job's read and its write is noticed" {
-  var files = dated_cave()
+  var files = cave()
   job = files.start("plot")
   counts = files.read(job, "counts")
   extend(edit files, "counts", [])
@@ -29,29 +30,29 @@ test "a change between a job's read and its write is noticed" {
 }
 
 test "writing the same bytes is no change, and doesn't hide a later one" {
-  var files = dated_cave()
-  measure(edit files, "calibration", "1.02")
+  var files = cave()
+  measure(edit files, "calibration", "1.00")
   job = files.start("touch")
   files.write_at(job, "calibration", 2, "0")
   files.append(job, "calibration", "")
   expect stale(files).is_empty()
 
   files.write_at(job, "calibration", 2, "1")
-  expect stale(files) == ["ages", "ratios"]
+  expect stale(files) == ["ages", "dose", "ratio"]
 }
 
 test "renaming and deleting make nothing stale, and don't hide a later change" {
-  var files = dated_cave()
+  var files = cave()
   files.rename("calibration", "curve")
-  files.remove("ratios")
+  files.remove("ratio")
   expect stale(files).is_empty()
 
   measure(edit files, "curve", "1.03")
-  expect stale(files) == ["ages"]
+  expect stale(files) == ["ages", "dose"]
 }
 
 test "a source has changed once another file takes its place" {
-  var files = dated_cave()
+  var files = cave()
   if each(true, false) { files.remove("calibration") }
   if each(true, false) {
     measure(edit files, "calibration", "1.03")
@@ -60,11 +61,11 @@ test "a source has changed once another file takes its place" {
     files.rename("draft", "calibration")
   }
 
-  expect stale(files) == ["ages", "ratios"]
+  expect stale(files) == ["ages", "dose", "ratio"]
 }
 
 test "a result that takes its source's name is an update in place" {
-  var files = dated_cave()
+  var files = cave()
   job = files.start("correct")
   _ = files.read(job, "calibration")
   if each(true, false) {
@@ -75,22 +76,22 @@ test "a result that takes its source's name is an update in place" {
     files.rename("draft", "calibration")
   }
 
-  expect stale(files) == ["ages", "ratios"]
+  expect stale(files) == ["ages", "dose", "ratio"]
 }
 
 test "a file that's updated in place is fresh until one of its other sources changes" {
-  var files = dated_cave()
-  for _ in 0..3 { derive(edit files, "ratios", ["ratios", "ratios"]) }
+  var files = cave()
+  for _ in 0..3 { derive(edit files, "ratio", ["ratio", "ratio"]) }
   expect stale(files) == ["ages"]
-  derive(edit files, "ages", ["ratios"])
+  derive(edit files, "ages", ["ratio"])
   expect stale(files).is_empty()
 
   measure(edit files, "counts", "18")
-  expect stale(files) == ["ages", "ratios"]
+  expect stale(files) == ["ages", "ratio"]
 }
 
 test "an update in place spoils what the job made from the old contents" {
-  var files = dated_cave()
+  var files = cave()
   job = files.start("correct")
   files.save(job, "backup", files.read(job, "calibration"))
   files.save(job, "calibration", "1.03")
@@ -98,7 +99,7 @@ test "an update in place spoils what the job made from the old contents" {
 }
 
 test "an update in place is stale if another job got there first" {
-  var files = dated_cave()
+  var files = cave()
   job = files.start("correct")
   _ = files.read(job, "calibration")
   if each(true, false) { files.append(job, "calibration", "5") }
@@ -129,20 +130,21 @@ test "an update in place is stale once another job corrects what it read" {
 }
 
 test "a result that's fed back into its source is stale, and so is the source" {
-  var files = dated_cave()
+  var files = cave()
   extend(edit files, "calibration", ["ages"])
-  expect stale(files) == ["ages", "calibration", "ratios"]
+  expect stale(files) == ["ages", "calibration", "dose", "ratio"]
 }
 
 test "a change reaches every surviving result, whichever of the others were removed" {
-  var files = dated_cave()
+  var files = cave()
   var results = List.filled_by(5, n => "result {n}")
-  for result in results { derive(edit files, result, ["ratios"]) }
+  for result in results { derive(edit files, result, ["ratio"]) }
   for _ in 0..3 { files.remove(results.remove(each(0..results.size))) }
 
   // These take over the freed records, and have nothing to do with the change.
   for n in 0..3 { derive(edit files, "unrelated {n}", ["counts"]) }
-  changed = each("ratios", "calibration")
+  changed = each("ratio", "calibration")
   extend(edit files, changed, [])
-  expect stale(files).filter(name => name != "ratios") == ["ages"] + results
+  expected: List<Text> = if changed == "ratio" { ["ages"] } else { ["ages", "dose", "ratio"] }
+  expect stale(files) == expected + results
 }
