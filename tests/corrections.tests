@@ -1,20 +1,13 @@
 // The ways of correcting a source that leave it fresh, and where each stops.
 import lineage { FileSystem }
 import ./helpers {
-  append_unread, cave, cited, derive, extend, make_results, measure, stale, write_unread,
-}
-
-// Runs a job that reads one file and saves another, or the same one.
-fn revise(edit files: FileSystem, input: Str, output: Str, bytes: Str) {
-  job = files.start("revise")
-  _ = files.read(job, input)
-  files.save(job, output, bytes)
-  files.finish(job)
+  append_unread, cave, cited, correct, derive, extend, make_results, measure, run, stale,
+  write_unread,
 }
 
 test "rows can be added to counts that were mended in place" {
   var files = cave()
-  revise(edit files, "counts", "counts", "71")
+  run(edit files, "revise", ["counts"], "counts", "71")
   append_unread(edit files, "counts", ",18")
   expect stale(files) == ["ages", "ratio"]
   make_results(edit files)
@@ -28,7 +21,7 @@ test "rows can be added to counts that were mended in place" {
 
 test "a write across the end spoils an update only if it alters a byte that was there" {
   var files = cave()
-  revise(edit files, "counts", "counts", "71")
+  run(edit files, "revise", ["counts"], "counts", "71")
   (offset, bytes, is_stale) = each((1, "1,18", false), (1, "2,18", true), (9, "18", false))
   write_unread(edit files, "counts", offset, bytes)
   expect files.is_stale("counts") == is_stale
@@ -49,7 +42,7 @@ fn generation(files: FileSystem, name: Str) -> Int { files.details(name).generat
 
 test "a draft's generations go on from the file that it replaces, even in earlier reads" {
   var files = cave()
-  revise(edit files, "calibration", "draft", "1.02")
+  run(edit files, "revise", ["calibration"], "draft", "1.02")
   derive(edit files, "preview", ["draft"])
   if each(true, false) { files.remove("calibration") }
   files.rename("draft", "calibration")
@@ -61,11 +54,6 @@ test "a draft's generations go on from the file that it replaces, even in earlie
   files.rename("calibration", "curve")
   files.rename("curve", "curve")
   expect generation(files, "curve") == 2
-}
-
-fn correct(edit files: FileSystem) {
-  revise(edit files, "calibration", "draft", "1.02")
-  files.rename("draft", "calibration")
 }
 
 test "a draft that replaces its source is fresh, but its job's other outputs aren't" {
@@ -101,14 +89,14 @@ test "a job can read a file, remove it and write another under its name" {
 
 test "a draft can be revised before it replaces its source, and be replaced in turn" {
   var files = cave()
-  revise(edit files, "calibration", "draft", "1.00")
-  revise(edit files, "draft", "draft", "1.02")
+  run(edit files, "revise", ["calibration"], "draft", "1.00")
+  run(edit files, "revise", ["draft"], "draft", "1.02")
   files.rename("draft", "calibration")
   expect stale(files) == ["ages", "dose", "ratio"] and generation(files, "calibration") == 3
   expect cited(files, "calibration")
     == [("calibration", 2, false, true), ("calibration", 1, true, true)]
 
-  correct(edit files)
+  correct(edit files, "calibration", "1.02", :rename_draft)
   expect generation(files, "calibration") == 4
   make_results(edit files)
   expect stale(files) == []
@@ -116,7 +104,7 @@ test "a draft can be revised before it replaces its source, and be replaced in t
 
 test "a correction is stale if its source had changed in another way" {
   var files = cave()
-  revise(edit files, "calibration", "draft", "1.02")
+  run(edit files, "revise", ["calibration"], "draft", "1.02")
   measure(edit files, "calibration", "1.01")
   files.rename("draft", "calibration")
   expect stale(files) == ["ages", "calibration", "dose", "ratio"]
@@ -124,7 +112,7 @@ test "a correction is stale if its source had changed in another way" {
 
 test "a correction is stale if it came from its source through a second file" {
   var files = cave()
-  revise(edit files, each("ratio", "ages"), "draft", "1.02")
+  run(edit files, "revise", [each("ratio", "ages")], "draft", "1.02")
   files.rename("draft", "calibration")
   expect stale(files) == ["ages", "calibration", "dose", "ratio"]
 }
@@ -134,7 +122,7 @@ test "any other job that read the old file makes the new one stale by writing to
   late = files.start("late")
   _ = files.read(late, "calibration")
   if each(false, true) { files.save(late, "memo", "its read is now on the disk") }
-  correct(edit files)
+  correct(edit files, "calibration", "1.02", :rename_draft)
   expect not files.is_stale("calibration")
 
   if each(false, true) { _ = files.read(late, "calibration") }
@@ -146,7 +134,7 @@ test "any other job that read the old file makes the new one stale by writing to
 
 test "a job that hasn't read a correction can add to it, but not alter it" {
   var files = cave()
-  correct(edit files)
+  correct(edit files, "calibration", "1.02", :rename_draft)
   append_unread(edit files, "calibration", "5")
   expect not files.is_stale("calibration")
   write_unread(edit files, "calibration", 0, "2")
@@ -176,7 +164,7 @@ test "a job that was too late for a correction isn't let off when that replaces 
   var files = cave()
   late = files.start("late")
   for name in ["calibration", "counts"] { _ = files.read(late, name) }
-  correct(edit files)
+  correct(edit files, "calibration", "1.02", :rename_draft)
   files.save(late, "calibration", "1.05")
   files.rename("calibration", "counts")
   files.save(late, "counts", "1.06")
@@ -219,7 +207,7 @@ test "a source that was once saved back unchanged can still be corrected" {
   job = files.start("tidy")
   files.save(job, "calibration", files.read(job, "calibration"))
   files.finish(job)
-  correct(edit files)
+  correct(edit files, "calibration", "1.02", :rename_draft)
   expect stale(files) == ["ages", "dose", "ratio"]
 }
 
@@ -264,8 +252,8 @@ test "one scratch name for every sample makes earlier results stale, and a name 
 
 test "added rows make a result stale only if it's kept apart from its source" {
   var files = cave()
-  revise(edit files, "counts", "counts", "17,total 17")
-  revise(edit files, "counts", "total", "17")
+  run(edit files, "revise", ["counts"], "counts", "17,total 17")
+  run(edit files, "revise", ["counts"], "total", "17")
   append_unread(edit files, "counts", ",18")
   expect stale(files) == ["ages", "ratio", "total"]
 }

@@ -1,6 +1,6 @@
 // Limits that README.md gives, each with what it says to do instead.
 import ./helpers {
-  append_unread, cave, cited, extend, make_ages, measure, run, stale, write_unread,
+  append_unread, cave, cited, correct, extend, make_ages, measure, run, stale, write_unread,
 }
 
 test "a result that's worked out from a file's details doesn't go stale, unless its job reads too" {
@@ -43,9 +43,9 @@ test "a write that changes nothing can get a calibration withdrawn" {
 
 test "a correction that's overwritten unread stays stale until it's saved unread" {
   var files = cave()
-  run(edit files, "correct", ["counts"], "counts", "18")
+  correct(edit files, "counts", "18", :save)
   write_unread(edit files, "counts", 0, "2")
-  run(edit files, "correct", ["counts"], "counts", "29")
+  correct(edit files, "counts", "29", :save)
   make_ages(edit files)
   expect files.needs_redoing() == ["counts", "ratio", "ages"]
 
@@ -82,8 +82,7 @@ test "a draft that's saved before the read only counts as the sample once it's w
 
 test "a corrected sample that's removed can't be withdrawn, and its numbers start again" {
   var files = cave()
-  run(edit files, "correct", ["counts"], "draft", "18")
-  files.rename("draft", "counts")
+  correct(edit files, "counts", "18", :rename_draft)
   files.remove("counts")
   expect files.made_from("counts") fails :missing("counts")
   expect files.withdraw("counts") fails :missing("counts")

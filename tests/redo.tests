@@ -1,7 +1,7 @@
 // What needs redoing, and in what order.
 import lineage { FileSystem }
 import random
-import ./helpers { cave, derive, extend, measure }
+import ./helpers { Correction, cave, correct, derive, extend, measure }
 
 // The dose is made from the calibration too, but nothing decides its place in the order.
 fn order_apart_from_dose(files: FileSystem) -> List<Text> {
@@ -105,46 +105,22 @@ test "one pass in the order given leaves any pipeline fresh, however it was run"
   }
 }
 
-// The ways in which people correct a file. The last two don't read it first.
-type Correction =
-  | save
-  | save_unchanged_first
-  | overwrite
-  | remove_and_save
-  | rename_draft
-  | remove_and_rename_draft
-  | rename_and_go_on
-  | append
-  | write_past_end
-
-fn Pipeline.correct(edit self, name: Str) {
-  way = Correction.all[@rng.below(Correction.all.size)]
-  job = @files.start("correct {name}")
-  if way is not :append | :write_past_end { _ = @files.read(job, name) }
-  @runs += 1
-  bytes = "correction {@runs}"
-  match way {
-    :save => @files.save(job, name, bytes)
-    :save_unchanged_first => {
-      @files.save(job, name, @files.read(job, name))
-      @correct(name)
-    }
-    :remove_and_save => {
-      @files.remove(name)
-      @files.save(job, name, bytes)
-    }
-    :rename_draft | :remove_and_rename_draft | :rename_and_go_on => {
-      @files.save(job, "draft", bytes)
-      if way is :remove_and_rename_draft { @files.remove(name) }
-      @files.rename("draft", name)
-      if way is :rename_and_go_on { @files.write_at(job, name, 0, "C") }
-    }
-    :overwrite => @files.write_at(job, name, 0, bytes)
-    :append => @files.append(job, name, bytes)
-    :write_past_end => @files.write_at(job, name, @files.details(name).size + @rng.below(2), bytes)
+// Sometimes another job has just saved the file back unchanged, and is still running.
+fn Pipeline.correct_somehow(edit self, name: Str) {
+  if @rng.below(9) == 0 {
+    job = @files.start("tidy")
+    @files.save(job, name, @files.read(job, name))
+    @correct_somehow(name)
+    @files.finish(job)
+  } else {
+    @runs += 1
+    correct(
+      edit @files,
+      name,
+      "correction {@runs}",
+      Correction.all[@rng.below(Correction.all.size)],
+    )
   }
-
-  @files.finish(job)
 }
 
 // What's made from a file, going by the lists of inputs alone.
@@ -161,7 +137,7 @@ test "corrections make just the file's results stale, and one pass mends those" 
   var pipeline = Pipeline.new(seed)
   for _ in 0..8 {
     corrected = "step {pipeline.rng.below(8)}"
-    for _ in 0..1 + pipeline.rng.below(3) { pipeline.correct(corrected) }
+    for _ in 0..1 + pipeline.rng.below(3) { pipeline.correct_somehow(corrected) }
     expect pipeline.files.needs_redoing().sorted() == pipeline.results_of(corrected)
     for name in pipeline.files.needs_redoing() { pipeline.run(name) }
     expect pipeline.files.needs_redoing() == []

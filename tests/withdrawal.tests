@@ -1,7 +1,7 @@
 // Finding what was made from a sample, and withdrawing it all.
 import lineage { FileSystem }
 import random
-import ./helpers { cave, derive, extend, measure, run, source_names }
+import ./helpers { Correction, cave, correct, derive, extend, measure, run, source_names }
 
 test "direct and indirect results are listed by name, and asking changes nothing" {
   var files = cave()
@@ -39,7 +39,7 @@ test "a sample is followed through a deleted result, a rename and an image" {
 
 test "any generation of a sample counts, but a result that's made afresh doesn't" {
   var files = cave()
-  run(edit files, "correct", ["counts"], "counts", "18")
+  correct(edit files, "counts", "18", :save)
   expect files.made_from("counts") == ["ages", "ratio"]
   measure(edit files, "ages", "240")
   expect files.made_from("counts") == ["ratio"]
@@ -69,12 +69,6 @@ test "a different file that once had the name doesn't count" {
   expect files.made_from("counts") == ["check"]
 }
 
-// A job reads counts and saves a draft, which is renamed to counts.
-fn correct(edit files: FileSystem) {
-  run(edit files, "correct", ["counts"], "draft", "18")
-  files.rename("draft", "counts")
-}
-
 fn expect_nothing_of_counts(files: FileSystem) {
   image = files.image()
   for text in ["counts", "ages", "reduce"] { expect not image.contains(text) }
@@ -86,7 +80,7 @@ fn expect_nothing_of_counts(files: FileSystem) {
 
 test "a sample that was corrected by a draft takes its old results with it" {
   var files = cave()
-  correct(edit files)
+  correct(edit files, "counts", "18", :rename_draft)
   expect files.made_from("counts") == ["ages", "ratio"]
   expect files.withdraw("counts") == ["ages", "counts", "ratio"]
   expect files.names() == ["calibration", "dose", "quartz"] and files.usage().recorded_files == 3
@@ -95,13 +89,9 @@ test "a sample that was corrected by a draft takes its old results with it" {
 
 test "a sample is followed back through two corrections, a rename and an image" {
   var files = cave()
-  correct(edit files)
+  correct(edit files, "counts", "18", :rename_draft)
   derive(edit files, "check", ["counts"])
-  job = files.start("recount")
-  _ = files.read(job, "counts")
-  files.remove("counts")
-  files.save(job, "counts", "19")
-  files.finish(job)
+  correct(edit files, "counts", "19", :remove_and_save)
   files.rename("counts", "archive/counts")
   files = FileSystem.open(files.image())
 
@@ -131,7 +121,7 @@ test "a draft whose job didn't read the old file's last contents is a different 
 
 test "a correction counts for as long as a present file descends from it" {
   var files = cave()
-  correct(edit files)
+  correct(edit files, "counts", "18", :rename_draft)
   derive(edit files, "check", ["counts"])
   measure(edit files, "counts", "19")
   expect files.made_from("counts") == ["ages", "check", "ratio"]
@@ -186,19 +176,6 @@ test "a file that takes over a removed correction's record doesn't count as the 
   expect others.all(name => files.made_from(name).is_empty())
 }
 
-type Correction = straight | by_draft | by_early_draft | by_removing
-
-fn Correction.make(self, edit files: FileSystem, name: Str, bytes: Str) {
-  job = files.start("correct")
-  if self is :by_early_draft { files.save(job, "draft", "") }
-  _ = files.read(job, name)
-  if self is :by_draft { files.save(job, "draft", bytes) }
-  if self is :by_draft | :by_early_draft { files.rename("draft", name) }
-  if self is :by_removing { files.remove(name) }
-  if self is not :by_draft { files.save(job, name, bytes) }
-  files.finish(job)
-}
-
 test "how files were corrected makes no difference to what's withdrawn" (seed: Int) {
   var rng = random.new(seed), files = cave(), saved_straight = cave()
   for step in 0..20 {
@@ -206,8 +183,9 @@ test "how files were corrected makes no difference to what's withdrawn" (seed: I
     (name, other) = (names[rng.below(names.size)], names[rng.below(names.size)])
     match rng.below(6) {
       0..=2 => {
-        Correction.all[rng.below(4)].make(edit files, name, "correction {step}")
-        Correction.straight.make(edit saved_straight, name, "correction {step}")
+        way = Correction.all[rng.below(Correction.all.size)]
+        correct(edit files, name, "correction {step}", way)
+        correct(edit saved_straight, name, "correction {step}", :save)
       }
       3 => {
         run(edit files, "derive", [name, other], "result {step}", "1")
@@ -292,7 +270,7 @@ test "a job is finished however it came by the sample, and its records go at onc
   job = files.start("slow")
   bytes = files.read(job, each("counts", "ages"))
   if each(false, true) { files.save(job, "scratch", bytes) }
-  if each(false, true) { correct(edit files) }
+  if each(false, true) { correct(edit files, "counts", "18", :rename_draft) }
   _ = files.withdraw("counts")
   expect files.names() == ["calibration", "dose", "quartz"] and files.usage().recorded_files == 3
   expect files.save(job, "late", bytes) fails :job_finished
@@ -301,7 +279,7 @@ test "a job is finished however it came by the sample, and its records go at onc
 test "a sample that was removed can still be withdrawn, once" {
   var files = cave()
   if each(false, true) {
-    correct(edit files)
+    correct(edit files, "counts", "18", :rename_draft)
     derive(edit files, "ages", ["ratio", "counts"])
   }
 
