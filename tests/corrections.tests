@@ -1,8 +1,27 @@
-// The ways of correcting a source that leave it fresh, and where each stops.
+// Updates in place: the ways of correcting a source that leave it fresh, and where each stops.
 import lineage { FileSystem }
 import ./helpers {
   append_unread, cave, cited, correct, derive, extend, make_results, measure, run, stale,
   write_unread,
+}
+
+test "a file that's updated in place is fresh until one of its other sources changes" {
+  var files = cave()
+  for _ in 0..3 { derive(edit files, "ratio", ["ratio", "ratio"]) }
+  expect stale(files) == ["ages"]
+  derive(edit files, "ages", ["ratio"])
+  expect stale(files).is_empty()
+
+  measure(edit files, "counts", "18")
+  expect stale(files) == ["ages", "ratio"]
+}
+
+test "an update in place spoils what the job made from the old contents" {
+  var files = cave()
+  job = files.start("correct")
+  files.save(job, "backup", files.read(job, "calibration"))
+  files.save(job, "calibration", "1.03")
+  expect files.is_stale("backup") and not files.is_stale("calibration")
 }
 
 test "rows can be added to counts that were mended in place" {
@@ -27,15 +46,45 @@ test "a write across the end spoils an update only if it alters a byte that was 
   expect files.is_stale("counts") == is_stale
 }
 
-test "an added row still overtakes a job that read the file before it" {
+test "an update in place is stale if another job got there first, even by adding a row" {
   var files = cave()
   job = files.start("mend")
   _ = files.read(job, "counts")
-  if each(true, false) { files.save(job, "counts", "71") }
+  match each("nothing", "save", "append") {
+    "save" => files.save(job, "counts", "71")
+    "append" => files.append(job, "counts", "5")
+    else => {}
+  }
+
   append_unread(edit files, "counts", ",18")
   expect stale(files) == ["ages", "ratio"]
-  files.write_at(job, "counts", 0, "72")
+  if each(true, false) {
+    files.write_at(job, "counts", 0, "72")
+  } else {
+    files.append(job, "counts", "5")
+  }
+
   expect stale(files) == ["ages", "counts", "ratio"]
+}
+
+test "an update in place is stale once another job corrects what it read" {
+  var files = FileSystem.new()
+  measure(edit files, "sample", "count 17")
+  dating = files.start("date")
+  _ = files.read(dating, "sample")
+  files.append(dating, "sample", ", age 236 ka")
+  files.finish(dating)
+  expect not files.is_stale("sample")
+
+  // A write that changes nothing leaves it fresh, and doesn't hide the update even if it's
+  // recorded.
+  measure(edit files, "lab book", "71")
+  correction = files.start("correct the count")
+  if each(true, false) { _ = files.read(correction, "lab book") }
+  files.write_at(correction, "sample", 6, "17")
+  expect not files.is_stale("sample")
+  files.write_at(correction, "sample", 6, "71")
+  expect files.needs_redoing() == ["sample"]
 }
 
 fn generation(files: FileSystem, name: Str) -> Int { files.details(name).generation }
@@ -62,7 +111,7 @@ test "a draft that replaces its source is fresh, but its job's other outputs are
   _ = files.read(job, "calibration")
   files.save(job, "draft", "1.02")
   files.save(job, "memo", "it was 1.00")
-  files.finish(job)
+  if each(true, false) { files.finish(job) }
   derive(edit files, "preview", ["draft"])
   files.rename("draft", "calibration")
   expect stale(files) == ["ages", "dose", "memo", "ratio"] and generation(files, "calibration") == 2
@@ -80,6 +129,7 @@ test "a job can read a file, remove it and write another under its name" {
   _ = files.read(job, "calibration")
   files.remove("calibration")
   files.save(job, "calibration", "1.0")
+  expect stale(files) == ["ages", "dose", "ratio"]
   files.append(job, "calibration", "2")
   files.finish(job)
   expect stale(files) == ["ages", "dose", "ratio"] and generation(files, "calibration") == 2
@@ -110,10 +160,16 @@ test "a correction is stale if its source had changed in another way" {
   expect stale(files) == ["ages", "calibration", "dose", "ratio"]
 }
 
-test "a correction is stale if it came from its source through a second file" {
+test "a result that's fed back into its source through a second file is stale, as is the source" {
   var files = cave()
-  run(edit files, "revise", [each("ratio", "ages")], "draft", "1.02")
-  files.rename("draft", "calibration")
+  result = each("ratio", "ages")
+  if each(true, false) {
+    extend(edit files, "calibration", [result])
+  } else {
+    run(edit files, "revise", [result], "draft", "1.02")
+    files.rename("draft", "calibration")
+  }
+
   expect stale(files) == ["ages", "calibration", "dose", "ratio"]
 }
 
