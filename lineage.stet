@@ -244,7 +244,7 @@ pub fn FileSystem.names(self) -> List<Text> {
 
 pub fn FileSystem.details(self, name: Str) -> Details fails Problem {
   file = @store.get(@present_file(name))
-  Details { size: file.contents.size, generation: file.number_of(file.generation) }
+  Details { size: file.contents.size, generation: file.last_generation() }
 }
 
 pub fn FileSystem.usage(self) -> Usage {

@@ -51,6 +51,8 @@ pub data File {
 // The number that people know one of this file's generations by.
 pub fn File.number_of(self, generation: Size) -> Size { @inherited_generations + generation }
 
+pub fn File.last_generation(self) -> Size { @number_of(@generation) }
+
 pub fn File.is_deleted(self) -> Bool { @latest is none }
 
 pub type Kind = read | write
@@ -101,6 +103,12 @@ pub data Entry {
 }
 
 pub fn Entry.is_watching(self) -> Bool { @kind is :read and not @has_changed }
+
+// Tells one job's reads from another's. Each job stores its name in a record of its own, even if
+// another has the same name, and all its reads share that. So the record's address identifies it.
+pub data Reader { name: NameId? }
+
+pub fn Entry.reader(self) -> Reader { Reader { name: @job } }
 
 pub File is Record {
   tag = :file

@@ -12,9 +12,8 @@
 
 part proofs/loops
 
-import ../storage/names { NameId }
 import ../storage/records { Store }
-import ./layout { Entry, EntryId, FileId }
+import ./layout { Entry, EntryId, FileId, Reader }
 import ./proofs/heights { continues_generation }
 import ./proofs/links { has_its_links }
 import ./proofs/lists { is_ahead }
@@ -30,11 +29,11 @@ const margin_per_step = 1024
 
 type Outcome = reached | exhausted | over_budget
 
-// The writes of one generation, or the reads of one job, which alone share that record of its name.
-type Group = writes(FileId, Size) | reads(NameId?)
+// The writes of one generation, or the reads of one job.
+type Group = writes(FileId, Size) | reads(Reader)
 
 fn Group.of(entry: Entry) -> Group {
-  if entry.kind is :write { :writes(entry.file, entry.generation) } else { :reads(entry.job) }
+  if entry.kind is :write { :writes(entry.file, entry.generation) } else { :reads(entry.reader()) }
 }
 
 // The rank for a new entry. A job's reads aren't spread out, so it only counts the generations on
@@ -123,7 +122,7 @@ fn search_sources(
   claim extends(found, old found)
   claim if result is :exhausted { can_lower(it, found, floor) and not found.has(write) }
 
-  (job, goal) = (store.get(read).job, Group.of(store.get(write)))
+  (reader, goal) = (store.get(read).reader(), Group.of(store.get(write)))
   for at in 0..budget {
     invariant at <= found.size and extends(found, old found)
     invariant every id in found { it.ranks[Int(id)] > floor }
@@ -134,7 +133,7 @@ fn search_sources(
     if at == found.size { return :exhausted }
     entry = store.get(found.key_at(at))
     if Group.of(entry) == goal { return :reached }
-    is_own_read = entry.kind is :read and entry.job == job
+    is_own_read = entry.kind is :read and entry.reader() == reader
     later = if is_own_read { entry.later } else { in_same_generation(store, entry, entry.later) }
     for next in [entry.earlier, entry.origin, later] {
       if next is some(id) and store.ranks.get(id) > floor { found.add(id) }

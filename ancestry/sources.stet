@@ -5,6 +5,7 @@ import ../storage/records { Store }
 import ./layout { Entry, EntryId, FileId }
 import ./proofs/soundness { is_sound }
 import ./rules { is_made_from }
+import ./walk { Walk }
 
 // One job's reading of one file, on the way to a result.
 pub data Source {
@@ -95,20 +96,13 @@ pub fn has_source(
   proved require is_sound(store), are_right(answers, store, sample)
   claim result == is_made_from(store, start, sample) and are_right(answers, store, sample)
 
-  var waiting: List<EntryId> = [start]
-  while waiting.pop() is some(id) {
+  var walk = Walk.new([start])
+  while walk.next(store, answers) is some((id, entry)) {
     invariant are_right(answers, store, sample)
 
-    entry = store.get(id)
-    if entry.earlier is some(earlier) and not answers.has(earlier) {
-      waiting.extend([id, earlier])
-    } else if entry.origin is some(origin) and not answers.has(origin) {
-      waiting.extend([id, origin])
-    } else {
-      answers[id] = (entry.kind is :read and sample.has(entry.file))
-        or (entry.earlier is some(earlier) and answers[earlier])
-        or (entry.origin is some(origin) and answers[origin])
-    }
+    answers[id] = (entry.kind is :read and sample.has(entry.file))
+      or (entry.earlier is some(earlier) and answers[earlier])
+      or (entry.origin is some(origin) and answers[origin])
   }
 
   answers[start]

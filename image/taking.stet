@@ -105,12 +105,8 @@ fn Kept.access(self, store: Store, entry: Entry) -> Access {
 fn Kept.heir(self, store: Store, read: Entry) -> Size? {
   heir = try read.heir
   position = try @files.position(heir)
-  if last_generation(store, heir) > last_generation(store, read.file) { position } else { none }
-}
-
-fn last_generation(store: Store, id: FileId) -> Size {
-  file = store.get(id)
-  file.number_of(file.generation)
+  follows_on = store.get(heir).last_generation() > store.get(read.file).last_generation()
+  if follows_on { position } else { none }
 }
 
 fn saved_file(store: Store, directory: Map<Text, FileId>, id: FileId) -> SavedFile {
@@ -124,5 +120,5 @@ fn saved_file(store: Store, directory: Map<Text, FileId>, id: FileId) -> SavedFi
     :replaced
   }
 
-  SavedFile { name, generation: last_generation(store, id), state }
+  SavedFile { name, generation: file.last_generation(), state }
 }

@@ -172,8 +172,7 @@ fn FileSystem.note_output(edit self, job: Job, id: FileId) {
 fn FileSystem.displace(edit self, id: FileId, heir: FileId) {
   claim grew(old @store, @store) and @store.room() == (old @store).room()
 
-  file = @store.get(id)
-  last = file.number_of(file.generation)
+  last = @store.get(id).last_generation()
   @store.update(heir, (edit it) => { it.inherited_generations += last })
   prove view(@store) == view(old @store)
   staleness.note_change(edit @store, id, heir)
