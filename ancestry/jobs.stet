@@ -172,7 +172,7 @@ pub fn RunningJob.record_write(edit self, edit store: Store, id: FileId, is_over
   latest = store.get(id).latest
   if @last_read is some(read) and latest is some(write) {
     first_read = @first_read else panic("a chain with an end has a start")
-    if not loops.rank_below(edit store, first_read, read, write) {
+    if loops.find_loop_or_rerank(edit store, first_read, read, write) is :would_loop {
       spec searched = store
       store.update(id, (edit it) => { it.generation += 1 })
       proof soundness.changing_file(searched, store, id)

@@ -17,7 +17,7 @@ import ./layout { Entry, EntryId, FileId, Reader }
 import ./proofs/heights { continues_generation }
 import ./proofs/links { has_its_links }
 import ./proofs/lists { is_ahead }
-import ./proofs/order { is_ranked, is_ranked_at }
+import ./proofs/ranking { is_ranked, is_ranked_at }
 import ./proofs/soundness { is_sound }
 import ./proofs/view { View, address, entry_node, view }
 
@@ -26,6 +26,8 @@ const first_budget: Size = 8
 // The longer that a search takes, the further apart it leaves the two sides. Otherwise ever deeper
 // results would have the same large side moved a little at each append.
 const margin_per_step = 1024
+
+pub type Finding = no_loop | would_loop
 
 type Outcome = reached | exhausted | over_budget
 
@@ -36,53 +38,65 @@ fn Group.of(entry: Entry) -> Group {
   if entry.kind is :write { :writes(entry.file, entry.generation) } else { :reads(entry.reader()) }
 }
 
-// The rank for a new entry. A job's reads aren't spread out, so it only counts the generations on
-// the way. If a write is to continue a generation, its origin has to rank below that already.
+// The lowest rank that a new entry can have, or 0 if it has no links. A write has to rank above its
+// origin, but any other link may tie, so ranks only rise from one generation to the next, however
+// many files a job reads. A write that continues a generation gets that one's rank, since
+// `find_loop_or_rerank` has already put its origin lower.
 pub fn rank_for(store: Store, draft: Entry) -> Int {
-  of_earlier = draft.earlier.map(id => store.ranks.get(id))
-  origin = draft.origin else return of_earlier else 0
+  earlier_rank = draft.earlier.map(id => store.ranks.get(id))
+  origin = draft.origin else return earlier_rank else 0
   least = store.ranks.get(origin) + Int(draft.kind is :write)
-  max(least, of_earlier else least)
+  max(least, earlier_rank else least)
 }
 
-// Ranks `read` below the generation that `write` is in. Returns false, and changes nothing, if it
-// or an earlier read in its chain descends from that generation. `read` has to end its chain, and
-// `first` to begin it.
-pub fn rank_below(edit store: Store, first: EntryId, read: EntryId, write: EntryId) -> Bool {
+// Finds out whether `read`, or an earlier read in its chain, descends from the generation that
+// `write` is in. If so it changes nothing, and if not it leaves `read` ranked below that
+// generation. `read` has to end its chain, and `first` to begin it.
+pub fn find_loop_or_rerank(
+  edit store: Store,
+  first: EntryId,
+  read: EntryId,
+  write: EntryId,
+) -> Finding {
   proved require is_sound(store)
   claim is_sound(store) and store.room() == (old store).room()
   claim view(store) == View { ..view(old store), ranks: view(store).ranks }
-  claim if result { view(store).ranks[Int(read)] < view(store).ranks[Int(write)] }
+  claim if result is :no_loop { view(store).ranks[Int(read)] < view(store).ranks[Int(write)] }
 
-  if store.ranks.get(read) < store.ranks.get(write) { return true }
+  if store.ranks.get(read) < store.ranks.get(write) { return :no_loop }
   var budget = first_budget
   loop {
     invariant identical(store, old store) and budget >= first_budget
 
     margin = 1 + margin_per_step * (budget - first_budget)
-    var rank = store.ranks.get(write) - margin, found = Set.of([read])
+    floor = store.ranks.get(write) - margin
+    var sources = Set.of([read])
 
     // A job often starts by reading what all its work depends on, so it's searched from both ends.
-    if store.ranks.get(first) > rank { found.add(first) }
-    var outcome = search_sources(store, read, write, rank, budget, edit found)
-    if outcome is :over_budget {
-      goals = groups_behind(store, found)
-      rank = store.ranks.get(read) + margin
-      found = Set.of([write])
-      outcome = search_descendants(store, read, goals, rank, budget, edit found)
-    }
-
-    // Just one of the two has been found, and its new rank is on the right side of the other's.
-    prove if outcome is :exhausted {
-      if found.has(read) {
-        not found.has(write) and rank < view(store).ranks[Int(write)]
-      } else {
-        found.has(write) and rank > view(store).ranks[Int(read)]
+    if store.ranks.get(first) > floor { sources.add(first) }
+    match search_sources(store, read, write, floor, budget, edit sources) {
+      :reached => return :would_loop
+      :exhausted => {
+        prove holds(sources, u32(read)) and not holds(sources, u32(write))
+        set_ranks(edit store, sources, floor)
+        return :no_loop
       }
+      :over_budget => {}
     }
 
-    if outcome is :exhausted { set_ranks(edit store, found, rank) }
-    if outcome is not :over_budget { return outcome is :exhausted }
+    ceiling = store.ranks.get(read) + margin
+    goals = groups_behind(store, sources)
+    var descendants = Set.of([write])
+    match search_descendants(store, read, goals, ceiling, budget, edit descendants) {
+      :reached => return :would_loop
+      :exhausted => {
+        prove holds(descendants, u32(write)) and not holds(descendants, u32(read))
+        set_ranks(edit store, descendants, ceiling)
+        return :no_loop
+      }
+      :over_budget => {}
+    }
+
     budget *= 4
   }
 }

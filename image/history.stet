@@ -49,10 +49,10 @@ pub fn has_possible_changes(image: Image) -> Bool {
   true
 }
 
-// A height for each entry. All the writes in a generation are level, and every other link leads
-// down, unless it's part of a loop. So one pass shows that there's none, with no search at each
-// write.
-pub fn heights(image: Image) -> List<u32>? {
+// A rank for each entry, as ancestry/loops.stet describes. All the writes in a generation have the
+// same, and every other link leads to a lower one, unless it's part of a loop. So one pass shows
+// that there's none, with no search at each write.
+pub fn ranks(image: Image) -> List<u32>? {
   var edges = List<(Int, Int)>()
   for at, entry in image.entries {
     if entry.origin is some(origin) { edges.push((at, origin)) }

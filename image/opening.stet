@@ -79,7 +79,7 @@ fn add_entries(edit store: Store, image: Image, files: [FileId]) -> List<EntryId
   proved require is_sound(store)
   claim if succeeds { is_sound(store) }
 
-  levels = history.heights(image) else fail :bad_image
+  ranks = history.ranks(image) else fail :bad_image
   in_place = history.updates_in_place(image)
   var added = List<EntryId>()
   for at, saved in image.entries {
@@ -94,7 +94,7 @@ fn add_entries(edit store: Store, image: Image, files: [FileId]) -> List<EntryId
       :write(write) => draft_write(edit store, place, write, in_place[at])
     }
 
-    added.push(add_entry(edit store, draft, levels[at]))
+    added.push(add_entry(edit store, draft, ranks[at]))
   }
 
   added
@@ -184,22 +184,21 @@ fn draft_write(edit store: Store, place: Place, write: SavedWrite, is_in_place: 
   }
 }
 
-// The entry's height becomes its rank.
-fn add_entry(edit store: Store, draft: Entry, height: Int) -> EntryId fails Refusal {
+fn add_entry(edit store: Store, draft: Entry, rank: Int) -> EntryId fails Refusal {
   proved require is_sound(store), fits(store, draft)
   claim if succeeds { is_sound(store) }
 
-  // Only a loop can leave a source as high as what was made from it.
-  if draft.origin is some(origin) { check(store.ranks.get(origin) < height) }
+  // Only a loop can leave a source ranked as high as what was made from it.
+  if draft.origin is some(origin) { check(store.ranks.get(origin) < rank) }
   if draft.earlier is some(earlier) {
-    is_level = draft.kind is :write and store.get(earlier).generation == draft.generation
-    rank = store.ranks.get(earlier)
-    check(if is_level { rank == height } else { rank < height })
+    is_same_generation = draft.kind is :write and store.get(earlier).generation == draft.generation
+    earlier_rank = store.ranks.get(earlier)
+    check(if is_same_generation { earlier_rank == rank } else { earlier_rank < rank })
   }
 
   check_room(store, 1)
   seen = store.get(draft.file).changes - u64(Int(draft.has_changed))
-  entries.add(edit store, draft, height, proof_only(seen))
+  entries.add(edit store, draft, rank, proof_only(seen))
 }
 
 fn finish_file(edit store: Store, id: FileId, saved: SavedFile) fails Refusal {

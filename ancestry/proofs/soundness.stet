@@ -8,7 +8,7 @@ import ./heights { has_empty_generation, is_layered }
 import ./links { can_become, has_grown, has_shrunk, is_linked, is_pinned }
 import ./lists { is_listed }
 import ./marks { due, is_marked }
-import ./order { can_rank, is_ranked }
+import ./ranking { can_rank, is_ranked }
 import ./view { Mark, Node, View, address, entry_node, mark_of, sibling_of, view, watcher_of }
 
 pub spec fn is_sound(store: Store) -> Bool {
@@ -152,11 +152,11 @@ pub proof fn adding(before: Store, after: Store, id: EntryId, entry: Entry, rank
       and node.origin != 0
       and node.earlier != 0
       and node.shares_generation(was.nodes[node.earlier]) {
-    order.following(was.nodes, was.ranks, node.origin, node.earlier)
+    ranking.following(was.nodes, was.ranks, node.origin, node.earlier)
   }
 
   heights.adding(was.nodes, u32(id), node)
-  order.adding(was.nodes, was.ranks, u32(id), node, rank)
+  ranking.adding(was.nodes, was.ranks, u32(id), node, rank)
   lists.joining(was.siblings, u32(id), sibling_of(entry, before.added.value))
   lists.joining(was.watchers, u32(id), watcher_of(entry, before.added.value))
   now = view(after)
@@ -187,7 +187,7 @@ pub proof fn removing(before: Store, after: Store, id: EntryId) {
   links.removing_pins(was.nodes, was.pins, u32(id))
   links.removing(was.nodes, u32(id))
   heights.keeping(was.nodes, view(after).nodes)
-  order.keeping(was.nodes, view(after).nodes, was.ranks)
+  ranking.keeping(was.nodes, view(after).nodes, was.ranks)
   lists.leaving(was.siblings, u32(id))
   lists.leaving(was.watchers, u32(id))
   now = view(after)
@@ -248,7 +248,7 @@ pub proof fn changing_file(before: Store, after: Store, id: FileId) {
 
   links.changing_file(view(before).nodes, u32(id), now)
   heights.keeping(view(before).nodes, view(after).nodes)
-  order.keeping(it.nodes, view(after).nodes, it.ranks)
+  ranking.keeping(it.nodes, view(after).nodes, it.ranks)
   marks.keeping(it.nodes, it.marks, view(after).nodes, u32(id), it.marks[Int(id)])
   links.changing_file_pins(view(before).nodes, view(before).pins, u32(id), now)
 }
@@ -296,7 +296,7 @@ pub proof fn counting_change(before: Store, after: Store, id: FileId) {
   links.changing_file(was.nodes, u32(id), now.nodes[Int(id)])
   links.changing_file_pins(was.nodes, was.pins, u32(id), now.nodes[Int(id)])
   heights.keeping(was.nodes, now.nodes)
-  order.keeping(was.nodes, now.nodes, was.ranks)
+  ranking.keeping(was.nodes, now.nodes, was.ranks)
   lists.emptying(was.watchers, u32(id))
   prove every x: u32 {
     watches_rightly(now.nodes, now.nodes[x], now.watchers[x].owner, now.seen[x])
