@@ -2,25 +2,7 @@
 // Usage: appends [SHAPES]
 import lineage { FileSystem }
 import random { Rng }
-
-data WrongAnswer { about: Text }
-
-fn check(is_right: Bool, about: Str) {
-  if not is_right { fail WrongAnswer { about } }
-}
-
-// Takes a step for each of these numbers, and gives up as soon as that has taken too long.
-fn time_steps<E>(label: Str, numbers: [Int], limit: Duration, step: fn(Int) fails E) {
-  start = Clock.monotonic()
-  for n in numbers {
-    step(n)
-    check(Clock.monotonic() - start < limit, label)
-  }
-
-  Console.print("{(Clock.monotonic() - start).ms().text().pad_start(5)} ms  {label}")
-}
-
-fn numbered(name: Str, count: Size) -> List<Text> { List.filled_by(count, n => "{name} {n}") }
+import ./harness { append, check, numbered, save, time_steps }
 
 fn in_order(count: Size) -> List<Int> { List.filled_by(count, n => n) }
 
@@ -28,20 +10,6 @@ fn shuffled(count: Size) -> List<Int> {
   var rng = random.new(1), numbers = in_order(count)
   rng.shuffle(edit numbers)
   numbers
-}
-
-fn save(edit files: FileSystem, inputs: [Text], outputs: [Text]) {
-  job = files.start("save")
-  for input in inputs { _ = files.read(job, input) }
-  for output in outputs { files.save(job, output, "1") }
-  files.finish(job)
-}
-
-fn append(edit files: FileSystem, input: Str, output: Str) {
-  job = files.start("append")
-  _ = files.read(job, input)
-  files.append(job, output, ".")
-  files.finish(job)
 }
 
 // One job reads the inputs, and then makes each age from its own counts.

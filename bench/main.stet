@@ -1,25 +1,10 @@
 // Times the shapes of ancestry that are most likely to be slow, and checks the answers.
 // Usage: bench [FILES]
 import lineage { FileSystem }
+import ./harness { append, check, numbered, save, timed }
 
-data WrongAnswer { about: Text }
-
-fn check(is_right: Bool, about: Str) {
-  if not is_right { fail WrongAnswer { about } }
-}
-
-fn timed<E>(label: Str, work: fn() fails E) fails E {
-  start = Clock.monotonic()
-  work()
-  Console.print("{label.pad_end(56)} {(Clock.monotonic() - start).ms()} ms")
-}
-
-fn run_job(edit files: FileSystem, inputs: [Str], output: Str, bytes: Str) {
-  job = files.start("job")
-  for input in inputs { _ = files.read(job, input) }
-  files.save(job, output, bytes)
-  files.finish(job)
-}
+// How long one call may take to go through this many files.
+fn limit_for(count: Size) -> Duration { 10s * max(count / 300_000, 1) }
 
 fn remove_all(edit files: FileSystem) {
   for name in files.names() { files.remove(name) }
@@ -37,26 +22,21 @@ fn time_reopening(files: FileSystem, shape: Str) {
 
 // Asks what was made from a sample, and then withdraws it.
 fn time_withdrawal(edit files: FileSystem, shape: Str, sample: Str, results: Size) {
-  limit = 10s * max(results / 300_000, 1)
-  start = Clock.monotonic()
-  timed("{shape}: list what was made from {sample}", () => {
+  timed("{shape}: list what was made from {sample}", limit: limit_for(results), work: () => {
     check(files.made_from(sample).size == results, "what was made")
   })
 
-  listed = Clock.monotonic()
-  timed("{shape}: withdraw it", () => {
+  timed("{shape}: withdraw it", limit: limit_for(results), work: () => {
     check(files.withdraw(sample).size == results + 1, "what was withdrawn")
   })
-
-  check(listed - start < limit and Clock.monotonic() - listed < limit, "the time to withdraw")
 }
 
 fn deep_chain(count: Size) {
   var files = FileSystem.new()
   last = "step {count}"
   timed("chain: make each file from the one before", () => {
-    run_job(edit files, [], "step 0", "1")
-    for n in 0..count { run_job(edit files, ["step {n}"], "step {n + 1}", "1") }
+    save(edit files, [], ["step 0"])
+    for n in 0..count { save(edit files, ["step {n}"], ["step {n + 1}"]) }
   })
 
   timed("chain: list the last one's sources", () => {
@@ -64,9 +44,7 @@ fn deep_chain(count: Size) {
   })
 
   timed("chain: feed the last back into the first", () => {
-    job = files.start("feed back")
-    files.append(job, "step 0", files.read(job, last))
-    files.finish(job)
+    append(edit files, last, "step 0")
     check(files.details("step 0").generation == 2 and files.is_stale(last), "a loop")
   })
 
@@ -80,52 +58,48 @@ fn deep_chain(count: Size) {
   })
 }
 
-// A calibration is corrected long after a deep chain was made from it.
+// Makes a deep chain from a calibration and counts, and returns its results in order.
+fn date_deeply(edit files: FileSystem, count: Size) -> List<Text> {
+  for name in ["calibration", "counts"] { save(edit files, [], [name]) }
+  save(edit files, ["calibration", "counts"], ["ratio"])
+  made = [Text("ratio"), "ages"] + numbered("step", count)
+  for at in 1..made.size { save(edit files, [made[at - 1]], [made[at]]) }
+  made
+}
+
+// The calibration is corrected long after the chain was made from it.
 fn reopened_chain(count: Size) {
   var files = FileSystem.new()
-  for name in ["calibration", "counts"] { run_job(edit files, [], name, "1") }
-  run_job(edit files, ["calibration", "counts"], "ratio", "3")
-  run_job(edit files, ["ratio"], "ages", "236")
-  made = [Text("ratio"), "ages"] + List.filled_by(count, n => "step {n}")
-  for at in 2..made.size { run_job(edit files, [made[at - 1]], made[at], "1") }
-
-  start = Clock.monotonic()
-  timed("chain: take an image, and open it", () => { files = FileSystem.open(files.image()) })
-  check(Clock.monotonic() - start < 10s * count.ceil_div(300_000), "the time to reopen")
+  made = date_deeply(edit files, count)
+  timed("chain: take an image, and open it", limit: limit_for(count), work: () => {
+    files = FileSystem.open(files.image())
+  })
 
   check(files.sources(made[count + 1]).size == count + 3, "sources")
-  run_job(edit files, [], "calibration", "1.02")
+  save(edit files, [], ["calibration"], "1.02")
   check(files.needs_redoing() == made, "redoing")
 }
 
-// A deep chain was made from a sample that proves to be contaminated.
+// The counts prove to be contaminated.
 fn contaminated_chain(count: Size) {
   var files = FileSystem.new()
-  for name in ["calibration", "counts", "quartz"] { run_job(edit files, [], name, "1") }
-  run_job(edit files, ["calibration", "counts"], "ratio", "3")
-  run_job(edit files, ["calibration", "quartz"], "dose", "5")
-  made = [Text("ratio"), "ages"] + List.filled_by(count, n => "step {n}")
-  for at in 1..made.size { run_job(edit files, [made[at - 1]], made[at], "1") }
-
-  time_withdrawal(edit files, "chain", "counts", results: count + 2)
+  made = date_deeply(edit files, count)
+  save(edit files, [], ["quartz"])
+  save(edit files, ["calibration", "quartz"], ["dose"])
+  time_withdrawal(edit files, "chain", "counts", results: made.size)
   check(files.usage().recorded_files == 3, "freeing")
 }
 
 fn wide_fan(count: Size) {
   var files = FileSystem.new()
   timed("fan: make each file from one calibration", () => {
-    run_job(edit files, [], "calibration", "1")
-    for n in 0..count { run_job(edit files, ["calibration"], "age {n}", "1") }
+    save(edit files, [], ["calibration"])
+    for n in 0..count { save(edit files, ["calibration"], ["age {n}"]) }
   })
 
   timed("fan: append to the calibration, from as many jobs", () => {
-    run_job(edit files, [], "standard", "1")
-    for _ in 0..count {
-      job = files.start("extend")
-      files.append(job, "calibration", files.read(job, "standard"))
-      files.finish(job)
-    }
-
+    save(edit files, [], ["standard"])
+    for _ in 0..count { append(edit files, "standard", "calibration") }
     check(files.details("calibration").generation == 1 and files.is_stale("age 0"), "no loop")
   })
 
@@ -160,7 +134,7 @@ fn one_batch(count: Size) {
 // One job reads every sample, and then adds to each of them.
 fn write_back(count: Size) {
   var files = FileSystem.new()
-  for n in 0..count { run_job(edit files, [], "sample {n}", "1") }
+  for n in 0..count { save(edit files, [], ["sample {n}"]) }
   timed("write back: read every sample, then append to each", () => {
     job = files.start("normalize")
     for n in 0..count { _ = files.read(job, "sample {n}") }
@@ -177,9 +151,9 @@ fn write_back(count: Size) {
 fn corrections(count: Size) {
   var files = FileSystem.new()
   timed("correct: rename as many drafts over one calibration", () => {
-    run_job(edit files, [], "calibration", "1")
+    save(edit files, [], ["calibration"])
     for _ in 0..count {
-      run_job(edit files, ["calibration"], "draft", "1")
+      save(edit files, ["calibration"], ["draft"])
       files.rename("draft", "calibration")
     }
 
@@ -189,7 +163,7 @@ fn corrections(count: Size) {
 
   time_reopening(files, "correct")
 
-  for n in 0..count { run_job(edit files, [], "sample {n}", "1") }
+  for n in 0..count { save(edit files, [], ["sample {n}"]) }
   timed("correct: replace each sample, with every job running", () => {
     jobs = List.filled_by(count, _ => files.start("correct"))
     for n, job in jobs {
@@ -208,8 +182,8 @@ fn corrections(count: Size) {
 // One job corrects a sample over and over, and a job that's still running reads each version.
 fn recounted_sample(count: Size) {
   var files = FileSystem.new()
-  run_job(edit files, [], "counts", "1")
-  run_job(edit files, ["counts"], "ages", "236")
+  save(edit files, [], ["counts"])
+  save(edit files, ["counts"], ["ages"])
   job = files.start("recount")
   readers = List.filled_by(count, _ => files.start("read"))
   for reader in readers {
@@ -226,14 +200,14 @@ fn recounted_sample(count: Size) {
 fn shared_log(count: Size) {
   var files = FileSystem.new()
   timed("log: two deep chains append to one log that's read", () => {
-    run_job(edit files, [], "step 0", "1")
-    run_job(edit files, [], "step 1", "1")
+    save(edit files, [], ["step 0"])
+    save(edit files, [], ["step 1"])
     for n in 0..count {
       job = files.start("step")
       files.save(job, "step {n + 2}", files.read(job, "step {n}"))
       files.append(job, "log", ".")
       files.finish(job)
-      if n % 100 == 0 { run_job(edit files, ["log"], "report", "1") }
+      if n % 100 == 0 { save(edit files, ["log"], ["report"]) }
     }
 
     check(files.details("log").generation == 1, "no loop")
@@ -241,10 +215,8 @@ fn shared_log(count: Size) {
 
   timed("log: as many jobs append from one deep result", () => {
     for n in 0..count {
-      job = files.start("sample")
-      files.append(job, "ages", files.read(job, "step {count}"))
-      files.finish(job)
-      if n % 100 == 0 { run_job(edit files, ["ages"], "report", "1") }
+      append(edit files, "step {count}", "ages")
+      if n % 100 == 0 { save(edit files, ["ages"], ["report"]) }
     }
 
     check(files.details("ages").generation == 1, "no loop")
