@@ -1,5 +1,5 @@
 #!/bin/sh
-# Runs the README's program that keeps its disk in a real file.
+# Runs demo/keep.stet, which keeps its disk in a real file.
 set -e
 
 stet build demo/keep.stet -o tmp/keep
