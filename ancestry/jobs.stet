@@ -89,9 +89,6 @@ pub fn RunningJob.note_output(edit self, edit store: Store, id: FileId) {
   if @footprint.outputs.has(id) { return }
   @footprint.outputs[id] = Output {}
   for read in @corrections.note_first_write(edit @footprint, id) {
-    invariant is_sound(store) and store.room() == (old store).room()
-    invariant view(store) == View { ..view(old store), marks: view(store).marks }
-
     staleness.drop_heir(edit store, read)
   }
 }

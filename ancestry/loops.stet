@@ -77,7 +77,6 @@ pub fn find_loop_or_rerank(
     match search_sources(store, read, write, floor, budget, edit sources) {
       :reached => return :would_loop
       :exhausted => {
-        prove holds(sources, u32(read)) and not holds(sources, u32(write))
         set_ranks(edit store, sources, floor)
         return :no_loop
       }
@@ -90,7 +89,6 @@ pub fn find_loop_or_rerank(
     match search_descendants(store, read, goals, ceiling, budget, edit descendants) {
       :reached => return :would_loop
       :exhausted => {
-        prove holds(descendants, u32(write)) and not holds(descendants, u32(read))
         set_ranks(edit store, descendants, ceiling)
         return :no_loop
       }

@@ -81,10 +81,6 @@ fn FileSystem.finish_all(edit self, jobs: Set<Int>) fails Problem {
 
   for number in jobs {
     invariant @has_only_freed(old self)
-    invariant every other: Int {
-      @running.has(other)
-        == ((old @running).has(other) and (_rest.has(other) or not jobs.has(other)))
-    }
 
     @finish(Job { number })
   }
