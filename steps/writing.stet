@@ -8,7 +8,7 @@ type Placement = whole | end | at(Size)
 // What has the name that's written to. A new file is created unless that's a present one.
 type Target = present(FileId) | deleted(FileId) | unused
 
-// What a write does to a file's bytes. An overwrite alters one that's there, and keeps the rest.
+// What a write does to a file's bytes. An overwrite alters one that was there, and isn't a `save`.
 type Effect = same_bytes | overwrite | other_change
 
 // What a write adds to the ancestry.
